@@ -1,0 +1,60 @@
+// The top of a cake.
+import ./geometry { Point, Polygon, heading, pi }
+import ./order { Area }
+
+pub const min_side = 100
+pub const max_side = 800
+
+// A length in millimeters.
+pub type Side = Int where min_side <= it <= max_side
+
+pub type Cake = round(diameter: Side) | rectangle(width: Side, depth: Side)
+
+pub fn Cake.width(self) -> Side {
+  match self {
+    :round(diameter) => diameter
+    :rectangle(width, _) => width
+  }
+}
+
+pub fn Cake.depth(self) -> Side {
+  match self {
+    :round(diameter) => diameter
+    :rectangle(_, depth) => depth
+  }
+}
+
+pub fn Cake.area(self) -> Area {
+  claim result > 0
+
+  match self {
+    // 355 / 113 is π to seven figures.
+    :round(diameter) => (diameter * diameter * 355 + 226) / 452
+    :rectangle(width, depth) => width * depth
+  }
+}
+
+// A round cake is a polygon of the same area. With 360 sides, that's within 0.01 mm of the circle.
+pub fn Cake.outline(self, sides: Int = 360) -> Polygon {
+  (right, front) = (F64(@width()) / 2.0, F64(@depth()) / 2.0)
+  if self is :round(_) {
+    step = 2.0 * pi / F64(sides)
+    reach = right * (step / step.sin()).sqrt()
+    return Polygon { corners: List.filled_by(sides, i => heading(step * F64(i)) * reach) }
+  }
+
+  Polygon {
+    corners: [
+      Point { x: -right, y: -front },
+      Point { x: right, y: -front },
+      Point { x: right, y: front },
+      Point { x: -right, y: front },
+    ],
+  }
+}
+
+test "a cake's outline has the cake's area" {
+  expect Cake.round(200).area() == 31_416 and Cake.rectangle(300, 200).area() == 60_000
+  expect Cake.round(200).outline().area().is_near(31_415.93, 0.01)
+  expect Cake.rectangle(300, 200).outline().area() == 60_000.0
+}
