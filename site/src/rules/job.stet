@@ -1,0 +1,25 @@
+// All that the planner needs to know about a cake. Colors, names and soft icing are left out.
+import ./cake { Cake }
+import ./clearance { Footprint, Spot }
+import ./geometry { Point }
+import ./order { Helping, Order }
+
+pub table Style | label: Str {
+  rows          | "Rows"
+  wedges        | "Wedges"
+  freehand      | "Any angle"
+}
+
+// A decoration that the knife must miss. If it's promised to a guest, it wants a portion of that
+// size, with no other guest's decoration on it.
+pub data Solid { id: Int, footprint: Footprint, promised: Helping? = none }
+
+pub data Job { cake: Cake, order: Order, style: Style = :rows, solids: List<Solid> = [] }
+
+pub fn point_of(spot: Spot) -> Point { Point { x: F64(spot.x) / 10.0, y: F64(spot.y) / 10.0 } }
+
+pub fn spot_of(point: Point) -> Spot { Spot { x: tenths(point.x), y: tenths(point.y) } }
+
+fn tenths(millimeters: F64) -> Int {
+  (millimeters * 10.0).round().to_int() else panic("a point of the cake isn't a number")
+}

@@ -1,0 +1,91 @@
+// A cutting plan that keeps the rules. The page shows no other kind, and only this file can make
+// one, so a search can propose whatever it likes.
+import ./clearance { misses }
+import ./geometry { Polygon }
+import ./job { Job, Solid, point_of }
+import ./layout { Carving, Pattern, Piece, Stroke }
+import ./order { Area, Helping, strays }
+
+pub data Portion {
+  outline: Polygon,
+  helping: Helping,
+  area: Area,
+  percent_off: Int,
+  is_marked: Bool,
+}
+
+pub type Plan {
+  pub readonly job: Job,
+  pub readonly pattern: Pattern,
+  pub readonly strokes: List<Stroke>,
+  pub readonly portions: List<Portion>,
+}
+  // There are exactly as many portions of each size as were ordered, and each cut adds one.
+  claim @portions.count(portion => portion.helping == :small) == @job.order.small
+  claim @portions.count(portion => portion.helping == :large) == @job.order.large
+  claim @portions.size == @strokes.size + 1
+  // No cut passes through a solid decoration.
+  claim every stroke in @strokes {
+    every solid in @job.solids { misses(stroke.cut, solid.footprint) }
+  }
+  // A portion is marked if it strays by more than the margin, and not otherwise.
+  claim every portion in @portions {
+    portion.is_marked == strays(@job.order, portion.helping, portion.area, @job.cake.area())
+  }
+  // The count is never made up with crumbs.
+  claim every portion in @portions { not is_crumb(@job, portion) }
+
+// Less than a third of what was ordered isn't a portion at all.
+fn is_crumb(job: Job, portion: Portion) -> Bool {
+  due = job.cake.area() * job.order.shares(portion.helping)
+  3 * portion.area * job.order.total_shares() < due
+}
+
+// Returns none if the carving breaks a rule.
+pub fn Plan.check(job: Job, pattern: Pattern, carving: Carving) -> Plan? {
+  claim if result is some(plan) { plan.job == job and plan.strokes == carving.strokes }
+
+  portions = carving.pieces.map(piece => weigh(job, piece))
+  if portions.count(portion => portion.helping == :small) != job.order.small { return none }
+  if portions.count(portion => portion.helping == :large) != job.order.large { return none }
+  if portions.size != carving.strokes.size + 1 { return none }
+  if portions.any(portion => is_crumb(job, portion)) { return none }
+  for stroke in carving.strokes {
+    if not job.solids.all(solid => stroke.cut.is_clear_of(solid.footprint)) { return none }
+  }
+
+  Plan { job, pattern, strokes: carving.strokes, portions }
+}
+
+fn weigh(job: Job, piece: Piece) -> Portion {
+  claim result.is_marked == strays(job.order, result.helping, result.area, job.cake.area())
+
+  area = piece.outline.area().round().to_int_clamped(0, 1_000_000)
+  percent_off = job.order.percent_off(piece.helping, area, job.cake.area())
+  is_marked = percent_off.abs() > job.order.margin
+  Portion { outline: piece.outline, helping: piece.helping, area, percent_off, is_marked }
+}
+
+// The index of the portion that a decoration is on.
+pub fn Plan.portion_under(self, solid: Solid) -> Size? {
+  @portions.find_where(portion => portion.outline.holds(point_of(solid.footprint.center)))
+}
+
+// Whether a decoration is on a portion of the size that its guest was promised, with no other
+// guest's decoration.
+pub fn Plan.keeps_promise(self, solid: Solid) -> Bool {
+  helping = solid.promised else return true
+  portion = @portions[@portion_under(solid) else return false]
+  guests = @job.solids.count(
+    other => other.promised is not none and portion.outline.holds(point_of(other.footprint.center))
+  )
+  portion.helping == helping and guests == 1
+}
+
+pub fn Plan.marked_count(self) -> Int { @portions.count(portion => portion.is_marked) }
+
+pub fn Plan.broken_promises(self) -> List<Solid> {
+  @job.solids.filter(solid => not @keeps_promise(solid))
+}
+
+pub fn Plan.fault_count(self) -> Int { @marked_count() + @broken_promises().size }
