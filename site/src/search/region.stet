@@ -1,0 +1,119 @@
+// A part of the cake that has still to be divided, and a guess at how badly that will go.
+import ../rules/clearance { knife_room }
+import ../rules/geometry { Line, Point, Polygon }
+import ../rules/job { Job, Solid, point_of }
+import ../rules/order { Helping }
+
+// So many small and large portions.
+pub data Tally { small: Int = 0, large: Int = 0 }
+
+pub fn Tally.total(self) -> Int { @small + @large }
+
+pub fn Tally.without(self, part: Tally) -> Tally {
+  Tally { small: @small - part.small, large: @large - part.large }
+}
+
+// A solid decoration, grown by the room that the knife needs.
+pub data Obstacle {
+  center: Point,
+  half_width: F64,
+  half_depth: F64,
+  radius: F64,
+  promised: Helping?,
+}
+
+pub fn Obstacle.of(solid: Solid) -> Obstacle {
+  Obstacle {
+    center: point_of(solid.footprint.center),
+    half_width: F64(solid.footprint.half_width) / 10.0,
+    half_depth: F64(solid.footprint.half_depth) / 10.0,
+    // The extra tenth allows for rounding the ends of a cut.
+    radius: F64(solid.footprint.radius + knife_room + 1) / 10.0,
+    promised: solid.promised,
+  }
+}
+
+// How far from the center a line with this normal has to pass.
+pub fn Obstacle.reach(self, normal: Point) -> F64 {
+  @half_width * normal.x.abs() + @half_depth * normal.y.abs() + @radius
+}
+
+pub data Region { outline: Polygon, area: F64, obstacles: List<Obstacle>, tally: Tally }
+
+pub fn Region.whole(job: Job) -> Region {
+  outline = job.cake.outline(sides: 64)
+  tally = Tally { small: job.order.small, large: job.order.large }
+  Region { outline, area: outline.area(), obstacles: job.solids.map(it => Obstacle.of(it)), tally }
+}
+
+// The portions that are promised to the guests whose decorations lie before a line.
+pub fn Region.guests_before(self, line: Line) -> Tally {
+  var guests = Tally {}
+  for obstacle in @obstacles {
+    helping = obstacle.promised else continue
+    if line.height_of(obstacle.center) >= 0.0 { continue }
+    if helping == :small { guests.small += 1 } else { guests.large += 1 }
+  }
+
+  guests
+}
+
+pub fn Region.guests(self) -> Tally {
+  @guests_before(Line { normal: Point { x: 1.0, y: 0.0 }, offset: F64.infinity() })
+}
+
+// Splits the region along a line that misses its obstacles. `before` is the first part's tally.
+pub fn Region.split(self, line: Line, before: Tally) -> (Region, Region)? {
+  halves = try @outline.split(line)
+  behind = @obstacles.filter(it => line.height_of(it.center) < 0.0)
+  ahead = @obstacles.filter(it => line.height_of(it.center) >= 0.0)
+  area = halves.before.area()
+  (
+    Region { outline: halves.before, area, obstacles: behind, tally: before },
+    Region {
+      outline: halves.after,
+      area: @area - area,
+      obstacles: ahead,
+      tally: @tally.without(before),
+    },
+  )
+}
+
+// Costs are in units of one portion that's just inside the margin. A marked portion or a
+// disappointed guest outweighs a good deal of untidiness.
+const fault_cost = 40.0
+
+// The intended areas, and the margin as a fraction.
+pub data Targets { small: F64, large: F64, margin: F64 }
+
+pub fn Targets.of(job: Job) -> Targets {
+  Targets {
+    small: job.order.intended_area(:small, job.cake.area()),
+    large: job.order.intended_area(:large, job.cake.area()),
+    // The search's outline is coarser than the plan's, so it aims a little inside the margin.
+    margin: (F64(job.order.margin) - 0.3) / 100.0,
+  }
+}
+
+pub fn Targets.area_for(self, tally: Tally) -> F64 {
+  F64(tally.small) * @small + F64(tally.large) * @large
+}
+
+// What a region would cost if nothing more got in the way, and its portions shared its error.
+pub fn Targets.estimate(self, area: F64, tally: Tally, guests: Tally) -> F64 {
+  error = area / @area_for(tally) - 1.0
+  if error < -0.65 { return F64.infinity() }  // These would be crumbs.
+
+  margins = error.abs() / @margin
+  each = if margins > 1.0 {
+    fault_cost + margins * (1.0 + 10.0 * error.abs())
+  } else {
+    margins * margins
+  }
+
+  F64(tally.total()) * each + disappointment(tally, guests)
+}
+
+fn disappointment(tally: Tally, guests: Tally) -> F64 {
+  fault_cost * F64(max(0, guests.small - tally.small) + max(0, guests.large - tally.large))
+}
