@@ -45,6 +45,9 @@ pub fn Polygon.perimeter(self) -> F64 {
   length
 }
 
+// This is 1 for a square, and more for a shape that's long and thin.
+pub fn Polygon.thinness(self) -> F64 { @perimeter().powi(2) / (16.0 * @area()) }
+
 // The lowest and highest offsets at which a line with this normal touches the polygon.
 pub fn Polygon.span(self, normal: Point) -> (F64, F64) {
   var low = F64.infinity(), high = -F64.infinity()

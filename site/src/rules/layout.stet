@@ -1,14 +1,26 @@
 // A way to cut a cake that's only proposed, and what the knife would leave if it followed that.
 import ./clearance { Cut }
 import ./geometry { Line, Polygon }
-import ./job { spot_of }
+import ./job { Style, spot_of }
 import ./order { Helping }
 
-// Each split cuts one piece in two, from edge to edge. The main ones are those that make the
-// strips, or the first cut of a cake in wedges.
-pub type Layout = portion(Helping) | split(line: Line, is_main: Bool, before: Layout, after: Layout)
+pub table Pattern | style: Style {
+  rows            | :rows
+  columns         | :rows
+  wedges          | :wedges
+  freehand        | :freehand
+}
 
-pub type Pattern = rows | columns | wedges | freehand
+// A layout is saved with its design, so its lines may come from a file.
+pub type NearLine = Line where it.normal.length() <= 1.001 and it.offset.abs() <= 10_000.0
+
+// What's done with a piece. A split cuts it in two, from edge to edge. The main splits are those
+// that make the strips, or the first cut of a cake in wedges.
+pub type Step = serve(Helping) | split(line: NearLine, is_main: Bool)
+
+// Each split is followed by the steps for the part before its line, and then by those for the part
+// after it.
+pub data Layout { pattern: Pattern, steps: List<Step> } where steps.size <= 400
 
 // `depth` counts the splits that made the piece which this cut divides.
 pub data Stroke { cut: Cut, is_main: Bool, depth: Int }
@@ -18,21 +30,27 @@ pub data Piece { outline: Polygon, helping: Helping }
 // piece i and piece i + 1.
 pub data Carving { strokes: List<Stroke> = [], pieces: List<Piece> = [] }
 
-// Returns none if a line misses the piece that it's meant to split.
-pub fn Layout.carve(self, outline: Polygon, depth: Int = 0) -> Carving? {
-  claim if result is some(carving) { carving.pieces.size == carving.strokes.size + 1 }
+// Returns none if a line misses the piece that it's meant to split, or the steps don't come out
+// even.
+pub fn Layout.carve(self, outline: Polygon) -> Carving? {
+  var carving = Carving {}
+  used = try carving.follow(@steps, outline, 0)
+  if used == @steps.size { carving } else { none }
+}
 
-  match self {
-    :portion(helping) => Carving { pieces: [Piece { outline, helping }] }
-    :split(line, is_main, before, after) => {
+// Deals with one piece, and returns how many of the steps that took.
+fn Carving.follow(edit self, steps: [Step], outline: Polygon, depth: Int) -> Int? {
+  match try steps.first() {
+    :serve(helping) => {
+      @pieces.push(Piece { outline, helping })
+      1
+    }
+    :split(line, is_main) => {
       halves = try outline.split(line)
-      first = try before.carve(halves.before, depth: depth + 1)
-      second = try after.carve(halves.after, depth: depth + 1)
+      used = 1 + try @follow(steps[1..], halves.before, depth + 1)
       cut = Cut { from: spot_of(halves.from), to: spot_of(halves.to) }
-      Carving {
-        strokes: first.strokes + [Stroke { cut, is_main, depth }] + second.strokes,
-        pieces: first.pieces + second.pieces,
-      }
+      @strokes.push(Stroke { cut, is_main, depth })
+      used + try @follow(steps[used..], halves.after, depth + 1)
     }
   }
 }

@@ -3,7 +3,7 @@
 import ./clearance { misses }
 import ./geometry { Polygon }
 import ./job { Job, Solid, point_of }
-import ./layout { Carving, Pattern, Piece, Stroke }
+import ./layout { Layout, Piece, Stroke }
 import ./order { Area, Helping, strays }
 
 pub data Portion {
@@ -16,7 +16,7 @@ pub data Portion {
 
 pub type Plan {
   pub readonly job: Job,
-  pub readonly pattern: Pattern,
+  pub readonly layout: Layout,
   pub readonly strokes: List<Stroke>,
   pub readonly portions: List<Portion>,
 }
@@ -41,10 +41,11 @@ fn is_crumb(job: Job, portion: Portion) -> Bool {
   3 * portion.area * job.order.total_shares() < due
 }
 
-// Returns none if the carving breaks a rule.
-pub fn Plan.check(job: Job, pattern: Pattern, carving: Carving) -> Plan? {
-  claim if result is some(plan) { plan.job == job and plan.strokes == carving.strokes }
+// Follows a layout on the job's cake. Returns none if that breaks a rule.
+pub fn Plan.check(job: Job, layout: Layout) -> Plan? {
+  claim if result is some(plan) { plan.job == job }
 
+  carving = try layout.carve(job.cake.outline())
   portions = carving.pieces.map(piece => weigh(job, piece))
   if portions.count(portion => portion.helping == :small) != job.order.small { return none }
   if portions.count(portion => portion.helping == :large) != job.order.large { return none }
@@ -54,7 +55,7 @@ pub fn Plan.check(job: Job, pattern: Pattern, carving: Carving) -> Plan? {
     if not job.solids.all(solid => stroke.cut.is_clear_of(solid.footprint)) { return none }
   }
 
-  Plan { job, pattern, strokes: carving.strokes, portions }
+  Plan { job, layout, strokes: carving.strokes, portions }
 }
 
 fn weigh(job: Job, piece: Piece) -> Portion {

@@ -1,5 +1,4 @@
 import ./geometry { Line, Point }
-import ./layout { Layout }
 import ./order { Order }
 import ./samples { flower }
 
@@ -8,8 +7,10 @@ const loaf = Job { cake: :rectangle(300, 100), order: Order { small: 1, large: 1
 
 fn cut_at(job: Job, x: F64, left: Helping = :small) -> Plan? {
   line = Line { normal: Point { x: 1.0, y: 0.0 }, offset: x }
-  layout = Layout.split(line, true, :portion(left), :portion(:large))
-  Plan.check(job, :columns, try layout.carve(job.cake.outline()))
+  Plan.check(job, Layout {
+    pattern: :columns,
+    steps: [:split(line, true), :serve(left), :serve(:large)],
+  })
 }
 
 fn figures(plan: Plan?) -> List<(Int, Int, Bool)> {
@@ -51,3 +52,12 @@ test "a guest's flower wants a portion of the right size, with no other guest's"
   expect broken_among([ann, flower(2, 50, 0, promised: :small)]) == [2]
   expect broken_among([ann, flower(2, -100, -20, promised: :small)]) == [1, 2]
 }
+
+test "a layout with too few steps or too many is refused" {
+  one = Job { ..loaf, order: Order { small: 1, large: 0 } }
+  expect Plan.check(one, Layout { pattern: :rows, steps: [:serve(:small)] }) is not none
+  expect Plan.check(one, Layout { pattern: :rows, steps: [] }) is none
+  expect Plan.check(one, Layout { pattern: :rows, steps: [:serve(:small), :serve(:small)] }) is none
+}
+
+test "no layout makes the check panic" (job: Job, layout: Layout) { _ = Plan.check(job, layout) }

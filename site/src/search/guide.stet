@@ -41,7 +41,7 @@ pub fn Guide.aims(self, region: Region, targets: Targets) -> List<Aim> {
     :fan(hub) => halves.map(tally => {
       aim(region, spoke_angle(region, hub, share_of(region, targets, tally)), tally)
     })
-    :anyhow => free_aims(region, targets)
+    :anyhow => free_aims(region)
   }
 
   aims.sorted_by(it => it.cost)
@@ -144,7 +144,7 @@ fn first_corner(region: Region, hub: Point) -> Point {
 
 // Cutting across the region's longest way keeps its portions compact. An uneven split is a last
 // resort, for getting round a cluster of decorations.
-fn free_aims(region: Region, targets: Targets) -> List<Aim> {
+fn free_aims(region: Region) -> List<Aim> {
   var aims = List<Aim>()
   total = region.tally.total()
   for count in Set.of([total / 2, max(1, total / 3), 1]) {

@@ -42,6 +42,23 @@ test "a decoration that's larger than a portion makes a marked one" {
   expect plan.portions[plan.portion_under(plan.job.solids[0]) else panic("lost")].is_marked
 }
 
+test "the cuts hold still while a flower moves within its portion, and straighten once it has gone" {
+  dodging = planned(Job { ..six, solids: [flower(1, -45, -70)] }).layout
+  nudged = Job { ..six, solids: [flower(1, -45, -71)] }
+  expect planned(nudged).layout != dodging
+  expect plan_for(nudged, previous: dodging).plan()?.layout == dodging
+  expect plan_for(six, previous: dodging).plan()?.layout == planned(six).layout
+}
+
+test "a layout is dropped if it would cut a flower, or is in another style" {
+  grid = planned(six).layout
+  crossed = Job { ..six, solids: [flower(1, -45, -70)] }
+  expect plan_for(crossed, previous: grid).plan()?.layout == planned(crossed).layout
+  expect restore(crossed, grid).plan()?.layout == planned(crossed).layout
+  expect plan_for(Job { ..six, style: :freehand }, previous: grid).plan()?.layout.pattern
+    == :freehand
+}
+
 test "it says why there's no plan" {
   expect plan_for(Job { ..six, order: Order { small: 0, large: 0 } }) is :nothing_ordered
   expect plan_for(Job { cake: :rectangle(100, 100), order: Order { small: 21, large: 0 } })
