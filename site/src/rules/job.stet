@@ -23,3 +23,10 @@ pub fn spot_of(point: Point) -> Spot { Spot { x: tenths(point.x), y: tenths(poin
 fn tenths(millimeters: F64) -> Int {
   (millimeters * 10.0).round().to_int() else panic("a point of the cake isn't a number")
 }
+
+// The distance between two footprints in millimeters, which is negative if they overlap.
+pub fn gap_between(a: Footprint, b: Footprint) -> F64 {
+  across = max(0, (a.center.x - b.center.x).abs() - a.half_width - b.half_width)
+  down = max(0, (a.center.y - b.center.y).abs() - a.half_depth - b.half_depth)
+  (F64(across).hypot(F64(down)) - F64(a.radius + b.radius)) / 10.0
+}

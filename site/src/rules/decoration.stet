@@ -1,0 +1,126 @@
+// The things that go on a cake. Lengths are whole millimeters.
+import ./cake { Cake }
+import ./clearance { Footprint, Spot }
+import ./geometry { Point }
+import ./order { Helping }
+
+pub table Color | label: Str | main: Literal | deep: Literal | pale: Literal {
+  pink          | "Pink"     | "#f28fae"     | "#c94a76"     | "#fcd3e0"
+  red           | "Red"      | "#de3b4b"     | "#9c1c2e"     | "#f4909a"
+  peach         | "Peach"    | "#f9ab7c"     | "#cf6a35"     | "#fedcc4"
+  yellow        | "Yellow"   | "#f8cf52"     | "#b98a12"     | "#fdeeb3"
+  green         | "Green"    | "#8cc79a"     | "#3f8557"     | "#d3edd8"
+  blue          | "Blue"     | "#86b9ea"     | "#3c74b4"     | "#d2e6fa"
+  lilac         | "Lilac"    | "#b99ce4"     | "#7a54b8"     | "#e5d9f7"
+  white         | "White"    | "#fffdf8"     | "#b9ab98"     | "#ffffff"
+  brown         | "Brown"    | "#6d432b"     | "#3d2213"     | "#a87a5b"
+}
+
+pub type Diameter = Int where 10 <= it <= 120
+pub type LetterSize = Int where 8 <= it <= 40
+
+// The angle that a message turns through from end to end, in degrees. It's positive for an arch.
+pub type Bend = Int where -180 <= it <= 180
+
+pub type Offset = Int where -400 <= it <= 400
+
+pub const max_letters = 40
+pub type Words = Text where it.char_count() <= max_letters
+
+pub table Kind | label: Str    | size: Diameter | color: Color | is_solid: Bool {
+  rose         | "Rose"        | 28             | :pink        | true
+  daisy        | "Daisy"       | 26             | :white       | true
+  blossom      | "Blossom"     | 22             | :lilac       | true
+  strawberry   | "Strawberry"  | 28             | :red         | true
+  heart        | "Heart"       | 24             | :red         | true
+  star         | "Star"        | 24             | :yellow      | true
+  swirl        | "Cream swirl" | 26             | :white       | false
+}
+
+pub table Mount | label: Str                      | is_solid: Bool {
+  piped         | "Piped on the icing"            | false
+  plaque        | "On a plaque that stays"        | true
+  lifted        | "On a plaque that's lifted off" | false
+}
+
+// A topping that's `promised` goes to a guest, on a portion of that size.
+pub data Topping { kind: Kind, size: Diameter, promised: Helping? = none, guest: Words = "" }
+
+pub data Message { text: Words, size: LetterSize = 20, bend: Bend = 0, mount: Mount = :piped }
+
+pub type Item = topping(Topping) | message(Message)
+
+// `x` and `y` are its center, measured from the middle of the cake.
+pub data Decoration { item: Item, color: Color, x: Offset = 0, y: Offset = 0 }
+
+// The lettering is stretched or squeezed to this length, so that it's the same in any font.
+pub fn Message.length(self) -> Int {
+  var tenths = 0
+  for letter in @text.chars { tenths += letter_width(letter) }
+  tenths * @size / 10
+}
+
+// In tenths of the letters' size.
+fn letter_width(letter: Char) -> Int {
+  match letter {
+    ' ' | 'i' | 'j' | 'l' | 'I' | '.' | ',' | '\'' | '’' | '!' => 3
+    'f' | 'r' | 's' | 't' => 4
+    'm' | 'w' | 'M' | 'W' => 8
+    'A'..='Z' => 7
+    // From here on, Unicode is mostly scripts with square letters, and emoji.
+    else => if letter >= '\u{2600}' { 10 } else { 5 }
+  }
+}
+
+pub fn Decoration.center(self) -> Point { Point { x: F64(@x), y: F64(@y) } }
+
+pub fn Decoration.is_solid(self) -> Bool {
+  match @item {
+    :topping(topping) => topping.kind.is_solid
+    :message(message) => message.mount.is_solid
+  }
+}
+
+// The knife may go through anything soft, so that can't be promised whole.
+pub fn Decoration.promised(self) -> Helping? {
+  if @item is :topping(topping) and topping.kind.is_solid { topping.promised } else { none }
+}
+
+// What it covers. For a message, that's its plaque, or where one would be.
+pub fn Decoration.footprint(self) -> Footprint {
+  claim result.center == Spot { x: 10 * @x, y: 10 * @y }
+  claim if @item is :topping(topping) { 2 * result.radius == 10 * topping.size }
+
+  center = Spot { x: 10 * @x, y: 10 * @y }
+  match @item {
+    :topping(topping) => Footprint { center, radius: 5 * topping.size }
+    :message(message) => Footprint {
+      center,
+      half_width: 5 * message.length(),
+      half_depth: 3 * message.size,
+      radius: 4 * message.size,
+    }
+  }
+}
+
+// Decorations stay this far in from the edge, where the border is piped.
+const border = 4.0
+
+// Puts it as near to `target` as it can go on the cake. The ends of a long message may overhang.
+pub fn Decoration.place(edit self, target: Point, cake: Cake) {
+  inset = F64(@footprint().radius + @footprint().half_depth) / 10.0 + border
+  right = max(0.0, F64(cake.width()) / 2.0 - inset)
+  front = max(0.0, F64(cake.depth()) / 2.0 - inset)
+  point = match cake {
+    // The extra millimeter leaves alone a decoration that was rounded to just outside.
+    :round(_) => if target.length() > right + 1.0 {
+      target * (right / target.length())
+    } else {
+      target
+    }
+    :rectangle(_, _) => Point { x: target.x.clamp(-right, right), y: target.y.clamp(-front, front) }
+  }
+
+  @x = point.x.round().to_int_clamped(-400, 400)
+  @y = point.y.round().to_int_clamped(-400, 400)
+}

@@ -1,0 +1,103 @@
+// One order's cake, with all that's on it. This is what's saved, and what Undo goes back to.
+import json { Json }
+import unicode
+import ./cake { Cake }
+import ./decoration { Decoration, Words }
+import ./geometry { Point, heading }
+import ./job { Job, Solid, Style, gap_between }
+import ./layout { Layout }
+import ./order { Order }
+
+pub table Icing | label: Str   | top: Literal | side: Literal | ink: Literal {
+  vanilla       | "Vanilla"    | "#fff6e3"    | "#efd9b0"     | "#5b4030"
+  strawberry    | "Strawberry" | "#fde3e6"    | "#f0b7c0"     | "#66353f"
+  lemon         | "Lemon"      | "#fdf3bd"    | "#ebd677"     | "#574a1c"
+  mint          | "Mint"       | "#dff3e6"    | "#abd6bb"     | "#2c5141"
+  chocolate     | "Chocolate"  | "#5d3a28"    | "#41261a"     | "#fbe9d3"
+}
+
+pub const max_decorations = 60
+
+// A decoration is known by its index. `layout` is the last way of cutting that was settled on.
+pub data Design {
+  title: Words = "",
+  cake: Cake,
+  icing: Icing = :vanilla,
+  order: Order,
+  style: Style = :rows,
+  decorations: List<Decoration> = [],
+  layout: Layout? = none,
+} where decorations.size <= max_decorations
+
+pub Design is Json
+
+pub fn Design.job(self) -> Job {
+  claim result.cake == @cake and result.order == @order
+
+  // The planner is told of every solid decoration, where it is and at its full size.
+  claim every decoration in @decorations {
+    if decoration.is_solid() {
+      any solid in result.solids { solid.footprint == decoration.footprint() }
+    }
+  }
+
+  var solids = List<Solid>()
+  for id, decoration in @decorations {
+    if decoration.is_solid() {
+      solids.push(Solid { id, footprint: decoration.footprint(), promised: decoration.promised() })
+    }
+  }
+
+  style = if @style == :wedges and @cake is not :round(_) { Style.rows } else { @style }
+  Job { cake: @cake, order: @order, style, solids }
+}
+
+// The decorations keep their places in proportion.
+pub fn Design.set_cake(edit self, cake: Cake) {
+  wider = F64(cake.width()) / F64(@cake.width())
+  deeper = F64(cake.depth()) / F64(@cake.depth())
+  for edit decoration in @decorations {
+    decoration.place(Point { x: F64(decoration.x) * wider, y: F64(decoration.y) * deeper }, cake)
+  }
+
+  @cake = cake
+}
+
+pub fn Design.is_full(self) -> Bool { @decorations.size == max_decorations }
+
+// Adds a decoration at the first place with room for it, going out from its own in a spiral. If
+// there's none, it goes where it's least crowded.
+pub fn Design.add(edit self, decoration: Decoration) {
+  require not @is_full()
+
+  var best = decoration, most_room = -F64.infinity()
+  for step in 0..900 {
+    var trial = decoration
+    trial.place(decoration.center() + heading(2.4 * F64(step)) * (14.0 * F64(step).sqrt()), @cake)
+    room = @decorations.map(other => gap_between(trial.footprint(), other.footprint())).min()
+      else F64.infinity()
+    if room > most_room { (best, most_room) = (trial, room) }
+    if room >= 18.0 { break }
+  }
+
+  @decorations.push(best)
+}
+
+// What a decoration is called, such as "Mia’s rose" or "Rose 2".
+pub fn Design.name_of(self, id: Int) -> Text {
+  match @decorations[id].item {
+    :message(message) => if message.text.is_blank() {
+      "Blank message"
+    } else {
+      "“{message.text.trim()}”"
+    }
+    :topping(topping) if topping.promised is not none and not topping.guest.is_blank() =>
+      "{topping.guest.trim()}’s {unicode.lower(topping.kind.label)}"
+    :topping(topping) => {
+      number = @decorations[..id + 1].count(
+        it => it.item is :topping(other) and other.kind == topping.kind
+      )
+      "{topping.kind.label} {number}"
+    }
+  }
+}

@@ -1,0 +1,74 @@
+import ./decoration { Kind, Message, Mount, Topping }
+import ./order { Helping }
+
+const bare = Design { cake: :rectangle(300, 200), order: Order { small: 6, large: 0 } }
+
+fn topping(kind: Kind, x: Int = 0, y: Int = 0, guest: Text = "") -> Decoration {
+  promised = if guest.is_empty() { none } else { some(Helping.small) }
+  Decoration { item: :topping(Topping { kind, size: 30, promised, guest }), color: :pink, x, y }
+}
+
+fn message(mount: Mount) -> Decoration {
+  Decoration { item: :message(Message { text: "Hi Mo", mount }), color: :red }
+}
+
+fn places(design: Design) -> List<(Int, Int)> {
+  design.decorations.map(it => (Int(it.x), Int(it.y)))
+}
+
+test "cream, piping and a plaque that's lifted off aren't in the knife's way" {
+  decorations = [
+    topping(:swirl), message(:piped), topping(:rose), message(:lifted), message(:plaque),
+  ]
+  expect Design { ..bare, decorations }.job().solids.map(solid => solid.id) == [2, 4]
+}
+
+test "a plaque is as long as its words, with a margin all round" {
+  footprint = message(:plaque).footprint()
+  expect (footprint.half_width, footprint.half_depth, footprint.radius) == (260, 60, 80)
+}
+
+test "only a round cake is cut in wedges" {
+  expect Design { ..bare, style: :wedges }.job().style == :rows
+  expect Design { ..bare, style: :wedges, cake: :round(200) }.job().style == :wedges
+}
+
+test "decorations follow a change of size, and are pulled onto a cake of another shape" {
+  var design = Design {
+    ..bare,
+    decorations: [topping(:rose, x: 30, y: -20), topping(:rose, x: 120, y: 80)],
+  }
+
+  design.set_cake(:rectangle(600, 300))
+  expect places(design) == [(60, -30), (240, 120)]
+  design.set_cake(:round(200))
+  expect places(design) == [(20, -20), (57, 57)]
+}
+
+test "a new decoration goes where there's room, until the cake is full" {
+  var design = bare
+  for _ in 0..8 { design.add(topping(:daisy)) }
+  solids = design.job().solids
+  expect solids.all(
+    a => solids.all(b => a.id == b.id or gap_between(a.footprint, b.footprint) >= 18.0)
+  )
+  while not design.is_full() { design.add(topping(:daisy)) }
+  expect places(design).all(((x, y)) => x.abs() <= 131 and y.abs() <= 81)
+}
+
+test "decorations are named after their guests, or else numbered" {
+  decorations = [
+    topping(:rose),
+    topping(:star),
+    topping(:rose, guest: " Mia"),
+    topping(:rose),
+    message(:piped),
+  ]
+  design = Design { ..bare, decorations }
+  expect List.filled_by(5, id => design.name_of(id))
+    == ["Rose 1", "Star 1", "Mia’s rose", "Rose 3", "“Hi Mo”"]
+}
+
+test "a design reads back as it was saved" (design: Design) {
+  expect json.try_decode<Design>(json.encode(design)) == design
+}
