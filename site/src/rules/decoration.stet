@@ -56,8 +56,22 @@ pub data Decoration { item: Item, color: Color, x: Offset = 0, y: Offset = 0 }
 // The lettering is stretched or squeezed to this length, so that it's the same in any font.
 pub fn Message.length(self) -> Int {
   var tenths = 0
-  for letter in @text.chars { tenths += letter_width(letter) }
+  for letter in @text.trim().chars { tenths += letter_width(letter) }
   tenths * @size / 10
+}
+
+// The radius of its curve, which is negative for a smile. It's none for a straight message, as one
+// on a plaque always is.
+pub fn Message.radius(self) -> F64? {
+  if @bend == 0 or @mount != :piped or @length() == 0 { return none }
+  F64(@length()) / F64(@bend).to_radians()
+}
+
+// A point along its middle, from its center. The ends are at -0.5 and 0.5.
+pub fn Message.point_at(self, along: F64) -> Point {
+  distance = along * F64(@length())
+  radius = @radius() else return Point { x: distance, y: 0.0 }
+  Point { x: radius * (distance / radius).sin(), y: radius * (1.0 - (distance / radius).cos()) }
 }
 
 // In tenths of the letters' size.
