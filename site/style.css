@@ -6,7 +6,9 @@
   --font-heading: "Iowan Old Style", "Palatino Linotype", Georgia, "Liberation Serif", serif;
   --font-size: 15px;
   --radius: 10px;
-  --bench: light-dark(#f4e9e4, #241d1d);
+  --small: #5aa9e6;
+  --marked: #e8830c;
+  --bench: color-mix(in srgb, #c9826b 15%, var(--background));
 }
 
 /* The frame */
@@ -17,20 +19,23 @@
   display: flex;
   flex-wrap: wrap;
   align-items: center;
+  align-content: center;
   gap: 0.25rem 2rem;
   min-height: 3.6rem;
   padding: 0 1.25rem;
   border-bottom: 1px solid var(--border);
 }
 
-.top-bar h1 { display: flex; align-items: center; gap: 0.5rem; font-size: 1.3rem }
+.top-bar h1 { margin: 0; display: flex; align-items: center; gap: 0.5rem; font-size: 1.3rem }
 .top-bar h1 svg { color: var(--primary-text) }
 
 /* The workbench */
 
-.workbench { flex: 1; display: grid }
+.workbench { flex: 1; display: grid; grid-template-columns: 1fr 21rem }
+.panel { display: flex; flex-direction: column; gap: 1.25rem; padding: 1.25rem }
+.panel h2 { font-size: 1.15rem }
 .bench { display: flex; flex-direction: column; gap: 1rem; min-width: 0; padding: 1rem 1.5rem; background: var(--bench) }
-.stage { flex: 1; display: grid; place-items: center }
+.stage { flex: 1; display: grid; place-items: center; align-content: center; gap: 0.75rem }
 
 .stage > svg {
   width: min(100%, max(100dvh - 14.5rem, 20rem) * var(--aspect));
@@ -55,3 +60,31 @@
 }
 
 .stage .decoration { filter: drop-shadow(0 0.6px 0.6px #3a201466) }
+
+/* The plan */
+
+.cut, .labels, .small-portion, .marked { pointer-events: none }
+.cut { stroke: var(--ink); stroke-width: 1.2; stroke-dasharray: 5 4; vector-effect: non-scaling-stroke; opacity: 0.75 }
+.cut.main { stroke-width: 1.8; stroke-dasharray: none }
+.small-portion { fill: var(--small); opacity: 0.2 }
+.hatch { fill: var(--marked) }
+
+.labels { fill: var(--ink); stroke: var(--icing); stroke-linejoin: round; paint-order: stroke; text-anchor: middle; font-weight: 600 }
+.labels .helping { font-size: 0.75em; font-weight: 400 }
+.labels .off { fill: #9a3c00; stroke: #fff4e0; font-weight: 700 }
+
+.legend { display: flex; flex-wrap: wrap; justify-content: center; gap: 0.25rem 1.1rem; margin: 0; padding: 0; list-style: none; font-size: 0.85rem; color: var(--muted-foreground) }
+.legend li { display: flex; align-items: center; gap: 0.4rem; margin: 0 }
+.key { display: grid; place-items: center; width: 1.2rem; height: 1.2rem; border: 1px solid #8886; border-radius: 3px; font-size: 0.7rem }
+.cut-key { height: 0; border: 0; border-top: 2px dashed; border-radius: 0 }
+.small-key { background: color-mix(in srgb, var(--small) 30%, transparent) }
+.marked-key { background: repeating-linear-gradient(135deg, var(--marked) 0 2px, #fbdcb4 2px 6px) }
+
+/* The verdict */
+
+.verdict { --tone: var(--success); display: grid; gap: 0.6rem; padding: 1rem; border-radius: var(--radius); background: color-mix(in srgb, var(--tone) 10%, transparent) }
+.verdict.flawed { --tone: var(--warning) }
+.verdict.stopped { --tone: var(--destructive) }
+.verdict h2 { display: flex; align-items: center; gap: 0.5rem; margin: 0 0 0.35rem; color: var(--tone); font-size: 1.3rem }
+.verdict p, .verdict ul { margin: 0 }
+.verdict ul { padding-left: 1.1rem; font-size: 0.93rem }

@@ -1,6 +1,7 @@
 // A planner for the top of a cake, which lays out the knife cuts along with the decorations.
 import icons { Icon }
 import ./views/stage { Stage }
+import ./views/verdict { Verdict }
 
 view Page() {
   <div class="app">
@@ -9,6 +10,7 @@ view Page() {
     </header>
     <main class="workbench">
       <div class="bench"><Stage/></div>
+      <aside class="panel results"><Verdict/></aside>
     </main>
   </div>
 }

@@ -11,14 +11,14 @@ pub fn birthday() -> Design {
     decorations: [
       lettering(Message { text: "Happy Birthday", size: 26, bend: 40 }, :pink, 0, -26),
       lettering(Message { text: "Mia", size: 40 }, :lilac, 0, 22),
-      for_child("Mia", :rose, :red, 0, -120),
-      for_child("Noah", :daisy, :white, 85, -85),
-      for_child("Ava", :rose, :pink, 120, 0),
-      for_child("Leo", :blossom, :blue, 85, 85),
-      for_child("Zara", :rose, :peach, 0, 120),
-      for_child("Omar", :daisy, :white, -85, 85),
-      for_child("Ivy", :rose, :pink, -120, 0),
-      for_child("Finn", :blossom, :lilac, -85, -85),
+      for_child("Mia", :rose, :red, 0, -124),
+      for_child("Noah", :daisy, :white, 88, -88),
+      for_child("Ava", :rose, :pink, 124, 0),
+      for_child("Leo", :blossom, :blue, 88, 88),
+      for_child("Zara", :rose, :peach, 0, 124),
+      for_child("Omar", :daisy, :white, -88, 88),
+      for_child("Ivy", :rose, :pink, -124, 0),
+      for_child("Finn", :blossom, :lilac, -88, -88),
     ],
   }
 }

@@ -39,6 +39,12 @@ pub fn Polygon.area(self) -> F64 {
   doubled / 2.0
 }
 
+pub fn Polygon.centroid(self) -> Point {
+  var sum = middle
+  for i, corner in @corners { sum += (corner + @after(i)) * corner.cross(@after(i)) }
+  sum / (6.0 * @area())
+}
+
 pub fn Polygon.perimeter(self) -> F64 {
   var length = 0.0
   for i, corner in @corners { length += corner.distance_to(@after(i)) }

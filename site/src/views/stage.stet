@@ -1,5 +1,6 @@
 // The cake on the workbench.
 import ../studio
+import ./cuts { Cuts, Labels, Legend, Portions }
 import ./picture { DecorationArt, IcedCake }
 
 pub view Stage() {
@@ -12,10 +13,13 @@ pub view Stage() {
     <svg
       viewBox="{-@width / 2.0} {-@depth / 2.0} {@width} {@depth}"
       style.--aspect={@width / @depth}
+      style.--ink={studio.design.icing.ink}
+      style.--icing={studio.design.icing.top}
       role="group"
       aria-label="The top of the cake"
     >
       <IcedCake cake={@cake} icing={studio.design.icing} board={@board}/>
+      if studio.outcome is :planned(plan) { <Portions plan={plan}/> }
       for id, decoration in studio.design.decorations key id {
         <g
           class="decoration"
@@ -25,6 +29,11 @@ pub view Stage() {
           <DecorationArt decoration={decoration}/>
         </g>
       }
+      if studio.outcome is :planned(plan) {
+        <Cuts plan={plan}/>
+        <Labels plan={plan} decorations={studio.design.decorations}/>
+      }
     </svg>
+    if studio.outcome is :planned(plan) { <Legend plan={plan}/> }
   </div>
 }

@@ -1,0 +1,45 @@
+// What the page's tests share. Lengths are millimeters.
+import test_tabs { BrowserTab, css }
+
+// The ends of each cut that's drawn within `picture`, as x1, y1, x2 and y2.
+pub fn drawn_cuts(tab: BrowserTab, picture: Str = ".stage") -> List<[F64; 4]> {
+  List.filled_by(tab.count(css("{picture} line.cut")), i => {
+    line = css("{picture} line.cut:nth-of-type({i + 1})")
+    [
+      number(tab, line, "x1"),
+      number(tab, line, "y1"),
+      number(tab, line, "x2"),
+      number(tab, line, "y2"),
+    ]
+  })
+}
+
+pub fn number(tab: BrowserTab, target: Str, attribute: Str) -> F64 {
+  tab.attribute(target, attribute)?.to_float() else panic("{target} has no {attribute}")
+}
+
+// Where a decoration is drawn.
+pub fn place_of(tab: BrowserTab, name: Str) -> (Int, Int) {
+  transform =
+    tab.attribute(css(".decoration[aria-label='{name}']"), "transform") else panic("no {name}")
+  [x, y] =
+    transform.replace("translate(", "").replace(")", "").split(' ').list() else panic("{transform}")
+  (x.to_int() else panic("{x}"), y.to_int() else panic("{y}"))
+}
+
+// How near the drawn cuts come to the center of a decoration.
+pub fn distance_to_cuts(tab: BrowserTab, name: Str) -> F64 {
+  (x, y) = place_of(tab, name)
+  var nearest = F64.infinity()
+  for [x1, y1, x2, y2] in drawn_cuts(tab) {
+    for step in 0..=1000 {
+      along = F64(step) / 1000.0
+      nearest =
+        min(nearest, (x1 + (x2 - x1) * along - F64(x)).hypot(y1 + (y2 - y1) * along - F64(y)))
+    }
+  }
+
+  nearest
+}
+
+pub fn headline(tab: BrowserTab) -> Text { tab.texts(css(".verdict h2")).join("") }

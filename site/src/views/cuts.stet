@@ -1,0 +1,81 @@
+// A plan, as it's drawn over the cake.
+import ../rules/decoration { Decoration }
+import ../rules/geometry { Polygon }
+import ../rules/job { point_of }
+import ../rules/labels { discs_over, label_spot }
+import ../rules/plan { Plan }
+import ../wording { signed_percent }
+
+// Small portions are tinted, and marked ones are hatched, which shows without color too.
+pub view Portions(plan: Plan) {
+  <pattern
+    id="hatch"
+    class="hatch"
+    width="4"
+    height="4"
+    patternUnits="userSpaceOnUse"
+    patternTransform="rotate(45)"
+  >
+    <rect width="4" height="4" opacity=".25"/>
+    <rect width="1" height="4" opacity=".7"/>
+  </pattern>
+  for i, portion in plan.portions key i {
+    if portion.is_marked {
+      <polygon class="marked" points={points_of(portion.outline)} fill="url(#hatch)"/>
+    } else if portion.helping == :small and plan.job.order.large > 0 {
+      <polygon class="small-portion" points={points_of(portion.outline)}/>
+    }
+  }
+}
+
+fn points_of(outline: Polygon) -> Text {
+  outline.corners.map(corner => "{corner.x.to_fixed(1)},{corner.y.to_fixed(1)}").join(" ")
+}
+
+pub view Cuts(plan: Plan) {
+  for i, stroke in plan.strokes key i {
+    (from, to) = (point_of(stroke.cut.from), point_of(stroke.cut.to))
+    <line class="cut" class.main={stroke.is_main} x1={from.x} y1={from.y} x2={to.x} y2={to.y}/>
+  }
+}
+
+// Each portion's number and size, and how far out it is if it's marked.
+pub view Labels(plan: Plan, decorations: List<Decoration>) {
+  live discs = discs_over(decorations)
+  live longest = F64(max(plan.job.cake.width(), plan.job.cake.depth()))
+  live size =
+    min(@longest / 46.0, (F64(plan.job.cake.area()) / F64(plan.portions.size)).sqrt() / 4.5)
+
+  <g class="labels" font-size={@size} stroke-width={@size / 4.0}>
+    for i, portion in plan.portions key i {
+      spot = label_spot(portion.outline, @discs, @size * if portion.is_marked { 1.7 } else { 1.3 })
+      <text
+        class="label"
+        x={spot.x}
+        y={spot.y}
+        dy={if portion.is_marked { "-.2em" } else { ".35em" }}
+      >
+        "{i + 1}"
+        <tspan class="helping">
+          if portion.helping == :small { " S" } else { " L" }
+        </tspan>
+      </text>
+      if portion.is_marked {
+        <text class="off" x={spot.x} y={spot.y} dy=".95em">
+          {signed_percent(portion.percent_off)}
+        </text>
+      }
+    }
+  </g>
+}
+
+pub view Legend(plan: Plan) {
+  <ul class="legend">
+    <li><span class="key cut-key"></span>"Cut"</li>
+    if plan.job.order.small > 0 {
+      <li><span class="key" class.small-key={plan.job.order.large > 0}>"S"</span>"Small"</li>
+    }
+    if plan.job.order.large > 0 { <li><span class="key">"L"</span>"Large"</li> }
+    <li><span class="key marked-key"></span>"More than {plan.job.order.margin}% off"</li>
+  </ul>
+}

@@ -1,0 +1,71 @@
+// What the page says about a plan.
+import ./rules/design { Design }
+import ./rules/job { Solid }
+import ./rules/order { Order }
+import ./rules/plan { Plan }
+import ./search/planner { Outcome }
+
+pub fn signed_percent(percent: Int) -> Text {
+  if percent > 0 { "+{percent}%" } else if percent < 0 { "−{-percent}%" } else { "0%" }
+}
+
+// Such as "8 small and 22 large".
+pub fn helpings(order: Order) -> Text {
+  if order.large == 0 { return "{order.small} small" }
+  if order.small == 0 { return "{order.large} large" }
+  "{order.small} small and {order.large} large"
+}
+
+pub fn headline(outcome: Outcome, order: Order) -> Text {
+  portions = order.total().with_noun("portion", "portions")
+  match outcome {
+    :planned(plan) if plan.marked_count() > 0 => "{portions}, {plan.marked_count()} marked"
+    :planned(plan) if plan.fault_count() > 0 =>
+      "{order.total().with_noun("fair portion", "fair portions")}, but…"
+    :planned(_) => order.total().with_noun("fair portion", "fair portions")
+    :nothing_ordered => "No portions yet"
+    :too_small | :blocked => "Can’t cut {portions}"
+  }
+}
+
+pub fn explanation(outcome: Outcome, order: Order) -> Text {
+  match outcome {
+    :planned(plan) => {
+      fairness = if plan.marked_count() == 0 {
+        ", each within {order.margin}% of its size"
+      } else {
+        ""
+      }
+
+      solids = if plan.job.solids.is_empty() { "" } else { " Every solid decoration stays whole." }
+      "{helpings(order)}{fairness}.{solids}"
+    }
+    :nothing_ordered => "Say how many small and large portions the order is for."
+    :too_small => "Portions would be under 5 cm², which is too small to serve. Choose a larger cake, or fewer portions."
+    :blocked =>
+      "No straight cuts were found that give {helpings(order)} and miss every solid decoration."
+  }
+}
+
+// A sentence for each marked portion, and for each guest who won't get what was promised.
+pub fn faults(plan: Plan, design: Design) -> List<Text> {
+  var sentences = List<Text>()
+  for i, portion in plan.portions {
+    if not portion.is_marked { continue }
+    way = if portion.percent_off > 0 { "large" } else { "small" }
+    sentences.push("Portion {i + 1} is {portion.percent_off.abs()}% too {way}.")
+  }
+
+  sentences + plan.broken_promises().map(solid => broken_promise(plan, solid, design))
+}
+
+fn broken_promise(plan: Plan, solid: Solid, design: Design) -> Text {
+  name = design.name_of(solid.id)
+  index = plan.portion_under(solid) else return "{name} is off the cake."
+  helping = plan.portions[index].helping
+  if solid.promised == helping {
+    return "{name} shares portion {index + 1} with another guest’s."
+  }
+
+  "{name} is on portion {index + 1}, which is {helping.name}."
+}
