@@ -31,9 +31,9 @@
 
 /* The workbench */
 
-.workbench { flex: 1; display: grid; grid-template-columns: 1fr 21rem }
+.workbench { flex: 1; display: grid; grid-template-columns: 19rem 1fr 21rem }
 .panel { display: flex; flex-direction: column; gap: 1.25rem; padding: 1.25rem }
-.panel h2 { font-size: 1.15rem }
+.panel h2 { margin: 0; font-family: var(--font-heading); font-size: 1.25rem }
 .bench { display: flex; flex-direction: column; gap: 1rem; min-width: 0; padding: 1rem 1.5rem; background: var(--bench) }
 .stage { flex: 1; display: grid; place-items: center; align-content: center; gap: 0.75rem }
 
@@ -88,3 +88,20 @@
 .verdict h2 { display: flex; align-items: center; gap: 0.5rem; margin: 0 0 0.35rem; color: var(--tone); font-size: 1.3rem }
 .verdict p, .verdict ul { margin: 0 }
 .verdict ul { padding-left: 1.1rem; font-size: 0.93rem }
+
+/* The forms */
+
+.panel section:not(.verdict) { display: grid; gap: 0.8rem; padding-top: 1rem; border-top: 1px solid var(--border) }
+.panel section > header { display: flex; align-items: center; justify-content: space-between; gap: 0.5rem }
+.panel section > .segmented, .field > .segmented { display: flex; width: 100% }
+.panel .segmented > button { flex: 1 1 auto }
+.pair { display: grid; grid-template-columns: 1fr 1fr; gap: 0.8rem }
+.pair :is(label, input, select) { min-width: 0; width: 100% }
+.field { display: grid; gap: 0.35rem }
+.field > span, .swatches > span { font-weight: 500 }
+
+.swatches { display: flex; flex-wrap: wrap; align-items: center; gap: 0.4rem }
+.swatches > span { margin-right: auto }
+.swatch { width: 1.7rem; height: 1.7rem; min-height: 0; border: 1px solid #8887; border-radius: 50% }
+.swatch[aria-pressed=true] { box-shadow: 0 0 0 2px var(--background), 0 0 0 4px var(--primary) }
+.intended { color: var(--muted-foreground); font-size: 0.85rem }

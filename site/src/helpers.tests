@@ -1,5 +1,34 @@
 // What the page's tests share. Lengths are millimeters.
-import test_tabs { BrowserTab, css }
+import json
+import test_tabs { BrowserTab, css, open_tab }
+import ./rules/decoration { Decoration, Topping }
+import ./rules/design { Design }
+import ./rules/order { Helping, Order }
+
+// A bare cake of 300 by 200 mm, in six portions that are 100 mm square.
+pub const sheet = Design { cake: :rectangle(300, 200), order: Order { small: 6, large: 0 } }
+
+pub fn rose(x: Int, y: Int, size: Int = 30, guest: Text = "") -> Decoration {
+  promised = if guest.is_empty() { none } else { some(Helping.small) }
+  Decoration { item: :topping(Topping { kind: :rose, size, promised, guest }), color: :pink, x, y }
+}
+
+pub fn open_with(design: Design) -> BrowserTab {
+  tab = open_tab("/")
+  tab.store(:local, "design", json.encode(design))
+  tab.reload()
+  tab
+}
+
+pub fn enter(tab: BrowserTab, field: Str, text: Str) {
+  tab.type(field, text)
+  tab.press("enter")
+}
+
+// What's shown, with ordinary spaces in place of those that don't break.
+pub fn texts(tab: BrowserTab, selector: Str) -> List<Text> {
+  tab.texts(css(selector)).map(text => text.replace("\u{a0}", " "))
+}
 
 // The ends of each cut that's drawn within `picture`, as x1, y1, x2 and y2.
 pub fn drawn_cuts(tab: BrowserTab, picture: Str = ".stage") -> List<[F64; 4]> {

@@ -34,6 +34,21 @@ pub fn Cake.area(self) -> Area {
   }
 }
 
+// These two change the shape, and keep the area to the nearest centimeter each way.
+pub fn Cake.as_round(self) -> Cake {
+  if self is :round(_) { self } else { :round(nearest_side((F64(@area()) * 4.0 / pi).sqrt())) }
+}
+
+pub fn Cake.as_rectangle(self) -> Cake {
+  if self is not :round(_) { return self }
+  depth = (F64(@area()) * 0.75).sqrt()
+  :rectangle(nearest_side(depth / 0.75), nearest_side(depth))
+}
+
+fn nearest_side(length: F64) -> Side {
+  ((length / 10.0).round() * 10.0).to_int_clamped(min_side, max_side)
+}
+
 // A round cake is a polygon of the same area. With 360 sides, that's within 0.01 mm of the circle.
 pub fn Cake.outline(self, sides: Int = 360) -> Polygon {
   (right, front) = (F64(@width()) / 2.0, F64(@depth()) / 2.0)

@@ -25,7 +25,7 @@ pub type Bend = Int where -180 <= it <= 180
 pub type Offset = Int where -400 <= it <= 400
 
 pub const max_letters = 40
-pub type Words = Text where it.char_count() <= max_letters
+pub type Words = Text where it.char_count() <= max_letters, "Use up to 40 letters."
 
 pub table Kind | label: Str    | size: Diameter | color: Color | is_solid: Bool {
   rose         | "Rose"        | 28             | :pink        | true

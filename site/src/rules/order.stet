@@ -5,7 +5,7 @@ pub const max_margin = 30
 pub type Count = Int where 0 <= it <= max_count, "Give a whole number from 0 to 100."
 
 // How far a portion may be from its intended size, in percent.
-pub type Margin = Int where 1 <= it <= max_margin
+pub type Margin = Int where 1 <= it <= max_margin, "Give a whole number from 1 to 30."
 
 // An area of the cake's top, in square millimeters.
 pub type Area = Int where 0 <= it <= 1_000_000

@@ -1,0 +1,44 @@
+// Lengths are kept in millimeters, and shown in whichever unit the bakery uses.
+import json { Json }
+
+pub table Unit | symbol: Str | millimeters: F64 {
+  centimeters  | "cm"        | 10.0
+  inches       | "in"        | 25.4
+}
+
+pub Unit is Json
+
+// A length as it's shown in a field.
+pub fn Unit.amount(self, millimeters: Int) -> F64 { (F64(millimeters) / @millimeters).round_to(1) }
+
+pub fn Unit.to_millimeters(self, amount: F64) -> Int? { (amount * @millimeters).round().to_int() }
+
+// A length as it's read off a ruler, which has tenths of a centimeter or sixteenths of an inch.
+pub fn Unit.reading(self, millimeters: F64) -> Text {
+  if self == :centimeters { return (millimeters / 10.0).to_fixed(1) }
+  var parts = (millimeters * 16.0 / 25.4).round().to_int_clamped(), per_inch = 16
+  while per_inch > 1 and parts % 2 == 0 { (parts, per_inch) = (parts / 2, per_inch / 2) }
+  if per_inch == 1 { return "{parts}" }
+  fraction = "{parts % per_inch}/{per_inch}"
+  if parts < per_inch { fraction } else { "{parts / per_inch}\u{a0}{fraction}" }
+}
+
+pub fn Unit.length(self, millimeters: F64) -> Text { "{@reading(millimeters)}\u{a0}{@symbol}" }
+
+pub fn Unit.area(self, square_millimeters: F64) -> Text {
+  "{(square_millimeters / (@millimeters * @millimeters)).to_fixed(1)}\u{a0}{@symbol}²"
+}
+
+test "inches are read in halves, quarters, eighths and sixteenths" {
+  readings = [0.0, 1.6, 12.7, 25.4, 34.9, 203.0].map(length => Unit.inches.reading(length))
+  expect readings == ["0", "1/16", "1/2", "1", "1\u{a0}3/8", "8"]
+}
+
+test "a size that's typed is shown as it was typed" {
+  for unit in Unit.all {
+    for tenths in 40..=800 {
+      typed = F64(tenths) / 10.0
+      expect unit.amount(unit.to_millimeters(typed) else panic("too large")) == typed
+    }
+  }
+}
