@@ -29,6 +29,8 @@
 .top-bar h1 { margin: 0; display: flex; align-items: center; gap: 0.5rem; font-size: 1.3rem }
 .top-bar h1 svg { color: var(--primary-text) }
 
+.tools { display: flex; align-items: center; gap: 0.25rem; margin-left: auto }
+
 /* The workbench */
 
 .workbench { flex: 1; display: grid; grid-template-columns: 19rem 1fr 21rem }
@@ -41,6 +43,7 @@
   width: min(100%, max(100dvh - 14.5rem, 20rem) * var(--aspect));
   overflow: visible;
   user-select: none;
+  touch-action: none;
 }
 
 /* The cake, whose lengths are millimeters */
@@ -59,7 +62,14 @@
   white-space: pre;
 }
 
-.stage .decoration { filter: drop-shadow(0 0.6px 0.6px #3a201466) }
+.stage .art { filter: drop-shadow(0 0.6px 0.6px #3a201466) }
+
+.decoration { cursor: grab; outline: none }
+.dragging, .dragging .decoration { cursor: grabbing }
+.halo { fill: #e0447f; opacity: 0 }
+.halo.curved { fill: none; stroke: #e0447f; stroke-linecap: round }
+.decoration:hover .halo { opacity: 0.15 }
+.decoration:is([aria-pressed=true], :focus-visible) .halo { opacity: 0.32 }
 
 /* The plan */
 

@@ -72,3 +72,12 @@ pub fn distance_to_cuts(tab: BrowserTab, name: Str) -> F64 {
 }
 
 pub fn headline(tab: BrowserTab) -> Text { tab.texts(css(".verdict h2")).join("") }
+
+pub const stage = css(".stage > svg")
+
+// Presses at one point of the cake and moves to another, without letting go.
+pub fn pull(tab: BrowserTab, from: (Int, Int), to: (Int, Int)) {
+  tab.point_at(stage, F64(from.0), F64(from.1))
+  tab.pointer_down()
+  tab.point_at(stage, F64(to.0), F64(to.1))
+}

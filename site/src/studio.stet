@@ -1,35 +1,120 @@
 // The design that's being worked on, and its plan. Every change to it goes through this file, which
-// lays out the cuts again and saves the result in the browser.
+// lays out the cuts again, adds a step to the history and saves the result in the browser.
 import storage
+import extra/undo
 import ./examples
 import ./rules/design { Design }
+import ./rules/geometry { Point }
 import ./rules/units { Unit }
-import ./search/planner { plan_for, restore }
+import ./search/planner { Outcome, plan_for, restore }
+import ./search/search { Effort }
 
-live saved = storage.slot("design", examples.birthday())
+live saved = storage.slot("design", examples.birthday(), on.outside_change: start_afresh())
 live saved_unit = storage.slot("unit", Unit.centimeters)
 
-pub live design = @saved.value
+var history = undo.History<Design>.new(max_steps: 200)
+
+// Changes in a row with the same name, such as the letters of a word, are one step to undo.
+var burst: Text? = none
+
+// A drag isn't saved until it ends. `grip` is from the pointer to the decoration's center.
+data Drag { id: Size, grip: Point, design: Design, outcome: Outcome }
+var drag: Drag? = none
+
+// The index of the decoration that's being worked on.
+pub var selected: Size? = none
+
+pub live design = @drag?.design else @saved.value
 pub live unit = @saved_unit.value
+pub live is_dragging = @drag is not none
+pub live can_undo = @history.can_undo()
+pub live can_redo = @history.can_redo()
 
 // These are apart so that a change of color or of name doesn't work the plan out again.
-live job = @design.job()
-live layout = @design.layout
-pub live outcome = restore(@job, @layout)
+live saved_job = @saved.value.job()
+live saved_layout = @saved.value.layout
+live saved_outcome = restore(@saved_job, @saved_layout)
+pub live outcome = @drag?.outcome else @saved_outcome
 
 pub fn set_unit(chosen: Unit) { @saved_unit.set(chosen) }
 
-pub fn change(make_change: fn(edit Design)) {
+pub fn select(id: Size?) {
+  if id != @selected { @burst = none }
+  @selected = id
+}
+
+// A change that's one of many, as from a slider, can ask for less effort.
+pub fn change(make_change: fn(edit Design), name: Text? = none, effort: Effort = :full) {
   var next = copy @design
   make_change(edit next)
-  if next == @design { return }
   previous = @outcome.plan()?.layout else next.layout
-  planned = if next.job() == @job {
-    none
-  } else {
-    plan_for(next.job(), previous: previous).plan()?.layout
+  if next.job() != @saved_job {
+    next.layout =
+      plan_for(next.job(), previous: previous, effort: effort).plan()?.layout else previous
   }
 
-  next.layout = planned else previous
+  @drag = none
+  if next == @saved.value { return }
+  if name is none or name != @burst { @history.record(@saved.value) }
+  @burst = name
   @saved.set(next)
+}
+
+// Ends a burst of changes, and searches properly in case they were hurried.
+pub fn settle() {
+  if @burst is none { return }
+  @burst = none
+  plan = plan_for(@saved_job, previous: @saved_layout).plan() else return
+  @saved.set(Design { ..@saved.value, layout: plan.layout })
+}
+
+pub fn undo() { travel(is_back: true) }
+pub fn redo() { travel(is_back: false) }
+
+fn travel(is_back: Bool = true) {
+  var reached = copy @saved.value
+  has_moved = if is_back { @history.undo(edit reached) } else { @history.redo(edit reached) }
+  (@drag, @burst) = (none, none)
+  if not has_moved { return }
+
+  // With one more or fewer, the index may now be another decoration's.
+  if reached.decorations.size != @saved.value.decorations.size { @selected = none }
+  @saved.set(reached)
+}
+
+// Another tab has changed the design, so Undo here would erase its work.
+fn start_afresh() {
+  @history.clear()
+  (@drag, @burst, @selected) = (none, none, none)
+}
+
+pub fn begin_drag(id: Size, pointer: Point) {
+  select(id)
+  grip = @design.decorations[id].center() - pointer
+  @drag = Drag { id, grip, design: @design, outcome: @outcome }
+}
+
+pub fn drag_to(pointer: Point) {
+  if edit @drag is some(held) {
+    before = held.design.job()
+    held.design.decorations[held.id].place(pointer + held.grip, held.design.cake)
+    job = held.design.job()
+    if job != before {
+      previous = held.outcome.plan()?.layout else held.design.layout
+      held.outcome = plan_for(job, previous: previous, effort: :quick)
+    }
+  }
+}
+
+pub fn end_drag() {
+  if @drag is not none {
+    change(_ => {})
+  }
+}
+
+pub fn cancel_drag() { @drag = none }
+
+pub fn nudge(id: Size, step: Point) {
+  target = @design.decorations[id].center() + step
+  change(it => it.decorations[id].place(target, it.cake), name: "nudge", effort: :quick)
 }

@@ -16,7 +16,7 @@ pub view OrderForm() {
       placeholder="Who is it for?"
       maxlength={max_letters}
       value={studio.design.title}
-      on.input={studio.change(it => it.title = value)}
+      on.input={studio.change(it => it.title = value, name: "title")}
     />
   </label>
   <CakeFields/>

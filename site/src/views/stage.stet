@@ -1,33 +1,52 @@
-// The cake on the workbench.
+// The cake on the workbench, where decorations are dragged about and the cuts follow.
+import ../rules/decoration { Decoration }
+import ../rules/geometry { Point }
 import ../studio
 import ./cuts { Cuts, Labels, Legend, Portions }
-import ./picture { DecorationArt, IcedCake }
+import ./picture { DecorationArt, IcedCake, Outline, spine_path }
 
 pub view Stage() {
+  // The decoration that a press has come through, on its way up to the picture.
+  var pressed: Size? = none
+
+  // The pointer that's dragging. A second finger is ignored.
+  var pointer_id = 0
+
   live cake = studio.design.cake
   live board = 6.0 + F64(max(@cake.width(), @cake.depth())) / 30.0
   live width = F64(@cake.width()) + 2.0 * @board
   live depth = F64(@cake.depth()) + 2.0 * @board
 
+  fn on_cake(event: PointerEvent) -> Point {
+    Point { x: (event.x / event.width - 0.5) * @width, y: (event.y / event.height - 0.5) * @depth }
+  }
+
+  fn press(event: PointerEvent) {
+    target = @pressed.take()
+    if event.button != 0 or studio.is_dragging { return }
+    id = target else return studio.select(none)
+    @pointer_id = event.id
+    studio.begin_drag(id, on_cake(event))
+  }
+
   <div class="stage">
     <svg
       viewBox="{-@width / 2.0} {-@depth / 2.0} {@width} {@depth}"
+      class.dragging={studio.is_dragging}
       style.--aspect={@width / @depth}
       style.--ink={studio.design.icing.ink}
       style.--icing={studio.design.icing.top}
       role="group"
       aria-label="The top of the cake"
+      on.pointerdown={press(event)}
+      on.pointermove={if event.id == @pointer_id { studio.drag_to(on_cake(event)) }}
+      on.pointerup={if event.id == @pointer_id { studio.end_drag() }}
+      on.pointercancel={if event.id == @pointer_id { studio.cancel_drag() }}
     >
       <IcedCake cake={@cake} icing={studio.design.icing} board={@board}/>
       if studio.outcome is :planned(plan) { <Portions plan={plan}/> }
       for id, decoration in studio.design.decorations key id {
-        <g
-          class="decoration"
-          transform="translate({decoration.x} {decoration.y})"
-          aria-label={studio.design.name_of(id)}
-        >
-          <DecorationArt decoration={decoration}/>
-        </g>
+        <Movable id={id} decoration={decoration} on.press={@pressed = id}/>
       }
       if studio.outcome is :planned(plan) {
         <Cuts plan={plan}/>
@@ -36,4 +55,42 @@ pub view Stage() {
     </svg>
     if studio.outcome is :planned(plan) { <Legend plan={plan}/> }
   </div>
+}
+
+view Movable(id: Size, decoration: Decoration, on.press) {
+  fn nudge(event: KeyEvent) {
+    step = arrow_step(event.key) else return
+    event.prevent_default()
+    studio.select(id)
+    studio.nudge(id, step * if event.shift { 10.0 } else { 1.0 })
+  }
+
+  <g
+    id="decoration-{id}"
+    class="decoration"
+    transform="translate({decoration.x} {decoration.y})"
+    tabindex="0"
+    role="button"
+    aria-label={studio.design.name_of(id)}
+    aria-pressed={studio.selected == id}
+    on.pointerdown={on.press()}
+    on.focus={studio.select(id)}
+    on.keydown={nudge(event)}
+    on.keyup={if arrow_step(event.key) is not none { studio.settle() }}
+  >
+    if decoration.item is :message(message) and message.radius() is not none {
+      <path class="halo curved" d={spine_path(message)} stroke-width={1.4 * F64(message.size)}/>
+    } else {
+      <Outline decoration={decoration} grow={2.0} class="halo"/>
+    }
+    <g class="art"><DecorationArt decoration={decoration}/></g>
+  </g>
+}
+
+table arrow_step(key: Str) -> Point? {
+  "ArrowLeft"  => Point { x: -1.0, y: 0.0 }
+  "ArrowRight" => Point { x: 1.0, y: 0.0 }
+  "ArrowUp"    => Point { x: 0.0, y: -1.0 }
+  "ArrowDown"  => Point { x: 0.0, y: 1.0 }
+  else         => none
 }

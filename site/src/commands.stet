@@ -1,0 +1,19 @@
+// What the keyboard's shortcuts do.
+import widgets/shortcuts { Command }
+import ./studio
+
+pub type Action = undo | redo | let_go
+
+pub live commands = [
+  Command { id: Action.undo, label: "Undo", keys: "mod+z" },
+  Command { id: Action.redo, label: "Redo", keys: "mod+shift+z" },
+  Command { id: Action.let_go, label: "Cancel a drag, or select nothing", keys: "escape" },
+]
+
+pub fn run(action: Action) {
+  match action {
+    :undo => studio.undo()
+    :redo => studio.redo()
+    :let_go => if studio.is_dragging { studio.cancel_drag() } else { studio.select(none) }
+  }
+}
