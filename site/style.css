@@ -35,7 +35,7 @@
 
 .workbench { flex: 1; display: grid; grid-template-columns: 19rem 1fr 21rem }
 .panel { display: flex; flex-direction: column; gap: 1.25rem; padding: 1.25rem }
-.panel h2 { margin: 0; font-family: var(--font-heading); font-size: 1.25rem }
+:is(.panel, .inspector) h2 { margin: 0; font-family: var(--font-heading); font-size: 1.25rem }
 .bench { display: flex; flex-direction: column; gap: 1rem; min-width: 0; padding: 1rem 1.5rem; background: var(--bench) }
 .stage { flex: 1; display: grid; place-items: center; align-content: center; gap: 0.75rem }
 
@@ -102,7 +102,7 @@
 /* The forms */
 
 .panel section:not(.verdict) { display: grid; gap: 0.8rem; padding-top: 1rem; border-top: 1px solid var(--border) }
-.panel section > header { display: flex; align-items: center; justify-content: space-between; gap: 0.5rem }
+.panel section > header, .inspector > header { display: flex; align-items: center; justify-content: space-between; gap: 0.5rem }
 .panel section > .segmented, .field > .segmented { display: flex; width: 100% }
 .panel .segmented > button { flex: 1 1 auto }
 .pair { display: grid; grid-template-columns: 1fr 1fr; gap: 0.8rem }
@@ -115,3 +115,33 @@
 .swatch { width: 1.7rem; height: 1.7rem; min-height: 0; border: 1px solid #8887; border-radius: 50% }
 .swatch[aria-pressed=true] { box-shadow: 0 0 0 2px var(--background), 0 0 0 4px var(--primary) }
 .intended { color: var(--muted-foreground); font-size: 0.85rem }
+
+/* The tray and the inspector */
+
+.tray { display: flex; gap: 0.15rem; align-self: center; max-width: 100%; overflow-x: auto; padding: 0.35rem; border-radius: 16px; background: var(--card); box-shadow: 0 1px 4px #3a201422 }
+.tray button { display: grid; justify-items: center; gap: 0.2rem; flex: none; min-width: 4.2rem; padding: 0.4rem 0.45rem; border-radius: 12px; font-size: 0.78rem; white-space: nowrap }
+.tray button:hover, .decorations button:is(:hover, [aria-current=true]) { background: var(--secondary) }
+.tray svg:not(.topping-icon) { stroke-width: 1.3 }
+.tray svg { width: 2.1rem; height: 2.1rem }
+
+/* The inspector sits at the bottom, so that its sliders stay put when the verdict grows. */
+.results { display: flex; flex-direction: column; min-height: 0; outline: none }
+.results > .panel { flex: 1 }
+.inspector { display: grid; gap: 0.65rem; padding: 0.75rem 1.25rem 1.25rem; border-top: 1px solid var(--border); background: var(--card); box-shadow: 0 -6px 16px #3a201414 }
+.inspector h2 { overflow-wrap: anywhere }
+.results p { margin: 0 }
+.results p.muted { font-size: 0.9rem }
+.decorations { margin: 0 -0.5rem; padding: 0; list-style: none }
+.decorations li { margin: 0 }
+.decorations button { display: flex; align-items: center; gap: 0.6rem; width: 100%; padding: 0.35rem 0.5rem; border-radius: 8px; text-align: start }
+.decorations svg { flex: none; width: 1.4rem; height: 1.4rem }
+.decorations span { flex: 1; overflow-wrap: anywhere }
+.decorations small { color: var(--muted-foreground); white-space: nowrap }
+.slider > span { display: flex; justify-content: space-between }
+
+/* On a wide screen the workbench fills the window, and its sides scroll. */
+@media screen and (width >= 62rem) {
+  .app:has(.workbench) { height: 100dvh }
+  .workbench { min-height: 0; grid-template-rows: minmax(0, 1fr) }
+  .panel, .bench { overflow-y: auto }
+}

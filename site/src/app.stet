@@ -5,8 +5,11 @@ import widgets/toasts
 import widgets/tooltips
 import ./commands
 import ./studio
+import ./views/decoration_list { DecorationList }
+import ./views/inspector { Inspector }
 import ./views/order_form { OrderForm }
 import ./views/stage { Stage }
+import ./views/tray { Tray }
 import ./views/verdict { Verdict }
 
 view Page() {
@@ -41,8 +44,11 @@ view Page() {
     </header>
     <main class="workbench">
       <aside class="panel order" aria-label="The order"><OrderForm/></aside>
-      <div class="bench"><Stage/></div>
-      <aside class="panel results"><Verdict/></aside>
+      <div class="bench"><Tray/><Stage/></div>
+      <aside class="results" aria-label="The plan" tabindex="-1">
+        <div class="panel"><Verdict/><DecorationList/></div>
+        <Inspector/>
+      </aside>
     </main>
     <toasts.ToastList/>
     <tooltips.Tooltips/>

@@ -1,12 +1,16 @@
 // What the keyboard's shortcuts do.
 import widgets/shortcuts { Command }
+import ./decorating
 import ./studio
 
-pub type Action = undo | redo | let_go
+pub type Action = undo | redo | duplicate | remove | let_go
 
 pub live commands = [
   Command { id: Action.undo, label: "Undo", keys: "mod+z" },
   Command { id: Action.redo, label: "Redo", keys: "mod+shift+z" },
+  Command { id: Action.duplicate, label: "Duplicate the decoration", keys: "d" },
+  Command { id: Action.remove, label: "Remove the decoration", keys: "delete" },
+  Command { id: Action.remove, label: "Remove the decoration", keys: "backspace" },
   Command { id: Action.let_go, label: "Cancel a drag, or select nothing", keys: "escape" },
 ]
 
@@ -14,6 +18,8 @@ pub fn run(action: Action) {
   match action {
     :undo => studio.undo()
     :redo => studio.redo()
+    :duplicate => decorating.duplicate_selected()
+    :remove => decorating.remove_selected()
     :let_go => if studio.is_dragging { studio.cancel_drag() } else { studio.select(none) }
   }
 }

@@ -34,6 +34,16 @@ pub fn Cake.area(self) -> Area {
   }
 }
 
+// The point nearest to `target` that's at least `inset` from the edge.
+pub fn Cake.nearest_within(self, target: Point, inset: F64) -> Point {
+  right = max(0.0, F64(@width()) / 2.0 - inset)
+  front = max(0.0, F64(@depth()) / 2.0 - inset)
+  match self {
+    :round(_) => if target.length() > right { target * (right / target.length()) } else { target }
+    :rectangle(_, _) => Point { x: target.x.clamp(-right, right), y: target.y.clamp(-front, front) }
+  }
+}
+
 // These two change the shape, and keep the area to the nearest centimeter each way.
 pub fn Cake.as_round(self) -> Cake {
   if self is :round(_) { self } else { :round(nearest_side((F64(@area()) * 4.0 / pi).sqrt())) }

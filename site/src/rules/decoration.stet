@@ -1,7 +1,7 @@
 // The things that go on a cake. Lengths are whole millimeters.
 import ./cake { Cake }
 import ./clearance { Footprint, Spot }
-import ./geometry { Point }
+import ./geometry { Point, middle }
 import ./order { Helping }
 
 pub table Color | label: Str | main: Literal | deep: Literal | pale: Literal {
@@ -120,21 +120,24 @@ pub fn Decoration.footprint(self) -> Footprint {
 // Decorations stay this far in from the edge, where the border is piped.
 const border = 4.0
 
-// Puts it as near to `target` as it can go on the cake. The ends of a long message may overhang.
+// Puts it as near to `target` as it can go on the cake. A message that's too long to fit ends up
+// overhanging equally at both ends.
 pub fn Decoration.place(edit self, target: Point, cake: Cake) {
   inset = F64(@footprint().radius + @footprint().half_depth) / 10.0 + border
-  right = max(0.0, F64(cake.width()) / 2.0 - inset)
-  front = max(0.0, F64(cake.depth()) / 2.0 - inset)
-  point = match cake {
-    // The extra millimeter leaves alone a decoration that was rounded to just outside.
-    :round(_) => if target.length() > right + 1.0 {
-      target * (right / target.length())
-    } else {
-      target
-    }
-    :rectangle(_, _) => Point { x: target.x.clamp(-right, right), y: target.y.clamp(-front, front) }
+  points: List<Point> = match @item {
+    :topping(_) => [middle]
+    :message(message) => [-0.5, -0.25, 0.0, 0.25, 0.5].map(along => message.point_at(along))
   }
 
-  @x = point.x.round().to_int_clamped(-400, 400)
-  @y = point.y.round().to_int_clamped(-400, 400)
+  var center = target
+  for _ in 0..30 {
+    // A shift under a millimeter would only undo the rounding from the last time.
+    shifts = points
+      .map(point => cake.nearest_within(center + point, inset) - (center + point))
+      .filter(shift => shift.length() > 0.75)
+    for shift in shifts { center += shift / F64(shifts.size) }
+  }
+
+  @x = center.x.round().to_int_clamped(-400, 400)
+  @y = center.y.round().to_int_clamped(-400, 400)
 }

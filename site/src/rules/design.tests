@@ -45,6 +45,15 @@ test "decorations follow a change of size, and are pulled onto a cake of another
   expect places(design) == [(20, -20), (57, 57)]
 }
 
+// "Hi Mo" is 52 mm long, and its plaque and the border take 18 mm more at each end.
+test "both ends of a message stay on the cake" {
+  var plaque = message(:plaque)
+  plaque.place(Point { x: 150.0, y: 0.0 }, bare.cake)
+  expect (plaque.x, plaque.y) == (106, 0)
+  plaque.place(Point { x: -150.0, y: 0.0 }, :round(100))
+  expect (plaque.x, plaque.y) == (-6, 0)
+}
+
 test "a new decoration goes where there's room, until the cake is full" {
   var design = bare
   for _ in 0..8 { design.add(topping(:daisy)) }

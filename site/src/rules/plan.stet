@@ -72,6 +72,11 @@ pub fn Plan.portion_under(self, solid: Solid) -> Size? {
   @portions.find_where(portion => portion.outline.holds(point_of(solid.footprint.center)))
 }
 
+// The same, by the decoration's id. It's none for one that isn't solid.
+pub fn Plan.portion_with(self, id: Int) -> Size? {
+  @portion_under(try @job.solids.first_where(solid => solid.id == id))
+}
+
 // Whether a decoration is on a portion of the size that its guest was promised, with no other
 // guest's decoration.
 pub fn Plan.keeps_promise(self, solid: Solid) -> Bool {

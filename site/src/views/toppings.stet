@@ -21,6 +21,12 @@ pub view ToppingArt(kind: Kind, color: Color) {
   </g>
 }
 
+pub view ToppingIcon(kind: Kind, color: Color) {
+  <svg class="topping-icon" viewBox="-1 -1 2 2" aria-hidden="true">
+    <ToppingArt kind={kind} color={color}/>
+  </svg>
+}
+
 const rose_petal = "M0 0C.2-.5.7-.62.9-.3Q1 0 .9.3C.7.62.2.5 0 0Z"
 
 view Rose(color: Color) {

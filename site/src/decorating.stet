@@ -1,0 +1,51 @@
+// Adding, changing and removing decorations.
+import widgets/toasts
+import ./rules/decoration { Color, Decoration, Kind, Message, Topping }
+import ./rules/design { max_decorations }
+import ./search/search { Effort }
+import ./studio
+
+pub fn add_topping(kind: Kind) {
+  add(Decoration { item: :topping(Topping { kind, size: kind.size }), color: kind.color })
+}
+
+pub fn add_message() {
+  color = if studio.design.icing == :chocolate { Color.white } else { Color.brown }
+  add(Decoration { item: :message(Message { text: "With love" }), color })
+}
+
+// The copy is for another guest, so it has no name yet.
+pub fn duplicate_selected() {
+  var twin = copy studio.design.decorations[studio.selected else return]
+  if edit twin.item is :topping(topping) { topping.guest = "" }
+  add(twin)
+}
+
+fn add(decoration: Decoration) {
+  if studio.design.is_full() {
+    return toasts.show("A cake can have up to {max_decorations} decorations.", kind: :warning)
+  }
+
+  studio.change(it => it.add(decoration))
+  studio.select(studio.design.decorations.size - 1)
+}
+
+pub fn remove_selected() {
+  id = studio.selected else return
+  studio.select(none)
+  studio.change(it => _ = it.decorations.remove(id))
+}
+
+// It's placed again afterward, since a larger one may no longer fit where it was.
+pub fn revise(
+  id: Size,
+  make_change: fn(edit Decoration),
+  name: Text? = none,
+  effort: Effort = :full,
+) {
+  studio.change(design => {
+    edit decoration = design.decorations[id]
+    make_change(edit decoration)
+    decoration.place(decoration.center(), design.cake)
+  }, name: name, effort: effort)
+}

@@ -1,0 +1,147 @@
+// The settings of the selected decoration.
+import icons { Icon }
+import ../decorating { revise }
+import ../rules/decoration { Color, Decoration, Item, Message, Mount, Topping, max_letters }
+import ../rules/order { Helping }
+import ../studio
+
+pub view Inspector() {
+  if studio.selected is some(id) {
+    <section class="inspector" aria-label="The selected decoration">
+      <Settings key={id} id={id} decoration={studio.design.decorations[id]}/>
+    </section>
+  }
+}
+
+view Settings(id: Size, decoration: Decoration) {
+  <header>
+    <h2>{studio.design.name_of(id)}</h2>
+    <button class="ghost icon" aria-label="Done" data-tip="Done" on.click={studio.select(none)}>
+      <Icon name={icons.x}/>
+    </button>
+  </header>
+  match decoration.item {
+    :topping(topping) => <ToppingFields id={id} topping={topping}/>
+    :message(message) => <MessageFields id={id} message={message}/>
+  }
+  <div class="swatches" role="group" aria-label="Color">
+    for color in Color.all {
+      <button
+        class="plain swatch"
+        style.background-color={color.main}
+        aria-label={color.label}
+        data-tip={color.label}
+        aria-pressed={color == decoration.color}
+        on.click={revise(id, it => it.color = color)}
+      ></button>
+    }
+  </div>
+  <p class="muted">
+    if decoration.is_solid() {
+      "It’s solid, so the knife goes round it."
+    } else {
+      "The knife doesn’t have to go round it."
+    }
+  </p>
+  <div class="pair">
+    <button on.click={decorating.duplicate_selected()}>
+      <Icon name={icons.copy_icon}/>"Duplicate"
+    </button>
+    <button on.click={decorating.remove_selected()}><Icon name={icons.trash}/>"Remove"</button>
+  </div>
+}
+
+view ToppingFields(id: Size, topping: Topping) {
+  fn set(changed: Topping, name: Text? = none) { set_item(id, :topping(changed), name) }
+
+  if topping.kind.is_solid {
+    <label>
+      "Goes to"
+      <select value={topping.promised} on.change={set(Topping { ..topping, promised: value })}>
+        <option value="">"Anyone"</option>
+        for helping in Helping.all {
+          <option value={helping.name}>"A guest, on a {helping.name} portion"</option>
+        }
+      </select>
+    </label>
+    if topping.promised is not none {
+      <label>
+        "Guest’s name"
+        <input
+          maxlength={max_letters}
+          value={topping.guest}
+          on.input={set(Topping { ..topping, guest: value }, name: "guest")}
+        />
+      </label>
+    }
+  }
+  <Slider
+    label="Size"
+    shown={studio.unit.length(F64(topping.size))}
+    min="10"
+    max="120"
+    position={topping.size}
+    on.slide={set(Topping { ..topping, size: value }, name: "size")}
+  />
+}
+
+view MessageFields(id: Size, message: Message) {
+  fn set(changed: Message, name: Text? = none) { set_item(id, :message(changed), name) }
+
+  <label>
+    "Words"
+    <input
+      maxlength={max_letters}
+      value={message.text}
+      on.input={set(Message { ..message, text: value }, name: "words")}
+      on.change={studio.settle()}
+    />
+  </label>
+  <select
+    aria-label="How it’s put on"
+    value={message.mount}
+    on.change={set(Message { ..message, mount: value })}
+  >
+    for mount in Mount.all { <option value={mount.name}>{mount.label}</option> }
+  </select>
+  <Slider
+    label="Size"
+    shown="{studio.unit.length(F64(message.length()))} long"
+    min="8"
+    max="40"
+    position={message.size}
+    on.slide={set(Message { ..message, size: value }, name: "size")}
+  />
+  if message.mount == :piped {
+    <Slider
+      label="Curve"
+      shown={
+        if message.bend > 0 { "Arch" } else if message.bend < 0 { "Smile" } else { "Straight" }
+      }
+      min="-180"
+      max="180"
+      step="10"
+      position={message.bend}
+      on.slide={set(Message { ..message, bend: value }, name: "curve")}
+    />
+  }
+}
+
+// A change that has a name is one of a burst, which is planned in a hurry until it settles.
+fn set_item(id: Size, item: Item, name: Text?) {
+  revise(id, it => it.item = item, name: name, effort: if name is none { :full } else { :quick })
+}
+
+view Slider(label: Str, shown: Str, position: Int, on.slide: Int, ...input) {
+  <label class="slider">
+    <span>{label}<span class="muted">{shown}</span></span>
+    <input
+      type="range"
+      aria-label={label}
+      ...
+      value={position}
+      on.input={on.slide(value)}
+      on.change={studio.settle()}
+    />
+  </label>
+}
