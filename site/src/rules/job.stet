@@ -1,7 +1,7 @@
 // All that the planner needs to know about a cake. Colors, names and soft icing are left out.
 import ./cake { Cake }
-import ./clearance { Footprint, Spot }
-import ./geometry { Point }
+import ./clearance { Footprint, Spot, knife_room }
+import ./geometry { Point, pi }
 import ./order { Helping, Order }
 
 pub table Style | label: Str {
@@ -15,6 +15,15 @@ pub table Style | label: Str {
 pub data Solid { id: Int, footprint: Footprint, promised: Helping? = none }
 
 pub data Job { cake: Cake, order: Order, style: Style = :rows, solids: List<Solid> = [] }
+
+// Whether a decoration and the knife's room cover more than the largest portion may.
+pub fn Job.is_oversized(self, solid: Solid) -> Bool {
+  (width, depth) = (F64(solid.footprint.half_width) / 5.0, F64(solid.footprint.half_depth) / 5.0)
+  radius = F64(solid.footprint.radius + knife_room) / 10.0
+  covered = width * depth + 2.0 * (width + depth) * radius + pi * radius * radius
+  largest = @order.intended_area(if @order.large > 0 { :large } else { :small }, @cake.area())
+  covered > largest * (1.0 + F64(@order.margin) / 100.0)
+}
 
 pub fn point_of(spot: Spot) -> Point { Point { x: F64(spot.x) / 10.0, y: F64(spot.y) / 10.0 } }
 

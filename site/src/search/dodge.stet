@@ -110,7 +110,8 @@ fn slide(region: Region, line: Line, way: F64) -> Line {
   while has_moved {
     has_moved = false
     for obstacle in region.obstacles {
-      (center, reach) = (line.normal.dot(obstacle.center), obstacle.reach(line.normal))
+      center = line.normal.dot(obstacle.center)
+      reach = max(obstacle.reach(line.normal) - obstacle.slack, 0.5)
       if (offset - center).abs() < reach {
         offset = center + way * (reach + 1e-6)
         has_moved = true

@@ -13,17 +13,32 @@ pub fn Tally.without(self, part: Tally) -> Tally {
   Tally { small: @small - part.small, large: @large - part.large }
 }
 
-// A solid decoration, grown by the room that the knife needs.
+// A solid decoration, grown by the room that the knife needs. A cut may go `slack` deep into it, if
+// it's to be moved afterward.
 pub data Obstacle {
+  id: Int,
   center: Point,
   half_width: F64,
   half_depth: F64,
   radius: F64,
   promised: Helping?,
+  slack: F64 = 0.0,
 }
 
-pub fn Obstacle.of(solid: Solid) -> Obstacle {
+// The slack that's given to the decorations with these ids.
+pub data Leeway { slack: F64 = 0.0, ids: List<Int> = [] }
+
+// One that's larger than any portion gets no slack, since no move would make it fit.
+pub fn Obstacle.all_of(job: Job, leeway: Leeway) -> List<Obstacle> {
+  job.solids.map(solid => {
+    may_move = leeway.ids.has(solid.id) and not job.is_oversized(solid)
+    Obstacle { ..Obstacle.of(solid), slack: if may_move { leeway.slack } else { 0.0 } }
+  })
+}
+
+fn Obstacle.of(solid: Solid) -> Obstacle {
   Obstacle {
+    id: solid.id,
     center: point_of(solid.footprint.center),
     half_width: F64(solid.footprint.half_width) / 10.0,
     half_depth: F64(solid.footprint.half_depth) / 10.0,
@@ -40,10 +55,10 @@ pub fn Obstacle.reach(self, normal: Point) -> F64 {
 
 pub data Region { outline: Polygon, area: F64, obstacles: List<Obstacle>, tally: Tally }
 
-pub fn Region.whole(job: Job) -> Region {
+pub fn Region.whole(job: Job, leeway: Leeway) -> Region {
   outline = job.cake.outline(sides: 64)
   tally = Tally { small: job.order.small, large: job.order.large }
-  Region { outline, area: outline.area(), obstacles: job.solids.map(it => Obstacle.of(it)), tally }
+  Region { outline, area: outline.area(), obstacles: Obstacle.all_of(job, leeway), tally }
 }
 
 // The portions that are promised to the guests whose decorations lie before a line.

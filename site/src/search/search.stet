@@ -4,8 +4,9 @@ import ../rules/geometry { pi }
 import ../rules/job { Job, Style }
 import ../rules/layout { Layout, Pattern, Step }
 import ./dodge { shortlist }
+import ./fitting { move_cost, moves_into }
 import ./guide { Guide, in_strips }
-import ./region { Region, Targets }
+import ./region { Leeway, Region, Targets }
 
 // How many lines the search may try. It counts work and not time, so that a cake gets the same
 // plan on a slow device as on a fast one.
@@ -20,10 +21,10 @@ data Draft { steps: List<Step>, cost: F64 }
 data Search { targets: Targets, lines_left: Int, breadth: Int = 1 }
 
 // Tries every opening, and then again with more breadth, for as long as the effort allows.
-pub fn find_layout(job: Job, style: Style, effort: Effort) -> Layout? {
+pub fn find_layout(job: Job, style: Style, effort: Effort, leeway: Leeway = Leeway {}) -> Layout? {
   var state = Search { targets: Targets.of(job), lines_left: effort.lines }
   var best: Layout? = none, limit = F64.infinity()
-  whole = Region.whole(job)
+  whole = Region.whole(job, leeway)
   for breadth in [1, 2, 3, 5, 8, 13] {
     state.breadth = breadth
     for opening in openings(job, style) {
@@ -67,7 +68,11 @@ fn Search.divide(edit self, region: Region, guide: Guide, limit: F64) -> Draft? 
 fn Search.serve(self, region: Region, guide: Guide, limit: F64) -> Draft? {
   thinness = region.outline.thinness()
   shape_cost = if guide is :fan(_) { 0.0 } else { max(0.0, thinness - 1.15) * 10.0 * thinness }
-  cost = @targets.estimate(region.area, region.tally, region.guests()) + shape_cost
+  var cost = @targets.estimate(region.area, region.tally, region.guests()) + shape_cost
+  if cost < limit and region.obstacles.any(it => it.slack > 0.0) {
+    cost += (try moves_into(region.outline, region.obstacles)).sum(move => move_cost(move))
+  }
+
   if cost >= limit { return none }
   Draft { steps: [:serve(if region.tally.small == 1 { :small } else { :large })], cost }
 }

@@ -1,0 +1,62 @@
+// Moves decorations just far enough to fit inside a portion.
+import ../rules/advice { Move, Shift, longest_move }
+import ../rules/geometry { Line, Point, Polygon }
+import ./region { Obstacle }
+
+// The moves that bring every obstacle clear of a portion's edges. It's none if one doesn't fit,
+// would have too far to go, or would be pushed into another.
+pub fn moves_into(outline: Polygon, obstacles: [Obstacle]) -> List<Move>? {
+  var moves = List<Move>(), moved = List<Obstacle>()
+  for obstacle in obstacles {
+    move = try move_into(outline, obstacle)
+    center = obstacle.center + Point { x: F64(move.right), y: F64(move.forward) }
+    after = Obstacle { ..obstacle, center }
+    for j, other in moved {
+      if gap(after, other) < min(0.0, gap(obstacle, obstacles[j])) - 0.01 { return none }
+    }
+
+    moved.push(after)
+    if center != obstacle.center { moves.push(move) }
+  }
+
+  moves
+}
+
+fn move_into(outline: Polygon, obstacle: Obstacle) -> Move? {
+  center = obstacle.center
+  if obstacle.slack == 0.0 or (try room_for(outline, obstacle, 0.0)).holds(center) {
+    return Move { id: obstacle.id, right: 0, forward: 0 }
+  }
+
+  // A move is in whole millimeters, and rounding it mustn't bring the obstacle back to the edge.
+  shift = (try room_for(outline, obstacle, 0.75)).nearest_to(center) - center
+  right = try Shift.of(shift.x.round().to_int_clamped())
+  forward = try Shift.of(shift.y.round().to_int_clamped())
+  if right * right + forward * forward > longest_move * longest_move { return none }
+  Move { id: obstacle.id, right, forward }
+}
+
+// Where an obstacle's center can be, if it's to stay inside the outline with some to spare.
+fn room_for(outline: Polygon, obstacle: Obstacle, spare: F64) -> Polygon? {
+  var room = outline
+  for i, corner in outline.corners {
+    side = outline.after(i) - corner
+    if side.length() < 0.01 { continue }
+    outward = Point { x: side.y, y: -side.x } / side.length()
+    limit = Line { normal: outward, offset: outward.dot(corner) - obstacle.reach(outward) - spare }
+    if room.corners.all(it => limit.height_of(it) < 0.0) { continue }
+    room = (try room.split(limit)).before
+  }
+
+  room
+}
+
+// The distance between two obstacles, which is negative if they overlap.
+fn gap(a: Obstacle, b: Obstacle) -> F64 {
+  across = max(0.0, (a.center.x - b.center.x).abs() - a.half_width - b.half_width)
+  down = max(0.0, (a.center.y - b.center.y).abs() - a.half_depth - b.half_depth)
+  across.hypot(down) - a.radius - b.radius
+}
+
+// It's a bother to move a decoration at all, and more so the further it goes.
+pub fn move_cost(move: Move) -> F64 { 3.0 + F64(move.right).hypot(F64(move.forward)) / 5.0 }
