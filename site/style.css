@@ -145,3 +145,10 @@
   .workbench { min-height: 0; grid-template-rows: minmax(0, 1fr) }
   .panel, .bench { overflow-y: auto }
 }
+
+/* Suggested moves */
+
+.suggestions ul { margin: 0; padding-left: 1.1rem; font-size: 0.93rem }
+.suggestions b { font-weight: 600 }
+.ghost-move { pointer-events: none; fill: #12a37a; stroke: #12a37a; stroke-width: 0.9; stroke-linecap: round }
+.ghost-move rect { fill-opacity: 0.16; stroke-dasharray: 2 2 }

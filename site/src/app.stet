@@ -9,6 +9,7 @@ import ./views/decoration_list { DecorationList }
 import ./views/inspector { Inspector }
 import ./views/order_form { OrderForm }
 import ./views/stage { Stage }
+import ./views/suggestions { Suggestions }
 import ./views/tray { Tray }
 import ./views/verdict { Verdict }
 
@@ -46,7 +47,7 @@ view Page() {
       <aside class="panel order" aria-label="The order"><OrderForm/></aside>
       <div class="bench"><Tray/><Stage/></div>
       <aside class="results" aria-label="The plan" tabindex="-1">
-        <div class="panel"><Verdict/><DecorationList/></div>
+        <div class="panel"><Verdict/><Suggestions/><DecorationList/></div>
         <Inspector/>
       </aside>
     </main>

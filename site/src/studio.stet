@@ -53,6 +53,13 @@ pub fn change(make_change: fn(edit Design), name: Text? = none, effort: Effort =
       plan_for(next.job(), previous: previous, effort: effort).plan()?.layout else previous
   }
 
+  save(next, name)
+}
+
+// Takes a design as it is, with its own layout.
+pub fn replace(next: Design) { save(next, none) }
+
+fn save(next: Design, name: Text?) {
   @drag = none
   if next == @saved.value { return }
   if name is none or name != @burst { @history.record(@saved.value) }

@@ -1,8 +1,10 @@
 // What the page says about a plan.
+import ./rules/advice { Move }
 import ./rules/design { Design }
 import ./rules/job { Solid }
-import ./rules/order { Order }
+import ./rules/order { Helping, Order }
 import ./rules/plan { Plan }
+import ./rules/units { Unit }
 import ./search/planner { Outcome }
 
 pub fn signed_percent(percent: Int) -> Text {
@@ -68,4 +70,44 @@ fn broken_promise(plan: Plan, solid: Solid, design: Design) -> Text {
   }
 
   "{name} is on portion {index + 1}, which is {helping.name}."
+}
+
+// Such as "0.6 cm left and 0.2 cm up", as it's seen on the screen.
+pub fn direction(move: Move, unit: Unit) -> Text {
+  var parts = List<Text>()
+  for (distance, less, more) in [(move.right, "left", "right"), (move.forward, "up", "down")] {
+    if distance == 0 { continue }
+    parts.push("{unit.length(F64(distance.abs()))} {if distance < 0 { less } else { more }}")
+  }
+
+  parts.join(" and ")
+}
+
+// What following the advice would give.
+pub fn benefit(after: Plan) -> Text {
+  (marked, let_down) = (after.marked_count(), after.broken_promises().size)
+  if marked + let_down == 0 { return "That gives {headline(:planned(after), after.job.order)}, with nothing left to mend." }
+  var left = List<Text>()
+  if marked > 0 { left.push(marked.with_noun("marked portion", "marked portions")) }
+  if let_down > 0 { left.push(let_down.with_noun("guest’s decoration misplaced", "guests’ decorations misplaced")) }
+  "That leaves {left.join(" and ")}."
+}
+
+// What to try when no small move would help.
+pub fn last_resort(design: Design) -> Text {
+  job = design.job()
+  for (helping, ordered) in [(Helping.small, job.order.small), (Helping.large, job.order.large)] {
+    promised = job.solids.count(solid => solid.promised == helping)
+    if promised <= ordered { continue }
+    guests = promised.with_noun("guest is", "guests are")
+    return "{guests} promised a {helping.name} portion, but the order has {ordered}."
+  }
+
+  if job.solids.first_where(solid => job.is_oversized(solid)) is some(solid) {
+    is_plaque = design.decorations[solid.id].item is :message(_)
+    remedy = if is_plaque { "Make it smaller, or have it lifted off" } else { "Make it smaller" }
+    return "{design.name_of(solid.id)} takes more room than a portion has. {remedy}."
+  }
+
+  "Try a wider margin, another way of cutting, or smaller decorations that are further apart."
 }

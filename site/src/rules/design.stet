@@ -1,6 +1,7 @@
 // One order's cake, with all that's on it. This is what's saved, and what Undo goes back to.
 import json { Json }
 import unicode
+import ./advice { Advice }
 import ./cake { Cake }
 import ./decoration { Decoration, Words }
 import ./geometry { Point, heading }
@@ -61,6 +62,17 @@ pub fn Design.set_cake(edit self, cake: Cake) {
   }
 
   @cake = cake
+}
+
+// The design with the moves made, and the layout that they make way for.
+pub fn Design.after(self, advice: Advice) -> Design {
+  var decorations = @decorations
+  for move in advice.moves {
+    decorations[move.id].x += move.right
+    decorations[move.id].y += move.forward
+  }
+
+  Design { ..self, decorations, layout: advice.plan.layout }
 }
 
 pub fn Design.is_full(self) -> Bool { @decorations.size == max_decorations }

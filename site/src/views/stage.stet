@@ -4,6 +4,7 @@ import ../rules/geometry { Point }
 import ../studio
 import ./cuts { Cuts, Labels, Legend, Portions }
 import ./picture { DecorationArt, IcedCake, Outline, spine_path }
+import ./suggestions { Ghosts }
 
 pub view Stage() {
   // The decoration that a press has come through, on its way up to the picture.
@@ -52,6 +53,7 @@ pub view Stage() {
         <Cuts plan={plan}/>
         <Labels plan={plan} decorations={studio.design.decorations}/>
       }
+      <Ghosts/>
     </svg>
     if studio.outcome is :planned(plan) { <Legend plan={plan}/> }
   </div>

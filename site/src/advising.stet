@@ -1,0 +1,31 @@
+// Looks for small moves whenever the plan is at fault. That takes a second or so, in a worker.
+import worker
+import ./rules/advice { Advice }
+import ./rules/job { Job }
+import ./search/adviser { advise }
+import ./studio
+
+// A review says what it's of, so that it's never shown for a design that has changed since.
+data Review { job: Job, faults: Int?, advice: Advice? }
+var review: Review? = none
+
+live job = studio.design.job()
+live faults = studio.outcome.plan()?.fault_count()
+live is_reviewed = @review is some(last) and last.job == @job and last.faults == @faults
+
+pub live is_needed = studio.outcome is :blocked or (@faults else 0) > 0
+pub live is_looking = @is_needed and not @is_reviewed
+pub live advice = if @is_needed and @is_reviewed { @review?.advice } else { none }
+
+task look_for_moves {
+  run while @is_looking and not studio.is_dragging
+  restart on @job, @faults
+
+  // Another change often follows at once.
+  await sleep(200ms)
+  (asked, plan) = (@job, studio.outcome.plan())
+  found = await worker.run(() => advise(asked, plan)) else advise(asked, plan)
+  @review = Review { job: asked, faults: plan?.fault_count(), advice: found }
+}
+
+pub fn follow_advice() { studio.replace(studio.design.after(@advice else return)) }

@@ -1,0 +1,70 @@
+import test_tabs { css, wait }
+import ../helpers {
+  distance_to_cuts, drawn_cuts, enter, headline, open_with, place_of, rose, texts,
+}
+import ../rules/design { Design }
+import ../rules/order { Order }
+
+with test_tabs
+
+// The cut has to be within 15 mm of the middle, and 42 mm from the center of this rose. So it
+// has to move 8 mm or more, and the first of the adviser's tries that goes so far moves it 14.
+const loaf = Design {
+  cake: :rectangle(300, 100),
+  order: Order { small: 2, large: 0 },
+  decorations: [rose(20, 0, size: 80)],
+}
+
+test "a suggested move does just what it says, and can be undone" {
+  tab = open_with(loaf)
+  expect headline(tab) == "2 portions, 2 marked" and tab.is_visible("Looking for small moves…")
+  wait(1s)
+  expect texts(tab, ".suggestions li") == ["Rose 1 1.4 cm right"]
+  expect tab.is_visible("That gives 2 fair portions, with nothing left to mend.")
+  expect tab.attribute(css(".ghost-move"), "transform") == "translate(34 0)"
+
+  tab.click("Make the move")
+  expect place_of(tab, "Rose 1") == (34, 0) and distance_to_cuts(tab, "Rose 1") > 42.0
+  expect headline(tab) == "2 fair portions" and tab.count(css(".suggestions, .ghost-move")) == 0
+  tab.click("Undo")
+  expect place_of(tab, "Rose 1") == (20, 0) and headline(tab) == "2 portions, 2 marked"
+}
+
+test "advice goes as soon as the design changes" {
+  tab = open_with(loaf)
+  wait(1s)
+  tab.focus("Rose 1")
+  for _ in 0..4 { tab.press("shift+left") }
+  expect not tab.is_visible("Make the move") and tab.count(css(".ghost-move")) == 0
+  wait(1s)
+  expect texts(tab, ".suggestions li") == ["Rose 1 1.4 cm left"]
+}
+
+test "a cake that can't be cut says so, and is mended by its moves" {
+  decorations = [(-22, -22), (22, -22), (-22, 22), (22, 22)].map(((x, y)) => rose(x, y, size: 42))
+  tab = open_with(Design {
+    cake: :rectangle(100, 100),
+    order: Order { small: 4, large: 0 },
+    decorations,
+  })
+
+  expect headline(tab) == "Can’t cut 4 portions" and drawn_cuts(tab).is_empty()
+  wait(1s)
+  expect texts(tab, ".suggestions li")[0] == "Rose 1 0.2 cm left and 0.2 cm up"
+  tab.click(css(".suggestions button"))
+  expect headline(tab) == "4 fair portions" and drawn_cuts(tab).size == 3
+}
+
+test "where no move would help, it says what would" {
+  tab = open_with(Design {
+    ..loaf,
+    decorations: [rose(-75, 0, size: 80, guest: "Al"), rose(75, 0, guest: "Bo")],
+  })
+
+  enter(tab, "Small portions", "1")
+  wait(1s)
+  expect tab.is_visible("2 guests are promised a small portion, but the order has 1.")
+  enter(tab, "Small portions", "8")
+  wait(1s)
+  expect tab.is_visible("Al’s rose takes more room than a portion has. Make it smaller.")
+}
