@@ -29,6 +29,8 @@
 .top-bar h1 { margin: 0; display: flex; align-items: center; gap: 0.5rem; font-size: 1.3rem }
 .top-bar h1 svg { color: var(--primary-text) }
 
+.top-bar [role=tablist] { align-self: stretch; margin: 0; border: 0; box-shadow: none }
+.app > main, .app > main > [role=tabpanel] { flex: 1; display: flex; flex-direction: column; min-height: 0; margin: 0; padding: 0 }
 .tools { display: flex; align-items: center; gap: 0.25rem; margin-left: auto }
 
 /* The workbench */
@@ -95,7 +97,7 @@
 .verdict { --tone: var(--success); display: grid; gap: 0.6rem; padding: 1rem; border-radius: var(--radius); background: color-mix(in srgb, var(--tone) 10%, transparent) }
 .verdict.flawed { --tone: var(--warning) }
 .verdict.stopped { --tone: var(--destructive) }
-.verdict h2 { display: flex; align-items: center; gap: 0.5rem; margin: 0 0 0.35rem; color: var(--tone); font-size: 1.3rem }
+.verdict h2 { font-family: var(--font-heading); display: flex; align-items: center; gap: 0.5rem; margin: 0 0 0.35rem; color: var(--tone); font-size: 1.3rem }
 .verdict p, .verdict ul { margin: 0 }
 .verdict ul { padding-left: 1.1rem; font-size: 0.93rem }
 
@@ -152,3 +154,16 @@
 .suggestions b { font-weight: 600 }
 .ghost-move { pointer-events: none; fill: #12a37a; stroke: #12a37a; stroke-width: 0.9; stroke-linecap: round }
 .ghost-move rect { fill-opacity: 0.16; stroke-dasharray: 2 2 }
+
+/* The diagram, and the list of portions */
+
+.paper { padding: 0.75rem; border-radius: var(--radius); background: #fff; color: #221a16 }
+.diagram { --ink: #221a16; --icing: #fff; display: block; width: 100% }
+.diagram .soft { opacity: 0.3 }
+.diagram .cut { opacity: 1 }
+.plain-cake { fill: #fffaf0; stroke: var(--ink); stroke-width: 1.5; vector-effect: non-scaling-stroke }
+.rulers path { stroke: #776b63; vector-effect: non-scaling-stroke }
+.rulers text { fill: #5d524b }
+
+.portions-screen { display: grid; grid-template-columns: repeat(auto-fit, minmax(min(100%, 26rem), 1fr)); align-items: start; gap: 2rem; width: 100%; max-width: 86rem; margin: 0 auto; padding: 1.5rem 1.25rem }
+.portions-screen .diagram { max-height: 62dvh }

@@ -1,17 +1,26 @@
 // A planner for the top of a cake, which lays out the knife cuts along with the decorations.
 import icons { Icon }
 import widgets/shortcuts
+import widgets/tabs
 import widgets/toasts
 import widgets/tooltips
 import ./commands
 import ./studio
-import ./views/decoration_list { DecorationList }
-import ./views/inspector { Inspector }
-import ./views/order_form { OrderForm }
-import ./views/stage { Stage }
-import ./views/suggestions { Suggestions }
-import ./views/tray { Tray }
-import ./views/verdict { Verdict }
+import ./views/portion_table { PortionsScreen }
+import ./views/workbench { Workbench }
+
+table Screen | label: Str {
+  design     | "Design"
+  portions   | "Portions"
+}
+
+var screen = Screen.design
+
+// With nothing selected, a key can't remove a decoration that's out of sight.
+fn show(chosen: Screen) {
+  studio.select(none)
+  @screen = chosen
+}
 
 view Page() {
   var keys = shortcuts.Listener()
@@ -22,6 +31,9 @@ view Page() {
   >
     <header class="top-bar">
       <h1><Icon name={icons.cake_slice}/>"Cake Cutting Planner"</h1>
+      <tabs.Tabs id="screens" aria-label="Screens" items={Screen.all} selected={@screen} on.select={show(value)}>
+        view label(item) { {item.label} }
+      </tabs.Tabs>
       <div class="tools">
         <button
           class="ghost icon"
@@ -43,13 +55,13 @@ view Page() {
         </button>
       </div>
     </header>
-    <main class="workbench">
-      <aside class="panel order" aria-label="The order"><OrderForm/></aside>
-      <div class="bench"><Tray/><Stage/></div>
-      <aside class="results" aria-label="The plan" tabindex="-1">
-        <div class="panel"><Verdict/><Suggestions/><DecorationList/></div>
-        <Inspector/>
-      </aside>
+    <main>
+      <tabs.Panel id="screens">
+        match @screen {
+          :design => <Workbench/>
+          :portions => <PortionsScreen/>
+        }
+      </tabs.Panel>
     </main>
     <toasts.ToastList/>
     <tooltips.Tooltips/>
