@@ -79,6 +79,7 @@
 .cut { stroke: var(--ink); stroke-width: 1.2; stroke-dasharray: 5 4; vector-effect: non-scaling-stroke; opacity: 0.75 }
 .cut.main { stroke-width: 1.8; stroke-dasharray: none }
 .small-portion { fill: var(--small); opacity: 0.2 }
+.shared { position: absolute; width: 0; height: 0 }
 .hatch { fill: var(--marked) }
 
 .labels { fill: var(--ink); stroke: var(--icing); stroke-linejoin: round; paint-order: stroke; text-anchor: middle; font-weight: 600 }
@@ -167,3 +168,36 @@
 
 .portions-screen { display: grid; grid-template-columns: repeat(auto-fit, minmax(min(100%, 26rem), 1fr)); align-items: start; gap: 2rem; width: 100%; max-width: 86rem; margin: 0 auto; padding: 1.5rem 1.25rem }
 .portions-screen .diagram { max-height: 62dvh }
+
+/* The printouts. On the screen they shrink to fit, by way of --mm, which is a millimeter on paper. */
+
+@page { size: portrait; margin: 10mm }
+
+.print-screen { flex: 1; display: grid; grid-template-columns: 21rem minmax(0, 1fr) }
+.print-controls { gap: 0.9rem }
+.print-controls p { margin: 0 }
+
+.sheets { display: grid; grid-template-columns: repeat(var(--columns), minmax(0, 24rem)); justify-content: center; align-content: start; gap: 1rem; padding: 1.5rem; background: var(--bench) }
+.sheet { container-type: inline-size; padding: 0.6rem; background: #fff; color: #221a16; box-shadow: 0 1px 6px #3a201433 }
+.sheet > * { --mm: calc(100cqw / 186) }
+.sheet > header { display: flex; align-items: center; justify-content: space-between; height: calc(13 * var(--mm)); margin: 0; font-size: calc(3.6 * var(--mm)); line-height: 1.25 }
+.sheet-place { display: block }
+.scale-bar { flex: none; box-sizing: border-box; width: calc(var(--length) * var(--mm)); border: solid calc(0.3 * var(--mm)); border-top: 0; text-align: center }
+.tile { --ink: #8d8078; display: block; width: calc(186 * var(--mm)); max-width: none; height: calc(236 * var(--mm)); outline: 1px dotted #c9c0ba; outline-offset: -1px }
+.tile .cut { vector-effect: none; stroke-width: 0.3; stroke-dasharray: 2 2; opacity: 1 }
+.tile .art { opacity: 0.6 }
+.tile .small-portion { display: none }
+.tile .marked { opacity: 0.4 }
+.rim { fill: none; stroke: #221a16; stroke-width: 0.6 }
+.cross { stroke: #221a16; stroke-width: 0.5 }
+.diamond { fill: none; stroke: #2f6fb5; stroke-width: 0.4 }
+.caption { fill: #221a16; stroke: #fff; stroke-width: 0.8; paint-order: stroke; font-size: 3.2px; text-anchor: middle }
+
+@media print {
+  .top-bar, .print-controls, .tray, .order, .inspector { display: none }
+  .app, .app > main, .app > main > [role=tabpanel], .workbench, .print-screen, .sheets { display: block; min-height: 0 }
+  .sheets, .bench { padding: 0; background: none }
+  .sheet { width: 186mm; margin: 0 auto; padding: 0; box-shadow: none; break-inside: avoid }
+  .sheet + .sheet { break-before: page }
+  .sheet > * { --mm: 1mm }
+}

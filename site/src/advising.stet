@@ -23,9 +23,9 @@ task look_for_moves {
 
   // Another change often follows at once.
   await sleep(200ms)
-  (asked, plan) = (@job, studio.outcome.plan())
-  found = await worker.run(() => advise(asked, plan)) else advise(asked, plan)
-  @review = Review { job: asked, faults: plan?.fault_count(), advice: found }
+  (asked, outcome) = (@job, studio.outcome)
+  found = await worker.run(() => advise(asked, outcome.plan())) else advise(asked, outcome.plan())
+  @review = Review { job: asked, faults: outcome.plan()?.fault_count(), advice: found }
 }
 
 pub fn follow_advice() { studio.replace(studio.design.after(@advice else return)) }

@@ -6,12 +6,15 @@ import widgets/toasts
 import widgets/tooltips
 import ./commands
 import ./studio
+import ./views/cuts { Hatching }
+import ./views/guide { GuideScreen }
 import ./views/portion_table { PortionsScreen }
 import ./views/workbench { Workbench }
 
 table Screen | label: Str {
   design     | "Design"
   portions   | "Portions"
+  guide | "Decorating guide"
 }
 
 var screen = Screen.design
@@ -60,9 +63,11 @@ view Page() {
         match @screen {
           :design => <Workbench/>
           :portions => <PortionsScreen/>
+          :guide => <GuideScreen/>
         }
       </tabs.Panel>
     </main>
+    <Hatching/>
     <toasts.ToastList/>
     <tooltips.Tooltips/>
   </div>

@@ -111,3 +111,7 @@ pub fn last_resort(design: Design) -> Text {
 
   "Try a wider margin, another way of cutting, or smaller decorations that are further apart."
 }
+
+pub fn title(design: Design) -> Text {
+  if design.title.is_blank() { "Your cake" } else { design.title.trim() }
+}

@@ -8,7 +8,7 @@ import ./region { Leeway, Obstacle }
 import ./search { find_layout }
 
 // `current` is the plan as it stands, or none if the cake can't be cut at all.
-pub fn advise(job: Job, current: Plan?) -> Advice? {
+pub fn advise(job: Job, current: read Plan?) -> Advice? {
   var best: Advice? = none
   for leeway in leeways(job, current) {
     advice = advise_with(job, current?.fault_count(), leeway) else continue
@@ -20,7 +20,7 @@ pub fn advise(job: Job, current: Plan?) -> Advice? {
 }
 
 // It's best if only the decorations that are in trouble have to move.
-fn leeways(job: Job, current: Plan?) -> List<Leeway> {
+fn leeways(job: Job, current: read Plan?) -> List<Leeway> {
   everything = job.solids.map(solid => solid.id)
   troubled = if current is some(plan) { troubled_in(plan) } else { [] }
   var found = [3.0, 7.0, 13.0, 22.0].map(slack => Leeway { slack, ids: everything })

@@ -6,19 +6,25 @@ import ../rules/labels { discs_over, label_spot }
 import ../rules/plan { Plan }
 import ../wording { signed_percent }
 
+// The page draws this once, for every picture to use.
+pub view Hatching() {
+  <svg class="shared" aria-hidden="true">
+    <pattern
+      id="hatch"
+      class="hatch"
+      width="4"
+      height="4"
+      patternUnits="userSpaceOnUse"
+      patternTransform="rotate(45)"
+    >
+      <rect width="4" height="4" opacity=".25"/>
+      <rect width="1" height="4" opacity=".7"/>
+    </pattern>
+  </svg>
+}
+
 // Small portions are tinted, and marked ones are hatched, which shows without color too.
 pub view Portions(plan: Plan) {
-  <pattern
-    id="hatch"
-    class="hatch"
-    width="4"
-    height="4"
-    patternUnits="userSpaceOnUse"
-    patternTransform="rotate(45)"
-  >
-    <rect width="4" height="4" opacity=".25"/>
-    <rect width="1" height="4" opacity=".7"/>
-  </pattern>
   for i, portion in plan.portions key i {
     if portion.is_marked {
       <polygon class="marked" points={points_of(portion.outline)} fill="url(#hatch)"/>

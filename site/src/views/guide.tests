@@ -1,0 +1,59 @@
+import test_tabs { css }
+import ../helpers { drawn_cuts, enter, open_with, rose, sheet, texts }
+import ../rules/design { Design }
+
+with test_tabs
+
+const cake = Design { ..sheet, decorations: [rose(-100, 50, size: 40, guest: "Bo")] }
+
+// CSS has 96 pixels to the inch.
+fn millimeters(pixels: F64) -> F64 { (pixels * 25.4 / 96.0).round_to(1) }
+
+test "on paper, the guide is full size and nothing else is printed" {
+  tab = open_with(cake)
+  tab.click("Decorating guide")
+  tab.set_printing(true)
+  expect not tab.is_visible("Print the guide") and not tab.is_visible("Undo")
+  tile = tab.bounding_box(css(".sheet:first-child .tile"))
+  expect (millimeters(tile.width), millimeters(tile.height)) == (186.0, 236.0)
+  expect millimeters(tab.bounding_box(css(".sheet:first-child .scale-bar")).width) == 50.0
+
+  // The first sheet begins 180 mm left of the middle and 118 mm behind it.
+  cross = tab.bounding_box(css(".sheet:first-child .cross"))
+  expect millimeters(cross.x + cross.width / 2.0 - tile.x) == 80.0
+  expect millimeters(cross.y + cross.height / 2.0 - tile.y) == 168.0
+}
+
+test "the guide has the same cuts as the design, on as many sheets as the cake needs" {
+  tab = open_with(cake)
+  cuts = drawn_cuts(tab)
+  tab.click("Decorating guide")
+  expect texts(tab, ".sheet-place") == ["Row 1 of 1, sheet 1 of 2", "Row 1 of 1, sheet 2 of 2"]
+  expect tab.attribute(css(".sheet:last-child .tile"), "viewBox") == "-6 -118 186 236"
+  expect drawn_cuts(tab, picture: ".sheet:first-child") == cuts
+  expect texts(tab, ".sheet:first-child .caption") == ["Bo’s rose, 4.0 cm"]
+  tab.click("Show the cuts")
+  expect tab.count(css(".cut")) == 0
+
+  tab.click("Design")
+  enter(tab, "Depth", "30")
+  tab.click("Decorating guide")
+  expect tab.count(css(".sheet")) == 4
+}
+
+test "a mirrored guide says so on every sheet" {
+  tab = open_with(cake)
+  tab.click("Decorating guide")
+  tab.click("Mirror it, to transfer the lettering")
+  expect tab.attribute(css(".sheet:first-child .template"), "transform") == "scale(-1 1)"
+  expect texts(tab, ".sheet-place").count(place => place.ends_with("mirrored")) == 2
+}
+
+test "portions that are marked on the cake are marked on the guide" {
+  var loaf = Design { ..sheet, cake: :rectangle(180, 100), decorations: [rose(0, 0, size: 80)] }
+  loaf.order.small = 2
+  tab = open_with(loaf)
+  tab.click("Decorating guide")
+  expect tab.count(css(".sheet .marked")) == 2
+  expect tab.has_text(css(".sheet-place"), "Hatched portions are off size.")
+}
