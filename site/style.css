@@ -193,10 +193,27 @@
 .diamond { fill: none; stroke: #2f6fb5; stroke-width: 0.4 }
 .caption { fill: #221a16; stroke: #fff; stroke-width: 0.8; paint-order: stroke; font-size: 3.2px; text-anchor: middle }
 
+.card-bench { padding: 1.5rem; background: var(--bench) }
+.cutting-card { max-width: 186mm; margin: 0 auto; padding: min(8mm, 4%); border: 1px solid #c9c0ba; border-radius: 4mm; background: #fff; color: #221a16; font-size: 10pt; line-height: 1.4; print-color-adjust: exact }
+.cutting-card > header { display: block; margin-bottom: 3mm; text-align: center }
+.cutting-card p { margin: 0 }
+.cutting-card h2 { margin: 0; font-family: var(--font-heading); font-size: 22pt; font-style: italic; overflow-wrap: anywhere }
+.cutting-card h3, .eyebrow { margin: 0; color: #a12c5b; font-size: 8pt; font-weight: 700; letter-spacing: 0.1em; text-transform: uppercase }
+.card-top { display: flex; flex-wrap: wrap; align-items: center; gap: 3mm 6mm }
+.card-top > :first-child { flex: 3 1 95mm }
+.card-top .diagram { max-height: 122mm }
+.notes { flex: 1 1 42mm; display: grid; gap: 1.5mm }
+.notes ul { margin: 0 0 2mm; padding: 0; list-style: none }
+.notes li, .steps li { margin: 0.8mm 0 }
+.guests b { display: inline-block; min-width: 1.5em; text-align: end; margin-right: 0.4em }
+.steps { margin: 4mm 0 2mm; padding: 3mm 0 0 6mm; border-top: 1px solid #e4dcd6 }
+.mark { display: inline-block; margin: 0.3mm 0; padding: 0 1.4mm; border-radius: 1mm; background: #f4ece6; font-weight: 600; white-space: nowrap }
+.key-to-marks { color: #5d524b; font-size: 8.5pt }
+
 @media print {
   .top-bar, .print-controls, .tray, .order, .inspector { display: none }
   .app, .app > main, .app > main > [role=tabpanel], .workbench, .print-screen, .sheets { display: block; min-height: 0 }
-  .sheets, .bench { padding: 0; background: none }
+  .sheets, .bench, .card-bench { padding: 0; background: none }
   .sheet { width: 186mm; margin: 0 auto; padding: 0; box-shadow: none; break-inside: avoid }
   .sheet + .sheet { break-before: page }
   .sheet > * { --mm: 1mm }

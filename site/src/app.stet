@@ -6,6 +6,7 @@ import widgets/toasts
 import widgets/tooltips
 import ./commands
 import ./studio
+import ./views/card { CardScreen }
 import ./views/cuts { Hatching }
 import ./views/guide { GuideScreen }
 import ./views/portion_table { PortionsScreen }
@@ -15,6 +16,7 @@ table Screen | label: Str {
   design     | "Design"
   portions   | "Portions"
   guide | "Decorating guide"
+  card | "Cutting card"
 }
 
 var screen = Screen.design
@@ -64,6 +66,7 @@ view Page() {
           :design => <Workbench/>
           :portions => <PortionsScreen/>
           :guide => <GuideScreen/>
+          :card => <CardScreen/>
         }
       </tabs.Panel>
     </main>

@@ -1,5 +1,6 @@
 // What the page says about a plan.
 import ./rules/advice { Move }
+import ./rules/cake { Cake }
 import ./rules/design { Design }
 import ./rules/job { Solid }
 import ./rules/order { Helping, Order }
@@ -114,4 +115,11 @@ pub fn last_resort(design: Design) -> Text {
 
 pub fn title(design: Design) -> Text {
   if design.title.is_blank() { "Your cake" } else { design.title.trim() }
+}
+
+pub fn cake_size(cake: Cake, unit: Unit) -> Text {
+  match cake {
+    :round(diameter) => "{unit.amount(diameter)} {unit.symbol} round"
+    :rectangle(width, depth) => "{unit.amount(width)} × {unit.amount(depth)} {unit.symbol}"
+  }
 }

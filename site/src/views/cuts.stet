@@ -45,12 +45,13 @@ pub view Cuts(plan: Plan) {
   }
 }
 
-// Each portion's number and size, and how far out it is if it's marked.
-pub view Labels(plan: Plan, decorations: List<Decoration>) {
+// Each portion's number and size, and how far out it is if it's marked. A small picture needs
+// `zoom` for them to be read.
+pub view Labels(plan: Plan, decorations: List<Decoration>, zoom: F64 = 1.0) {
   live discs = discs_over(decorations)
   live longest = F64(max(plan.job.cake.width(), plan.job.cake.depth()))
   live size =
-    min(@longest / 46.0, (F64(plan.job.cake.area()) / F64(plan.portions.size)).sqrt() / 4.5)
+    min(zoom * @longest / 46.0, (F64(plan.job.cake.area()) / F64(plan.portions.size)).sqrt() / 4.5)
 
   <g class="labels" font-size={@size} stroke-width={@size / 4.0}>
     for i, portion in plan.portions key i {

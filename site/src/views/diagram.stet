@@ -24,7 +24,7 @@ pub view Diagram(design: Design, plan: Plan, unit: Unit) {
       </g>
     }
     <Cuts plan={plan}/>
-    <Labels plan={plan} decorations={design.decorations}/>
+    <Labels plan={plan} decorations={design.decorations} zoom={1.3}/>
     <g class="rulers" transform="translate({-@width / 2.0} {-@depth / 2.0})" font-size={@gutter / 3.2}>
       <Ruler length={@width} unit={unit} gutter={@gutter} is_upright={false}/>
       <Ruler length={@depth} unit={unit} gutter={@gutter} is_upright={true}/>

@@ -1,0 +1,42 @@
+import test_tabs { css }
+import ../helpers { drawn_cuts, enter, open_with, rose, sheet, texts }
+import ../rules/decoration { Decoration, Message }
+import ../rules/order { Order }
+
+with test_tabs
+
+test "the card has the design's cuts, how to make them, and whose portion is whose" {
+  plaque = Decoration { item: :message(Message { text: "Ten!", mount: :lifted }), color: :brown }
+  decorations = [rose(-100, -50), rose(0, 50, guest: "Bo"), plaque]
+  tab = open_with(Design { ..sheet, title: "Bo is ten", decorations })
+  cuts = drawn_cuts(tab)
+  tab.click("Cutting card")
+  expect texts(tab, ".cutting-card h2") == ["Bo is ten"]
+  expect texts(tab, ".summary") == ["6 portions: 6 small · 30 × 20 cm"]
+  expect drawn_cuts(tab, picture: ".cutting-card") == cuts
+  expect texts(tab, ".guests li") == ["5 Bo’s rose"]
+  expect texts(tab, ".steps li") == [
+    "Lift off the plaque, “Ten!”.",
+    "Cut 2 strips from side to side. From the back: 10.0",
+    "Cut portions 1–6, strip by strip. From the left: 10.0 20.0",
+  ]
+}
+
+test "the card owns up to marked portions, and measures in the chosen unit" {
+  order = Order { small: 2, large: 0 }
+  tab = open_with(Design { cake: :rectangle(300, 100), order, decorations: [rose(1, 0, size: 80)] })
+  tab.click("in")
+  tab.click("Cutting card")
+  expect texts(tab, ".card-faults li")
+    == ["Portion 1 is 27% too small.", "Portion 2 is 27% too large."]
+  expect tab.count(css(".cutting-card .marked")) == 2
+  expect texts(tab, ".mark") == ["4 5/16"] and tab.has_text(css(".key-to-marks"), "in inches")
+}
+
+test "there's no card to print for a cake that can't be cut" {
+  tab = open_with(Design { ..sheet, cake: :round(100) })
+  enter(tab, "Small portions", "50")
+  tab.click("Cutting card")
+  expect tab.is_disabled("Print the card") and tab.count(css(".cutting-card")) == 0
+  expect tab.is_visible("Can’t cut 50 portions")
+}
