@@ -218,3 +218,6 @@
   .sheet + .sheet { break-before: page }
   .sheet > * { --mm: 1mm }
 }
+
+.help { width: min(34rem, 100% - 2rem) }
+.help footer { display: flex; justify-content: end }

@@ -10,6 +10,7 @@ import ./views/card { CardScreen }
 import ./views/cuts { Hatching }
 import ./views/guide { GuideScreen }
 import ./views/portion_table { PortionsScreen }
+import ./views/tools { Tools }
 import ./views/workbench { Workbench }
 
 table Screen | label: Str {
@@ -39,26 +40,7 @@ view Page() {
       <tabs.Tabs id="screens" aria-label="Screens" items={Screen.all} selected={@screen} on.select={show(value)}>
         view label(item) { {item.label} }
       </tabs.Tabs>
-      <div class="tools">
-        <button
-          class="ghost icon"
-          aria-label="Undo"
-          data-tip="Undo"
-          disabled={not studio.can_undo}
-          on.click={studio.undo()}
-        >
-          <Icon name={icons.undo_2}/>
-        </button>
-        <button
-          class="ghost icon"
-          aria-label="Redo"
-          data-tip="Redo"
-          disabled={not studio.can_redo}
-          on.click={studio.redo()}
-        >
-          <Icon name={icons.redo_2}/>
-        </button>
-      </div>
+      <Tools/>
     </header>
     <main>
       <tabs.Panel id="screens">

@@ -10,7 +10,7 @@ pub live commands = [
   Command { id: Action.redo, label: "Redo", keys: "mod+shift+z" },
   Command { id: Action.duplicate, label: "Duplicate the decoration", keys: "d" },
   Command { id: Action.remove, label: "Remove the decoration", keys: "delete" },
-  Command { id: Action.remove, label: "Remove the decoration", keys: "backspace" },
+  Command { id: Action.remove, label: "Remove it, too", keys: "backspace" },
   Command { id: Action.let_go, label: "Cancel a drag, or select nothing", keys: "escape" },
 ]
 

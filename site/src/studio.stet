@@ -2,14 +2,14 @@
 // lays out the cuts again, adds a step to the history and saves the result in the browser.
 import storage
 import extra/undo
-import ./examples
+import ./examples { Example }
 import ./rules/design { Design }
 import ./rules/geometry { Point }
 import ./rules/units { Unit }
 import ./search/planner { Outcome, plan_for, restore }
 import ./search/search { Effort }
 
-live saved = storage.slot("design", examples.birthday(), on.outside_change: start_afresh())
+live saved = storage.slot("design", Example.birthday.design(), on.outside_change: start_afresh())
 live saved_unit = storage.slot("unit", Unit.centimeters)
 
 var history = undo.History<Design>.new(max_steps: 200)
@@ -57,7 +57,10 @@ pub fn change(make_change: fn(edit Design), name: Text? = none, effort: Effort =
 }
 
 // Takes a design as it is, with its own layout.
-pub fn replace(next: Design) { save(next, none) }
+pub fn replace(next: Design) {
+  @selected = none
+  save(next, none)
+}
 
 fn save(next: Design, name: Text?) {
   @drag = none

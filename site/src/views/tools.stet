@@ -1,0 +1,73 @@
+// The buttons at the right of the top bar.
+import icons { Icon }
+import uploads
+import widgets/dialog
+import widgets/menus
+import widgets/shortcuts
+import ../commands
+import ../examples { Example }
+import ../files
+import ../studio
+
+pub view Tools() {
+  var shows_help = false
+
+  <div class="tools">
+    <menus.Menu class="ghost">
+      view label() { "New" <Icon name={icons.chevron_down}/> }
+      for example in Example.all {
+        <menus.MenuItem on.click={files.start_from(example.design())}>
+          {example.label}
+        </menus.MenuItem>
+      }
+    </menus.Menu>
+    <uploads.FileButton
+      class="ghost icon"
+      aria-label="Open a design"
+      data-tip="Open a design"
+      accept=".json"
+      multiple={false}
+      on.files={for file in value { files.open(file) }}
+    >
+      <Icon name={icons.folder_open}/>
+    </uploads.FileButton>
+    <Tool label="Download this design" on.click={files.download()}>
+      <Icon name={icons.download}/>
+    </Tool>
+    <Tool label="Undo" disabled={not studio.can_undo} on.click={studio.undo()}>
+      <Icon name={icons.undo_2}/>
+    </Tool>
+    <Tool label="Redo" disabled={not studio.can_redo} on.click={studio.redo()}>
+      <Icon name={icons.redo_2}/>
+    </Tool>
+    <Tool label="Help" on.click={@shows_help = true}>
+      <Icon name={icons.circle_question_mark}/>
+    </Tool>
+  </div>
+  if @shows_help { <Help on.close={@shows_help = false}/> }
+}
+
+view Tool(label: Str, children: view(), ...button) {
+  <button class="ghost icon" aria-label={label} data-tip={label} ...>children()</button>
+}
+
+view Help(on.close) {
+  <dialog.Dialog class="help" aria-label="Help" on.close={on.close()}>
+    <h2>"How it works"</h2>
+    <ol>
+      <li>"Choose the cake, and say how many small and large portions it’s for."</li>
+      <li>
+        "Add flowers and a message, and drag them into place. The cuts keep 2 mm from anything solid, "
+        "and go straight through piping and cream."
+      </li>
+      <li>
+        "A portion that’s off by more than the margin is hatched. If small moves would mend that, they’re suggested."
+      </li>
+      <li>"Print the decorating guide for the bench, and the cutting card for the box."</li>
+    </ol>
+    <h3>"Keys"</h3>
+    <p>"Tab goes to a decoration. The arrows move it by 1 mm, or by 10 with Shift."</p>
+    <shortcuts.Sheet commands={commands.commands}/>
+    <footer><button class="primary" on.click={on.close()}>"Close"</button></footer>
+  </dialog.Dialog>
+}

@@ -1,0 +1,68 @@
+import json
+import test_tabs { BrowserTab, css, open_tab, wait }
+import ../helpers { distance_to_cuts, drawn_cuts, enter, headline, open_with, rose, sheet }
+import ../rules/design { Design }
+
+with test_tabs
+
+fn start(tab: BrowserTab, example: Example) {
+  tab.click("New")
+  tab.click(example.label)
+}
+
+fn open_file(tab: BrowserTab, name: Str, contents: Str) {
+  tab.add_file(name, "application/json", contents.bytes)
+  tab.type(css("input[type=file]"), name)
+  wait(100ms)
+}
+
+test "each example is what its name says, and starting one can be undone" {
+  tab = open_with(sheet)
+  start(tab, :blank)
+  expect headline(tab) == "12 fair portions" and tab.count(css(".decoration")) == 0
+  tab.click("Undo")
+  expect headline(tab) == "6 fair portions"
+  start(tab, :anniversary)
+  expect headline(tab) == "12 fair portions" and tab.attribute("Wedges", "aria-pressed") == "true"
+  start(tab, :farewell)
+  expect tab.count(css(".stage .marked")) > 0
+  wait(1s)
+  tab.click(css(".suggestions button"))
+  expect headline(tab) == "28 fair portions"
+}
+
+test "a downloaded design opens with the same cuts" {
+  tab = open_with(Design { ..sheet, title: "For Bo", decorations: [rose(40, -70)] })
+  cuts = drawn_cuts(tab)
+  tab.click("Edit Rose 1")
+  tab.click("Download this design")
+  [file] = tab.downloads() else panic("nothing was downloaded")
+  expect file.name == "For Bo.cake.json"
+  start(tab, :blank)
+  open_file(tab, file.name, file.text())
+  expect tab.value("Order") == "For Bo" and drawn_cuts(tab) == cuts
+}
+
+test "a file that isn't a design changes nothing" {
+  tab = open_with(sheet)
+  open_file(tab, "huge.json", json.encode(sheet).replace("300", "3000"))
+  expect tab.is_visible("That file isn’t a cake design.")
+  expect tab.value("Width") == "30" and tab.is_disabled("Undo")
+}
+
+test "cuts from a file aren't shown if they'd go through a flower" {
+  tab = open_with(sheet)
+  tab.click("Download this design")
+  var tampered = json.decode<Design>(tab.downloads()[0].text())
+  tampered.decorations.push(rose(50, 0))
+  open_file(tab, "tampered.json", json.encode(tampered))
+  expect drawn_cuts(tab).size == 5 and distance_to_cuts(tab, "Rose 1") > 17.0
+}
+
+test "the help opens and closes" {
+  tab = open_tab("/")
+  tab.click("Help")
+  expect tab.is_visible("How it works")
+  tab.press("escape")
+  expect not tab.is_visible("How it works")
+}
