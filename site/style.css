@@ -33,9 +33,11 @@
 .app > main, .app > main > [role=tabpanel] { flex: 1; display: flex; flex-direction: column; min-height: 0; margin: 0; padding: 0 }
 .tools { display: flex; align-items: center; gap: 0.25rem; margin-left: auto }
 
+.toasts { --toasts-inset: auto auto 1rem 1rem }
+
 /* The workbench */
 
-.workbench { flex: 1; display: grid; grid-template-columns: 19rem 1fr 21rem }
+.workbench { flex: 1; display: grid; grid-template-columns: 19rem minmax(0, 1fr) 21rem }
 .panel { display: flex; flex-direction: column; gap: 1.25rem; padding: 1.25rem }
 :is(.panel, .inspector) h2 { margin: 0; font-family: var(--font-heading); font-size: 1.25rem }
 .bench { display: flex; flex-direction: column; gap: 1rem; min-width: 0; padding: 1rem 1.5rem; background: var(--bench) }
@@ -76,7 +78,7 @@
 /* The plan */
 
 .cut, .labels, .small-portion, .marked { pointer-events: none }
-.cut { stroke: var(--ink); stroke-width: 1.2; stroke-dasharray: 5 4; vector-effect: non-scaling-stroke; opacity: 0.75 }
+.cut { stroke: var(--ink); stroke-width: 1.2; stroke-dasharray: 5 4; vector-effect: non-scaling-stroke; opacity: 0.9 }
 .cut.main { stroke-width: 1.8; stroke-dasharray: none }
 .small-portion { fill: var(--small); opacity: 0.2 }
 .shared { position: absolute; width: 0; height: 0 }
@@ -121,8 +123,8 @@
 
 /* The tray and the inspector */
 
-.tray { display: flex; gap: 0.15rem; align-self: center; max-width: 100%; overflow-x: auto; padding: 0.35rem; border-radius: 16px; background: var(--card); box-shadow: 0 1px 4px #3a201422 }
-.tray button { display: grid; justify-items: center; gap: 0.2rem; flex: none; min-width: 4.2rem; padding: 0.4rem 0.45rem; border-radius: 12px; font-size: 0.78rem; white-space: nowrap }
+.tray { display: flex; flex: none; flex-wrap: wrap; justify-content: center; align-self: center; padding: 0.35rem; border-radius: 16px; background: var(--card); box-shadow: 0 1px 4px #3a201422 }
+.tray button { display: grid; justify-items: center; gap: 0.2rem; min-width: 3.3rem; padding: 0.4rem; border-radius: 12px; font-size: 0.78rem; white-space: nowrap }
 .tray button:hover, .decorations button:is(:hover, [aria-current=true]) { background: var(--secondary) }
 .tray svg:not(.topping-icon) { stroke-width: 1.3 }
 .tray svg { width: 2.1rem; height: 2.1rem }
@@ -147,6 +149,7 @@
   .app:has(.workbench) { height: 100dvh }
   .workbench { min-height: 0; grid-template-rows: minmax(0, 1fr) }
   .panel, .bench { overflow-y: auto }
+  .portions-screen > .stack { position: sticky; top: 1.5rem }
 }
 
 /* Suggested moves */
@@ -167,7 +170,7 @@
 .rulers text { fill: #5d524b }
 
 .portions-screen { display: grid; grid-template-columns: repeat(auto-fit, minmax(min(100%, 26rem), 1fr)); align-items: start; gap: 2rem; width: 100%; max-width: 86rem; margin: 0 auto; padding: 1.5rem 1.25rem }
-.portions-screen .diagram { max-height: 62dvh }
+.portions-screen .diagram { max-height: 60dvh }
 
 /* The printouts. On the screen they shrink to fit, by way of --mm, which is a millimeter on paper. */
 
@@ -221,3 +224,27 @@
 
 .help { width: min(34rem, 100% - 2rem) }
 .help footer { display: flex; justify-content: end }
+
+/* On a tablet the order goes below the cake, and on a phone everything is in one column. */
+@media screen and (width < 62rem) {
+  .top-bar { padding-top: 0.5rem; column-gap: 0.5rem }
+  .top-bar [role=tablist] { order: 1; width: 100% }
+  .workbench { grid-template-columns: minmax(0, 1fr) 20rem }
+  .order { order: 1; grid-column: 1 }
+  .results { grid-row: span 2 }
+  .inspector { order: -1; border-bottom: 1px solid var(--border); box-shadow: none }
+  .print-screen { grid-template-columns: minmax(0, 1fr); grid-template-rows: auto 1fr }
+}
+
+@media screen and (width < 44rem) {
+  .top-bar { padding-inline: 0.75rem }
+  .top-bar h1 { font-size: 1.15rem }
+  .tools { gap: 0 }
+  .workbench { grid-template-columns: minmax(0, 1fr) }
+  .results { grid-row: auto }
+  .bench, .sheets, .card-bench { padding: 0.75rem }
+  .sheets { gap: 0.4rem }
+  .sheet { padding: 0.2rem }
+  .tray { display: grid; grid-template-columns: repeat(4, 1fr); width: 100% }
+  .tray svg { width: 1.7rem; height: 1.7rem }
+}

@@ -16,8 +16,8 @@ import ./views/workbench { Workbench }
 table Screen | label: Str {
   design     | "Design"
   portions   | "Portions"
-  guide | "Decorating guide"
-  card | "Cutting card"
+  guide      | "Decorating guide"
+  card       | "Cutting card"
 }
 
 var screen = Screen.design
@@ -37,7 +37,13 @@ view Page() {
   >
     <header class="top-bar">
       <h1><Icon name={icons.cake_slice}/>"Cake Cutting Planner"</h1>
-      <tabs.Tabs id="screens" aria-label="Screens" items={Screen.all} selected={@screen} on.select={show(value)}>
+      <tabs.Tabs
+        id="screens"
+        aria-label="Screens"
+        items={Screen.all}
+        selected={@screen}
+        on.select={show(value)}
+      >
         view label(item) { {item.label} }
       </tabs.Tabs>
       <Tools/>

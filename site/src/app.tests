@@ -23,3 +23,12 @@ test "the birthday cake is drawn in thirty portions, and no cut touches a flower
     expect distance_to_cuts(tab, name) > 15.0
   }
 }
+
+test "every screen fits a phone" {
+  tab = open_tab("/")
+  tab.resize(360, 740)
+  for name in ["Portions", "Decorating guide", "Cutting card", "Design"] {
+    tab.click(name)
+    expect not tab.overflows_horizontally(css("html"))
+  }
+}

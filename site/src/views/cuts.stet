@@ -17,8 +17,8 @@ pub view Hatching() {
       patternUnits="userSpaceOnUse"
       patternTransform="rotate(45)"
     >
-      <rect width="4" height="4" opacity=".25"/>
-      <rect width="1" height="4" opacity=".7"/>
+      <rect width="4" height="4" opacity=".2"/>
+      <rect width="0.8" height="4" opacity=".5"/>
     </pattern>
   </svg>
 }

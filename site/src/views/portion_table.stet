@@ -1,7 +1,8 @@
 // Every portion's size, beside the picture.
 import fields
-import extra/data_table { column }
+import extra/data_table { Query, column }
 import ../rules/design { Design }
+import ../rules/order { max_count }
 import ../rules/plan { Plan }
 import ../studio
 import ../wording { signed_percent }
@@ -42,23 +43,22 @@ pub view PortionsScreen() {
 }
 
 view PortionTable(plan: Plan) {
+  // The largest order fits on one page.
+  var query = Query { page_size: 2 * max_count }
+
   live columns = [
-    column("number", "Portion", width: 96),
-    column("size", "Size", width: 88),
-    column("area", "Area", width: 104, numeric: true),
-    column("off", "Off by", width: 136, numeric: true),
-    column("carries", "Carries", width: 180),
+    column("number", "Portion"),
+    column("size", "Size"),
+    column("area", "Area", numeric: true),
+    column("off", "Off by", numeric: true),
+    column("carries", "Carries"),
   ]
+  live rows = rows_of(plan, studio.design)
   live table =
-    data_table.table(rows_of(plan, studio.design), row => "{row.number}", @columns, is_paged: false)
+    data_table.table(@rows, row => "{row.number}", @columns, @query, on.query: @query = value)
 
   <div>
-    <data_table.Table
-      table={@table}
-      label="Portions"
-      cards={false}
-      style.max-height="calc(100dvh - 7rem)"
-    >
+    <data_table.Table table={@table} label="Portions">
       view cell(row, field) {
         match field {
           "area" => "{studio.unit.area(F64(row.area))}"

@@ -45,12 +45,14 @@ pub view Stage() {
       on.pointercancel={if event.id == @pointer_id { studio.cancel_drag() }}
     >
       <IcedCake cake={@cake} icing={studio.design.icing} board={@board}/>
-      if studio.outcome is :planned(plan) { <Portions plan={plan}/> }
+      if studio.outcome is :planned(plan) {
+        <Portions plan={plan}/>
+        <Cuts plan={plan}/>
+      }
       for id, decoration in studio.design.decorations key id {
         <Movable id={id} decoration={decoration} on.press={@pressed = id}/>
       }
       if studio.outcome is :planned(plan) {
-        <Cuts plan={plan}/>
         <Labels plan={plan} decorations={studio.design.decorations}/>
       }
       <Ghosts/>
