@@ -99,7 +99,6 @@ fn start_afresh() {
 }
 
 pub fn begin_drag(id: Size, pointer: Point) {
-  select(id)
   grip = @design.decorations[id].center() - pointer
   @drag = Drag { id, grip, design: @design, outcome: @outcome }
 }
@@ -116,10 +115,17 @@ pub fn drag_to(pointer: Point) {
   }
 }
 
+// A press that moved nothing opens the decoration's settings. A real drag doesn't, so that they
+// don't cover what there is to say about the new plan.
 pub fn end_drag() {
-  if @drag is not none {
-    change(_ => {})
+  held = @drag else return
+  if held.design == @saved.value {
+    select(held.id)
+  } else if @selected != held.id {
+    select(none)
   }
+
+  change(_ => {})
 }
 
 pub fn cancel_drag() { @drag = none }

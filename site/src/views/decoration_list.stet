@@ -9,7 +9,7 @@ pub view DecorationList() {
     if studio.design.decorations.is_empty() {
       <p class="muted">"Nothing yet. Pick a flower or a message from the tray."</p>
     } else {
-      <p class="muted">"Drag anything on the cake, and the cuts follow."</p>
+      <p class="muted">"Drag anything, and the cuts follow. Click it to change it."</p>
       <ul class="decorations">
         for id, decoration in studio.design.decorations key id {
           <li>

@@ -70,7 +70,6 @@ view Movable(id: Size, decoration: Decoration, on.press) {
   }
 
   <g
-    id="decoration-{id}"
     class="decoration"
     transform="translate({decoration.x} {decoration.y})"
     tabindex="0"
@@ -78,7 +77,9 @@ view Movable(id: Size, decoration: Decoration, on.press) {
     aria-label={studio.design.name_of(id)}
     aria-pressed={studio.selected == id}
     on.pointerdown={on.press()}
-    on.focus={studio.select(id)}
+    on.focus={if not studio.is_dragging { studio.select(id) }}
+    on.keydown.enter={studio.select(id)}
+    on.keydown.space.prevent={studio.select(id)}
     on.keydown={nudge(event)}
     on.keyup={if arrow_step(event.key) is not none { studio.settle() }}
   >

@@ -15,6 +15,7 @@ test "the cuts get out of a flower's way while it's dragged, and it's one step t
   tab.point_at(stage, 55.0, -70.0)
   expect place_of(tab, "Rose 1") == (50, -70) and distance_to_cuts(tab, "Rose 1") > 17.0
   tab.pointer_up()
+  expect tab.count(css(".inspector")) == 0
   dodging = drawn_cuts(tab)
   expect headline(tab) == "6 fair portions" and distance_to_cuts(tab, "Rose 1") > 17.0
 

@@ -26,7 +26,7 @@ pub view Verdict() {
       <p>{wording.explanation(studio.outcome, studio.design.order)}</p>
     </div>
     if @plan is some(plan) and plan.layout.pattern.style != plan.job.style {
-      <p>"The decorations block cutting in {plan.job.style.name}, so these cuts go another way."</p>
+      <p>"No way to cut it in the chosen style was found, so these cuts go another way."</p>
     }
     if not @faults.is_empty() {
       <ul class="faults">
