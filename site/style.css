@@ -214,6 +214,7 @@
 .key-to-marks { color: #5d524b; font-size: 8.5pt }
 
 @media print {
+  html, body { background: #fff }
   .top-bar, .print-controls, .tray, .order, .inspector { display: none }
   .app, .app > main, .app > main > [role=tabpanel], .workbench, .print-screen, .sheets { display: block; min-height: 0 }
   .sheets, .bench, .card-bench { padding: 0; background: none }

@@ -133,7 +133,7 @@ pub fn key_to(plan: Plan, unit: Unit) -> Text {
   var key = "The back of the cake is at the top of the picture."
   if marks.any(mark => mark.has(':')) { key += " Read the rim as a clock, with 12 at the back." }
   if marks.any(mark => mark.has('(')) {
-    key += " A point is ({unit.symbol} from the left, {unit.symbol} from the back)."
+    key += " A point in brackets is in {unit.name} from the left, and then from the back."
   }
 
   if plan.layout.pattern.style == :rows and not marks.is_empty() {

@@ -79,19 +79,22 @@ view Template(shows_cuts: Bool, flip: Int) {
       <Cuts plan={plan}/>
     }
     for id, decoration in studio.design.decorations key id {
-      <g class="placed" transform="translate({decoration.x} {decoration.y})">
+      <g transform="translate({decoration.x} {decoration.y})">
         <g class="art"><DecorationArt decoration={decoration}/></g>
         if not (decoration.item is :message(message) and message.mount == :piped) {
           <path class="cross" d="M-3 0H3M0-3V3"/>
         }
-        if decoration.item is :topping(topping) {
-          <text class="caption" transform="scale({flip} 1)" y={F64(topping.size) / 2.0 + 4.0}>
-            "{studio.design.name_of(id)}, {studio.unit.length(F64(topping.size))}"
-          </text>
-        }
       </g>
     }
   </g>
+
+  // The captions go on top, and aren't mirrored.
+  for id, decoration in studio.design.decorations key id {
+    :topping(topping) = decoration.item else continue
+    <text class="caption" x={flip * decoration.x} y={decoration.y + topping.size / 2 + 4}>
+      "{studio.design.name_of(id)}, {studio.unit.length(F64(topping.size))}"
+    </text>
+  }
 }
 
 // Diamonds along each band that this sheet shares with another.

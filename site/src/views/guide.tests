@@ -46,6 +46,7 @@ test "a mirrored guide says so on every sheet" {
   tab.click("Decorating guide")
   tab.click("Mirror it, to transfer the lettering")
   expect tab.attribute(css(".sheet:first-child .template"), "transform") == "scale(-1 1)"
+  expect tab.attribute(css(".sheet:first-child .caption"), "x") == "100"
   expect texts(tab, ".sheet-place").count(place => place.ends_with("mirrored")) == 2
 }
 

@@ -75,8 +75,11 @@ view Lettering(message: Message, color: Color) {
   var id = page.uuid()
 
   <path id="spine-{@id}" d={spine_path(message)} fill="none"/>
+  // Browsers differ in which of these two elements they take the length from.
   <text
     class="lettering"
+    textLength={message.length()}
+    lengthAdjust="spacingAndGlyphs"
     font-size={message.size}
     fill={color.main}
     stroke={color.deep}
