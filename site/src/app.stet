@@ -24,6 +24,7 @@ var screen = Screen.design
 
 // With nothing selected, a key can't remove a decoration that's out of sight.
 fn show(chosen: Screen) {
+  studio.cancel_drag()
   studio.select(none)
   @screen = chosen
 }

@@ -1,5 +1,9 @@
+import json
 import test_tabs { css, open_tab }
-import ./helpers { distance_to_cuts, drawn_cuts, headline }
+import ./helpers {
+  distance_to_cuts, drawn_cuts, enter, headline, open_with, place_of, pull, rose, sheet,
+}
+import ./rules/design { Design }
 
 with test_tabs
 
@@ -31,4 +35,51 @@ test "every screen fits a phone" {
     tab.click(name)
     expect not tab.overflows_horizontally(css("html"))
   }
+}
+
+test "leaving the screen in the middle of a drag puts the flower back" {
+  tab = open_with(Design { ..sheet, decorations: [rose(0, -50)] })
+  pull(tab, (0, -50), (20, -40))
+  tab.press_in("Design", "right")
+  tab.pointer_up()
+  tab.click("Design")
+  expect place_of(tab, "Rose 1") == (0, -50)
+}
+
+test "another tab can remove the decoration that's selected here" {
+  tab = open_with(Design { ..sheet, decorations: [rose(0, -50)] })
+  tab.click("Edit Rose 1")
+  tab.store(:local, "design", json.encode(sheet))
+  expect tab.count(css(".inspector")) == 0 and headline(tab) == "6 fair portions"
+}
+
+test "a saved design that can't be read gives way to the birthday cake" {
+  tab = open_tab("/")
+  tab.store(:local, "design", "\{\"cake\": 3")
+  tab.reload()
+  expect headline(tab) == "30 fair portions"
+}
+
+test "work goes on when the browser can't save it" {
+  tab = open_with(sheet)
+  tab.set_storage_full(true)
+  enter(tab, "Small portions", "4")
+  tab.click("Add a rose")
+  expect headline(tab) == "4 fair portions" and tab.count(css(".stage .decoration")) == 1
+}
+
+test "words stop at forty letters, and may be left blank" {
+  tab = open_with(sheet)
+  tab.click("Add a message")
+  tab.type("Words", "W".repeat(40))
+  tab.press("x")
+  expect tab.texts(css(".stage .lettering")) == ["W".repeat(40)]
+  tab.type("Words", "")
+  expect tab.is_visible("Edit Blank message")
+}
+
+test "random use doesn't break the page" {
+  set_time_limit(180s)
+  tab = open_with(Design { ..sheet, decorations: [rose(0, -50, guest: "Bo")] })
+  tab.run_random_steps(150)
 }
