@@ -5,10 +5,10 @@ import ./rules/geometry { heading, pi }
 import ./rules/order { Helping, Order }
 
 pub table Example | label: Str {
-  blank | "A bare cake"
-  birthday | "Birthday cake for thirty"
-  anniversary | "Anniversary cake in wedges"
-  farewell | "Sheet cake that needs a nudge"
+  blank           | "A bare cake"
+  birthday        | "Birthday cake for thirty"
+  anniversary     | "Anniversary cake in wedges"
+  farewell        | "Sheet cake that needs a nudge"
 }
 
 pub fn Example.design(self) -> Design {
@@ -47,12 +47,26 @@ fn anniversary() -> Design {
   ]
   for i in 0..12 {
     at = heading((F64(i) + 0.5) * pi / 6.0) * 98.0
-    (kind, color) = if i % 2 == 0 { (Kind.strawberry, Color.red) } else { (Kind.swirl, Color.white) }
-    decorations.push(topping(kind, color, 32, at.x.round().to_int_clamped(), at.y.round().to_int_clamped()))
+    (kind, color) = if i % 2 == 0 {
+      (Kind.strawberry, Color.red)
+    } else {
+      (Kind.swirl, Color.white)
+    }
+
+    decorations.push(
+      topping(kind, color, 32, at.x.round().to_int_clamped(), at.y.round().to_int_clamped())
+    )
   }
 
   order = Order { small: 0, large: 12, margin: 5 }
-  Design { title: "Ada and Tom’s anniversary", cake: :round(250), icing: :chocolate, order, style: :wedges, decorations }
+  Design {
+    title: "Ada and Tom’s anniversary",
+    cake: :round(250),
+    icing: :chocolate,
+    order,
+    style: :wedges,
+    decorations,
+  }
 }
 
 // Its roses are bunched too tightly for fair portions, to show what the suggestions do.

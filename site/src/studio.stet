@@ -119,11 +119,7 @@ pub fn drag_to(pointer: Point) {
 // don't cover what there is to say about the new plan.
 pub fn end_drag() {
   held = @drag else return
-  if held.design == @saved.value {
-    select(held.id)
-  } else if @selected != held.id {
-    select(none)
-  }
+  if held.design == @saved.value { select(held.id) } else if @selected != held.id { select(none) }
 
   change(_ => {})
 }

@@ -87,10 +87,19 @@ pub fn direction(move: Move, unit: Unit) -> Text {
 // What following the advice would give.
 pub fn benefit(after: Plan) -> Text {
   (marked, let_down) = (after.marked_count(), after.broken_promises().size)
-  if marked + let_down == 0 { return "That gives {headline(:planned(after), after.job.order)}, with nothing left to mend." }
+  if marked + let_down == 0 {
+    return "That gives {headline(:planned(after), after.job.order)}, with nothing left to mend."
+  }
+
   var left = List<Text>()
-  if marked > 0 { left.push(marked.with_noun("marked portion", "marked portions")) }
-  if let_down > 0 { left.push(let_down.with_noun("guest’s decoration misplaced", "guests’ decorations misplaced")) }
+  if marked > 0 {
+    left.push(marked.with_noun("marked portion", "marked portions"))
+  }
+
+  if let_down > 0 {
+    left.push(let_down.with_noun("guest’s decoration misplaced", "guests’ decorations misplaced"))
+  }
+
   "That leaves {left.join(" and ")}."
 }
 

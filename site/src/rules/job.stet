@@ -16,14 +16,16 @@ pub data Solid { id: Int, footprint: Footprint, promised: Helping? = none }
 
 pub data Job { cake: Cake, order: Order, style: Style = :rows, solids: List<Solid> = [] }
 
-// Whether a decoration and the knife's room cover more than the largest portion may.
-pub fn Job.is_oversized(self, solid: Solid) -> Bool {
+// How much more a decoration and the knife's room cover than the largest portion may, if at all.
+pub fn Job.surplus_of(self, solid: Solid) -> F64 {
   (width, depth) = (F64(solid.footprint.half_width) / 5.0, F64(solid.footprint.half_depth) / 5.0)
   radius = F64(solid.footprint.radius + knife_room) / 10.0
   covered = width * depth + 2.0 * (width + depth) * radius + pi * radius * radius
   largest = @order.intended_area(if @order.large > 0 { :large } else { :small }, @cake.area())
-  covered > largest * (1.0 + F64(@order.margin) / 100.0)
+  max(0.0, covered - largest * (1.0 + F64(@order.margin) / 100.0))
 }
+
+pub fn Job.is_oversized(self, solid: Solid) -> Bool { @surplus_of(solid) > 0.0 }
 
 pub fn point_of(spot: Spot) -> Point { Point { x: F64(spot.x) / 10.0, y: F64(spot.y) / 10.0 } }
 

@@ -47,7 +47,7 @@ pub fn shortlist(
   limit: F64,
 ) -> Shortlist {
   var list = Shortlist { size, limit }
-  floor = targets.estimate(region.area, region.tally, region.guests())
+  floor = targets.estimate_for(region)
   portion_width = (region.area / F64(region.tally.total())).sqrt()
   aims = guide.aims(region, targets)
   for lean in leans {
@@ -68,8 +68,7 @@ pub fn shortlist(
 // side, it tries the nearest gaps on either hand.
 fn Shortlist.try_aim(edit self, region: Region, targets: Targets, aim: Aim, family: Family) {
   @work += 1
-  share = share_of(region, targets, aim.tally)
-  exact = region.outline.line_for(heading(aim.angle), share, region.area)
+  exact = exact_line(region, targets, aim)
   is_clear = slide(region, exact, 1.0) == exact
   if is_clear { @offer(option_for(region, targets, aim, family, exact)) }
   if is_clear and suits_guests(region, exact, aim.tally) { return }
@@ -80,12 +79,29 @@ fn Shortlist.try_aim(edit self, region: Region, targets: Targets, aim: Aim, fami
   }
 }
 
+// An oversized decoration's side gets its surplus, so that the whole cake shares the loss and not
+// just the portions next to it.
+fn exact_line(region: Region, targets: Targets, aim: Aim) -> Line {
+  share = share_of(region, targets, aim.tally)
+  line = region.outline.line_for(heading(aim.angle), share, region.area)
+  surplus = region.surplus()
+  if not (0.0 < surplus < region.area) { return line }
+  allowed = share * (1.0 - surplus / region.area) + region.surplus_before(line)
+  region.outline.line_for(line.normal, allowed, region.area)
+}
+
 fn option_for(region: Region, targets: Targets, aim: Aim, family: Family, line: Line) -> Option {
   (area, _) = region.outline.measure(line)
   guests = region.guests_before(line)
   rest = region.tally.without(aim.tally)
-  before = targets.estimate(area, aim.tally, guests)
-  after = targets.estimate(region.area - area, rest, region.guests().without(guests))
+  surplus = region.surplus_before(line)
+  before = targets.estimate(area, surplus, aim.tally, guests)
+  after = targets.estimate(
+    region.area - area,
+    region.surplus() - surplus,
+    rest,
+    region.guests().without(guests),
+  )
   obstacles = region.obstacles.count(it => line.height_of(it.center) < 0.0)
   Option {
     line,

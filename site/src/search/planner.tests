@@ -1,5 +1,6 @@
 import ../rules/cake { Cake }
-import ../rules/clearance { Cut, Spot }
+import ../rules/clearance { Cut, Footprint, Spot }
+import ../rules/job { Solid }
 import ../rules/order { Order }
 import ../rules/samples { flower }
 import ./grid_model { areas_after }
@@ -40,6 +41,25 @@ test "each guest's flower gets a small portion of its own" {
 test "a decoration that's larger than a portion makes a marked one" {
   plan = planned(Job { ..six, solids: [flower(1, 0, 0, radius: 70)] })
   expect plan.portions[plan.portion_under(plan.job.solids[0]) else panic("lost")].is_marked
+}
+
+test "the whole cake makes up for a large plaque, and not just its strip" {
+  footprint = Footprint {
+    center: Spot { x: 0, y: 0 },
+    half_width: 700,
+    half_depth: 80,
+    radius: 100,
+  }
+
+  plaque = Solid { id: 0, footprint }
+  plan = planned(Job {
+    cake: :rectangle(450, 300),
+    order: Order { small: 20, large: 50 },
+    solids: [plaque],
+  })
+
+  // The plaque's own portion has to be marked, and the one that's wedged beside it may be.
+  expect 1 <= plan.marked_count() <= 2
 }
 
 test "the cuts hold still while a flower moves within its portion, and straighten once it has gone" {

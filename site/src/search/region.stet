@@ -14,7 +14,7 @@ pub fn Tally.without(self, part: Tally) -> Tally {
 }
 
 // A solid decoration, grown by the room that the knife needs. A cut may go `slack` deep into it, if
-// it's to be moved afterward.
+// it's to be moved afterward. `surplus` is the area by which its portion is bound to be too large.
 pub data Obstacle {
   id: Int,
   center: Point,
@@ -23,6 +23,7 @@ pub data Obstacle {
   radius: F64,
   promised: Helping?,
   slack: F64 = 0.0,
+  surplus: F64 = 0.0,
 }
 
 // The slack that's given to the decorations with these ids.
@@ -32,7 +33,8 @@ pub data Leeway { slack: F64 = 0.0, ids: List<Int> = [] }
 pub fn Obstacle.all_of(job: Job, leeway: Leeway) -> List<Obstacle> {
   job.solids.map(solid => {
     may_move = leeway.ids.has(solid.id) and not job.is_oversized(solid)
-    Obstacle { ..Obstacle.of(solid), slack: if may_move { leeway.slack } else { 0.0 } }
+    slack = if may_move { leeway.slack } else { 0.0 }
+    Obstacle { ..Obstacle.of(solid), slack, surplus: job.surplus_of(solid) }
   })
 }
 
@@ -77,6 +79,12 @@ pub fn Region.guests(self) -> Tally {
   @guests_before(Line { normal: Point { x: 1.0, y: 0.0 }, offset: F64.infinity() })
 }
 
+pub fn Region.surplus(self) -> F64 { @obstacles.sum(it => it.surplus) }
+
+pub fn Region.surplus_before(self, line: Line) -> F64 {
+  @obstacles.sum(it => if line.height_of(it.center) < 0.0 { it.surplus } else { 0.0 })
+}
+
 // Splits the region along a line that misses its obstacles. `before` is the first part's tally.
 pub fn Region.split(self, line: Line, before: Tally) -> (Region, Region)? {
   halves = try @outline.split(line)
@@ -114,11 +122,12 @@ pub fn Targets.area_for(self, tally: Tally) -> F64 {
   F64(tally.small) * @small + F64(tally.large) * @large
 }
 
-// What a region would cost if nothing more got in the way, and its portions shared its error.
-pub fn Targets.estimate(self, area: F64, tally: Tally, guests: Tally) -> F64 {
-  error = area / @area_for(tally) - 1.0
-  if error < -0.65 { return F64.infinity() }  // These would be crumbs.
+// What a region would cost if nothing more got in the way, and its portions shared its error. A
+// surplus isn't counted, since nothing can be done about it.
+pub fn Targets.estimate(self, area: F64, surplus: F64, tally: Tally, guests: Tally) -> F64 {
+  if area < 0.35 * @area_for(tally) { return F64.infinity() }  // These would be crumbs.
 
+  error = max(area - surplus, min(area, @small)) / @area_for(tally) - 1.0
   margins = error.abs() / @margin
   each = if margins > 1.0 {
     fault_cost + margins * (1.0 + 10.0 * error.abs())
@@ -127,6 +136,10 @@ pub fn Targets.estimate(self, area: F64, tally: Tally, guests: Tally) -> F64 {
   }
 
   F64(tally.total()) * each + disappointment(tally, guests)
+}
+
+pub fn Targets.estimate_for(self, region: Region) -> F64 {
+  @estimate(region.area, region.surplus(), region.tally, region.guests())
 }
 
 fn disappointment(tally: Tally, guests: Tally) -> F64 {

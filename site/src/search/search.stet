@@ -68,7 +68,7 @@ fn Search.divide(edit self, region: Region, guide: Guide, limit: F64) -> Draft? 
 fn Search.serve(self, region: Region, guide: Guide, limit: F64) -> Draft? {
   thinness = region.outline.thinness()
   shape_cost = if guide is :fan(_) { 0.0 } else { max(0.0, thinness - 1.15) * 10.0 * thinness }
-  var cost = @targets.estimate(region.area, region.tally, region.guests()) + shape_cost
+  var cost = @targets.estimate_for(region) + shape_cost
   if cost < limit and region.obstacles.any(it => it.slack > 0.0) {
     cost += (try moves_into(region.outline, region.obstacles)).sum(move => move_cost(move))
   }

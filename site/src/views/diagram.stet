@@ -19,13 +19,20 @@ pub view Diagram(design: Design, plan: Plan, unit: Unit) {
     <Edge cake={design.cake} class="plain-cake"/>
     <Portions plan={plan}/>
     for id, decoration in design.decorations key id {
-      <g class.soft={not decoration.is_solid()} transform="translate({decoration.x} {decoration.y})">
+      <g
+        class.soft={not decoration.is_solid()}
+        transform="translate({decoration.x} {decoration.y})"
+      >
         <DecorationArt decoration={decoration}/>
       </g>
     }
     <Cuts plan={plan}/>
     <Labels plan={plan} decorations={design.decorations} zoom={1.3}/>
-    <g class="rulers" transform="translate({-@width / 2.0} {-@depth / 2.0})" font-size={@gutter / 3.2}>
+    <g
+      class="rulers"
+      transform="translate({-@width / 2.0} {-@depth / 2.0})"
+      font-size={@gutter / 3.2}
+    >
       <Ruler length={@width} unit={unit} gutter={@gutter} is_upright={false}/>
       <Ruler length={@depth} unit={unit} gutter={@gutter} is_upright={true}/>
     </g>

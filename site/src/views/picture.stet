@@ -75,6 +75,7 @@ view Lettering(message: Message, color: Color) {
   var id = page.uuid()
 
   <path id="spine-{@id}" d={spine_path(message)} fill="none"/>
+
   // Browsers differ in which of these two elements they take the length from.
   <text
     class="lettering"
