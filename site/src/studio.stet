@@ -78,10 +78,10 @@ pub fn settle() {
   @saved.set(Design { ..@saved.value, layout: plan.layout })
 }
 
-pub fn undo() { travel(is_back: true) }
-pub fn redo() { travel(is_back: false) }
+pub fn undo() { travel(true) }
+pub fn redo() { travel(false) }
 
-fn travel(is_back: Bool = true) {
+fn travel(is_back: Bool) {
   var reached = copy @saved.value
   has_moved = if is_back { @history.undo(edit reached) } else { @history.redo(edit reached) }
   (@drag, @burst) = (none, none)

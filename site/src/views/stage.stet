@@ -13,6 +13,9 @@ pub view Stage() {
   // The pointer that's dragging. A second finger is ignored.
   var pointer_id = 0
 
+  // Where it was pressed, until it has gone far enough not to be an unsteady click.
+  var resting_at: Point? = none
+
   live cake = studio.design.cake
   live board = 6.0 + F64(max(@cake.width(), @cake.depth())) / 30.0
   live width = F64(@cake.width()) + 2.0 * @board
@@ -27,7 +30,18 @@ pub view Stage() {
     if event.button != 0 or studio.is_dragging { return }
     id = target else return studio.select(none)
     @pointer_id = event.id
+    @resting_at = Point { x: event.x, y: event.y }
     studio.begin_drag(id, on_cake(event))
+  }
+
+  fn follow(event: PointerEvent) {
+    if event.id != @pointer_id or not studio.is_dragging { return }
+    if @resting_at is some(start) and start.distance_to(Point { x: event.x, y: event.y }) < 4.0 {
+      return
+    }
+
+    @resting_at = none
+    studio.drag_to(on_cake(event))
   }
 
   <div class="stage">
@@ -40,7 +54,7 @@ pub view Stage() {
       role="group"
       aria-label="The top of the cake"
       on.pointerdown={press(event)}
-      on.pointermove={if event.id == @pointer_id { studio.drag_to(on_cake(event)) }}
+      on.pointermove={follow(event)}
       on.pointerup={if event.id == @pointer_id { studio.end_drag() }}
       on.pointercancel={if event.id == @pointer_id { studio.cancel_drag() }}
     >

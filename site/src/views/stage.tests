@@ -34,9 +34,9 @@ test "a flower can't be dragged off the cake" {
   expect place_of(tab, "Rose 1") == (131, -81)
 }
 
-test "a press that doesn't move only selects, and one on the icing selects nothing" {
+test "a press that hardly moves only selects, and one on the icing selects nothing" {
   tab = open_with(one_rose)
-  pull(tab, (0, -50), (0, -50))
+  pull(tab, (0, -50), (1, -50))
   tab.pointer_up()
   expect tab.attribute("Rose 1", "aria-pressed") == "true" and tab.is_disabled("Undo")
   pull(tab, (100, 50), (0, 0))
