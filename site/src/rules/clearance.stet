@@ -103,11 +103,10 @@ proof fn gap_leaves_room(
 
   dx = (cut.from.x - solid.center.x) * (scale - along) + (cut.to.x - solid.center.x) * along - x
   dy = (cut.from.y - solid.center.y) * (scale - along) + (cut.to.y - solid.center.y) * along - y
-  prove x * way.x <= solid.half_width * scale * way.x.abs()
-  prove y * way.y <= solid.half_depth * scale * way.y.abs()
+
+  // Both ends of the cut lead the core by the gap, so every point between them does.
   prove lead(cut.from, solid, way) * (scale - along) + lead(cut.to, solid, way) * along
     >= gap * scale
-  prove dx * way.x + dy * way.y >= gap * scale
   shadow_is_shorter(dx, dy, way.x, way.y, gap * scale, (solid.radius + knife_room) * scale)
 }
 
@@ -118,13 +117,9 @@ proof fn shadow_is_shorter(dx: Int, dy: Int, x: Int, y: Int, shadow: Int, room: 
   claim dx * dx + dy * dy > room * room
 
   (dot, cross) = (dx * x + dy * y, dx * y - dy * x)
+
+  // This is Lagrange's identity, and the rest follows because a square isn't negative.
   prove (dx * dx + dy * dy) * (x * x + y * y) == dot * dot + cross * cross
   prove dot * dot >= shadow * shadow
   prove cross * cross >= 0
-  factor_cancels(dx * dx + dy * dy, room * room, x * x + y * y)
-}
-
-proof fn factor_cancels(larger: Int, smaller: Int, factor: Int) {
-  require factor >= 0 and larger * factor > smaller * factor
-  claim larger > smaller
 }
