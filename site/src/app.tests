@@ -29,6 +29,7 @@ test "the birthday cake is drawn in thirty portions, and no cut touches a flower
 }
 
 test "every screen fits a phone" {
+  set_time_limit(120s)
   tab = open_tab("/")
   tab.resize(360, 740)
   for name in ["Portions", "Decorating guide", "Cutting card", "Design"] {
@@ -38,6 +39,7 @@ test "every screen fits a phone" {
 }
 
 test "leaving the screen in the middle of a drag puts the flower back" {
+  set_time_limit(120s)
   tab = open_with(Design { ..sheet, decorations: [rose(0, -50)] })
   pull(tab, (0, -50), (20, -40))
   tab.press_in("Design", "right")

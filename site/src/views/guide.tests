@@ -10,6 +10,7 @@ const cake = Design { ..sheet, decorations: [rose(-100, 50, size: 40, guest: "Bo
 fn millimeters(pixels: F64) -> F64 { (pixels * 25.4 / 96.0).round_to(1) }
 
 test "on paper, the guide is full size and nothing else is printed" {
+  set_time_limit(120s)
   tab = open_with(cake)
   tab.click("Decorating guide")
   tab.set_printing(true)

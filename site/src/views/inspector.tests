@@ -14,6 +14,7 @@ test "a new rose is selected, and the cuts go round it" {
   expect distance_to_cuts(tab, "Rose 1") > 16.0 and headline(tab) == "6 fair portions"
   tab.type("Size", "60")
   expect tab.is_visible("6.0\u{a0}cm") and distance_to_cuts(tab, "Rose 1") > 32.0
+  expect tab.attribute(css(".stage .art > g"), "transform") == "scale(30)"
 }
 
 test "the knife goes through cream, piping and a lifted plaque, but not a plaque that stays" {
@@ -30,6 +31,17 @@ test "the knife goes through cream, piping and a lifted plaque, but not a plaque
   expect drawn_cuts(tab) == grid
   tab.type("How it’s put on", "On a plaque that stays")
   expect distance_to_cuts(tab, "“Ta”") > 16.0
+}
+
+// "Ta" at this size is 24 mm long, and its plaque adds 8 mm at each end.
+test "a plaque is drawn at the size that the knife avoids" {
+  tab = open_with(sheet)
+  tab.click("Add a message")
+  tab.type("Words", "Ta")
+  tab.type("How it’s put on", "On a plaque that stays")
+  plaque = css(".stage .art > rect:first-of-type")
+  expect (tab.attribute(plaque, "width"), tab.attribute(plaque, "height"))
+    == (some("40"), some("28"))
 }
 
 test "a flower can be promised to a guest, and the list says which portion it's on" {

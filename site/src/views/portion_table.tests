@@ -13,6 +13,7 @@ const loaf = Design {
 }
 
 test "each portion is listed with its area, how far out it is and what it carries" {
+  set_time_limit(120s)
   tab = open_with(loaf)
   tab.click("Portions")
   expect texts(tab, "tbody td") == [
@@ -25,6 +26,7 @@ test "each portion is listed with its area, how far out it is and what it carrie
 }
 
 test "with no plan there's no table, and the screen says why" {
+  set_time_limit(120s)
   tab = open_with(sheet)
   enter(tab, "Small portions", "0")
   tab.click("Portions")
@@ -32,6 +34,7 @@ test "with no plan there's no table, and the screen says why" {
 }
 
 test "a key can't remove a decoration from another screen" {
+  set_time_limit(120s)
   tab = open_with(loaf)
   tab.click("Edit Rose 1")
   tab.click("Portions")

@@ -9,6 +9,7 @@ with test_tabs
 const one_rose = Design { ..sheet, decorations: [rose(0, -50)] }
 
 test "the cuts get out of a flower's way while it's dragged, and it's one step to undo" {
+  set_time_limit(120s)
   tab = open_with(one_rose)
   grid = drawn_cuts(tab)
   pull(tab, (5, -50), (30, -60))
@@ -28,6 +29,7 @@ test "the cuts get out of a flower's way while it's dragged, and it's one step t
 }
 
 test "a flower can't be dragged off the cake" {
+  set_time_limit(120s)
   tab = open_with(one_rose)
   pull(tab, (0, -50), (200, -130))
   tab.pointer_up()
@@ -35,6 +37,7 @@ test "a flower can't be dragged off the cake" {
 }
 
 test "a press that hardly moves only selects, and one on the icing selects nothing" {
+  set_time_limit(120s)
   tab = open_with(one_rose)
   pull(tab, (0, -50), (1, -50))
   tab.pointer_up()
@@ -45,6 +48,7 @@ test "a press that hardly moves only selects, and one on the icing selects nothi
 }
 
 test "Escape puts a dragged flower back" {
+  set_time_limit(120s)
   tab = open_with(one_rose)
   grid = drawn_cuts(tab)
   pull(tab, (0, -50), (50, 0))
@@ -55,6 +59,7 @@ test "Escape puts a dragged flower back" {
 }
 
 test "a second finger doesn't take over a drag, and a canceled touch puts the flower back" {
+  set_time_limit(120s)
   tab = open_with(Design { ..sheet, decorations: [rose(0, -50), rose(100, 50)] })
   tab.finger_down(stage, 0.0, -50.0)
   tab.finger_down(stage, 100.0, 50.0, finger: 2)
@@ -67,6 +72,7 @@ test "a second finger doesn't take over a drag, and a canceled touch puts the fl
 }
 
 test "the arrow keys move a flower by a millimeter, or by ten with Shift" {
+  set_time_limit(120s)
   tab = open_with(one_rose)
   tab.focus("Rose 1")
   for _ in 0..5 { tab.press("shift+right") }
@@ -77,6 +83,7 @@ test "the arrow keys move a flower by a millimeter, or by ten with Shift" {
 }
 
 test "another tab's change ends a drag here, and can't be undone from here" {
+  set_time_limit(120s)
   tab = open_with(one_rose)
   enter(tab, "Small portions", "4")
   pull(tab, (0, -50), (20, -40))

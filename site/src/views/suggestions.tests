@@ -2,6 +2,7 @@ import test_tabs { css, wait }
 import ../helpers {
   distance_to_cuts, drawn_cuts, enter, headline, open_with, place_of, rose, texts,
 }
+import ../rules/decoration { Decoration, Message }
 import ../rules/design { Design }
 import ../rules/order { Order }
 
@@ -53,6 +54,20 @@ test "a cake that can't be cut says so, and is mended by its moves" {
   expect texts(tab, ".suggestions li")[0] == "Rose 1 0.2 cm left and 0.2 cm up"
   tab.click(css(".suggestions button"))
   expect headline(tab) == "4 fair portions" and drawn_cuts(tab).size == 3
+}
+
+test "a plaque that's larger than a portion is named, with the way out" {
+  message = Message { text: "Congratulations", mount: :plaque }
+  plaque = Decoration { item: :message(message), color: :brown }
+  tab = open_with(Design {
+    cake: :rectangle(200, 100),
+    order: Order { small: 6, large: 0 },
+    decorations: [plaque],
+  })
+
+  wait(1s)
+  expect tab.has_text(css(".suggestions"), "“Congratulations” takes more room than a portion has.")
+  expect tab.has_text(css(".suggestions"), "have it lifted off")
 }
 
 test "where no move would help, it says what would" {
