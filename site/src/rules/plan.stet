@@ -32,6 +32,9 @@ pub type Plan {
   claim every portion in @portions {
     portion.is_marked == strays(@job.order, portion.helping, portion.area, @job.cake.area())
   }
+  claim every portion in @portions {
+    portion.percent_off == @job.order.percent_off(portion.helping, portion.area, @job.cake.area())
+  }
   // The count is never made up with crumbs.
   claim every portion in @portions { not is_crumb(@job, portion) }
 
@@ -60,6 +63,7 @@ pub fn Plan.check(job: Job, layout: Layout) -> Plan? {
 
 fn weigh(job: Job, piece: Piece) -> Portion {
   claim result.is_marked == strays(job.order, result.helping, result.area, job.cake.area())
+  claim result.percent_off == job.order.percent_off(result.helping, result.area, job.cake.area())
 
   area = piece.outline.area().round().to_int_clamped(0, 1_000_000)
   percent_off = job.order.percent_off(piece.helping, area, job.cake.area())
