@@ -1,5 +1,5 @@
 import test_tabs { css }
-import ../helpers { drawn_cuts, enter, open_with, rose, sheet, texts }
+import ../helpers { drawn_cuts, enter, number, open_with, rose, sheet, texts }
 import ../rules/decoration { Decoration, Message }
 import ../rules/order { Order }
 
@@ -39,4 +39,14 @@ test "there's no card to print for a cake that can't be cut" {
   tab.click("Cutting card")
   expect tab.is_disabled("Print the card") and tab.count(css(".cutting-card")) == 0
   expect tab.is_visible("Can’t cut 50 portions")
+}
+
+test "the picture's numbers are on their portions, and its rulers are in the chosen unit" {
+  tab = open_with(sheet)
+  tab.click("in")
+  tab.click("Cutting card")
+  first = css(".diagram .label", text: "1 S")
+  expect number(tab, first, "x").round() == -100.0 and number(tab, first, "y").round() == -50.0
+  expect texts(tab, ".rulers text") == ["0", "2", "4", "6", "8", "10", "0", "2", "4", "6"]
+  expect number(tab, css(".rulers text", text: "10"), "x") == 254.0
 }

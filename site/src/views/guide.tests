@@ -59,3 +59,13 @@ test "portions that are marked on the cake are marked on the guide" {
   expect tab.count(css(".sheet .marked")) == 2
   expect tab.has_text(css(".sheet-place"), "Hatched portions are off size.")
 }
+
+// The two sheets share the band from -6 to 6.
+test "neighboring sheets have their diamonds at the same places, in the band that they share" {
+  tab = open_with(cake)
+  tab.click("Decorating guide")
+  for paper in [".sheet:first-child", ".sheet:last-child"] {
+    expect tab.attribute(css("{paper} .diamond:first-of-type"), "d") == "M0 -63l4 4l-4 4l-4-4Z"
+    expect tab.attribute(css("{paper} .diamond:last-of-type"), "d") == "M0 55l4 4l-4 4l-4-4Z"
+  }
+}

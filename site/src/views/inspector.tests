@@ -103,3 +103,16 @@ test "a full cake takes no more" {
   expect tab.is_visible("A cake can have up to 60 decorations.")
   expect tab.count(css(".stage .decoration")) == 60
 }
+
+test "a message can arch or smile" {
+  set_time_limit(120s)
+  tab = open_with(sheet)
+  tab.click("Add a message")
+  level = tab.bounding_box(css(".stage .lettering"))
+  tab.type("Curve", "180")
+  arch = tab.bounding_box(css(".stage .lettering"))
+  expect tab.is_visible("Arch") and arch.y + arch.height > level.y + 1.3 * level.height
+  tab.type("Curve", "-180")
+  smile = tab.bounding_box(css(".stage .lettering"))
+  expect tab.is_visible("Smile") and smile.y < level.y - 0.3 * level.height
+}
