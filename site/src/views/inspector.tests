@@ -112,6 +112,7 @@ test "a message can arch or smile" {
   tab.type("Curve", "180")
   arch = tab.bounding_box(css(".stage .lettering"))
   expect tab.is_visible("Arch") and arch.y + arch.height > level.y + 1.3 * level.height
+  expect arch.y.is_near(level.y, 0.3 * level.height)  // Its middle stays where it was.
   tab.type("Curve", "-180")
   smile = tab.bounding_box(css(".stage .lettering"))
   expect tab.is_visible("Smile") and smile.y < level.y - 0.3 * level.height
