@@ -55,8 +55,20 @@ pub data Decoration { item: Item, color: Color, x: Offset = 0, y: Offset = 0 }
 
 // The lettering is stretched or squeezed to this length, so that it's the same in any font.
 pub fn Message.length(self) -> Int {
+  claim never panics
+
+  // Each letter gets at least three tenths of the letters' size, and at most all of it.
+  spec letters = @text.trim().char_count()
+  claim 3 * letters * @size / 10 <= result <= letters * @size
+  claim 0 <= result <= max_letters * @size
+
   var tenths = 0
-  for letter in @text.trim().chars { tenths += letter_width(letter) }
+  for letter in @text.trim().chars {
+    invariant 3 * (letters - _rest.char_count()) <= tenths <= 10 * (letters - _rest.char_count())
+
+    tenths += letter_width(letter)
+  }
+
   tenths * @size / 10
 }
 
@@ -89,6 +101,10 @@ fn letter_width(letter: Char) -> Int {
 pub fn Decoration.center(self) -> Point { Point { x: F64(@x), y: F64(@y) } }
 
 pub fn Decoration.is_solid(self) -> Bool {
+  // Only cream, piping and a plaque that's lifted off may be cut through.
+  claim if @item is :topping(topping) { result == (topping.kind != :swirl) }
+  claim if @item is :message(message) { result == (message.mount == :plaque) }
+
   match @item {
     :topping(topping) => topping.kind.is_solid
     :message(message) => message.mount.is_solid
@@ -102,8 +118,19 @@ pub fn Decoration.promised(self) -> Helping? {
 
 // What it covers. For a message, that's its plaque, or where one would be.
 pub fn Decoration.footprint(self) -> Footprint {
+  claim never panics
   claim result.center == Spot { x: 10 * @x, y: 10 * @y }
-  claim if @item is :topping(topping) { 2 * result.radius == 10 * topping.size }
+  claim if @item is :topping(topping) {
+    2 * result.radius == 10 * topping.size and result.half_width == 0 and result.half_depth == 0
+  }
+
+  // A plaque is straight along the whole of its words, and its ends add 0.4 of their size each.
+  // It's 1.4 times as deep as that size.
+  claim if @item is :message(message) {
+    2 * result.half_width == 10 * message.length()
+      and result.radius == 4 * message.size
+      and 2 * (result.half_depth + result.radius) == 14 * message.size
+  }
 
   center = Spot { x: 10 * @x, y: 10 * @y }
   match @item {

@@ -28,6 +28,13 @@ test "a plaque is as long as its words, with a margin all round" {
   expect (footprint.half_width, footprint.half_depth, footprint.radius) == (260, 60, 80)
 }
 
+test "the longest plaque has a footprint, and so has a blank one" {
+  longest = Message { text: "🎂".repeat(40), size: 40, mount: :plaque }
+  expect Decoration { item: :message(longest), color: :red }.footprint().half_width == 8000
+  blank = Message { ..longest, text: " " }
+  expect Decoration { item: :message(blank), color: :red }.footprint().half_width == 0
+}
+
 test "only a round cake is cut in wedges" {
   expect Design { ..bare, style: :wedges }.job().style == :rows
   expect Design { ..bare, style: :wedges, cake: :round(200) }.job().style == :wedges
