@@ -26,6 +26,13 @@ pub fn Cake.depth(self) -> Side {
 
 pub fn Cake.area(self) -> Area {
   claim result > 0
+  claim if self is :rectangle(width, depth) { result == width * depth }
+
+  // A round cake's area is within 1 mm² of the truth, since π is between these two figures.
+  claim if self is :round(diameter) {
+    4_000_000 * (result - 1) < 3_141_592 * diameter * diameter
+      and 3_141_593 * diameter * diameter < 4_000_000 * (result + 1)
+  }
 
   match self {
     // 355 / 113 is π to seven figures.
@@ -61,6 +68,9 @@ fn nearest_side(length: F64) -> Side {
 
 // A round cake is a polygon of the same area. With 360 sides, that's within 0.01 mm of the circle.
 pub fn Cake.outline(self, sides: Int = 360) -> Polygon {
+  require 3 <= sides <= 360
+  claim never panics
+
   (right, front) = (F64(@width()) / 2.0, F64(@depth()) / 2.0)
   if self is :round(_) {
     step = 2.0 * pi / F64(sides)

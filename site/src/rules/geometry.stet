@@ -90,10 +90,29 @@ pub fn Polygon.holds(self, point: Point) -> Bool {
 // What a knife leaves: the parts before and after its line, and the two ends of its cut.
 pub data Halves { before: Polygon, after: Polygon, from: Point, to: Point }
 
+// Each corner goes to the half on its own side of the line. The halves have no other corners but
+// the two ends of the cut, which they share.
+pub spec fn divides(whole: Polygon, line: Line, halves: Halves) -> Bool {
+  ends = [halves.from, halves.to]
+  behind = whole.corners.filter(corner => line.height_of(corner) < 0.0)
+  ahead = whole.corners.filter(corner => not (line.height_of(corner) < 0.0))
+  is_permutation(halves.before.corners, behind + ends)
+    and is_permutation(halves.after.corners, ahead + ends)
+}
+
 // Returns none if the line doesn't go through the polygon.
 pub fn Polygon.split(self, line: Line) -> Halves? {
+  claim never panics
+  claim if result is some(halves) { divides(self, line, halves) }
+
   var before = List<Point>(), after = List<Point>(), ends = List<Point>()
   for i, corner in @corners {
+    invariant is_permutation(before, @corners[..i].filter(it => line.height_of(it) < 0.0) + ends)
+    invariant is_permutation(
+      after,
+      @corners[..i].filter(it => not (line.height_of(it) < 0.0)) + ends,
+    )
+
     (here, there) = (line.height_of(corner), line.height_of(@after(i)))
     if here < 0.0 { before.push(corner) } else { after.push(corner) }
     if (here < 0.0) != (there < 0.0) {

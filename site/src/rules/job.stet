@@ -1,6 +1,6 @@
 // All that the planner needs to know about a cake. Colors, names and soft icing are left out.
 import ./cake { Cake }
-import ./clearance { Footprint, Spot, knife_room }
+import ./clearance { Coordinate, Cut, Footprint, Spot, knife_room }
 import ./geometry { Point, pi }
 import ./order { Helping, Order }
 
@@ -29,10 +29,17 @@ pub fn Job.is_oversized(self, solid: Solid) -> Bool { @surplus_of(solid) > 0.0 }
 
 pub fn point_of(spot: Spot) -> Point { Point { x: F64(spot.x) / 10.0, y: F64(spot.y) / 10.0 } }
 
-pub fn spot_of(point: Point) -> Spot { Spot { x: tenths(point.x), y: tenths(point.y) } }
+// Returns none for a point that's far off any cake.
+pub fn cut_between(from: Point, to: Point) -> Cut? {
+  claim never panics
 
-fn tenths(millimeters: F64) -> Int {
-  (millimeters * 10.0).round().to_int() else panic("a point of the cake isn't a number")
+  Cut { from: try spot_of(from), to: try spot_of(to) }
+}
+
+fn spot_of(point: Point) -> Spot? { Spot { x: try tenths(point.x), y: try tenths(point.y) } }
+
+fn tenths(millimeters: F64) -> Coordinate? {
+  Coordinate.of(try (millimeters * 10.0).round().to_int())
 }
 
 // The distance between two footprints in millimeters, which is negative if they overlap.

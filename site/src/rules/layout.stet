@@ -1,7 +1,7 @@
 // A way to cut a cake that's only proposed, and what the knife would leave if it followed that.
 import ./clearance { Cut }
 import ./geometry { Line, Polygon }
-import ./job { Style, spot_of }
+import ./job { Style, cut_between }
 import ./order { Helping }
 
 pub table Pattern | style: Style {
@@ -30,9 +30,28 @@ pub data Piece { outline: Polygon, helping: Helping }
 // piece i and piece i + 1.
 pub data Carving { strokes: List<Stroke> = [], pieces: List<Piece> = [] }
 
+// Whether making these cuts in a piece leaves just these pieces. With no cuts, it's served whole.
+// Otherwise the first cut runs right across it, and the others divide the two halves.
+pub spec fn leaves(outline: Polygon, strokes: [Stroke], pieces: [Piece]) -> Bool {
+  decreases strokes.size
+
+  if pieces.size != strokes.size + 1 { return false }
+  if strokes.is_empty() { return identical(pieces[0].outline, outline) }
+  any i in 0..strokes.size {
+    any line: Line {
+      outline.split(line) is some(halves)
+        and cut_between(halves.from, halves.to) == strokes[i].cut
+        and leaves(halves.before, strokes[..i], pieces[..i + 1])
+        and leaves(halves.after, strokes[i + 1..], pieces[i + 1..])
+    }
+  }
+}
+
 // Returns none if a line misses the piece that it's meant to split, or the steps don't come out
 // even.
 pub fn Layout.carve(self, outline: Polygon) -> Carving? {
+  claim if result is some(carving) { leaves(outline, carving.strokes, carving.pieces) }
+
   var carving = Carving {}
   used = try carving.follow(@steps, outline, 0)
   if used == @steps.size { carving } else { none }
@@ -40,6 +59,14 @@ pub fn Layout.carve(self, outline: Polygon) -> Carving? {
 
 // Deals with one piece, and returns how many of the steps that took.
 fn Carving.follow(edit self, steps: [Step], outline: Polygon, depth: Int) -> Int? {
+  spec cut_count = old @strokes.size
+  spec piece_count = old @pieces.size
+  claim @strokes.size >= cut_count and identical(@strokes[..cut_count], old @strokes)
+  claim @pieces.size >= piece_count and identical(@pieces[..piece_count], old @pieces)
+  claim if result is not none {
+    leaves(outline, @strokes[cut_count..], @pieces[piece_count..])
+  }
+
   match try steps.first() {
     :serve(helping) => {
       @pieces.push(Piece { outline, helping })
@@ -48,7 +75,7 @@ fn Carving.follow(edit self, steps: [Step], outline: Polygon, depth: Int) -> Int
     :split(line, is_main) => {
       halves = try outline.split(line)
       used = 1 + try @follow(steps[1..], halves.before, depth + 1)
-      cut = Cut { from: spot_of(halves.from), to: spot_of(halves.to) }
+      cut = try cut_between(halves.from, halves.to)
       @strokes.push(Stroke { cut, is_main, depth })
       used + try @follow(steps[used..], halves.after, depth + 1)
     }

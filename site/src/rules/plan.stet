@@ -3,7 +3,7 @@
 import ./clearance { misses }
 import ./geometry { Polygon }
 import ./job { Job, Solid, point_of }
-import ./layout { Layout, Piece, Stroke }
+import ./layout { Layout, Piece, Stroke, leaves }
 import ./order { Area, Helping, strays }
 
 pub data Portion {
@@ -24,6 +24,12 @@ pub type Plan {
   claim @portions.count(portion => portion.helping == :small) == @job.order.small
   claim @portions.count(portion => portion.helping == :large) == @job.order.large
   claim @portions.size == @strokes.size + 1
+  // The portions are the pieces that the cuts leave, and each has its own piece's area.
+  claim leaves(@job.cake.outline(), @strokes, @portions.map(piece_of))
+  claim every portion in @portions { portion.area == area_of(portion.outline) }
+  // None of the cake is lost or served twice, apart from rounding each area.
+  claim 2 * (@portions.sum(portion => Int(portion.area)) - @job.cake.area()).abs()
+    <= @portions.size + 2
   // No cut passes through a solid decoration.
   claim every stroke in @strokes {
     every solid in @job.solids { misses(stroke.cut, solid.footprint) }
@@ -38,6 +44,12 @@ pub type Plan {
   // The count is never made up with crumbs.
   claim every portion in @portions { not is_crumb(@job, portion) }
 
+spec fn piece_of(portion: Portion) -> Piece {
+  Piece { outline: portion.outline, helping: portion.helping }
+}
+
+fn area_of(outline: Polygon) -> Area { outline.area().round().to_int_clamped(0, 1_000_000) }
+
 // Less than a third of what was ordered isn't a portion at all.
 fn is_crumb(job: Job, portion: Portion) -> Bool {
   due = job.cake.area() * job.order.shares(portion.helping)
@@ -46,13 +58,14 @@ fn is_crumb(job: Job, portion: Portion) -> Bool {
 
 // Follows a layout on the job's cake. Returns none if that breaks a rule.
 pub fn Plan.check(job: Job, layout: Layout) -> Plan? {
-  claim if result is some(plan) { plan.job == job }
+  claim if result is some(plan) { plan.job == job and identical(plan.layout, layout) }
 
   carving = try layout.carve(job.cake.outline())
   portions = carving.pieces.map(piece => weigh(job, piece))
   if portions.count(portion => portion.helping == :small) != job.order.small { return none }
   if portions.count(portion => portion.helping == :large) != job.order.large { return none }
-  if portions.size != carving.strokes.size + 1 { return none }
+  served = portions.sum(portion => Int(portion.area))
+  if 2 * (served - job.cake.area()).abs() > portions.size + 2 { return none }
   if portions.any(portion => is_crumb(job, portion)) { return none }
   for stroke in carving.strokes {
     if not job.solids.all(solid => stroke.cut.is_clear_of(solid.footprint)) { return none }
@@ -62,10 +75,11 @@ pub fn Plan.check(job: Job, layout: Layout) -> Plan? {
 }
 
 fn weigh(job: Job, piece: Piece) -> Portion {
+  claim identical(piece_of(result), piece) and result.area == area_of(piece.outline)
   claim result.is_marked == strays(job.order, result.helping, result.area, job.cake.area())
   claim result.percent_off == job.order.percent_off(result.helping, result.area, job.cake.area())
 
-  area = piece.outline.area().round().to_int_clamped(0, 1_000_000)
+  area = area_of(piece.outline)
   percent_off = job.order.percent_off(piece.helping, area, job.cake.area())
   is_marked = percent_off.abs() > job.order.margin
   Portion { outline: piece.outline, helping: piece.helping, area, percent_off, is_marked }
