@@ -132,7 +132,18 @@ test "following the cuts leaves the pieces that the plan lists" (
   set_time_limit(120s)
   solids = flowers[..min(flowers.size, 4)].map(((x, y)) => flower(0, x, y, radius: 9))
   job = Job { cake: cake_of(width, depth), order: Order { small, large }, style, solids }
-  :planned(plan) = plan_for(job, effort: :quick) else return
+  outcome = plan_for(job, effort: :quick)
+  if small + large == 0 {
+    expect outcome is :nothing_ordered
+    return
+  }
+
+  if small > 0 and job.cake.area() * 2 < 500 * (2 * small + 3 * large) {
+    expect outcome is :too_small
+    return
+  }
+
+  :planned(plan) = outcome else panic("no plan was found")
   areas = areas_after(job.cake, cuts_of(plan))
   expect areas.size == small + large
 

@@ -1,0 +1,62 @@
+// Designs that are drawn from a seed, at the sizes that a bakery really makes.
+import random { Rng }
+import ./cake { Cake }
+import ./decoration { Decoration, Item, Kind, Message, Mount, Topping }
+import ./design { Design }
+import ./geometry { Point }
+import ./job { Style }
+import ./order { Helping, Order, Ratio }
+
+// A cake like the one in the brief: thirty portions, a message, and a flower for each of eight
+// children. The flowers are anywhere at all, and may overlap.
+pub fn party_cake(seed: u32) -> Design {
+  var rng = random.new(seed)
+  cake: Cake = if rng.chance(0.5) {
+    :round(rng.between(280, 360))
+  } else {
+    :rectangle(rng.between(300, 450), rng.between(200, 300))
+  }
+
+  small = rng.between(8, 22)
+  order = Order { small, large: 30 - small, ratio: one_of(edit rng, Ratio.all) }
+  var design = Design { cake, order, style: one_of(edit rng, Style.all) }
+  scatter(edit design, :message(Message { text: "Happy Birthday" }), edit rng)
+  for _ in 0..8 {
+    flower = Topping { kind: :rose, size: rng.between(22, 28), promised: Helping.small }
+    scatter(edit design, :topping(flower), edit rng)
+  }
+
+  design
+}
+
+// A cake of any size and shape, with toppings and often a plaque. It may be too crowded to cut.
+pub fn any_cake(seed: u32) -> Design {
+  var rng = random.new(seed)
+  longest = one_of(edit rng, [200, 400, 800])
+  width = rng.between(100, longest)
+  cake: Cake = if rng.chance(0.5) { :round(width) } else { :rectangle(width, rng.between(100, longest)) }
+  total = rng.between(2, min(40, cake.area() / 1200))
+  small = rng.between(0, total)
+  margin = one_of(edit rng, [1, 5, 10, 10, 30])
+  order = Order { small, large: total - small, ratio: one_of(edit rng, Ratio.all), margin }
+  var design = Design { cake, order, style: one_of(edit rng, Style.all) }
+  plaque = Message { text: "Well done"[..rng.between(2, 9)], size: rng.between(8, 20), mount: one_of(edit rng, [Mount.plaque, :plaque, :lifted]) }
+  scatter(edit design, :message(plaque), edit rng)
+  for _ in 0..rng.below(min(total, 12)) {
+    promised = if rng.chance(0.4) { some(one_of(edit rng, Helping.all)) } else { none }
+    topping = Topping { kind: one_of(edit rng, Kind.all), size: rng.between(10, 40), promised }
+    scatter(edit design, :topping(topping), edit rng)
+  }
+
+  design
+}
+
+fn one_of<T: Copy>(edit rng: Rng, choices: [T]) -> T { choices[rng.below(choices.size)] }
+
+fn scatter(edit design: Design, item: Item, edit rng: Rng) {
+  var decoration = Decoration { item, color: :pink }
+  x = (rng.float() - 0.5) * F64(design.cake.width())
+  y = (rng.float() - 0.5) * F64(design.cake.depth())
+  decoration.place(Point { x, y }, design.cake)
+  design.decorations.push(decoration)
+}
