@@ -44,7 +44,22 @@ data Direction { x: Component, y: Component }
 pub fn Cut.is_clear_of(self, solid: Footprint) -> Bool {
   claim if result { misses(self, solid) }
 
+  // A cut that's square to the cake is accepted if it passes with room to spare.
+  spec room = solid.radius + knife_room
+  claim if @from.x == @to.x
+      and @from != @to
+      and (@from.x - solid.center.x).abs() > solid.half_width + room {
+    result
+  }
+
+  claim if @from.y == @to.y
+      and @from != @to
+      and (@from.y - solid.center.y).abs() > solid.half_depth + room {
+    result
+  }
+
   (dx, dy) = (@to.x - @from.x, @to.y - @from.y)
+  proof square_cuts_pass(self, solid)
   lies_beyond(self, solid, Direction { x: -dy, y: dx })
     or lies_beyond(self, solid, Direction { x: dy, y: -dx })
     or lies_beyond(self, solid, from_core(solid, @from))
@@ -83,6 +98,56 @@ fn lead(spot: Spot, solid: Footprint, way: Direction) -> Int {
     + (spot.y - solid.center.y) * way.y
     - solid.half_width * way.x.abs()
     - solid.half_depth * way.y.abs()
+}
+
+proof fn square_cuts_pass(cut: Cut, solid: Footprint) {
+  spec dx = cut.to.x - cut.from.x
+  spec dy = cut.to.y - cut.from.y
+  spec x = cut.from.x - solid.center.x
+  spec y = cut.from.y - solid.center.y
+  spec room = solid.radius + knife_room
+  spec is_passed = lies_beyond(cut, solid, Direction { x: -dy, y: dx })
+    or lies_beyond(cut, solid, Direction { x: dy, y: -dx })
+  claim if dx == 0 and dy != 0 and x.abs() > solid.half_width + room { is_passed }
+  claim if dy == 0 and dx != 0 and y.abs() > solid.half_depth + room { is_passed }
+
+  if dx == 0 and dy != 0 and x.abs() > solid.half_width + room {
+    square_cut_passes(
+      cut,
+      solid,
+      Direction { x: if x > 0 { dy.abs() } else { -dy.abs() }, y: 0 },
+      x.abs() - solid.half_width,
+    )
+  }
+
+  if dy == 0 and dx != 0 and y.abs() > solid.half_depth + room {
+    square_cut_passes(
+      cut,
+      solid,
+      Direction { x: 0, y: if y > 0 { dx.abs() } else { -dx.abs() } },
+      y.abs() - solid.half_depth,
+    )
+  }
+}
+
+// A cut lies beyond a solid in a direction that's square to the cake, if both its ends are further
+// that way than the knife needs.
+proof fn square_cut_passes(cut: Cut, solid: Footprint, way: Direction, distance: Int) {
+  spec length = way.x.abs() + way.y.abs()
+
+  require length > 0 and (way.x == 0 or way.y == 0) and distance > solid.radius + knife_room
+  require lead(cut.from, solid, way) == distance * length
+    and lead(cut.to, solid, way) == distance * length
+
+  claim lies_beyond(cut, solid, way)
+
+  prove way.x * way.x + way.y * way.y == length * length
+  scaling_keeps_order(distance, solid.radius + knife_room, length)
+}
+
+proof fn scaling_keeps_order(far: Int, near: Int, factor: Int) {
+  require far > near > 0 and factor > 0
+  claim (far * factor) * (far * factor) > near * near * (factor * factor)
 }
 
 proof fn gap_leaves_room(

@@ -34,13 +34,23 @@ pub fn any_cake(seed: u32) -> Design {
   var rng = random.new(seed)
   longest = one_of(edit rng, [200, 400, 800])
   width = rng.between(100, longest)
-  cake: Cake = if rng.chance(0.5) { :round(width) } else { :rectangle(width, rng.between(100, longest)) }
+  cake: Cake = if rng.chance(0.5) {
+    :round(width)
+  } else {
+    :rectangle(width, rng.between(100, longest))
+  }
+
   total = rng.between(2, min(40, cake.area() / 1200))
   small = rng.between(0, total)
   margin = one_of(edit rng, [1, 5, 10, 10, 30])
   order = Order { small, large: total - small, ratio: one_of(edit rng, Ratio.all), margin }
   var design = Design { cake, order, style: one_of(edit rng, Style.all) }
-  plaque = Message { text: "Well done"[..rng.between(2, 9)], size: rng.between(8, 20), mount: one_of(edit rng, [Mount.plaque, :plaque, :lifted]) }
+  plaque = Message {
+    text: "Well done"[..rng.between(2, 9)],
+    size: rng.between(8, 20),
+    mount: one_of(edit rng, [Mount.plaque, :plaque, :lifted]),
+  }
+
   scatter(edit design, :message(plaque), edit rng)
   for _ in 0..rng.below(min(total, 12)) {
     promised = if rng.chance(0.4) { some(one_of(edit rng, Helping.all)) } else { none }

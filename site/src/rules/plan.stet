@@ -3,7 +3,7 @@
 import ./clearance { misses }
 import ./geometry { Polygon }
 import ./job { Job, Solid, point_of }
-import ./layout { Layout, Piece, Stroke, leaves }
+import ./layout { Carving, Layout, Piece, Stroke, leaves }
 import ./order { Area, Helping, strays }
 
 pub data Portion {
@@ -60,8 +60,20 @@ fn is_crumb(job: Job, portion: Portion) -> Bool {
 pub fn Plan.check(job: Job, layout: Layout) -> Plan? {
   claim if result is some(plan) { plan.job == job and identical(plan.layout, layout) }
 
+  // Nothing is refused without a reason.
+  claim if layout.carve(job.cake.outline()) is some(carving) and is_sound(job, carving) {
+    result is not none
+  }
+
   carving = try layout.carve(job.cake.outline())
   portions = carving.pieces.map(piece => weigh(job, piece))
+  prove identical(portions.map(piece_of), carving.pieces)
+  prove portions.sum(portion => Int(portion.area))
+    == carving.pieces.sum(piece => Int(area_of(piece.outline)))
+  prove portions.count(portion => portion.helping == :small)
+    == carving.pieces.count(piece => piece.helping == :small)
+  prove portions.count(portion => portion.helping == :large)
+    == carving.pieces.count(piece => piece.helping == :large)
   if portions.count(portion => portion.helping == :small) != job.order.small { return none }
   if portions.count(portion => portion.helping == :large) != job.order.large { return none }
   served = portions.sum(portion => Int(portion.area))
@@ -72,6 +84,23 @@ pub fn Plan.check(job: Job, layout: Layout) -> Plan? {
   }
 
   Plan { job, layout, strokes: carving.strokes, portions }
+}
+
+spec fn is_sound(job: Job, carving: Carving) -> Bool {
+  (pieces, order, cake) = (carving.pieces, job.order, job.cake.area())
+  has_no_crumbs = every piece in pieces {
+    3 * area_of(piece.outline) * order.total_shares() >= cake * order.shares(piece.helping)
+  }
+
+  is_clear = every stroke in carving.strokes {
+    every solid in job.solids { stroke.cut.is_clear_of(solid.footprint) }
+  }
+
+  pieces.count(piece => piece.helping == :small) == order.small
+    and pieces.count(piece => piece.helping == :large) == order.large
+    and 2 * (pieces.sum(piece => Int(area_of(piece.outline))) - cake).abs() <= pieces.size + 2
+    and has_no_crumbs
+    and is_clear
 }
 
 fn weigh(job: Job, piece: Piece) -> Portion {

@@ -5,6 +5,7 @@ import ../rules/job { point_of }
 import ../rules/labels { discs_over, label_spot }
 import ../rules/plan { Plan }
 import ../rules/sight_model { CutCake, Slit, least_room, percent_over, whole_area }
+import ./adviser { advise }
 import ./planner { plan_for }
 
 fn expect_true_to_its_cuts(design: Design, plan: Plan) {
@@ -73,4 +74,18 @@ test "cakes of every size, with plaques, get plans that are true to their cuts" 
   }
 
   expect planned >= 119 and marked >= 20
+}
+
+// A planner that marked every portion would keep the rules too. These are the counts today.
+test "most cakes like the brief's are cut fairly, and small moves mend most of the rest" {
+  set_time_limit(240s)
+  var unmarked = 0, faultless = 0
+  for seed in 0..30 {
+    job = party_cake(u32(seed)).job()
+    :planned(plan) = plan_for(job) else panic("no plan was found")
+    if plan.marked_count() == 0 { unmarked += 1 }
+    if plan.fault_count() == 0 or advise(job, plan)?.plan.fault_count() == 0 { faultless += 1 }
+  }
+
+  expect unmarked >= 27 and faultless >= 28
 }

@@ -7,7 +7,7 @@ import ../rules/plan { Plan }
 import ./search { Effort, find_layout }
 
 // Anything under 5 cm² falls apart on the knife.
-pub const least_portion_area = 500.0
+pub const least_portion_area = 500
 
 pub type Outcome = planned(Plan) | nothing_ordered | too_small | blocked
 
@@ -15,10 +15,38 @@ pub fn Outcome.plan(self) -> read Plan? {
   if self is :planned(plan) { plan } else { none }
 }
 
+// A plan is for this job and no other, and an order is turned down just when it has to be.
+pub spec fn answers(outcome: Outcome, job: Job) -> Bool {
+  order = job.order
+  is_too_fine = any helping in Helping.all {
+    (if helping == :small { order.small } else { order.large }) > 0
+      and job.cake.area() * order.shares(helping) < least_portion_area * order.total_shares()
+  }
+
+  match outcome {
+    :planned(plan) => plan.job == job and order.total() > 0 and not is_too_fine
+    :nothing_ordered => order.total() == 0
+    :too_small => is_too_fine
+    :blocked => order.total() > 0 and not is_too_fine
+  }
+}
+
 // The `previous` layout is kept unless the search beats it. So the cuts hold still while a flower
 // is moved within its portion, and a change that they can bear never makes the plan worse.
 pub fn plan_for(job: Job, previous: Layout? = none, effort: Effort = :full) -> Outcome {
-  claim if result is :planned(plan) { plan.job == job }
+  claim answers(result, job)
+
+  // It gives up only if the previous cuts won't do, and the search has failed in both ways.
+  claim if result is :blocked {
+    search_in(job, job.style, effort) is none and search_in(job, :freehand, effort) is none
+  }
+
+  claim if previous is some(layout) and Plan.check(job, layout) is some(kept) {
+    result is not :blocked
+      and if result is :planned(plan) and layout.pattern.style == job.style {
+        plan.fault_count() <= kept.fault_count()
+      }
+  }
 
   if refusal(job) is some(reason) { return reason }
   kept = if previous is some(layout) { Plan.check(job, layout) } else { none }
@@ -38,7 +66,12 @@ pub fn plan_for(job: Job, previous: Layout? = none, effort: Effort = :full) -> O
 
 // The plan that a saved layout gives. It searches only if that layout won't do.
 pub fn restore(job: Job, saved: Layout?) -> Outcome {
-  claim if result is :planned(plan) { plan.job == job }
+  claim answers(result, job)
+  claim if saved is some(layout)
+      and Plan.check(job, layout) is some(plan)
+      and answers(:planned(plan), job) {
+    identical(result, :planned(plan))
+  }
 
   if refusal(job) is some(reason) { return reason }
   if saved is some(layout) and Plan.check(job, layout) is some(plan) { return :planned(plan) }
@@ -48,7 +81,7 @@ pub fn restore(job: Job, saved: Layout?) -> Outcome {
 fn refusal(job: Job) -> Outcome? {
   if job.order.total() == 0 { return :nothing_ordered }
   smallest = if job.order.small > 0 { Helping.small } else { Helping.large }
-  if job.order.intended_area(smallest, job.cake.area()) < least_portion_area {
+  if job.cake.area() * job.order.shares(smallest) < least_portion_area * job.order.total_shares() {
     :too_small
   } else {
     none

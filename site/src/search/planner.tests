@@ -87,6 +87,16 @@ test "it says why there's no plan" {
     is :blocked
 }
 
+test "a portion of just 5 cm² is served, whichever size is the smaller" {
+  cake = Cake.rectangle(100, 100)
+  for order in [Order { small: 20, large: 0 }, Order { small: 0, large: 20 }] {
+    expect plan_for(Job { cake, order }) is :planned(_)
+  }
+
+  expect plan_for(Job { cake, order: Order { small: 0, large: 21 } }) is :too_small
+  expect plan_for(Job { cake, order: Order { small: 1, large: 13 } }) is :too_small
+}
+
 test "one portion needs no cuts, even under a decoration that covers it" {
   order = Order { small: 0, large: 1 }
   for style in Style.all {
