@@ -6,7 +6,8 @@ import ./examples { Example }
 import ./rules/design { Design }
 import ./rules/geometry { Point }
 import ./rules/units { Unit }
-import ./search/planner { Outcome, plan_for, restore }
+import ./search/planner { plan_for }
+import ./search/project { Answer, Project }
 import ./search/search { Effort }
 
 live saved = storage.slot("design", Example.birthday.design(), on.outside_change: start_afresh())
@@ -18,13 +19,12 @@ var history = undo.History<Design>.new(max_steps: 200)
 var burst: Text? = none
 
 // A drag isn't saved until it ends. `grip` is from the pointer to the decoration's center.
-data Drag { id: Size, grip: Point, design: Design, outcome: Outcome }
+data Drag { id: Size, grip: Point, project: Project }
 var drag: Drag? = none
 
 // The index of the decoration that's being worked on.
 pub var selected: Size? = none
 
-pub live design = @drag?.design else @saved.value
 pub live unit = @saved_unit.value
 pub live is_dragging = @drag is not none
 pub live can_undo = @history.can_undo()
@@ -33,8 +33,14 @@ pub live can_redo = @history.can_redo()
 // These are apart so that a change of color or of name doesn't work the plan out again.
 live saved_job = @saved.value.job()
 live saved_layout = @saved.value.layout
-live saved_outcome = restore(@saved_job, @saved_layout)
-pub live outcome = @drag?.outcome else @saved_outcome
+live saved_answer = Answer(@saved_job, @saved_layout)
+live saved_project = Project(@saved.value, known: @saved_answer)
+
+// Every screen draws these two, which are the halves of one project.
+live project = @drag?.project else @saved_project
+pub live design = @project.design
+pub live outcome = @project.outcome
+tested claim if @outcome is :planned(plan) { plan.job == @design.job() }
 
 pub fn set_unit(chosen: Unit) { @saved_unit.set(chosen) }
 
@@ -100,26 +106,22 @@ fn start_afresh() {
 
 pub fn begin_drag(id: Size, pointer: Point) {
   grip = @design.decorations[id].center() - pointer
-  @drag = Drag { id, grip, design: @design, outcome: @outcome }
+  @drag = Drag { id, grip, project: @project }
 }
 
 pub fn drag_to(pointer: Point) {
-  if edit @drag is some(held) {
-    before = held.design.job()
-    held.design.decorations[held.id].place(pointer + held.grip, held.design.cake)
-    job = held.design.job()
-    if job != before {
-      previous = held.outcome.plan()?.layout else held.design.layout
-      held.outcome = plan_for(job, previous: previous, effort: :quick)
-    }
-  }
+  if edit @drag is some(held) { held.project.drag(held.id, pointer + held.grip) }
 }
 
 // A press that moved nothing opens the decoration's settings. A real drag doesn't, so that they
 // don't cover what there is to say about the new plan.
 pub fn end_drag() {
   held = @drag else return
-  if held.design == @saved.value { select(held.id) } else if @selected != held.id { select(none) }
+  if held.project.design == @saved.value {
+    select(held.id)
+  } else if @selected != held.id {
+    select(none)
+  }
 
   change(_ => {})
 }
