@@ -51,13 +51,11 @@ fn expect_true_to_its_cuts(design: Design, plan: Plan) {
   }
 }
 
-test "a cake like the brief's always gets a plan in its style, which is true to its cuts" (
-  seed: u32,
-) {
+test "a cake like the brief's always gets a plan, which is true to its cuts" (seed: u32) {
   set_time_limit(120s)
   design = party_cake(seed)
   :planned(plan) = plan_for(design.job()) else panic("no plan was found")
-  expect plan.layout.pattern.style == design.job().style
+  if design.style != :freehand { expect plan.layout.pattern.style == design.job().style }
   expect_true_to_its_cuts(design, plan)
 }
 
@@ -73,7 +71,7 @@ test "cakes of every size, with plaques, get plans that are true to their cuts" 
     if plan.marked_count() > 0 { marked += 1 }
   }
 
-  expect planned >= 119 and marked >= 20
+  expect planned == 120 and marked >= 20
 }
 
 // A planner that marked every portion would keep the rules too. These are the counts today.
@@ -83,6 +81,7 @@ test "most cakes like the brief's are cut fairly, and small moves mend most of t
   for seed in 0..30 {
     job = party_cake(u32(seed)).job()
     :planned(plan) = plan_for(job) else panic("no plan was found")
+    expect plan.layout.pattern.style == job.style
     if plan.marked_count() == 0 { unmarked += 1 }
     if plan.fault_count() == 0 or advise(job, plan)?.plan.fault_count() == 0 { faultless += 1 }
   }

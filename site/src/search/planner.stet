@@ -36,9 +36,10 @@ pub spec fn answers(outcome: Outcome, job: Job) -> Bool {
 pub fn plan_for(job: Job, previous: Layout? = none, effort: Effort = :full) -> Outcome {
   claim answers(result, job)
 
-  // It gives up only if the previous cuts won't do, and the search has failed in both ways.
+  // It gives up only if the previous cuts won't do, and the search has failed in the chosen style,
+  // at any angle and in rows.
   claim if result is :blocked {
-    search_in(job, job.style, effort) is none and search_in(job, :freehand, effort) is none
+    every style in [job.style, :freehand, :rows] { search_in(job, style, effort) is none }
   }
 
   claim if previous is some(layout) and Plan.check(job, layout) is some(kept) {
@@ -57,8 +58,10 @@ pub fn plan_for(job: Job, previous: Layout? = none, effort: Effort = :full) -> O
 
   // Cuts in another style are better than no cuts.
   if kept is some(plan) { return :planned(plan) }
-  if job.style != :freehand and search_in(job, :freehand, effort) is some(found) {
-    return :planned(found)
+  for style in [Style.freehand, :rows] {
+    if style != job.style and search_in(job, style, effort) is some(found) {
+      return :planned(found)
+    }
   }
 
   :blocked
