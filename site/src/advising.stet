@@ -28,4 +28,4 @@ task look_for_moves {
   @review = Review { job: asked, faults: outcome.plan()?.fault_count(), advice: found }
 }
 
-pub fn follow_advice() { studio.replace(studio.design.after(@advice else return)) }
+pub fn follow_advice() { studio.follow(@advice else return) }

@@ -3,6 +3,7 @@
 import storage
 import extra/undo
 import ./examples { Example }
+import ./rules/advice { Advice }
 import ./rules/design { Design }
 import ./rules/geometry { Point }
 import ./rules/units { Unit }
@@ -67,6 +68,8 @@ pub fn replace(next: Design) {
   @selected = none
   save(next, none)
 }
+
+pub fn follow(advice: Advice) { replace(@project.design_after(advice) else return) }
 
 fn save(next: Design, name: Text?) {
   @drag = none

@@ -1,5 +1,6 @@
 // Small moves of decorations that are known to give a better plan.
-import ./clearance { Coordinate, Footprint, Spot }
+import ./cake { max_side }
+import ./clearance { Footprint, Spot }
 import ./job { Job, Solid }
 import ./layout { Layout }
 import ./plan { Plan }
@@ -13,29 +14,61 @@ pub type Shift = Int where -longest_move <= it <= longest_move
 pub data Move { id: Int, right: Shift, forward: Shift }
   where right * right + forward * forward <= longest_move * longest_move
 
-// `plan` is for the job once the moves are made.
-pub type Advice { pub readonly moves: List<Move>, pub readonly plan: Plan }
+// One that isn't listed stays where it is.
+pub fn move_of(moves: [Move], id: Int) -> Move {
+  moves.first_where(it => it.id == id) else Move { id, right: 0, forward: 0 }
+}
+
+// Whether a solid has gone just as far as its move says, and is otherwise the same.
+pub spec fn has_moved(before: Solid, moves: [Move], after: Solid) -> Bool {
+  move = move_of(moves, before.id)
+  (from, to) = (before.footprint.center, after.footprint.center)
+  to.x == from.x + 10 * move.right
+    and to.y == from.y + 10 * move.forward
+    and after == Solid { ..before, footprint: Footprint { ..before.footprint, center: to } }
+}
+
+// `job` is the one that it's advice for, and `plan` is for that job once the moves are made.
+pub type Advice { pub readonly job: Job, pub readonly moves: List<Move>, pub readonly plan: Plan }
+  claim @plan.job == Job { ..@job, solids: @plan.job.solids }
+  claim @plan.job.solids.size == @job.solids.size
+  claim every i, solid in @job.solids { has_moved(solid, @moves, @plan.job.solids[i]) }
+  claim every solid in @plan.job.solids {
+    is_in_reach(solid.footprint.center.x, solid.footprint.center.y)
+  }
+  // Every move that's listed is made, once.
+  claim every move in @moves {
+    @moves.count(it => it.id == move.id) == 1 and any solid in @job.solids { solid.id == move.id }
+  }
+  // The layout is all that's saved, and it gives this plan again.
+  claim identical(Plan.check(@plan.job, @plan.layout), some(@plan))
 
 // `faults` is the count for the plan as it stands, or none if the cake can't be cut at all.
 pub fn Advice.check(job: Job, faults: Int?, moves: List<Move>, layout: Layout) -> Advice? {
-  claim if result is some(advice) {
-    advice.moves == moves and advice.plan.job == after_moves(job, moves)
-  }
-
+  claim if result is some(advice) { advice.job == job and advice.moves == moves }
   claim if result is some(advice) and faults is some(count) { advice.plan.fault_count() < count }
+
+  for move in moves {
+    if moves.count(it => it.id == move.id) != 1 { return none }
+    if not job.solids.any(solid => solid.id == move.id) { return none }
+  }
 
   plan = try Plan.check(try after_moves(job, moves), layout)
   if faults is some(count) and plan.fault_count() >= count { return none }
-  Advice { moves, plan }
+  Advice { job, moves, plan }
 }
 
 fn after_moves(job: Job, moves: [Move]) -> Job? {
+  claim if result is some(moved) {
+    moved == Job { ..job, solids: moved.solids } and moved.solids.size == job.solids.size
+  }
+
   var solids = List<Solid>()
   for solid in job.solids {
-    move = moves.first_where(it => it.id == solid.id)
-      else Move { id: solid.id, right: 0, forward: 0 }
-    x = try Coordinate.of(solid.footprint.center.x + 10 * move.right)
-    y = try Coordinate.of(solid.footprint.center.y + 10 * move.forward)
+    move = move_of(moves, solid.id)
+    x = solid.footprint.center.x + 10 * move.right
+    y = solid.footprint.center.y + 10 * move.forward
+    if not is_in_reach(x, y) { return none }
     solids.push(Solid {
       ..solid,
       footprint: Footprint { ..solid.footprint, center: Spot { x, y } },
@@ -43,4 +76,9 @@ fn after_moves(job: Job, moves: [Move]) -> Job? {
   }
 
   Job { ..job, solids }
+}
+
+// A design has no place for a decoration beyond the edge of the largest cake.
+pub fn is_in_reach(x: Int, y: Int) -> Bool {
+  -5 * max_side <= x <= 5 * max_side and -5 * max_side <= y <= 5 * max_side
 }

@@ -1,7 +1,7 @@
 // One order's cake, with all that's on it. This is what's saved, and what Undo goes back to.
 import json { Json }
 import unicode
-import ./advice { Advice }
+import ./advice { Advice, Move, has_moved, move_of }
 import ./cake { Cake }
 import ./decoration { Decoration, Words }
 import ./geometry { Point, heading }
@@ -32,8 +32,26 @@ pub data Design {
 
 pub Design is Json
 
+// A solid's id is its decoration's index.
+pub spec fn solids_of(decorations: [Decoration]) -> [Solid] {
+  claim every solid in result {
+    0 <= solid.id < decorations.size and solid.footprint == decorations[solid.id].footprint()
+  }
+
+  last = decorations.last() else return []
+  id = decorations.size - 1
+  solids_of(decorations[..id])
+    + if last.is_solid() {
+      [Solid { id, footprint: last.footprint(), promised: last.promised() }]
+    } else {
+      []
+    }
+}
+
 pub fn Design.job(self) -> Job {
-  claim result.cake == @cake and result.order == @order
+  claim result.cake == @cake and result.order == @order and result.solids == solids_of(@decorations)
+  claim result.style
+    == if @style == :wedges and @cake is not :round(_) { Style.rows } else { @style }
 
   // The planner is told of every solid decoration, where it is and at its full size.
   claim every decoration in @decorations {
@@ -44,6 +62,8 @@ pub fn Design.job(self) -> Job {
 
   var solids = List<Solid>()
   for id, decoration in @decorations {
+    invariant solids == solids_of(@decorations[..id])
+
     if decoration.is_solid() {
       solids.push(Solid { id, footprint: decoration.footprint(), promised: decoration.promised() })
     }
@@ -66,13 +86,58 @@ pub fn Design.set_cake(edit self, cake: Cake) {
 
 // The design with the moves made, and the layout that they make way for.
 pub fn Design.after(self, advice: Advice) -> Design {
+  proved require advice.job == @job()
+  claim never panics
+  claim result.job() == advice.plan.job and identical(result.layout, some(advice.plan.layout))
+
+  // Nothing changes but the places of the listed decorations.
+  claim identical(result, Design { ..self, decorations: result.decorations, layout: result.layout })
+  claim are_moved(@decorations, advice.moves, result.decorations)
+
   var decorations = @decorations
-  for move in advice.moves {
-    decorations[move.id].x += move.right
-    decorations[move.id].y += move.forward
+  for id, edit decoration in decorations {
+    proof stays_in_reach(@decorations, advice, id)
+    move = move_of(advice.moves, id)
+    decoration.x += move.right
+    decoration.y += move.forward
   }
 
+  proof solids_move_with(@decorations, advice.moves, decorations)
   Design { ..self, decorations, layout: advice.plan.layout }
+}
+
+pub spec fn are_moved(before: [Decoration], moves: [Move], after: [Decoration]) -> Bool {
+  after.size == before.size and every id, decoration in before {
+    after[id].item == decoration.item
+      and after[id].color == decoration.color
+      and after[id].x == decoration.x + move_of(moves, id).right
+      and after[id].y == decoration.y + move_of(moves, id).forward
+  }
+}
+
+proof fn stays_in_reach(decorations: [Decoration], advice: Advice, id: Int) {
+  require advice.job.solids == solids_of(decorations) and 0 <= id < decorations.size
+
+  spec move = move_of(advice.moves, id)
+  claim (decorations[id].x + move.right).abs() <= 400
+    and (decorations[id].y + move.forward).abs() <= 400
+
+  if advice.job.solids.find_where(solid => solid.id == id) is some(i) {
+    prove has_moved(advice.job.solids[i], advice.moves, advice.plan.job.solids[i])
+    prove advice.job.solids[i].footprint == decorations[id].footprint()
+  } else {
+    prove every listed in advice.moves { listed.id != id }
+  }
+}
+
+proof fn solids_move_with(before: [Decoration], moves: [Move], after: [Decoration]) {
+  require are_moved(before, moves, after)
+  claim solids_of(after).size == solids_of(before).size
+  claim every i, solid in solids_of(before) { has_moved(solid, moves, solids_of(after)[i]) }
+
+  if before.size > 0 {
+    solids_move_with(before[..before.size - 1], moves, after[..after.size - 1])
+  }
 }
 
 pub fn Design.is_full(self) -> Bool { @decorations.size == max_decorations }

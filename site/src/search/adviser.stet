@@ -9,6 +9,11 @@ import ./search { find_layout }
 
 // `current` is the plan as it stands, or none if the cake can't be cut at all.
 pub fn advise(job: Job, current: read Plan?) -> Advice? {
+  claim if result is some(advice) { advice.job == job }
+  claim if result is some(advice) and current is some(plan) {
+    advice.plan.fault_count() < plan.fault_count()
+  }
+
   var best: Advice? = none
   for leeway in leeways(job, current) {
     advice = advise_with(job, current?.fault_count(), leeway) else continue

@@ -1,5 +1,6 @@
 // A design together with its plan. The page shows both from one of these, so the cuts on the screen
 // and on paper can't be those of another cake.
+import ../rules/advice { Advice }
 import ../rules/clearance { misses }
 import ../rules/design { Design }
 import ../rules/geometry { Point }
@@ -64,4 +65,15 @@ pub fn Project.drag(edit self, id: Size, target: Point) {
 
   previous = @outcome.plan()?.layout else design.layout
   self = Project { design, outcome: plan_for(job, previous: previous, effort: :quick) }
+}
+
+// The design to go on with if the advice is taken. It's none if that's advice for another cake.
+pub fn Project.design_after(self, advice: Advice) -> Design? {
+  claim (result is not none) == (advice.job == @design.job() and @outcome is :planned(_) | :blocked)
+
+  // Once it's saved and its plan is worked out again, that's the very plan that was promised.
+  claim if result is some(design) { identical(Project(design).outcome, :planned(advice.plan)) }
+
+  if advice.job != @design.job() or @outcome is :nothing_ordered | :too_small { return none }
+  @design.after(advice)
 }

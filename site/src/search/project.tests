@@ -1,6 +1,8 @@
-import ../rules/drawn { party_cake }
+import json
+import ../rules/drawn { any_cake, party_cake }
 import ../rules/geometry { Point }
 import ../rules/job { Solid }
+import ./adviser { advise }
 
 test "an answer that's for another cake isn't used" {
   design = party_cake(1)
@@ -26,4 +28,23 @@ test "a cake that the search can't cut at any angle is cut in rows" {
   design = party_cake(10_581)
   expect design.style == :freehand
   expect Project(design).outcome.plan()?.layout.pattern.style == :rows
+}
+
+test "a design that's moved as advised, saved and opened again has the plan that was promised" {
+  set_time_limit(240s)
+  var followed = 0
+  for seed in 0..12 {
+    for design in [party_cake(u32(seed)), any_cake(u32(seed))] {
+      project = Project(design)
+      if project.outcome.plan()?.fault_count() == 0 { continue }
+      advice = advise(design.job(), project.outcome.plan()) else continue
+      moved = project.design_after(advice) else panic("the advice wasn't taken")
+      reopened = Project(json.decode<Design>(json.encode(moved)))
+      expect reopened.outcome == :planned(advice.plan)
+      if not advice.moves.is_empty() { expect reopened.design_after(advice) is none }
+      followed += 1
+    }
+  }
+
+  expect followed >= 10
 }

@@ -1,0 +1,39 @@
+import ./geometry { Line, Point }
+import ./order { Order }
+import ./samples { flower }
+
+// The cut down the middle needs this flower to be more than 17 mm from it.
+const loaf = Job {
+  cake: :rectangle(300, 100),
+  order: Order { small: 2, large: 0 },
+  solids: [flower(3, 10, 0)],
+}
+
+const halving = Layout {
+  pattern: :columns,
+  steps: [
+    :split(Line { normal: Point { x: 1.0, y: 0.0 }, offset: 0.0 }, true),
+    :serve(:small),
+    :serve(:small),
+  ],
+}
+
+fn right(id: Int, distance: Shift) -> Move { Move { id, right: distance, forward: 0 } }
+
+test "moves are advised only if they clear the way, and leave fewer faults" {
+  expect Advice.check(loaf, none, [right(3, 8)], halving) is not none
+  expect Advice.check(loaf, 1, [right(3, 8)], halving) is not none
+  expect Advice.check(loaf, 0, [right(3, 8)], halving) is none
+  expect Advice.check(loaf, none, [right(3, 7)], halving) is none
+}
+
+test "a second move of one decoration is refused, and so is a move of one that isn't solid" {
+  expect Advice.check(loaf, none, [right(3, 8), right(3, -8)], halving) is none
+  expect Advice.check(loaf, none, [right(3, 8), right(0, 8)], halving) is none
+}
+
+test "no move goes beyond the edge of the largest cake" {
+  job = Job { ..loaf, cake: :rectangle(800, 100), solids: [flower(3, 390, 0)] }
+  expect Advice.check(job, none, [right(3, 10)], halving) is not none
+  expect Advice.check(job, none, [right(3, 11)], halving) is none
+}
