@@ -1,7 +1,12 @@
+import ../search/measuring { figures_for }
+import ./cake { Cake }
 import ./geometry { Line, heading }
-import ./job { Job }
+import ./job { Job, Solid }
 import ./layout { Layout, Pattern, Step }
 import ./order { Order }
+import ./plan { Plan }
+import ./samples { flower }
+import ./units { Unit }
 
 const serve = Step.serve(:small)
 
@@ -9,10 +14,17 @@ fn split(degrees: F64, offset: F64, is_main: Bool = false) -> Step {
   :split(Line { normal: heading(degrees.to_radians()), offset }, is_main)
 }
 
-fn said(cake: Cake, pattern: Pattern, steps: List<Step>, unit: Unit = :centimeters) -> List<Text> {
-  job = Job { cake, order: Order { small: steps.count(step => step == serve), large: 0 } }
+fn said(
+  cake: Cake,
+  pattern: Pattern,
+  steps: List<Step>,
+  unit: Unit = :centimeters,
+  solids: List<Solid> = [],
+) -> List<Text> {
+  job = Job { cake, order: Order { small: steps.count(step => step == serve), large: 0 }, solids }
   plan = Plan.check(job, Layout { pattern, steps }) else panic("the layout breaks a rule")
-  directions_for(plan, unit).map(direction => "{direction.text} {direction.marks.join("; ")}")
+  figures = figures_for(plan, unit) else panic("no figures")
+  directions_for(figures).map(direction => "{direction.text} {direction.marks.join("; ")}")
 }
 
 test "strips that are cut alike share a step" {
@@ -60,6 +72,31 @@ test "wedges are given by the clock, and a cut that's off center by its point" {
     "Cut right across: 6:00 → 12:00",
     "From the middle, cut out to: 3:30",
     "Then cut, in this order: (5, 4) → 9:23",
+  ]
+}
+
+// The flowers keep the knife more than 17 mm from their centers.
+test "a figure is rounded away from a flower, and is finer between two of them" {
+  steps: List<Step> = [split(0.0, 0.3), serve, serve]
+  (left, right) = (flower(0, -17, 0), flower(1, 18, 0))
+  expect said(:rectangle(300, 100), :rows, steps) == ["Cut portions 1–2. From the left: 15.0"]
+  expect said(:rectangle(300, 100), :rows, steps, solids: [left])
+    == ["Cut portions 1–2. From the left: 15.1"]
+  expect said(:rectangle(300, 100), :rows, steps, solids: [left, right])
+    == ["Cut portions 1–2. From the left: 15.05"]
+}
+
+test "a slant is listed after the cut that it runs into" {
+  steps: List<Step> = [split(0.0, 0.0), split(45.0, -21.21), serve, serve, serve]
+  expect said(:rectangle(200, 100), :rows, steps)
+    == ["Cut portions 1–3. From the left: 10.0; (10.0, 2.0) → (2.0, 10.0)"]
+}
+
+test "a layout that only says it's in strips is given from end to end" {
+  steps: List<Step> = [split(0.0, 0.0), serve, split(90.0, 0.0, is_main: true), serve, serve]
+  expect said(:rectangle(200, 100), :rows, steps) == [
+    "Cut right across: (10.0, 0.0) → (10.0, 10.0)",
+    "Then cut, in this order: (10.0, 5.0) → (20.0, 5.0)",
   ]
 }
 

@@ -2,7 +2,7 @@
 // only to see which strip a portion's number is in.
 import ./cake { Cake }
 import ./directions { Direction }
-import ./geometry { Halves, Line, Point, Polygon, middle, pi }
+import ./geometry { Line, Point, Polygon, middle, pi }
 import ./sight_model { Slit }
 import ./units { Unit }
 
@@ -19,19 +19,17 @@ pub data Reader {
 // `numbers` has the place of each portion's number.
 pub fn follow_card(directions: [Direction], cake: Cake, unit: Unit, numbers: [Point]) -> Reader {
   var reader = Reader { cake, unit, pieces: [cake.outline()] }
-  var waiting = List<Slit>()
   for direction in directions {
     is_from_left = direction.text.ends_with("From the left:")
     if is_from_left or direction.text.ends_with("From the back:") {
       reader.cut_strips(direction, is_from_left, numbers)
     } else if direction.text == "From the middle, cut out to:" {
-      waiting += direction.marks.map(mark => Slit { from: middle, to: reader.place(mark) })
+      reader.cut_all(direction.marks.map(mark => Slit { from: middle, to: reader.place(mark) }))
     } else {
-      waiting += direction.marks.map(mark => reader.between(mark))
+      reader.cut_all(direction.marks.map(mark => reader.between(mark)))
     }
   }
 
-  reader.cut_all(waiting)
   reader
 }
 
@@ -104,33 +102,23 @@ fn Reader.length(self, figure: Str) -> F64 {
 
 fn whole_number(words: Str) -> Int { words.to_int() else panic("{words}") }
 
-// A cut that ends at another one waits for it, so the one that fits its piece best goes first.
-fn Reader.cut_all(edit self, take waiting: List<Slit>) {
-  while waiting.min_by(slit => @misfit(slit)) is some(slit) {
-    expect @misfit(slit) < 3.0
-    (index, halves) = @knife_along(slit) else panic("it fits")
+// The cuts are made in the card's order, so each must end at the edge or at one that's been made.
+fn Reader.cut_all(edit self, slits: [Slit]) {
+  for slit in slits {
+    index = @pieces.find_where(piece => piece.holds((slit.from + slit.to) / 2.0))
+      else panic("a cut is off the cake")
+    way = (slit.to - slit.from) / slit.from.distance_to(slit.to)
+    normal = Point { x: -way.y, y: way.x }
+    halves = @pieces[index].split(Line { normal, offset: normal.dot(slit.from) })
+      else panic("a cut misses its piece")
+    ends = [halves.from, halves.to].sorted_by(end => end.dot(way))
+    expect ends[0].distance_to(slit.from) < 2.2 and ends[1].distance_to(slit.to) < 2.2
+
     @pieces[index] = halves.before
     @pieces.push(halves.after)
     @written.push(slit)
-    @made.push(Slit { from: halves.from, to: halves.to })
-    _ = waiting.remove(waiting.find(slit) else panic("it was waiting"))
+    @made.push(Slit { from: ends[0], to: ends[1] })
   }
-}
-
-// How far the ends of a cut are from where the knife would really stop.
-fn Reader.misfit(self, slit: Slit) -> F64 {
-  (_, halves) = @knife_along(slit) else return F64.infinity()
-  min(
-    max(halves.from.distance_to(slit.from), halves.to.distance_to(slit.to)),
-    max(halves.from.distance_to(slit.to), halves.to.distance_to(slit.from)),
-  )
-}
-
-fn Reader.knife_along(self, slit: Slit) -> (Int, Halves)? {
-  index = try @pieces.find_where(piece => piece.holds((slit.from + slit.to) / 2.0))
-  way = (slit.to - slit.from) / slit.from.distance_to(slit.to)
-  normal = Point { x: -way.y, y: way.x }
-  (index, try @pieces[index].split(Line { normal, offset: normal.dot(slit.from) }))
 }
 
 fn areas(reader: Reader) -> List<F64> { reader.pieces.map(piece => piece.area().round()).sorted() }
@@ -140,7 +128,7 @@ test "the reader follows strips and slants" {
     Direction { text: "Cut 2 strips from side to side. From the back:", marks: ["5.0"] },
     Direction {
       text: "Cut portions 3–5. From the left:",
-      marks: ["(12.0, 5.0) → (10.0, 9.0)", "10.0"],
+      marks: ["10.0", "(12.0, 5.0) → (10.0, 9.0)"],
     },
     Direction { text: "Cut portions 1–2. From the left:", marks: ["4.0 → 8.0"] },
   ]

@@ -1,9 +1,11 @@
 // Lengths are kept in millimeters, and shown in whichever unit the bakery uses.
 import json { Json }
 
-pub table Unit | symbol: Str | millimeters: F64 {
-  centimeters  | "cm"        | 10.0
-  inches       | "in"        | 25.4
+// A unit is divided into ticks of about a tenth of a millimeter. `steps` has the number of them
+// between the lines of an ordinary ruler, and then of finer ones.
+pub table Unit | symbol: Str | millimeters: F64 | ticks: Int | steps: [Int; 4] {
+  centimeters  | "cm"        | 10.0             | 100        | [10, 5, 2, 1]
+  inches       | "in"        | 25.4             | 256        | [16, 8, 4, 1]
 }
 
 pub Unit is Json
@@ -15,8 +17,18 @@ pub fn Unit.to_millimeters(self, amount: F64) -> Int? { (amount * @millimeters).
 
 // A length as it's read off a ruler, which has tenths of a centimeter or sixteenths of an inch.
 pub fn Unit.reading(self, millimeters: F64) -> Text {
-  if self == :centimeters { return (millimeters / 10.0).to_fixed(1) }
-  var parts = (millimeters * 16.0 / 25.4).round().to_int_clamped(), per_inch = 16
+  step = @steps[0]
+  @figure(step * (millimeters / @length_of(step)).round().to_int_clamped())
+}
+
+pub fn Unit.length_of(self, ticks: Int) -> F64 { F64(ticks) * @millimeters / F64(@ticks) }
+
+pub fn Unit.figure(self, ticks: Int) -> Text {
+  if self == :centimeters {
+    return (F64(ticks) / 100.0).to_fixed(if ticks % 10 == 0 { 1 } else { 2 })
+  }
+
+  var parts = ticks, per_inch = @ticks
   while per_inch > 1 and parts % 2 == 0 { (parts, per_inch) = (parts / 2, per_inch / 2) }
   if per_inch == 1 { return "{parts}" }
   fraction = "{parts % per_inch}/{per_inch}"
@@ -41,4 +53,9 @@ test "a size that's typed is shown as it was typed" {
       expect unit.amount(unit.to_millimeters(typed) else panic("too large")) == typed
     }
   }
+}
+
+test "a figure is as fine as it needs to be" {
+  expect [1230, 1235, 7].map(ticks => Unit.centimeters.figure(ticks)) == ["12.3", "12.35", "0.07"]
+  expect [264, 4].map(ticks => Unit.inches.figure(ticks)) == ["1\u{a0}1/32", "1/64"]
 }

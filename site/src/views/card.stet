@@ -3,6 +3,7 @@ import icons { Icon }
 import ../rules/design { Design }
 import ../rules/directions { directions_for, key_to }
 import ../rules/plan { Plan }
+import ../search/measuring { figures_for }
 import ../studio
 import ../wording
 import ./cuts { Legend }
@@ -34,6 +35,9 @@ pub view CardScreen() {
 }
 
 view Card(design: Design, plan: Plan) {
+  live figures = figures_for(plan, studio.unit)
+  live directions = if @figures is some(figures) { directions_for(figures) } else { [] }
+
   <article class="cutting-card light">
     <header>
       <p class="eyebrow">"How to cut the cake"</p>
@@ -56,15 +60,20 @@ view Card(design: Design, plan: Plan) {
           <li>"Lift off the plaque, {design.name_of(id)}."</li>
         }
       }
-      for i, direction in directions_for(plan, studio.unit) key i {
+      for i, direction in @directions key i {
         <li>
           "{direction.text} "
           for j, mark in direction.marks key j { <b class="mark">{mark}</b>" " }
         </li>
       }
+      if @figures is none {
+        <li>
+          "Cut along the lines in the picture. They pass too near the decorations to be given in figures."
+        </li>
+      }
       if plan.strokes.is_empty() { <li>"Serve it whole."</li> }
     </ol>
-    <p class="key-to-marks">{key_to(plan, studio.unit)}</p>
+    if @figures is some(figures) { <p class="key-to-marks">{key_to(figures)}</p> }
   </article>
 }
 

@@ -22,6 +22,7 @@ test "the card has the design's cuts, how to make them, and whose portion is who
   ]
 }
 
+// The cut is 108.9 mm from the left. The nearest figure, 4 5/16, would be 1.5 mm from the rose.
 test "the card owns up to marked portions, and measures in the chosen unit" {
   order = Order { small: 2, large: 0 }
   tab = open_with(Design { cake: :rectangle(300, 100), order, decorations: [rose(1, 0, size: 80)] })
@@ -30,7 +31,7 @@ test "the card owns up to marked portions, and measures in the chosen unit" {
   expect texts(tab, ".card-faults li")
     == ["Portion 1 is 27% too small.", "Portion 2 is 27% too large."]
   expect tab.count(css(".cutting-card .marked")) == 2
-  expect texts(tab, ".mark") == ["4 5/16"] and tab.has_text(css(".key-to-marks"), "in inches")
+  expect texts(tab, ".mark") == ["4 1/4"] and tab.has_text(css(".key-to-marks"), "in inches")
 }
 
 test "there's no card to print for a cake that can't be cut" {

@@ -1,0 +1,61 @@
+// The figures on a cutting card. They're rounded, so they don't give quite the plan's own cuts, and
+// the cuts that they do give have to keep the rules too. Only this file can make a set of them.
+import ./clearance { Cut, Spot, misses }
+import ./geometry { Polygon }
+import ./job { Job, cut_between }
+import ./layout { Layout }
+import ./marks { Mark, Ruler }
+import ./plan { Plan }
+import ./units { Unit }
+
+// A mark, and the strip that it's read across.
+pub data Measure { mark: Mark, strip: Polygon }
+
+// `as_cut` is what comes of following the figures, which has a measure for each of its cuts.
+pub type Figures {
+  pub readonly plan: Plan,
+  pub readonly unit: Unit,
+  pub readonly measures: List<Measure>,
+  pub readonly as_cut: Plan,
+}
+  // They give the ordered portions, and each has the size that the picture says.
+  claim @as_cut.job == @plan.job
+  claim @as_cut.portions.map(it => it.helping) == @plan.portions.map(it => it.helping)
+  // The cut that each figure asks for misses every solid, and is the one that's made.
+  claim @measures.size == @as_cut.strokes.size
+  claim every i, measure in @measures {
+    asked_for(@plan.job, @unit, measure) is some(cut)
+      and is_alike(cut, @as_cut.strokes[i].cut)
+      and every solid in @plan.job.solids { misses(cut, solid.footprint) }
+  }
+
+// Returns none if the measures break a rule, or aren't the layout's.
+pub fn Figures.check(plan: Plan, unit: Unit, measures: List<Measure>, layout: Layout) -> Figures? {
+  claim if result is some(figures) { identical(figures.plan, plan) and figures.unit == unit }
+
+  as_cut = try Plan.check(plan.job, layout)
+  if as_cut.portions.map(it => it.helping) != plan.portions.map(it => it.helping) { return none }
+  if measures.size != as_cut.strokes.size { return none }
+  for i, measure in measures {
+    cut = try asked_for(plan.job, unit, measure)
+    if not is_alike(cut, as_cut.strokes[i].cut) { return none }
+    if not plan.job.solids.all(solid => cut.is_clear_of(solid.footprint)) { return none }
+  }
+
+  Figures { plan, unit, measures, as_cut }
+}
+
+fn asked_for(job: Job, unit: Unit, measure: Measure) -> Cut? {
+  (from, to) = try Ruler { cake: job.cake, unit }.ends(measure.mark, measure.strip)
+  cut_between(from, to)
+}
+
+// A rounded end can be just short of the edge or the cut where the knife stops, or just past it.
+pub fn is_alike(a: Cut, b: Cut) -> Bool {
+  (is_near(a.from, b.from) and is_near(a.to, b.to))
+    or (is_near(a.from, b.to) and is_near(a.to, b.from))
+}
+
+fn is_near(a: Spot, b: Spot) -> Bool {
+  (a.x - b.x) * (a.x - b.x) + (a.y - b.y) * (a.y - b.y) <= 20 * 20
+}

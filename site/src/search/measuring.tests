@@ -1,0 +1,37 @@
+import ../rules/design { Design }
+import ../rules/directions { directions_for }
+import ../rules/drawn { any_cake, party_cake }
+import ../rules/reader_model { follow_card }
+import ../rules/sight_model { CutCake, least_room }
+import ./planner { plan_for }
+
+fn expect_card_to_work(design: Design, plan: Plan, unit: Unit) {
+  figures = figures_for(plan, unit) else panic("no figures were found")
+  centers = plan.portions.map(portion => portion.outline.centroid())
+  reader = follow_card(directions_for(figures), design.cake, unit, centers)
+  expect least_room(reader.written + reader.made, design.decorations) > 2.0
+
+  // Each number in the picture is on a piece of its own, with the decorations that it shows.
+  cut = CutCake { cake: design.cake, slits: reader.made }
+  expect reader.pieces.size == design.order.small + design.order.large
+  expect centers.all(a => centers.count(b => cut.are_together(a, b)) == 1)
+  for id, decoration in design.decorations {
+    if plan.portion_with(id) is some(index) {
+      expect cut.are_together(centers[index], decoration.center())
+    }
+  }
+}
+
+test "following the card for a cake like the brief's keeps the rules" (seed: u32) {
+  set_time_limit(120s)
+  design = party_cake(seed)
+  :planned(plan) = plan_for(design.job(), effort: :quick) else panic("no plan was found")
+  for unit in Unit.all { expect_card_to_work(design, plan, unit) }
+}
+
+test "so does following the card for cakes of every size, with plaques" {
+  set_time_limit(240s)
+  design = any_cake(u32(each(0..120)))
+  :planned(plan) = plan_for(design.job()) else panic("no plan was found")
+  for unit in Unit.all { expect_card_to_work(design, plan, unit) }
+}
