@@ -2,9 +2,10 @@
 import ./rules/advice { Move }
 import ./rules/cake { Cake }
 import ./rules/design { Design }
+import ./rules/figures { Figures }
 import ./rules/job { Solid }
 import ./rules/order { Helping, Order }
-import ./rules/plan { Plan }
+import ./rules/plan { Plan, Portion }
 import ./rules/units { Unit }
 import ./search/planner { Outcome }
 
@@ -54,12 +55,21 @@ pub fn explanation(outcome: Outcome, order: Order) -> Text {
 pub fn faults(plan: Plan, design: Design) -> List<Text> {
   var sentences = List<Text>()
   for i, portion in plan.portions {
-    if not portion.is_marked { continue }
-    way = if portion.percent_off > 0 { "large" } else { "small" }
-    sentences.push("Portion {i + 1} is {portion.percent_off.abs()}% too {way}.")
+    if portion.is_marked { sentences.push("Portion {i + 1} is {misfit(portion)}.") }
   }
 
   sentences + plan.broken_promises().map(solid => broken_promise(plan, solid, design))
+}
+
+// A sentence for each portion that's just inside the margin, and that the card's figures take past
+// it.
+pub fn spoiled(figures: Figures) -> List<Text> {
+  figures.spoiled()
+    .map(i => "By the figures below, portion {i + 1} is {misfit(figures.as_cut.portions[i])}.")
+}
+
+fn misfit(portion: Portion) -> Text {
+  "{portion.percent_off.abs()}% too {if portion.percent_off > 0 { "large" } else { "small" }}"
 }
 
 fn broken_promise(plan: Plan, solid: Solid, design: Design) -> Text {

@@ -86,6 +86,12 @@ test "a figure is rounded away from a flower, and is finer between two of them" 
     == ["Cut portions 1–2. From the left: 15.05"]
 }
 
+// The margin ends at 165 mm, and the nearest sixteenth is at 165.1.
+test "a figure is finer where rounding would take a portion past the margin" {
+  expect said(:rectangle(300, 100), :rows, [split(0.0, 14.9), serve, serve], unit: :inches)
+    == ["Cut portions 1–2. From the left: 6\u{a0}31/64"]
+}
+
 test "a slant is listed after the cut that it runs into" {
   steps: List<Step> = [split(0.0, 0.0), split(45.0, -21.21), serve, serve, serve]
   expect said(:rectangle(200, 100), :rows, steps)

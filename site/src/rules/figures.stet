@@ -5,6 +5,7 @@ import ./geometry { Polygon }
 import ./job { Job, cut_between }
 import ./layout { Layout }
 import ./marks { Mark, Ruler }
+import ./order { strays }
 import ./plan { Plan }
 import ./units { Unit }
 
@@ -43,6 +44,23 @@ pub fn Figures.check(plan: Plan, unit: Unit, measures: List<Measure>, layout: La
   }
 
   Figures { plan, unit, measures, as_cut }
+}
+
+// The indexes of the portions that aren't marked in the picture, but that the figures take past the
+// margin.
+pub fn Figures.spoiled(self) -> List<Int> {
+  claim every i, portion in @as_cut.portions {
+    result.has(i)
+      == (strays(@plan.job.order, portion.helping, portion.area, @plan.job.cake.area())
+        and not @plan.portions[i].is_marked)
+  }
+
+  var found = List<Int>()
+  for i, portion in @as_cut.portions {
+    if portion.is_marked and not @plan.portions[i].is_marked { found.push(i) }
+  }
+
+  found
 }
 
 fn asked_for(job: Job, unit: Unit, measure: Measure) -> Cut? {

@@ -114,11 +114,21 @@ fn Reader.cut_all(edit self, slits: [Slit]) {
     ends = [halves.from, halves.to].sorted_by(end => end.dot(way))
     expect ends[0].distance_to(slit.from) < 2.2 and ends[1].distance_to(slit.to) < 2.2
 
-    @pieces[index] = halves.before
-    @pieces.push(halves.after)
+    @pieces[index] = tidied(halves.before)
+    @pieces.push(tidied(halves.after))
     @written.push(slit)
     @made.push(Slit { from: ends[0], to: ends[1] })
   }
+}
+
+// Where wedges meet, a piece collects corners that differ only by rounding, in no proper order.
+fn tidied(piece: Polygon) -> Polygon {
+  var corners = List<Point>()
+  for i, corner in piece.corners {
+    if corner.distance_to(piece.after(i)) > 1e-6 { corners.push(corner) }
+  }
+
+  Polygon { corners }
 }
 
 fn areas(reader: Reader) -> List<F64> { reader.pieces.map(piece => piece.area().round()).sorted() }

@@ -1,6 +1,6 @@
 // Chooses the figures for a plan's card. Each is the nearest on an ordinary ruler, or else it's
-// rounded away from a decoration, or else it's finer. Nothing here is trusted: what it finds has to
-// pass `Figures.check`.
+// rounded away from a decoration, or else it's finer. It's finer too where rounding would take a
+// portion past the margin. Nothing here is trusted: what it finds has to pass `Figures.check`.
 import ../rules/clearance { Footprint, knife_room }
 import ../rules/figures { Figures, Measure, is_alike }
 import ../rules/geometry { Halves, Line, Point, Polygon, middle }
@@ -12,25 +12,55 @@ import ../rules/units { Unit }
 import ./rounding { Form, marks_near }
 
 const finest = 3
+const most_rounds = 8
 
 // Returns none if even the finest figures would bring the knife too near to a decoration.
 pub fn figures_for(plan: Plan, unit: Unit) -> Figures? {
   claim if result is some(figures) { identical(figures.plan, plan) and figures.unit == unit }
 
   // A layout from a file may say that it's in strips when it isn't.
-  for pattern in [plan.layout.pattern, :freehand] {
-    for fineness in 0..=finest {
-      if attempt(plan, unit, pattern, fineness) is some(figures) { return figures }
-    }
-  }
-
-  none
+  refine(plan, unit, plan.layout.pattern) else refine(plan, unit, :freehand)
 }
 
-fn attempt(plan: Plan, unit: Unit, pattern: Pattern, fineness: Int) -> Figures? {
+// Makes the figures finer round each portion that they spoil, for as long as that can help.
+fn refine(plan: Plan, unit: Unit, pattern: Pattern) -> Figures? {
+  claim if result is some(figures) { identical(figures.plan, plan) and figures.unit == unit }
+
+  var needs = plan.portions.map(portion => Need { outline: portion.outline })
+  var best: Figures? = none
+  for _ in 0..most_rounds {
+    found = attempt(plan, unit, pattern, needs)
+    spoiled = found?.spoiled() else List.filled_by(needs.size, i => i)
+    if found is some(figures) and spoiled.size < (best?.spoiled().size else Int.max_value()) {
+      best = figures
+    }
+
+    if spoiled.all(i => needs[i].fineness == finest) { break }
+    for i in spoiled { needs[i].fineness = min(finest, needs[i].fineness + 1) }
+  }
+
+  best
+}
+
+// How fine the figures have to be for the cuts along a portion's sides.
+data Need { outline: Polygon, fineness: Int = 0 }
+
+fn Need.is_along(self, line: Line) -> Bool {
+  ends = @outline.corners.filter(corner => line.height_of(corner).abs() < 0.001)
+  ends.any(end => end.distance_to(ends[0]) > 1.0)
+}
+
+fn attempt(plan: Plan, unit: Unit, pattern: Pattern, needs: [Need]) -> Figures? {
   ruler = Ruler { cake: plan.job.cake, unit }
   solids = plan.job.solids.map(solid => solid.footprint)
-  var draft = Draft { ruler, pattern, solids, fineness, whole: ruler.cake.outline() }
+  var draft = Draft {
+    ruler,
+    pattern,
+    solids,
+    needs: needs.filter(it => it.fineness > 0),
+    whole: ruler.cake.outline(),
+  }
+
   _ = try draft.follow(plan.layout.steps, draft.whole, none)
   Figures.check(plan, unit, draft.measures, Layout { pattern, steps: draft.steps })
 }
@@ -41,7 +71,7 @@ data Draft {
   ruler: Ruler,
   pattern: Pattern,
   solids: List<Footprint>,
-  fineness: Int,
+  needs: List<Need>,
   whole: Polygon,
   measures: List<Measure> = [],
   steps: List<Step> = [],
@@ -90,8 +120,10 @@ fn Draft.choose(
 ) -> (Mark, NearLine, Halves)? {
   aim = try piece.split(planned)
   (first, second) = form.in_order(aim.from, aim.to)
+  coarsest =
+    @needs.filter_map(it => if it.is_along(planned) { it.fineness } else { none }).max() else 0
   for tried in [form, :between] {
-    for fineness in @fineness..=finest {
+    for fineness in coarsest..=finest {
       for mark in marks_near(@ruler, tried, first, second, fineness) {
         (from, to) = @ruler.ends(mark, strip) else continue
         line = line_through(from, to, planned.normal) else continue

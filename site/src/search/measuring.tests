@@ -2,7 +2,7 @@ import ../rules/design { Design }
 import ../rules/directions { directions_for }
 import ../rules/drawn { any_cake, party_cake }
 import ../rules/reader_model { follow_card }
-import ../rules/sight_model { CutCake, least_room }
+import ../rules/sight_model { CutCake, least_room, percent_over }
 import ./planner { plan_for }
 
 fn expect_card_to_work(design: Design, plan: Plan, unit: Unit) {
@@ -15,6 +15,17 @@ fn expect_card_to_work(design: Design, plan: Plan, unit: Unit) {
   cut = CutCake { cake: design.cake, slits: reader.made }
   expect reader.pieces.size == design.order.small + design.order.large
   expect centers.all(a => centers.count(b => cut.are_together(a, b)) == 1)
+
+  // A portion that's past the margin is marked in the picture, or else the card says so.
+  for i, portion in plan.portions {
+    piece = reader.pieces.first_where(it => it.holds(centers[i])) else panic("a number is lost")
+    expect piece.area().is_near(F64(figures.as_cut.portions[i].area), 0.51)
+    if portion.is_marked or figures.spoiled().has(i) { continue }
+    least = percent_over(design, portion.helping, piece.area() - 0.51)
+    most = percent_over(design, portion.helping, piece.area() + 0.51)
+    expect least <= F64(design.order.margin) and most >= -F64(design.order.margin)
+  }
+
   for id, decoration in design.decorations {
     if plan.portion_with(id) is some(index) {
       expect cut.are_together(centers[index], decoration.center())

@@ -2,6 +2,7 @@
 import icons { Icon }
 import ../rules/design { Design }
 import ../rules/directions { directions_for, key_to }
+import ../rules/figures { Figures }
 import ../rules/plan { Plan }
 import ../search/measuring { figures_for }
 import ../studio
@@ -52,7 +53,7 @@ view Card(design: Design, plan: Plan) {
         <Diagram design={design} plan={plan} unit={studio.unit}/>
         <Legend plan={plan}/>
       </div>
-      <Notes design={design} plan={plan}/>
+      <Notes design={design} plan={plan} figures={@figures}/>
     </div>
     <ol class="steps">
       for id, decoration in design.decorations key id {
@@ -78,9 +79,9 @@ view Card(design: Design, plan: Plan) {
 }
 
 // Whose portion is whose, and what isn't as it was ordered.
-view Notes(design: Design, plan: Plan) {
+view Notes(design: Design, plan: Plan, figures: Figures?) {
   live guests = plan.job.solids.filter(solid => solid.promised is not none)
-  live faults = wording.faults(plan, design)
+  live faults = wording.faults(plan, design) + (figures.map(it => wording.spoiled(it)) else [])
 
   if not @guests.is_empty() or not @faults.is_empty() {
     <div class="notes">

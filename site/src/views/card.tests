@@ -1,6 +1,8 @@
 import test_tabs { css }
-import ../helpers { drawn_cuts, enter, number, open_with, rose, sheet, texts }
+import ../helpers { drawn_cuts, enter, headline, number, open_with, rose, sheet, texts }
 import ../rules/decoration { Decoration, Message }
+import ../rules/geometry { Line, heading }
+import ../rules/layout { Layout }
 import ../rules/order { Order }
 
 with test_tabs
@@ -32,6 +34,36 @@ test "the card owns up to marked portions, and measures in the chosen unit" {
     == ["Portion 1 is 27% too small.", "Portion 2 is 27% too large."]
   expect tab.count(css(".cutting-card .marked")) == 2
   expect texts(tab, ".mark") == ["4 1/4"] and tab.has_text(css(".key-to-marks"), "in inches")
+}
+
+// A loaf in two portions, with a cut that has been saved.
+fn halved(width: Int, degrees: F64, offset: F64) -> Design {
+  line = Line { normal: heading(degrees.to_radians()), offset }
+  layout = Layout { pattern: :columns, steps: [:split(line, true), :serve(:small), :serve(:small)] }
+  Design { cake: :rectangle(width, 100), order: Order { small: 2, large: 0 }, layout }
+}
+
+// The cut is right on the margin, at 166.65 mm, and the nearest figure in inches is at 166.69.
+test "the card owns up to a portion that its own figures take past the margin" {
+  tab = open_with(halved(303, 0.0, 15.15))
+  expect headline(tab) == "2 fair portions"
+  tab.click("in")
+  tab.click("Cutting card")
+  expect texts(tab, ".mark") == ["6 9/16"]
+  expect texts(tab, ".card-faults li") == [
+    "By the figures below, portion 1 is 11% too large.",
+    "By the figures below, portion 2 is 11% too small.",
+  ]
+}
+
+// These roses leave the knife a gap of 0.06 mm.
+test "the card gives no figures that would bring the knife too near" {
+  tab = open_with(Design { ..halved(300, 1.65, 1.04), decorations: [rose(-16, 0), rose(18, 2)] })
+  tab.click("Cutting card")
+  expect drawn_cuts(tab, picture: ".cutting-card").size == 1
+  expect texts(tab, ".steps li") == [
+    "Cut along the lines in the picture. They pass too near the decorations to be given in figures.",
+  ]
 }
 
 test "there's no card to print for a cake that can't be cut" {
