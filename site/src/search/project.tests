@@ -2,7 +2,10 @@ import json
 import ../rules/drawn { any_cake, party_cake }
 import ../rules/geometry { Point }
 import ../rules/job { Solid }
+import ../rules/directions { directions_for }
+import ../rules/units { Unit }
 import ./adviser { advise }
+import ./measuring { figures_for }
 
 test "an answer that's for another cake isn't used" {
   design = party_cake(1)
@@ -47,4 +50,10 @@ test "a design that's moved as advised, saved and opened again has the plan that
   }
 
   expect followed >= 10
+}
+
+test "no design from a file makes the planner or the card panic" (design: Design, unit: Unit) {
+  set_time_limit(240s)
+  plan = Project(design).outcome.plan() else return
+  _ = directions_for(figures_for(plan, unit) else return)
 }
