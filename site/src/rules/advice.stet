@@ -63,6 +63,10 @@ fn after_moves(job: Job, moves: [Move]) -> Job? {
     moved == Job { ..job, solids: moved.solids } and moved.solids.size == job.solids.size
   }
 
+  claim if result is some(moved) {
+    every i, solid in job.solids { has_moved(solid, moves, moved.solids[i]) }
+  }
+
   var solids = List<Solid>()
   for solid in job.solids {
     move = move_of(moves, solid.id)

@@ -9,6 +9,8 @@ import ./job { Job, Solid, Style, gap_between }
 import ./layout { Layout }
 import ./order { Order }
 
+part proofs/design
+
 pub table Icing | label: Str   | top: Literal | side: Literal | ink: Literal {
   vanilla       | "Vanilla"    | "#fff6e3"    | "#efd9b0"     | "#5b4030"
   strawberry    | "Strawberry" | "#fde3e6"    | "#f0b7c0"     | "#66353f"
@@ -62,8 +64,6 @@ pub fn Design.job(self) -> Job {
 
   var solids = List<Solid>()
   for id, decoration in @decorations {
-    invariant solids == solids_of(@decorations[..id])
-
     if decoration.is_solid() {
       solids.push(Solid { id, footprint: decoration.footprint(), promised: decoration.promised() })
     }
@@ -112,31 +112,6 @@ pub spec fn are_moved(before: [Decoration], moves: [Move], after: [Decoration]) 
       and after[id].color == decoration.color
       and after[id].x == decoration.x + move_of(moves, id).right
       and after[id].y == decoration.y + move_of(moves, id).forward
-  }
-}
-
-proof fn stays_in_reach(decorations: [Decoration], advice: Advice, id: Int) {
-  require advice.job.solids == solids_of(decorations) and 0 <= id < decorations.size
-
-  spec move = move_of(advice.moves, id)
-  claim (decorations[id].x + move.right).abs() <= 400
-    and (decorations[id].y + move.forward).abs() <= 400
-
-  if advice.job.solids.find_where(solid => solid.id == id) is some(i) {
-    prove has_moved(advice.job.solids[i], advice.moves, advice.plan.job.solids[i])
-    prove advice.job.solids[i].footprint == decorations[id].footprint()
-  } else {
-    prove every listed in advice.moves { listed.id != id }
-  }
-}
-
-proof fn solids_move_with(before: [Decoration], moves: [Move], after: [Decoration]) {
-  require are_moved(before, moves, after)
-  claim solids_of(after).size == solids_of(before).size
-  claim every i, solid in solids_of(before) { has_moved(solid, moves, solids_of(after)[i]) }
-
-  if before.size > 0 {
-    solids_move_with(before[..before.size - 1], moves, after[..after.size - 1])
   }
 }
 

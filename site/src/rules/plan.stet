@@ -67,6 +67,8 @@ pub fn Plan.check(job: Job, layout: Layout) -> Plan? {
 
   carving = try layout.carve(job.cake.outline())
   portions = carving.pieces.map(piece => weigh(job, piece))
+
+  // Weighing keeps each piece, so the portions count and add up as the pieces do.
   prove identical(portions.map(piece_of), carving.pieces)
   prove portions.sum(portion => Int(portion.area))
     == carving.pieces.sum(piece => Int(area_of(piece.outline)))
@@ -74,6 +76,7 @@ pub fn Plan.check(job: Job, layout: Layout) -> Plan? {
     == carving.pieces.count(piece => piece.helping == :small)
   prove portions.count(portion => portion.helping == :large)
     == carving.pieces.count(piece => piece.helping == :large)
+
   if portions.count(portion => portion.helping == :small) != job.order.small { return none }
   if portions.count(portion => portion.helping == :large) != job.order.large { return none }
   served = portions.sum(portion => Int(portion.area))
