@@ -34,44 +34,57 @@ The brief leaves the rest open, so it was decided like this:
 - Less than a third of the intended size doesn't count as a portion, and an order whose portions
   would be under 5 cm² is turned down.
 - **"Can't cut" means that the search found no way,** and not that none exists. It tries a limited
-  number of lines, each of which cuts one piece in two from edge to edge. For the same reason, a plan
-  or a set of moves may not be the best there is.
+  number of lines, each of which cuts one piece in two from edge to edge: in the chosen style, then at
+  any angle, and then in rows. For the same reason, a plan or a set of moves may not be the best
+  there is.
+- **The card's figures keep the rules too.** They're in millimeters, sixteenths of an inch or minutes
+  of a clock, and are rounded away from a solid decoration. A figure is finer than that where a cut
+  squeezes between two solids, or where rounding would take a portion past the margin. If that still
+  leaves a portion past it, the card says so. If no figures keep the knife clear, it gives only the
+  picture. None of this allows for an unsteady hand.
 - Cuts stay where they are until a change breaks them or the search finds better ones. So the same
   cake can get different cuts if it's reached another way, and its cuts are saved with it.
 - A cake is from 10 to 80 cm each way, with up to 100 portions of each size and 60 decorations.
 
 ## What's proved, and what's only tested
 
-The search isn't trusted. It proposes a layout, and the page draws only a `Plan`, which comes from a
-check that's run on every layout, including one from a file. `stet prove` proves that this check
-lets through nothing that breaks the rules:
+The searches for cuts, moves and figures aren't trusted. What they propose is **checked on every
+call**, and so is a layout from a file. `stet prove` proves that those checks let through nothing
+that breaks the rules. Its proofs are about calls that return, so they don't rule out a panic.
 
-- A plan lists exactly the ordered numbers of small and of large portions, has one cut fewer than
-  that, and has no portion under a third of its size. That the cuts really leave those pieces is only
-  tested, against a separate model that floods a 1 mm grid.
-- No point of any cut in a plan is within 2 mm of a solid decoration's outline, and the planner is
-  given every solid decoration in the design. Which kinds are solid, a plaque's size, and that each
-  is drawn at its size are only tested.
-- A portion is marked if its area is off by more than the margin, and not otherwise, and the
-  percentage is within one point of that. Measuring the areas, and the shares that make up the
-  intended size, are only tested.
-- Suggested moves come with a plan for the moved decorations that keeps those rules. If there was a
-  plan before, it has fewer marked portions and let-down guests in all. That too is checked each
-  time, as is the 2.5 cm limit. Finding the moves, and making them on the design, are only tested.
-- The guide's sheets overlap and reach past the cake on every side. That they print at full size is
-  only tested.
+| | Proved | Where the proof stops, and tests take over |
+|-|-|-|
+| Count | A plan has exactly the ordered numbers of small and of large portions, and none is under a third of its size. The portions are the pieces that come of splitting the cake along the plan's cuts, one at a time. A split keeps each corner on its own side, and gives both halves the ends of the cut. | Working out where a line crosses a piece's edge, and the order of the halves' corners. A round cake is a polygon of 360 sides. |
+| Solids | No point of a cut in a plan is within 2 mm of a solid decoration in the design. All but cream, piping and a lifted plaque are solid. A topping is taken at its full size, and a plaque as longer than its words and 1.4 times as deep. Working that out can't panic. | That each is drawn at that size. A cut's ends are first rounded to 0.1 mm. |
+| Sizes | Each portion has the measured area of its own piece, and the areas add up to the cake's, apart from rounding each to 1 mm². A portion is marked if its area is off by more than the margin, and not otherwise, and its percentage is within one point. | Measuring a polygon's area, and the shares that make up the intended size. |
+| The design that's shown | A design and its plan are kept in one value, whose plan is for that design's cake, order and solids. That holds at each step of a drag, and for a design from an undo, a file or another tab. | That the page takes both from that one value, which a `tested claim` checks after each event of each page test, and that each screen draws them truly. |
+| Moves | Each listed move is of a solid, is at most 2.5 cm, and is made exactly, with no other decoration changed. The moved design gets the very plan that was promised. If there was a plan before, that has fewer marked portions and let-down guests in all. Advice for another cake is never taken. | Finding the moves, telling who's let down, the words for them, and that saving keeps the design as it is. |
+| The card | The cut that each figure asks for is more than 2 mm from every solid. It's within 2 mm of a cut in a second plan, which keeps the rules above and has small and large portions in the same order. Any portion that's past the margin only in that plan is listed. | Where a figure puts the knife, the words, the order of the steps, and finding figures at all. |
+| "Can't cut" | An order is turned down as empty or too fine just when it is. Otherwise the planner gives up only if the previous cuts won't do and the search has failed. The check accepts any layout whose portions are right and whose cuts are found clear, and a square cut with room to spare is found clear. | That the search finds anything, and that a slanting cut with room is found clear. |
+| The guide | Its sheets overlap, and reach past the cake on every side. | That they print at full size. Nothing has been tried on a real printer. |
 
-A check that refused everything would satisfy those claims, so it's tests that show that plans are
-found. They also cover the card's measurements, guests' portions, dragging, undo, saving, files and
-what each screen shows. Nothing has been tried on a real printer.
+The tests use three models that are apart from the planner and the card:
+
+- One floods a 1 mm grid, to count the pieces of small cakes.
+- One measures the piece at a point by what can be seen from there. It checks which piece has which
+  size, mark, number and guest, for cakes of 10 to 80 cm with plaques, and for what the screens draw
+  through drags, undos, files and other tabs.
+- One reads the card's words, in both units, and cuts the cake as they say. It shares only the code
+  that splits and measures a polygon.
+
+Cakes like the brief's are drawn at random, with thirty portions and eight children's flowers. Each
+has to get a plan, during a drag too, and a card with figures. Of a fixed thirty, 27 must have no
+marked portion, and 28 no fault at all once the suggested moves are made.
 
     stet prove --thorough
     stet test --thorough --scripts
 
 ## The code
 
-- site/src/rules/ has the design, the geometry and the proved checks. Start with plan.stet.
-- site/src/search/ finds cuts and moves. Start with planner.stet.
+- site/src/rules/ has the design, the geometry and the proved checks. Start with plan.stet. The
+  lemmas are in its proofs/, and the top proofs/ has the searches that `stet prove` has saved.
+- site/src/search/ finds cuts, moves and the card's figures. Start with planner.stet. project.stet
+  ties a design to its plan.
 - site/src/studio.stet has the state and its history, and site/src/views/ has the screens.
 
 It uses Stet's look, icons, tabs, menus, dialog, toasts, tooltips, shortcuts, file button, data table
