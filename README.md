@@ -37,7 +37,7 @@ The brief leaves the rest open, so it was decided like this:
   number of lines, each of which cuts one piece in two from edge to edge: in the chosen style, then at
   any angle, and then in rows. For the same reason, a plan or a set of moves may not be the best
   there is.
-- **The card's figures keep the rules too.** They're in millimeters, sixteenths of an inch or minutes
+- **The card's figures keep the rules too.** They go by millimeters, sixteenths of an inch or minutes
   of a clock, and are rounded away from a solid decoration. A figure is finer than that where a cut
   squeezes between two solids, or where rounding would take a portion past the margin. If that still
   leaves a portion past it, the card says so. If no figures keep the knife clear, it gives only the
@@ -58,9 +58,9 @@ that breaks the rules. Its proofs are about calls that return, so they don't rul
 | Solids | No point of a cut in a plan is within 2 mm of a solid decoration in the design. All but cream, piping and a lifted plaque are solid. A topping is taken at its full size, and a plaque as longer than its words and 1.4 times as deep. Working that out can't panic. | That each is drawn at that size. A cut's ends are first rounded to 0.1 mm. |
 | Sizes | Each portion has the measured area of its own piece, and the areas add up to the cake's, apart from rounding each to 1 mm². A portion is marked if its area is off by more than the margin, and not otherwise, and its percentage is within one point. | Measuring a polygon's area, and the shares that make up the intended size. |
 | The design that's shown | A design and its plan are kept in one value, whose plan is for that design's cake, order and solids. That holds at each step of a drag, and for a design from an undo, a file or another tab. | That the page takes both from that one value, which a `tested claim` checks after each event of each page test, and that each screen draws them truly. |
-| Moves | Each listed move is of a solid, is at most 2.5 cm, and is made exactly, with no other decoration changed. The moved design gets the very plan that was promised. If there was a plan before, that has fewer marked portions and let-down guests in all. Advice for another cake is never taken. | Finding the moves, telling who's let down, the words for them, and that saving keeps the design as it is. |
-| The card | The cut that each figure asks for is more than 2 mm from every solid. It's within 2 mm of a cut in a second plan, which keeps the rules above and has small and large portions in the same order. Any portion that's past the margin only in that plan is listed. | Where a figure puts the knife, the words, the order of the steps, and finding figures at all. |
-| "Can't cut" | An order is turned down as empty or too fine just when it is. Otherwise the planner gives up only if the previous cuts won't do and the search has failed. The check accepts any layout whose portions are right and whose cuts are found clear, and a square cut with room to spare is found clear. | That the search finds anything, and that a slanting cut with room is found clear. |
+| Moves | Each listed move is of a solid, and is made exactly, with no other decoration changed. The moved design gets the very plan that was promised. If there was a plan before, that has fewer marked portions and let-down guests in all. Advice for another cake is never taken. | Finding the moves, telling who's let down, the words for them, and that saving keeps the design as it is. The limit of 2.5 cm is checked at run time. |
+| The card | The cut that each figure asks for is more than 2 mm from every solid. It's within 2 mm of a cut in a second plan, which keeps the rules above and has small and large portions in the same order. Any portion that's past the margin only in that plan is picked out for a note. | Where a figure puts the knife, the words and notes, the order of the steps, and finding figures at all. |
+| "Can't cut" | An order is turned down as empty or too fine just when it is. Otherwise the planner gives up only if the previous cuts won't do and the search has failed. The check accepts any layout that can be followed, whose portions are right and whose cuts are found clear, and a square cut with room to spare is found clear. | That the search finds anything, and that a slanting cut with room is found clear. |
 | The guide | Its sheets overlap, and reach past the cake on every side. | That they print at full size. Nothing has been tried on a real printer. |
 
 The tests use three models that are apart from the planner and the card:
@@ -69,8 +69,8 @@ The tests use three models that are apart from the planner and the card:
 - One measures the piece at a point by what can be seen from there. It checks which piece has which
   size, mark, number and guest, for cakes of 10 to 80 cm with plaques, and for what the screens draw
   through drags, undos, files and other tabs.
-- One reads the card's words, in both units, and cuts the cake as they say. It shares only the code
-  that splits and measures a polygon.
+- One reads the card's words, in both units, and cuts the cake as they say. It shares only the code for
+  polygons and the cake's outline.
 
 Cakes like the brief's are drawn at random, with thirty portions and eight children's flowers. Each
 has to get a plan, during a drag too, and a card with figures. Of a fixed thirty, 27 must have no

@@ -46,3 +46,10 @@ test "so does following the card for cakes of every size, with plaques" {
   :planned(plan) = plan_for(design.job()) else panic("no plan was found")
   for unit in Unit.all { expect_card_to_work(design, plan, unit) }
 }
+
+// In the first two, a spoke would end at a later cut. In the third, many cuts meet at one point.
+test "so does following the card for wedges that crowd the middle" {
+  design = each(party_cake(3_829_775_752), any_cake(117), any_cake(4453))
+  :planned(plan) = plan_for(design.job(), effort: :quick) else panic("no plan was found")
+  for unit in Unit.all { expect_card_to_work(design, plan, unit) }
+}
