@@ -61,3 +61,14 @@ test "moves keep scattered flowers on the cake, and off each other" {
 
   expect advised >= 10
 }
+
+// To part these they'd each have to go 3 mm outward, and the border is only 2 mm away.
+test "flowers aren't moved into the piped border" {
+  solids = [(-22, -22), (22, -22), (-22, 22), (22, 22)].map(
+    ((x, y)) => flower(x + 2 * y, x, y, radius: 22)
+  )
+  job = Job { cake: :rectangle(100, 100), order: Order { small: 4, large: 0 }, solids }
+  for solid in advice_for(job)?.plan.job.solids else [] {
+    expect max(solid.footprint.center.x.abs(), solid.footprint.center.y.abs()) <= 240
+  }
+}
