@@ -1,5 +1,5 @@
 // Small moves of decorations that are known to give a better plan.
-import ./cake { max_side }
+import ./cake { Cake, border, max_side }
 import ./clearance { Footprint, Spot }
 import ./job { Job, Solid }
 import ./layout { Layout }
@@ -35,6 +35,10 @@ pub type Advice { pub readonly job: Job, pub readonly moves: List<Move>, pub rea
   claim every i, solid in @job.solids { has_moved(solid, @moves, @plan.job.solids[i]) }
   claim every solid in @plan.job.solids {
     is_in_reach(solid.footprint.center.x, solid.footprint.center.y)
+  }
+  // Nothing is moved off the cake, or onto its border.
+  claim every i, solid in @plan.job.solids {
+    solid == @job.solids[i] or is_inside_border(@job.cake, solid.footprint)
   }
   // Every move that's listed is made, once.
   claim every move in @moves {
@@ -85,4 +89,18 @@ fn after_moves(job: Job, moves: [Move]) -> Job? {
 // A design has no place for a decoration beyond the edge of the largest cake.
 pub fn is_in_reach(x: Int, y: Int) -> Bool {
   -5 * max_side <= x <= 5 * max_side and -5 * max_side <= y <= 5 * max_side
+}
+
+// It allows a millimeter, since a decoration's place is rounded.
+fn is_inside_border(cake: Cake, solid: Footprint) -> Bool {
+  right = solid.center.x.abs() + solid.half_width
+  front = solid.center.y.abs() + solid.half_depth
+  inset = solid.radius + 10 * (border - 1)
+  match cake {
+    :round(diameter) => {
+      room = 5 * diameter - inset
+      room >= 0 and right * right + front * front <= room * room
+    }
+    :rectangle(width, depth) => right + inset <= 5 * width and front + inset <= 5 * depth
+  }
 }

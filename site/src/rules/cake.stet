@@ -5,6 +5,9 @@ import ./order { Area }
 pub const min_side = 100
 pub const max_side = 800
 
+// Decorations stay this far in from the edge, where the border is piped.
+pub const border = 4
+
 // A length in millimeters.
 pub type Side = Int where min_side <= it <= max_side
 

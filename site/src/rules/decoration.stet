@@ -1,5 +1,5 @@
 // The things that go on a cake. Lengths are whole millimeters.
-import ./cake { Cake }
+import ./cake { Cake, border }
 import ./clearance { Footprint, Spot }
 import ./geometry { Point, middle }
 import ./order { Helping }
@@ -144,13 +144,10 @@ pub fn Decoration.footprint(self) -> Footprint {
   }
 }
 
-// Decorations stay this far in from the edge, where the border is piped.
-const border = 4.0
-
 // Puts it as near to `target` as it can go on the cake. A message that's too long to fit ends up
 // overhanging equally at both ends.
 pub fn Decoration.place(edit self, target: Point, cake: Cake) {
-  inset = F64(@footprint().radius + @footprint().half_depth) / 10.0 + border
+  inset = F64(@footprint().radius + @footprint().half_depth) / 10.0 + F64(border)
   points: List<Point> = match @item {
     :topping(_) => [middle]
     :message(message) => [-0.5, -0.25, 0.0, 0.25, 0.5].map(along => message.point_at(along))

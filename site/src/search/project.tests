@@ -52,6 +52,27 @@ test "a design that's moved as advised, saved and opened again has the plan that
   expect followed >= 10
 }
 
+test "a suggested move ends at a place where the decorator could have put it" {
+  set_time_limit(240s)
+  var moved_count = 0
+  for seed in 0..20 {
+    for design in [party_cake(u32(seed)), any_cake(u32(seed))] {
+      project = Project(design)
+      if project.outcome.plan()?.fault_count() == 0 { continue }
+      advice = advise(design.job(), project.outcome.plan()) else continue
+      moved = project.design_after(advice) else panic("the advice wasn't taken")
+      for move in advice.moves {
+        var by_hand = copy design.decorations[move.id]
+        by_hand.place(moved.decorations[move.id].center(), design.cake)
+        expect by_hand == moved.decorations[move.id]
+        moved_count += 1
+      }
+    }
+  }
+
+  expect moved_count >= 30
+}
+
 test "no design from a file makes the planner or the card panic" (design: Design, unit: Unit) {
   set_time_limit(240s)
   plan = Project(design).outcome.plan() else return
