@@ -1,6 +1,6 @@
 // Small moves of decorations that are known to give a better plan.
-import ./cake { Cake, border, max_side }
-import ./clearance { Footprint, Spot }
+import ./cake { Cake, border }
+import ./clearance { Coordinate, Footprint, Spot }
 import ./job { Job, Solid }
 import ./layout { Layout }
 import ./plan { Plan }
@@ -33,9 +33,6 @@ pub type Advice { pub readonly job: Job, pub readonly moves: List<Move>, pub rea
   claim @plan.job == Job { ..@job, solids: @plan.job.solids }
   claim @plan.job.solids.size == @job.solids.size
   claim every i, solid in @job.solids { has_moved(solid, @moves, @plan.job.solids[i]) }
-  claim every solid in @plan.job.solids {
-    is_in_reach(solid.footprint.center.x, solid.footprint.center.y)
-  }
   // Nothing is moved off the cake, or onto its border.
   claim every i, solid in @plan.job.solids {
     solid == @job.solids[i] or is_inside_border(@job.cake, solid.footprint)
@@ -71,24 +68,23 @@ fn after_moves(job: Job, moves: [Move]) -> Job? {
     every i, solid in job.solids { has_moved(solid, moves, moved.solids[i]) }
   }
 
+  claim if result is some(moved) {
+    every i, solid in moved.solids {
+      solid == job.solids[i] or is_inside_border(job.cake, solid.footprint)
+    }
+  }
+
   var solids = List<Solid>()
   for solid in job.solids {
     move = move_of(moves, solid.id)
-    x = solid.footprint.center.x + 10 * move.right
-    y = solid.footprint.center.y + 10 * move.forward
-    if not is_in_reach(x, y) { return none }
-    solids.push(Solid {
-      ..solid,
-      footprint: Footprint { ..solid.footprint, center: Spot { x, y } },
-    })
+    x = try Coordinate.of(solid.footprint.center.x + 10 * move.right)
+    y = try Coordinate.of(solid.footprint.center.y + 10 * move.forward)
+    footprint = Footprint { ..solid.footprint, center: Spot { x, y } }
+    if footprint != solid.footprint and not is_inside_border(job.cake, footprint) { return none }
+    solids.push(Solid { ..solid, footprint })
   }
 
   Job { ..job, solids }
-}
-
-// A design has no place for a decoration beyond the edge of the largest cake.
-pub fn is_in_reach(x: Int, y: Int) -> Bool {
-  -5 * max_side <= x <= 5 * max_side and -5 * max_side <= y <= 5 * max_side
 }
 
 // It allows a millimeter, since a decoration's place is rounded.

@@ -32,8 +32,14 @@ test "a second move of one decoration is refused, and so is a move of one that i
   expect Advice.check(loaf, none, [right(3, 8), right(0, 8)], halving) is none
 }
 
-test "no move goes beyond the edge of the largest cake" {
-  job = Job { ..loaf, cake: :rectangle(800, 100), solids: [flower(3, 390, 0)] }
-  expect Advice.check(job, none, [right(3, 10)], halving) is not none
-  expect Advice.check(job, none, [right(3, 11)], halving) is none
+test "no move ends within 3 mm of the edge, though a flower that's there may stay" {
+  for cake in [Cake.rectangle(300, 100), :round(300)] {
+    job = Job { ..loaf, cake, solids: [flower(3, 122, 0), flower(4, -140, 0)] }
+    expect Advice.check(job, none, [right(3, 10)], halving) is not none
+    expect Advice.check(job, none, [right(3, 11)], halving) is none
+  }
+
+  corner = Job { ..loaf, cake: :round(300), solids: [flower(3, 70, 100)] }
+  expect Advice.check(corner, none, [right(3, 16)], halving) is not none
+  expect Advice.check(corner, none, [right(3, 17)], halving) is none
 }

@@ -144,10 +144,15 @@ pub fn Decoration.footprint(self) -> Footprint {
   }
 }
 
+// How far from the edge a topping's center stays, or the line along the middle of a message.
+pub fn inset_for(footprint: Footprint) -> F64 {
+  F64(footprint.radius + footprint.half_depth) / 10.0 + F64(border)
+}
+
 // Puts it as near to `target` as it can go on the cake. A message that's too long to fit ends up
 // overhanging equally at both ends.
 pub fn Decoration.place(edit self, target: Point, cake: Cake) {
-  inset = F64(@footprint().radius + @footprint().half_depth) / 10.0 + F64(border)
+  inset = inset_for(@footprint())
   points: List<Point> = match @item {
     :topping(_) => [middle]
     :message(message) => [-0.5, -0.25, 0.0, 0.25, 0.5].map(along => message.point_at(along))

@@ -54,8 +54,10 @@ fn advise_with(job: Job, faults: Int?, leeway: Leeway) -> Advice? {
   layout = try find_layout(job, job.style, :full, leeway: leeway)
   obstacles = Obstacle.all_of(job, leeway)
   var moves = List<Move>()
-  for piece in (try layout.carve(job.cake.outline())).pieces {
-    moves += try moves_into(piece.outline, obstacles.filter(it => piece.outline.holds(it.center)))
+  rim = job.cake.outline()
+  for piece in (try layout.carve(rim)).pieces {
+    carried = obstacles.filter(it => piece.outline.holds(it.center))
+    moves += try moves_into(piece.outline, carried, rim)
   }
 
   Advice.check(job, faults, moves.sorted_by(move => move.id), layout)

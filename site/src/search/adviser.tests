@@ -68,7 +68,6 @@ test "flowers aren't moved into the piped border" {
     ((x, y)) => flower(x + 2 * y, x, y, radius: 22)
   )
   job = Job { cake: :rectangle(100, 100), order: Order { small: 4, large: 0 }, solids }
-  for solid in advice_for(job)?.plan.job.solids else [] {
-    expect max(solid.footprint.center.x.abs(), solid.footprint.center.y.abs()) <= 240
-  }
+  centers = (advice_for(job)?.plan.job.solids else []).map(solid => solid.footprint.center)
+  expect centers.all(center => max(center.x.abs(), center.y.abs()) <= 240)
 }

@@ -4,11 +4,11 @@ import ../rules/geometry { Line, Point, Polygon }
 import ./region { Obstacle }
 
 // The moves that bring every obstacle clear of a portion's edges. It's none if one doesn't fit,
-// would have too far to go, or would be pushed into another.
-pub fn moves_into(outline: Polygon, obstacles: [Obstacle]) -> List<Move>? {
+// would have too far to go, or would be pushed into another. `rim` is the whole cake's outline.
+pub fn moves_into(outline: Polygon, obstacles: [Obstacle], rim: Polygon) -> List<Move>? {
   var moves = List<Move>(), moved = List<Obstacle>()
   for obstacle in obstacles {
-    move = try move_into(outline, obstacle)
+    move = try move_into(outline, obstacle, rim)
     center = obstacle.center + Point { x: F64(move.right), y: F64(move.forward) }
     after = Obstacle { ..obstacle, center }
     for j, other in moved {
@@ -22,14 +22,16 @@ pub fn moves_into(outline: Polygon, obstacles: [Obstacle]) -> List<Move>? {
   moves
 }
 
-fn move_into(outline: Polygon, obstacle: Obstacle) -> Move? {
+fn move_into(outline: Polygon, obstacle: Obstacle, rim: Polygon) -> Move? {
   center = obstacle.center
   if obstacle.slack == 0.0 or (try room_for(outline, obstacle, 0.0)).holds(center) {
     return Move { id: obstacle.id, right: 0, forward: 0 }
   }
 
   // A move is in whole millimeters, and rounding it mustn't bring the obstacle back to the edge.
-  shift = (try room_for(outline, obstacle, 0.75)).nearest_to(center) - center
+  clear = try room_for(outline, obstacle, 0.75)
+  room = try inside(clear, rim, way => obstacle.half_width * way.x.abs() + obstacle.inset)
+  shift = room.nearest_to(center) - center
   right = try Shift.of(shift.x.round().to_int_clamped())
   forward = try Shift.of(shift.y.round().to_int_clamped())
   if right * right + forward * forward > longest_move * longest_move { return none }
@@ -38,12 +40,17 @@ fn move_into(outline: Polygon, obstacle: Obstacle) -> Move? {
 
 // Where an obstacle's center can be, if it's to stay inside the outline with some to spare.
 fn room_for(outline: Polygon, obstacle: Obstacle, spare: F64) -> Polygon? {
-  var room = outline
+  inside(outline, outline, way => obstacle.reach(way) + spare)
+}
+
+// The part of `whole` that's at least `depth` inside each side of an outline.
+fn inside(whole: Polygon, outline: Polygon, depth: fn(Point) -> F64) -> Polygon? {
+  var room = whole
   for i, corner in outline.corners {
     side = outline.after(i) - corner
     if side.length() < 0.01 { continue }
     outward = Point { x: side.y, y: -side.x } / side.length()
-    limit = Line { normal: outward, offset: outward.dot(corner) - obstacle.reach(outward) - spare }
+    limit = Line { normal: outward, offset: outward.dot(corner) - depth(outward) }
     if room.corners.all(it => limit.height_of(it) < 0.0) { continue }
     room = (try room.split(limit)).before
   }

@@ -1,5 +1,6 @@
 // A part of the cake that has still to be divided, and a guess at how badly that will go.
 import ../rules/clearance { knife_room }
+import ../rules/decoration { inset_for }
 import ../rules/geometry { Line, Point, Polygon }
 import ../rules/job { Job, Solid, point_of }
 import ../rules/order { Helping }
@@ -21,6 +22,7 @@ pub data Obstacle {
   half_width: F64,
   half_depth: F64,
   radius: F64,
+  inset: F64,
   promised: Helping?,
   slack: F64 = 0.0,
   surplus: F64 = 0.0,
@@ -46,6 +48,7 @@ fn Obstacle.of(solid: Solid) -> Obstacle {
     half_depth: F64(solid.footprint.half_depth) / 10.0,
     // The extra tenth allows for rounding the ends of a cut.
     radius: F64(solid.footprint.radius + knife_room + 1) / 10.0,
+    inset: inset_for(solid.footprint),
     promised: solid.promised,
   }
 }

@@ -1,7 +1,7 @@
 // The lemmas about making the suggested moves.
 part of design
 
-// A move is of a solid, and the advice keeps each of those within the largest cake.
+// A move is of a solid, and the advice keeps each one that it moves on the cake.
 proof fn stays_in_reach(decorations: [Decoration], advice: Advice, id: Int) {
   require advice.job.solids == solids_of(decorations) and 0 <= id < decorations.size
 
