@@ -2,6 +2,7 @@ import test_tabs { css, open_tab }
 import ../helpers {
   distance_to_cuts, drawn_cuts, enter, headline, open_with, place_of, rose, sheet, texts,
 }
+import ../rules/decoration { Decoration, Message }
 import ../rules/design { Design }
 
 with test_tabs
@@ -116,4 +117,23 @@ test "a message can arch or smile" {
   tab.type("Curve", "-180")
   smile = tab.bounding_box(css(".stage .lettering"))
   expect tab.is_visible("Smile") and smile.y < level.y - 0.3 * level.height
+}
+
+// A saved design can have a rose nearer to the edge than it could be dragged.
+test "a new color doesn't move a rose that's by the edge" {
+  tab = open_with(Design { ..sheet, decorations: [rose(133, 50)] })
+  tab.click("Edit Rose 1")
+  tab.click("Red")
+  expect place_of(tab, "Rose 1") == (133, 50)
+}
+
+test "nor does it move a message that only just fits" {
+  message = Message { text: "Happy Birthday dear Grandma", size: 15, bend: 90 }
+  decoration = Decoration { item: :message(message), color: :brown }
+  tab = open_with(Design { ..sheet, cake: :round(200), decorations: [decoration] })
+  tab.focus(css(".decoration"))
+  tab.press("shift+up")
+  placed = tab.attribute(css(".decoration"), "transform")
+  tab.click("Red")
+  expect tab.attribute(css(".decoration"), "transform") == placed
 }
