@@ -4,6 +4,7 @@ import random
 import test_tabs { BrowserTab, css, open_tab, wait }
 import ./helpers { drawn_cuts, enter, number, open_with, place_of, pull, rose, sheet, stage, texts }
 import ./rules/design { Design }
+import ./rules/drawn { any_cake }
 import ./rules/geometry { Point }
 import ./rules/order { Helping }
 import ./rules/sight_model { CutCake, Slit, least_room, percent_over }
@@ -169,4 +170,34 @@ test "a card that's open follows another tab's change" {
   tab.click("Cutting card")
   tab.store(:local, "design", json.encode(stranger()))
   expect_rules_in(tab, ".cutting-card", stranger())
+}
+
+// A file can have a decoration anywhere, so these are pushed out until some overhang the edge.
+test "nothing moves, and no cut changes, for a choice that's only about looks or names" {
+  set_time_limit(240s)
+  var design = any_cake(u32(each(0..6)))
+  for edit decoration in design.decorations {
+    decoration.x = (decoration.x * 3 / 2).clamp(-400, 400)
+    decoration.y = (decoration.y * 3 / 2).clamp(-400, 400)
+  }
+
+  tab = open_with(design)
+  cuts = drawn_cuts(tab)
+  tab.type("Order", "Sam’s party")
+  tab.click("Mint icing")
+  tab.click("in")
+  for id, decoration in design.decorations {
+    tab.click(css(".decorations li:nth-child({id + 1}) button"))
+    tab.click("Blue")
+    if decoration.promised() is not none { tab.type("Guest’s name", "Sam") }
+  }
+
+  // So it is for choosing what's already chosen.
+  for group in ["[aria-label=Shape]", "[aria-labelledby=style-label]"] {
+    tab.click(css("{group} [aria-pressed=true]"))
+  }
+
+  expect stored_design(tab).decorations.map(it => it.center())
+    == design.decorations.map(it => it.center())
+  expect drawn_cuts(tab) == cuts
 }
