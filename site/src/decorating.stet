@@ -36,7 +36,7 @@ pub fn remove_selected() {
   studio.change(it => _ = it.decorations.remove(id))
 }
 
-// It's placed again afterward, since a larger one may no longer fit where it was.
+// If its size or shape changes it's placed again, since it may no longer fit where it was.
 pub fn revise(
   id: Size,
   make_change: fn(edit Decoration),
@@ -45,7 +45,10 @@ pub fn revise(
 ) {
   studio.change(design => {
     edit decoration = design.decorations[id]
+    before = copy decoration.item
     make_change(edit decoration)
-    decoration.place(decoration.center(), design.cake)
+    if not decoration.item.takes_the_same_room_as(before) {
+      decoration.place(decoration.center(), design.cake)
+    }
   }, name: name, effort: effort)
 }

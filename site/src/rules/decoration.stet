@@ -50,6 +50,10 @@ pub data Message { text: Words, size: LetterSize = 20, bend: Bend = 0, mount: Mo
 
 pub type Item = topping(Topping) | message(Message)
 
+pub fn Item.takes_the_same_room_as(self, other: Item) -> Bool {
+  if self is :topping(a) and other is :topping(b) { a.size == b.size } else { self == other }
+}
+
 // `x` and `y` are its center, measured from the middle of the cake.
 pub data Decoration { item: Item, color: Color, x: Offset = 0, y: Offset = 0 }
 

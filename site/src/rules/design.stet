@@ -75,6 +75,7 @@ pub fn Design.job(self) -> Job {
 
 // The decorations keep their places in proportion.
 pub fn Design.set_cake(edit self, cake: Cake) {
+  if cake == @cake { return }
   wider = F64(cake.width()) / F64(@cake.width())
   deeper = F64(cake.depth()) / F64(@cake.depth())
   for edit decoration in @decorations {

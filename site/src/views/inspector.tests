@@ -137,3 +137,13 @@ test "nor does it move a message that only just fits" {
   tab.click("Red")
   expect tab.attribute(css(".decoration"), "transform") == placed
 }
+
+test "a rose or a message that grows is brought back onto the cake" {
+  message = Decoration { item: :message(Message { text: "Ta" }), color: :brown, x: -120, y: -50 }
+  tab = open_with(Design { ..sheet, decorations: [rose(131, 50), message] })
+  tab.click("Edit Rose 1")
+  tab.type("Size", "40")
+  tab.click("Edit “Ta”")
+  tab.type("Words", "TaTa")
+  expect (place_of(tab, "Rose 1"), place_of(tab, "“TaTa”")) == ((126, 50), (-108, -50))
+}
