@@ -83,3 +83,12 @@ test "where no move would help, it says what would" {
   wait(1s)
   expect tab.is_visible("Al’s rose takes more room than a portion has. Make it smaller.")
 }
+
+// The message begins 4 mm to the right of the rose.
+test "a rose isn't moved onto the message" {
+  message = Decoration { item: :message(Message { text: "Mia" }), color: :brown, x: 80 }
+  tab = open_with(Design { ..loaf, decorations: [rose(20, 0, size: 80), message] })
+  wait(1s)
+  if tab.count(css(".suggestions button")) == 1 { tab.click(css(".suggestions button")) }
+  expect place_of(tab, "Rose 1").0 <= 24
+}
