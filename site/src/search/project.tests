@@ -1,4 +1,5 @@
 import json
+import ../rules/decoration { Decoration, Message, Topping }
 import ../rules/drawn { any_cake, party_cake }
 import ../rules/geometry { Point }
 import ../rules/job { Solid }
@@ -71,6 +72,48 @@ test "a suggested move ends at a place where the decorator could have put it" {
   }
 
   expect moved_count >= 30
+}
+
+// The gap between a flower and the middle of a message's letters, or the edge of some cream.
+fn gap_to(flower: Decoration, soft: Decoration) -> F64 {
+  radius = F64(flower.footprint().radius) / 10.0
+  match soft.item {
+    :topping(cream) => flower.center().distance_to(soft.center()) - radius - F64(cream.size) / 2.0
+    :message(message) => {
+      spine = List.filled_by(101, i => soft.center() + message.point_at(F64(i) / 100.0 - 0.5))
+      nearest = spine.map(point => point.distance_to(flower.center())).min() else panic("no spine")
+      nearest - radius - 0.35 * F64(message.size)
+    }
+  }
+}
+
+test "a flower that's clear of the lettering and the cream is still clear once it's moved" {
+  set_time_limit(240s)
+  soft: List<Decoration> = [
+    Decoration { item: :message(Message { text: "Well done", bend: 90 }), color: :red, y: -70 },
+    Decoration { item: :message(Message { text: "Alexandra" }), color: :red, y: 70 },
+    Decoration { item: :topping(Topping { kind: :swirl, size: 30 }), color: :white, x: -100 },
+    Decoration { item: :topping(Topping { kind: :swirl, size: 30 }), color: :white, x: 100 },
+  ]
+  var near_count = 0
+  for seed in 0..30 {
+    var design = party_cake(u32(seed))
+    design.decorations = design.decorations[1..].list() + soft
+    project = Project(design)
+    if project.outcome.plan()?.fault_count() == 0 { continue }
+    advice = advise(design.job(), project.outcome.plan()) else continue
+    moved = project.design_after(advice) else panic("the advice wasn't taken")
+    for move in advice.moves {
+      for other in soft {
+        before = gap_to(design.decorations[move.id], other)
+        if before < 2.0 { continue }
+        expect gap_to(moved.decorations[move.id], other) >= 0.0
+        if before < 25.0 { near_count += 1 }
+      }
+    }
+  }
+
+  expect near_count >= 10
 }
 
 test "no design from a file makes the planner or the card panic" (design: Design, unit: Unit) {
