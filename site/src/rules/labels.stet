@@ -1,4 +1,4 @@
-// Where to write each portion's number, so that it isn't hidden by a decoration.
+// What the decorations cover, and where to write each portion's number so that it isn't hidden.
 import ./decoration { Decoration }
 import ./geometry { Point, Polygon, heading, pi }
 
@@ -17,6 +17,14 @@ pub fn discs_over(decorations: [Decoration]) -> List<Disc> {
       })
     }
   })
+}
+
+// The discs over one decoration.
+pub data Cover { discs: List<Disc> }
+
+// The knife may go through these, but nothing is to be moved on top of them.
+pub fn soft_covers(decorations: [Decoration]) -> List<Cover> {
+  decorations.filter(it => not it.is_solid()).map(it => Cover { discs: discs_over([it]) })
 }
 
 // The point nearest the middle of a portion that has `room` around it, or else the roomiest.

@@ -2,13 +2,15 @@
 // decorations, and then moves each one out of their way.
 import ../rules/advice { Advice, Move }
 import ../rules/job { Job }
+import ../rules/labels { Cover }
 import ../rules/plan { Plan }
-import ./fitting { move_cost, moves_into }
+import ./fitting { Surroundings, move_cost, moves_into }
 import ./region { Leeway, Obstacle }
 import ./search { find_layout }
 
-// `current` is the plan as it stands, or none if the cake can't be cut at all.
-pub fn advise(job: Job, current: read Plan?) -> Advice? {
+// `current` is the plan as it stands, or none if the cake can't be cut at all. `soft` has the
+// decorations that the job leaves out.
+pub fn advise(job: Job, current: read Plan?, soft: [Cover]) -> Advice? {
   claim if result is some(advice) { advice.job == job }
   claim if result is some(advice) and current is some(plan) {
     advice.plan.fault_count() < plan.fault_count()
@@ -16,7 +18,7 @@ pub fn advise(job: Job, current: read Plan?) -> Advice? {
 
   var best: Advice? = none
   for leeway in leeways(job, current) {
-    advice = advise_with(job, current?.fault_count(), leeway) else continue
+    advice = advise_with(job, current?.fault_count(), Leeway { ..leeway, soft }) else continue
     if best is some(rival) and rank(rival) <= rank(advice) { continue }
     best = advice
   }
@@ -54,10 +56,10 @@ fn advise_with(job: Job, faults: Int?, leeway: Leeway) -> Advice? {
   layout = try find_layout(job, job.style, :full, leeway: leeway)
   obstacles = Obstacle.all_of(job, leeway)
   var moves = List<Move>()
-  rim = job.cake.outline()
-  for piece in (try layout.carve(rim)).pieces {
+  around = Surroundings { rim: job.cake.outline(), soft: leeway.soft }
+  for piece in (try layout.carve(around.rim)).pieces {
     carried = obstacles.filter(it => piece.outline.holds(it.center))
-    moves += try moves_into(piece.outline, carried, rim)
+    moves += try moves_into(piece.outline, carried, around)
   }
 
   Advice.check(job, faults, moves.sorted_by(move => move.id), layout)

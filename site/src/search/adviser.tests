@@ -6,7 +6,7 @@ import ./planner { plan_for }
 
 const loaf = Job { cake: :rectangle(300, 100), order: Order { small: 2, large: 0 } }
 
-fn advice_for(job: Job) -> Advice? { advise(job, plan_for(job).plan()) }
+fn advice_for(job: Job) -> Advice? { advise(job, plan_for(job).plan(), []) }
 
 // The cut can be up to 15 mm from the middle, and this rose keeps it 22.1 mm away.
 test "a rose that's in the way is moved a little, and the others stay" {

@@ -2,7 +2,7 @@
 import ../rules/design { Design }
 import ../rules/drawn { any_cake, party_cake }
 import ../rules/job { point_of }
-import ../rules/labels { discs_over, label_spot }
+import ../rules/labels { discs_over, label_spot, soft_covers }
 import ../rules/plan { Plan }
 import ../rules/sight_model { CutCake, Slit, least_room, percent_over, whole_area }
 import ./adviser { advise }
@@ -79,11 +79,14 @@ test "most cakes like the brief's are cut fairly, and small moves mend most of t
   set_time_limit(240s)
   var unmarked = 0, faultless = 0
   for seed in 0..30 {
-    job = party_cake(u32(seed)).job()
+    design = party_cake(u32(seed))
+    (job, soft) = (design.job(), soft_covers(design.decorations))
     :planned(plan) = plan_for(job) else panic("no plan was found")
     expect plan.layout.pattern.style == job.style
     if plan.marked_count() == 0 { unmarked += 1 }
-    if plan.fault_count() == 0 or advise(job, plan)?.plan.fault_count() == 0 { faultless += 1 }
+    if plan.fault_count() == 0 or advise(job, plan, soft)?.plan.fault_count() == 0 {
+      faultless += 1
+    }
   }
 
   expect unmarked >= 27 and faultless >= 28

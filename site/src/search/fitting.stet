@@ -1,14 +1,18 @@
 // Moves decorations just far enough to fit inside a portion.
 import ../rules/advice { Move, Shift, longest_move }
 import ../rules/geometry { Line, Point, Polygon }
+import ../rules/labels { Cover }
 import ./region { Obstacle }
 
+// The whole cake's outline, and the lettering and cream that are on it.
+pub data Surroundings { rim: Polygon, soft: List<Cover> }
+
 // The moves that bring every obstacle clear of a portion's edges. It's none if one doesn't fit,
-// would have too far to go, or would be pushed into another. `rim` is the whole cake's outline.
-pub fn moves_into(outline: Polygon, obstacles: [Obstacle], rim: Polygon) -> List<Move>? {
+// would have too far to go, or would be pushed into another decoration.
+pub fn moves_into(outline: Polygon, obstacles: [Obstacle], around: Surroundings) -> List<Move>? {
   var moves = List<Move>(), moved = List<Obstacle>()
   for obstacle in obstacles {
-    move = try move_into(outline, obstacle, rim)
+    move = try move_into(outline, obstacle, around.rim)
     center = obstacle.center + Point { x: F64(move.right), y: F64(move.forward) }
     after = Obstacle { ..obstacle, center }
     for j, other in moved {
@@ -16,7 +20,12 @@ pub fn moves_into(outline: Polygon, obstacles: [Obstacle], rim: Polygon) -> List
     }
 
     moved.push(after)
-    if center != obstacle.center { moves.push(move) }
+    if center == obstacle.center { continue }
+    for cover in around.soft {
+      if gap_to(after, cover) < min(0.0, gap_to(obstacle, cover)) - 0.01 { return none }
+    }
+
+    moves.push(move)
   }
 
   moves
@@ -63,6 +72,17 @@ fn gap(a: Obstacle, b: Obstacle) -> F64 {
   across = max(0.0, (a.center.x - b.center.x).abs() - a.half_width - b.half_width)
   down = max(0.0, (a.center.y - b.center.y).abs() - a.half_depth - b.half_depth)
   across.hypot(down) - a.radius - b.radius
+}
+
+fn gap_to(obstacle: Obstacle, cover: Cover) -> F64 {
+  var least = F64.infinity()
+  for disc in cover.discs {
+    across = max(0.0, (obstacle.center.x - disc.center.x).abs() - obstacle.half_width)
+    down = max(0.0, (obstacle.center.y - disc.center.y).abs() - obstacle.half_depth)
+    least = min(least, across.hypot(down) - obstacle.radius - disc.radius)
+  }
+
+  least
 }
 
 // It's a bother to move a decoration at all, and more so the further it goes.

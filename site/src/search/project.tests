@@ -4,9 +4,15 @@ import ../rules/drawn { any_cake, party_cake }
 import ../rules/geometry { Point }
 import ../rules/job { Solid }
 import ../rules/directions { directions_for }
+import ../rules/labels { soft_covers }
 import ../rules/units { Unit }
 import ./adviser { advise }
 import ./measuring { figures_for }
+
+fn advice_for(project: Project) -> Advice? {
+  if project.outcome.plan()?.fault_count() == 0 { return none }
+  advise(project.design.job(), project.outcome.plan(), soft_covers(project.design.decorations))
+}
 
 test "an answer that's for another cake isn't used" {
   design = party_cake(1)
@@ -40,8 +46,7 @@ test "a design that's moved as advised, saved and opened again has the plan that
   for seed in 0..12 {
     for design in [party_cake(u32(seed)), any_cake(u32(seed))] {
       project = Project(design)
-      if project.outcome.plan()?.fault_count() == 0 { continue }
-      advice = advise(design.job(), project.outcome.plan()) else continue
+      advice = advice_for(project) else continue
       moved = project.design_after(advice) else panic("the advice wasn't taken")
       reopened = Project(json.decode<Design>(json.encode(moved)))
       expect reopened.outcome == :planned(advice.plan)
@@ -59,8 +64,7 @@ test "a suggested move ends at a place where the decorator could have put it" {
   for seed in 0..20 {
     for design in [party_cake(u32(seed)), any_cake(u32(seed))] {
       project = Project(design)
-      if project.outcome.plan()?.fault_count() == 0 { continue }
-      advice = advise(design.job(), project.outcome.plan()) else continue
+      advice = advice_for(project) else continue
       moved = project.design_after(advice) else panic("the advice wasn't taken")
       for move in advice.moves {
         var by_hand = copy design.decorations[move.id]
@@ -100,8 +104,7 @@ test "a flower that's clear of the lettering and the cream is still clear once i
     var design = party_cake(u32(seed))
     design.decorations = design.decorations[1..].list() + soft
     project = Project(design)
-    if project.outcome.plan()?.fault_count() == 0 { continue }
-    advice = advise(design.job(), project.outcome.plan()) else continue
+    advice = advice_for(project) else continue
     moved = project.design_after(advice) else panic("the advice wasn't taken")
     for move in advice.moves {
       for other in soft {

@@ -3,6 +3,7 @@ import ../rules/clearance { knife_room }
 import ../rules/decoration { inset_for }
 import ../rules/geometry { Line, Point, Polygon }
 import ../rules/job { Job, Solid, point_of }
+import ../rules/labels { Cover }
 import ../rules/order { Helping }
 
 // So many small and large portions.
@@ -28,8 +29,8 @@ pub data Obstacle {
   surplus: F64 = 0.0,
 }
 
-// The slack that's given to the decorations with these ids.
-pub data Leeway { slack: F64 = 0.0, ids: List<Int> = [] }
+// The slack that's given to the decorations with these ids, and what they mustn't be moved onto.
+pub data Leeway { slack: F64 = 0.0, ids: List<Int> = [], soft: List<Cover> = [] }
 
 // One that's larger than any portion gets no slack, since no move would make it fit.
 pub fn Obstacle.all_of(job: Job, leeway: Leeway) -> List<Obstacle> {

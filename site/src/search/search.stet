@@ -1,10 +1,10 @@
 // Searches for a fair and tidy way to cut a cake, by branch and bound. Nothing here is trusted:
 // what it finds becomes a plan only by passing `Plan.check`.
-import ../rules/geometry { Polygon, pi }
+import ../rules/geometry { pi }
 import ../rules/job { Job, Style }
 import ../rules/layout { Layout, Pattern, Step }
 import ./dodge { shortlist }
-import ./fitting { move_cost, moves_into }
+import ./fitting { Surroundings, move_cost, moves_into }
 import ./guide { Guide, in_strips }
 import ./region { Leeway, Region, Targets }
 
@@ -18,12 +18,13 @@ pub table Effort | lines: Int {
 data Draft { steps: List<Step>, cost: F64 }
 
 // `breadth` is how many lines are followed up in each region.
-data Search { targets: Targets, rim: Polygon, lines_left: Int, breadth: Int = 1 }
+data Search { targets: Targets, around: Surroundings, lines_left: Int, breadth: Int = 1 }
 
 // Tries every opening, and then again with more breadth, for as long as the effort allows.
 pub fn find_layout(job: Job, style: Style, effort: Effort, leeway: Leeway = Leeway {}) -> Layout? {
   whole = Region.whole(job, leeway)
-  var state = Search { targets: Targets.of(job), rim: whole.outline, lines_left: effort.lines }
+  around = Surroundings { rim: whole.outline, soft: leeway.soft }
+  var state = Search { targets: Targets.of(job), around, lines_left: effort.lines }
   var best: Layout? = none, limit = F64.infinity()
   for breadth in [1, 2, 3, 5, 8, 13] {
     state.breadth = breadth
@@ -70,7 +71,7 @@ fn Search.serve(self, region: Region, guide: Guide, limit: F64) -> Draft? {
   shape_cost = if guide is :fan(_) { 0.0 } else { max(0.0, thinness - 1.15) * 10.0 * thinness }
   var cost = @targets.estimate_for(region) + shape_cost
   if cost < limit and region.obstacles.any(it => it.slack > 0.0) {
-    cost += (try moves_into(region.outline, region.obstacles, @rim)).sum(move => move_cost(move))
+    cost += (try moves_into(region.outline, region.obstacles, @around)).sum(move => move_cost(move))
   }
 
   if cost >= limit { return none }

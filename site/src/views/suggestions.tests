@@ -92,3 +92,13 @@ test "a rose isn't moved onto the message" {
   if tab.count(css(".suggestions button")) == 1 { tab.click(css(".suggestions button")) }
   expect place_of(tab, "Rose 1").0 <= 24
 }
+
+test "advice goes when a message is moved into its way" {
+  message = Decoration { item: :message(Message { text: "Mia" }), color: :brown, x: 110 }
+  tab = open_with(Design { ..loaf, decorations: [rose(20, 0, size: 80), message] })
+  wait(1s)
+  expect texts(tab, ".suggestions li") == ["Rose 1 1.4 cm right"]
+  tab.focus("“Mia”")
+  for _ in 0..3 { tab.press("shift+left") }
+  expect tab.is_visible("Looking for small moves…") and tab.count(css(".ghost-move")) == 0
+}
