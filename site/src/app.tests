@@ -62,6 +62,14 @@ test "a saved design that can't be read gives way to the birthday cake" {
   expect headline(tab) == "30 fair portions"
 }
 
+// A test can't kill the browser, but this is the one area of its storage that outlasts that.
+test "a change is kept where a crash won't lose it" {
+  tab = open_tab("/")
+  tab.click("Add a star")
+  saved = json.try_decode<Design>(tab.stored(:unsent, "design") else "")
+  expect saved?.decorations.size == 11
+}
+
 test "work goes on when the browser can't save it" {
   tab = open_with(sheet)
   tab.set_storage_full(true)
