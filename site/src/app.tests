@@ -1,5 +1,5 @@
 import json
-import test_tabs { css, open_tab }
+import test_tabs { css, open_blank_tab, open_tab }
 import ./helpers {
   distance_to_cuts, drawn_cuts, enter, headline, open_with, place_of, pull, rose, sheet,
 }
@@ -51,13 +51,13 @@ test "leaving the screen in the middle of a drag puts the flower back" {
 test "another tab can remove the decoration that's selected here" {
   tab = open_with(Design { ..sheet, decorations: [rose(0, -50)] })
   tab.click("Edit Rose 1")
-  tab.store(:local, "design", json.encode(sheet))
+  tab.store(:unsent, "design", json.encode(sheet))
   expect tab.count(css(".inspector")) == 0 and headline(tab) == "6 fair portions"
 }
 
 test "a saved design that can't be read gives way to the birthday cake" {
   tab = open_tab("/")
-  tab.store(:local, "design", "\{\"cake\": 3")
+  tab.store(:unsent, "design", "\{\"cake\": 3")
   tab.reload()
   expect headline(tab) == "30 fair portions"
 }
@@ -68,6 +68,16 @@ test "a change is kept where a crash won't lose it" {
   tab.click("Add a star")
   saved = json.try_decode<Design>(tab.stored(:unsent, "design") else "")
   expect saved?.decorations.size == 11
+}
+
+test "a design that an older version saved is opened, and can be worked on" {
+  tab = open_blank_tab()
+  tab.store(:local, "design", json.encode(sheet))
+  tab.visit("/")
+  expect headline(tab) == "6 fair portions"
+  enter(tab, "Small portions", "4")
+  tab.reload()
+  expect headline(tab) == "4 fair portions"
 }
 
 test "work goes on when the browser can't save it" {

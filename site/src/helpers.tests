@@ -15,7 +15,7 @@ pub fn rose(x: Int, y: Int, size: Int = 30, guest: Text = "") -> Decoration {
 
 pub fn open_with(design: Design) -> BrowserTab {
   tab = open_tab("/")
-  tab.store(:local, "design", json.encode(design))
+  tab.store(:unsent, "design", json.encode(design))
   tab.reload()
   tab
 }

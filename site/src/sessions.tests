@@ -24,7 +24,7 @@ fn stranger() -> Design {
 }
 
 fn stored_design(tab: BrowserTab) -> Design {
-  json.decode<Design>(tab.stored(:local, "design") else panic("nothing is saved"))
+  json.decode<Design>(tab.stored(:unsent, "design") else panic("nothing is saved"))
 }
 
 fn slits_in(tab: BrowserTab, picture: Str) -> List<Slit> {
@@ -168,7 +168,7 @@ test "the cuts keep the rules at each step of a drag, and after an undo in the m
 test "a card that's open follows another tab's change" {
   tab = open_with(start)
   tab.click("Cutting card")
-  tab.store(:local, "design", json.encode(stranger()))
+  tab.store(:unsent, "design", json.encode(stranger()))
   expect_rules_in(tab, ".cutting-card", stranger())
 }
 

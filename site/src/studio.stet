@@ -11,7 +11,10 @@ import ./search/planner { plan_for }
 import ./search/project { Answer, Project }
 import ./search/search { Effort }
 
-live saved = storage.slot("design", Example.birthday.design(), on.outside_change: start_afresh())
+// Only `:unsent` outlasts a crash. Until it has a design, one from an older version of the page
+// stands in.
+live older = storage.slot("design", Example.birthday.design())
+live saved = storage.slot("design", @older.value, area: :unsent, on.outside_change: start_afresh())
 live saved_unit = storage.slot("unit", Unit.centimeters)
 
 var history = undo.History<Design>.new(max_steps: 200)
