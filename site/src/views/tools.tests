@@ -31,6 +31,16 @@ test "each example is what its name says, and starting one can be undone" {
   expect headline(tab) == "28 fair portions"
 }
 
+test "a cake that gave way to a new one can be had back after a reload" {
+  tab = open_with(Design { ..sheet, title: "For Bo", decorations: [rose(40, -70)] })
+  cuts = drawn_cuts(tab)
+  start(tab, :blank)
+  tab.reload()
+  tab.click("New")
+  tab.click("For Bo · 30 × 20 cm · 6 portions")
+  expect tab.value("Order") == "For Bo" and drawn_cuts(tab) == cuts
+}
+
 test "a downloaded design opens with the same cuts" {
   tab = open_with(Design { ..sheet, title: "For Bo", decorations: [rose(40, -70)] })
   cuts = drawn_cuts(tab)
