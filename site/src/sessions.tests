@@ -201,3 +201,38 @@ test "nothing moves, and no cut changes, for a choice that's only about looks or
     == design.decorations.map(it => it.center())
   expect drawn_cuts(tab) == cuts
 }
+
+test "every order that's been worked on can be had back, however it was left" {
+  set_time_limit(240s)
+  var rng = random.new(each(0..4))
+  var tab = open_with(start)
+  var orders = List<Design>()
+  for number in 0..6 {
+    tab.type("Order", "Order {number}")
+    act(tab, if rng.chance(0.5) { :add } else { :reorder })
+    orders.push(stored_design(tab))
+    if rng.chance(0.4) {
+      other = open_tab("/")
+      tab.close()
+      tab = other
+    }
+
+    if rng.chance(0.5) {
+      act(tab, :open_file)
+    } else {
+      tab.click("New")
+      tab.click("A bare cake")
+    }
+
+    if rng.chance(0.5) { act(tab, :reload) }
+  }
+
+  rng.shuffle(edit orders)
+  for order in orders {
+    tab.click("New")
+    label = texts(tab, "[role=menuitem]").first_where(it => it.starts_with(order.title))
+    tab.click(label else panic("{order.title} is lost"))
+    expect stored_design(tab) == order
+    if rng.chance(0.5) { act(tab, :undo) }
+  }
+}
