@@ -1,13 +1,19 @@
-// The browser keeps one design. Others are kept as files.
+// Going from one design to another, by way of a file or the shelf of earlier cakes.
 import browser
 import json
+import storage
 import widgets/toasts
+import ./examples { Example }
 import ./rules/design { Design }
+import ./rules/shelf { Shelf }
 import ./studio
 import ./wording
 
 // The largest design is about 40 KB.
 const max_file_size = 1_000_000
+
+live shelf = storage.slot("shelf", Shelf {}, area: :unsent)
+pub live earlier = @shelf.value.designs
 
 // The layout goes with it, so that the file opens with the cuts that were printed.
 pub fn download() {
@@ -26,8 +32,22 @@ pub action open(file: File) {
   }
 }
 
+// It stays on the shelf, at the front, so that it isn't the one to fall off.
+pub fn reopen(design: Design) {
+  @shelf.change(it => it.put(design))
+  start_from(design)
+}
+
+// Undo doesn't outlast the tab, so a cake that has been worked on goes on the shelf too.
 pub fn start_from(design: Design) {
-  if design == studio.design { return }
+  left = copy studio.design
+  if design == left { return }
+  is_own = not Example.all.any(example => example.design() == left)
+  if is_own { @shelf.change(it => it.put(left)) }
   studio.replace(design)
-  toasts.show("Undo brings back the cake that you had.")
+  if is_own and not @shelf.has_failed {
+    toasts.show("The cake that you had is kept under New.")
+  } else {
+    toasts.show("Undo brings back the cake that you had.")
+  }
 }

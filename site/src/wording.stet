@@ -136,6 +136,12 @@ pub fn title(design: Design) -> Text {
   if design.title.is_blank() { "Your cake" } else { design.title.trim() }
 }
 
+// Such as "For Bo · 30 × 20 cm · 6 portions".
+pub fn summary(design: Design, unit: Unit) -> Text {
+  portions = design.order.total().with_noun("portion", "portions")
+  "{title(design)} · {cake_size(design.cake, unit)} · {portions}"
+}
+
 pub fn cake_size(cake: Cake, unit: Unit) -> Text {
   match cake {
     :round(diameter) => "{unit.amount(diameter)} {unit.symbol} round"

@@ -7,7 +7,9 @@ import widgets/shortcuts
 import ../commands
 import ../examples { Example }
 import ../files
+import ../rules/shelf { shelf_size }
 import ../studio
+import ../wording
 
 pub view Tools() {
   var shows_help = false
@@ -20,6 +22,7 @@ pub view Tools() {
           {example.label}
         </menus.MenuItem>
       }
+      if not files.earlier.is_empty() { <EarlierCakes/> }
     </menus.Menu>
     <uploads.FileButton
       class="ghost icon"
@@ -45,6 +48,17 @@ pub view Tools() {
     </Tool>
   </div>
   if @shows_help { <Help on.close={@shows_help = false}/> }
+}
+
+view EarlierCakes() {
+  <div class="earlier" role="group" aria-labelledby="earlier-label">
+    <small id="earlier-label" class="muted">"Earlier cakes (the last {shelf_size} are kept)"</small>
+    for i, design in files.earlier key i {
+      <menus.MenuItem on.click={files.reopen(design)}>
+        {wording.summary(design, studio.unit)}
+      </menus.MenuItem>
+    }
+  </div>
 }
 
 view Tool(label: Str, children: view(), ...button) {

@@ -41,6 +41,25 @@ test "a cake that gave way to a new one can be had back after a reload" {
   expect tab.value("Order") == "For Bo" and drawn_cuts(tab) == cuts
 }
 
+test "an example that hasn't been changed isn't kept" {
+  tab = open_tab("/")
+  start(tab, :blank)
+  tab.click("Add a rose")
+  start(tab, :birthday)
+  expect tab.is_visible("The cake that you had is kept under New.")
+  tab.click("New")
+  expect tab.texts(css(".earlier [role=menuitem]")) == ["Your cake · 25 cm round · 12 portions"]
+}
+
+test "a cake that couldn't be kept isn't said to be, and Undo still has it" {
+  tab = open_with(sheet)
+  tab.set_storage_full(true)
+  start(tab, :blank)
+  expect tab.is_visible("Undo brings back the cake that you had.")
+  tab.click("Undo")
+  expect headline(tab) == "6 fair portions"
+}
+
 test "a downloaded design opens with the same cuts" {
   tab = open_with(Design { ..sheet, title: "For Bo", decorations: [rose(40, -70)] })
   cuts = drawn_cuts(tab)
