@@ -51,6 +51,13 @@ test "a mirrored guide says so on every sheet" {
   expect texts(tab, ".sheet-place").count(place => place.ends_with("mirrored")) == 2
 }
 
+test "a mirrored guide is to be laid face down" {
+  tab = open_with(cake)
+  tab.click("Decorating guide")
+  tab.click("Mirror it, to transfer the lettering")
+  expect tab.has_text(css(".print-controls"), "face down")
+}
+
 test "portions that are marked on the cake are marked on the guide" {
   var loaf = Design { ..sheet, cake: :rectangle(180, 100), decorations: [rose(0, 0, size: 80)] }
   loaf.order.small = 2
