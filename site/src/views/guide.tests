@@ -1,6 +1,7 @@
 import test_tabs { css }
 import ../helpers { drawn_cuts, enter, open_with, rose, sheet, texts }
 import ../rules/design { Design }
+import ../rules/drawn { any_cake }
 
 with test_tabs
 
@@ -56,6 +57,26 @@ test "a mirrored guide is to be laid face down" {
   tab.click("Decorating guide")
   tab.click("Mirror it, to transfer the lettering")
   expect tab.has_text(css(".print-controls"), "face down")
+}
+
+// The words on the screen may not be to hand, so each sheet has to say it too.
+test "laid as it says, the guide puts every decoration where the design has it" {
+  design = any_cake(u32(each(0..3)))
+  tab = open_with(design)
+  tab.click("Decorating guide")
+  if each(true, false) { tab.click("Mirror it, to transfer the lettering") }
+  if each(true, false) { tab.click("Show the cuts") }
+  for number in 1..=tab.count(css(".sheet")) {
+    paper = ".sheet:nth-child({number})"
+    is_mirrored = tab.attribute(css("{paper} .template"), "transform") == "scale(-1 1)"
+    for words in [".print-controls", "{paper} header"] {
+      is_flipped = is_mirrored != tab.has_text(css(words), "face down")
+      for decoration in design.decorations {
+        x = if is_flipped { -decoration.x } else { decoration.x }
+        expect tab.count(css("{paper} g[transform='translate({x} {decoration.y})'] .cross")) > 0
+      }
+    }
+  }
 }
 
 test "portions that are marked on the cake are marked on the guide" {
