@@ -26,7 +26,11 @@ pub view GuideScreen() {
       </p>
       <p>
         if @count > 1 { "Tape the sheets together where their diamonds match. " }
-        "Lay the guide on the chilled cake, and prick through each cross."
+        if @is_mirrored {
+          "Prick through each cross, and then lay the guide face down on the chilled cake."
+        } else {
+          "Lay the guide on the chilled cake, and prick through each cross."
+        }
       </p>
       <label><input type="checkbox" checked={edit @shows_cuts}/>"Show the cuts"</label>
       <label>
@@ -44,6 +48,7 @@ pub view GuideScreen() {
             <header>
               <div>
                 <b>{wording.title(studio.design)}</b>
+                if @is_mirrored { " · Lay it face down" }
                 <span class="sheet-place">
                   "Row {row + 1} of {@tops.size}, sheet {column + 1} of {@lefts.size}"
                   if @is_mirrored { ", mirrored" }
