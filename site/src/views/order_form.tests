@@ -77,6 +77,16 @@ test "sizes can be in inches, and one that's out of range is turned down" {
   expect texts(tab, ".intended") == ["13.1 in² each", "None"]
 }
 
+test "a size in quarters of an inch is shown as it was typed, on the card too" {
+  tab = open_with(sheet)
+  tab.click("in")
+  enter(tab, "Width", "11.75")
+  enter(tab, "Depth", "8.25")
+  expect (tab.value("Width"), tab.value("Depth")) == ("11.75", "8.25")
+  tab.click("Cutting card")
+  expect texts(tab, ".summary") == ["6 portions: 6 small · 11.75 × 8.25 in"]
+}
+
 test "the order is still there after a reload, with the same cuts" {
   tab = open_tab("/")
   tab.type("Order", "Sam’s party")
