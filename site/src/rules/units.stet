@@ -55,6 +55,12 @@ test "a size that's typed is shown as it was typed" {
   }
 }
 
+test "typing in the size that's shown gives the same cake, whatever its size" {
+  for unit in Unit.all {
+    for side in 100..=800 { expect unit.to_millimeters(unit.amount(side)) == side }
+  }
+}
+
 test "a figure is as fine as it needs to be" {
   expect [1230, 1235, 7].map(ticks => Unit.centimeters.figure(ticks)) == ["12.3", "12.35", "0.07"]
   expect [264, 4].map(ticks => Unit.inches.figure(ticks)) == ["1\u{a0}1/32", "1/64"]
