@@ -10,8 +10,13 @@ pub table Unit | symbol: Str | millimeters: F64 | ticks: Int | steps: [Int; 4] {
 
 pub Unit is Json
 
-// A length as it's shown in a field.
-pub fn Unit.amount(self, millimeters: Int) -> F64 { (F64(millimeters) / @millimeters).round_to(1) }
+// A length as it's shown in a field: in tenths or quarters if that gives the same millimeters, and
+// otherwise in hundredths.
+pub fn Unit.amount(self, millimeters: Int) -> F64 {
+  exact = F64(millimeters) / @millimeters
+  plain = [exact.round_to(1), (exact * 4.0).round() / 4.0]
+  plain.first_where(it => @to_millimeters(it) == millimeters) else exact.round_to(2)
+}
 
 pub fn Unit.to_millimeters(self, amount: F64) -> Int? { (amount * @millimeters).round().to_int() }
 
