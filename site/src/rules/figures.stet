@@ -22,6 +22,10 @@ pub type Figures {
   // They give the ordered portions, and each has the size that the picture says.
   claim @as_cut.job == @plan.job
   claim @as_cut.portions.map(it => it.helping) == @plan.portions.map(it => it.helping)
+  // Whoever is given a portion by its number gets the decorations that the picture shows on it.
+  claim every solid in @plan.job.solids {
+    @as_cut.portion_under(solid) == @plan.portion_under(solid)
+  }
   // The cut that each figure asks for misses every solid, and is the one that's made.
   claim @measures.size == @as_cut.strokes.size
   claim every i, measure in @measures {
@@ -36,6 +40,7 @@ pub fn Figures.check(plan: Plan, unit: Unit, measures: List<Measure>, layout: La
 
   as_cut = try Plan.check(plan.job, layout)
   if as_cut.portions.map(it => it.helping) != plan.portions.map(it => it.helping) { return none }
+  if plan.job.solids.any(it => as_cut.portion_under(it) != plan.portion_under(it)) { return none }
   if measures.size != as_cut.strokes.size { return none }
   for i, measure in measures {
     cut = try asked_for(plan.job, unit, measure)

@@ -26,3 +26,7 @@ test "figures are refused if they're too near a flower, or aren't those of the l
   expect not is_accepted([1540], cut_at(151.0)) and not is_accepted([], cut_at(151.0))
   expect not is_accepted([1510], cut_at(151.0, left: :large, right: :small))
 }
+
+test "figures are refused if they'd leave a flower on another portion than the picture shows" {
+  expect not is_accepted([1100], cut_at(110.0))
+}
