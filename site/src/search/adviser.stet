@@ -17,8 +17,8 @@ pub fn advise(job: Job, current: read Plan?, soft: [Cover]) -> Advice? {
   }
 
   var best: Advice? = none
-  for leeway in leeways(job, current) {
-    advice = advise_with(job, current?.fault_count(), Leeway { ..leeway, soft }) else continue
+  for leeway in leeways(job, current, soft) {
+    advice = advise_with(job, current?.fault_count(), leeway) else continue
     if best is some(rival) and rank(rival) <= rank(advice) { continue }
     best = advice
   }
@@ -27,12 +27,12 @@ pub fn advise(job: Job, current: read Plan?, soft: [Cover]) -> Advice? {
 }
 
 // It's best if only the decorations that are in trouble have to move.
-fn leeways(job: Job, current: read Plan?) -> List<Leeway> {
+fn leeways(job: Job, current: read Plan?, soft: [Cover]) -> List<Leeway> {
   everything = job.solids.map(solid => solid.id)
   troubled = if current is some(plan) { troubled_in(plan) } else { [] }
-  var found = [3.0, 7.0, 13.0, 22.0].map(slack => Leeway { slack, ids: everything })
+  var found = [3.0, 7.0, 13.0, 22.0].map(slack => Leeway { slack, ids: everything, soft })
   if 0 < troubled.size < everything.size {
-    found += [7.0, 22.0].map(slack => Leeway { slack, ids: troubled })
+    found += [7.0, 22.0].map(slack => Leeway { slack, ids: troubled, soft })
   }
 
   found
