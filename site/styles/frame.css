@@ -30,7 +30,7 @@
 .tools { display: flex; align-items: center; gap: 0.25rem; margin-left: auto }
 
 .earlier { display: grid; margin-top: 0.25rem; border-top: 1px solid var(--border) }
-.earlier [role=menuitem] { height: auto; white-space: normal; overflow-wrap: anywhere }
+.earlier [role=menuitem] { padding-block: 0.3rem; white-space: normal; overflow-wrap: anywhere }
 .earlier > small { padding: 0.5rem 0.6rem 0.25rem }
 
 .toasts { --toasts-inset: auto auto 1rem 1rem }
