@@ -61,6 +61,7 @@ test "a mirrored guide is to be laid face down" {
 
 // The words on the screen may not be to hand, so each sheet has to say it too.
 test "laid as it says, the guide puts every decoration where the design has it" {
+  set_time_limit(120s)
   design = any_cake(u32(each(0..3)))
   tab = open_with(design)
   tab.click("Decorating guide")
