@@ -17,7 +17,22 @@ in Stet, whose pages are experimental, and it has only been tried in Chromium.
 4. Print the **decorating guide**, which is full size across sheets of A4 or Letter, and the
    **cutting card** for the box, which has measured steps and says whose portion is whose.
 
-**New** has examples, and a design can be downloaded and opened again. **Help** lists the keys.
+**New** has examples, and the last 20 cakes that made way for another. A design can also be downloaded
+and opened again. **Help** lists the keys.
+
+## Questions for the owner
+
+- **Should the cuts leave more room, so that the card's figures are plainer?** They may pass 2.1 mm
+  from a flower. So on cakes like the brief's, over a third of the cards have a figure finer than a
+  millimeter or a sixteenth, and 1 in 50 in inches has a 128th or finer. Nor does that leave much for
+  a flower that's set a little off its cross. More room would mark more portions.
+- **Should a large, crowded cake get a longer search?** With 120 portions and 30 to 50 scattered
+  roses, some 20 to 30 are marked, and 1 such cake in 60 got "Can't cut" though there was a way.
+  A longer search would have to run in the background.
+- **Should a message that's too long for the cake be refused, or warned of?** It's drawn overhanging,
+  and the guide leaves off what's beyond its sheets.
+- **Can a guest have two decorations on one portion?** Each counts as a guest of its own, even if
+  they have the same name.
 
 ## Its rules
 
@@ -44,6 +59,11 @@ The brief leaves the rest open, so it was decided like this:
   picture. None of this allows for an unsteady hand.
 - Cuts stay where they are until a change breaks them or the search finds better ones. So the same
   cake can get different cuts if it's reached another way, and its cuts are saved with it.
+- A suggested move keeps off the 4 mm border, and goes no further onto lettering, cream or another
+  solid. A change of color or of a name moves nothing.
+- A mirrored guide is laid face down.
+- Every tab shows the same design, which outlasts a crash. Undo lasts only until the page is reloaded
+  or another tab makes a change. A saved design that can't be read gives way to an example.
 - A cake is from 10 to 80 cm each way, with up to 100 portions of each size and 60 decorations.
 
 ## What's proved, and what's only tested
@@ -58,8 +78,8 @@ that breaks the rules. Its proofs are about calls that return, so they don't rul
 | Solids | No point of a cut in a plan is within 2 mm of a solid decoration in the design. All but cream, piping and a lifted plaque are solid. A topping is taken at its full size, and a plaque as longer than its words and 1.4 times as deep. Working that out can't panic. | That each is drawn at that size. A cut's ends are first rounded to 0.1 mm. |
 | Sizes | Each portion has the measured area of its own piece, and the areas add up to the cake's, apart from rounding each to 1 mm². A portion is marked if its area is off by more than the margin, and not otherwise, and its percentage is within one point. | Measuring a polygon's area, and the shares that make up the intended size. |
 | The design that's shown | A design and its plan are kept in one value, whose plan is for that design's cake, order and solids. That holds at each step of a drag, and for a design from an undo, a file or another tab. | That the page takes both from that one value, which a `tested claim` checks after each event of each page test, and that each screen draws them truly. |
-| Moves | Each listed move is of a solid, and is made exactly, with no other decoration changed. The moved design gets the very plan that was promised. If there was a plan before, that has fewer marked portions and let-down guests in all. Advice for another cake is never taken. | Finding the moves, telling who's let down, the words for them, and that saving keeps the design as it is. The limit of 2.5 cm is checked at run time. |
-| The card | The cut that each figure asks for is more than 2 mm from every solid. It's within 2 mm of a cut in a second plan, which keeps the rules above and has small and large portions in the same order. Any portion that's past the margin only in that plan is picked out for a note. | Where a figure puts the knife, the words and notes, the order of the steps, and finding figures at all. |
+| Moves | Each listed move is of a solid, and is made exactly, with no other decoration changed. It ends at least 3 mm inside the cake's edge. The moved design gets the very plan that was promised. If there was a plan before, that has fewer marked portions and let-down guests in all. Advice for another cake is never taken. | Finding the moves, that they keep off other decorations, telling who's let down, the words for them, and that saving keeps the design as it is. The limit of 2.5 cm is checked at run time. |
+| The card | The cut that each figure asks for is more than 2 mm from every solid. It's within 2 mm of a cut in a second plan, which keeps the rules above and has small and large portions in the same order, with each solid on the portion that has the same number. Any portion that's past the margin only in that plan is picked out for a note. | Where a figure puts the knife, which portion a point is on, that the second plan's cuts are near to the picture's, the words and notes, the order of the steps, and finding figures at all. |
 | "Can't cut" | An order is turned down as empty or too fine just when it is. Otherwise the planner gives up only if the previous cuts won't do and the search has failed. The check accepts any layout that can be followed, whose portions are right and whose cuts are found clear, and a square cut with room to spare is found clear. | That the search finds anything, and that a slanting cut with room is found clear. |
 | The guide | Its sheets overlap, and reach past the cake on every side. | That they print at full size. Nothing has been tried on a real printer. |
 
