@@ -20,25 +20,15 @@ in Stet, whose pages are experimental, and it has only been tried in Chromium.
 **New** has examples, and the last 20 cakes that made way for another. A design can also be downloaded
 and opened again. **Help** lists the keys.
 
-## Questions for the owner
-
-- **Should the cuts leave more room, so that the card's figures are plainer?** They may pass 2.1 mm
-  from a flower. So on cakes like the brief's, over a third of the cards have a figure finer than a
-  millimeter or a sixteenth, and 1 in 50 in inches has a 128th or finer. Nor does that leave much for
-  a flower that's set a little off its cross. More room would mark more portions.
-- **Should a large, crowded cake get a longer search?** With 120 portions and 30 to 50 scattered
-  roses, some 20 to 30 are marked, and 1 such cake in 60 got "Can't cut" though there was a way.
-  A longer search would have to run in the background.
-- **Should a message that's too long for the cake be refused, or warned of?** It's drawn overhanging,
-  and the guide leaves off what's beyond its sheets.
-- **Can a guest have two decorations on one portion?** Each counts as a guest of its own, even if
-  they have the same name.
-
 ## Its rules
 
 1. The cuts give exactly the ordered number of portions, or the page says that they cannot.
 2. No suggested cut passes through a solid decoration.
 3. Any portion that strays from its intended size by more than the chosen margin is marked.
+4. A card never gives a figure finer than an ordinary ruler or clock has.
+5. No figure puts the knife through a solid decoration, and any that comes within 2 mm of one is
+   shown as tight.
+6. A decoration is warned of just when it overhangs.
 
 The brief leaves the rest open, so it was decided like this:
 
@@ -51,12 +41,19 @@ The brief leaves the rest open, so it was decided like this:
 - **"Can't cut" means that the search found no way,** and not that none exists. It tries a limited
   number of lines, each of which cuts one piece in two from edge to edge: in the chosen style, then at
   any angle, and then in rows. For the same reason, a plan or a set of moves may not be the best
-  there is.
-- **The card's figures keep the rules too.** They go by millimeters, sixteenths of an inch or minutes
-  of a clock, and are rounded away from a solid decoration. A figure is finer than that where a cut
-  squeezes between two solids, or where rounding would take a portion past the margin. If that still
-  leaves a portion past it, the card says so. If no figures keep the knife clear, it gives only the
-  picture. None of this allows for an unsteady hand.
+  there is. A large, crowded cake gets no longer a search than any other.
+- Each promised decoration is a guest of its own, even with the same name, since two children can
+  share one.
+- **The card's figures keep the rules too.** Each is a whole millimeter, a sixteenth of an inch or a
+  minute of the clock, and is rounded away from a solid decoration, to keep more than 2 mm from it.
+  Where rounding takes a portion past the margin, the card says so.
+- Where no such figure is found, the cut is **tight**. Its figure has "about" before it, and keeps
+  more than 1 mm from every solid. The card's picture shows which cuts are tight, and the card says
+  once to steer them by eye. If even tight figures can't be found, it gives only the picture.
+- A decoration **overhangs** if some of it lies beyond the cake's edge, and not if it just touches.
+  A topping or a plaque counts by its outline, and piped lettering by a band along its curve, as deep
+  as its letter size. The result names each one, and has no green tick, and each sheet of the guide
+  says that something overhangs. That changes no cut, moves nothing and doesn't stop printing.
 - Cuts stay where they are until a change breaks them or the search finds better ones. So the same
   cake can get different cuts if it's reached another way, and its cuts are saved with it.
 - A suggested move keeps off the 4 mm border, and goes no further onto lettering, cream or another
