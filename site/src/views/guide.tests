@@ -2,6 +2,7 @@ import test_tabs { css }
 import ../helpers { drawn_cuts, enter, open_with, rose, sheet, texts }
 import ../rules/design { Design }
 import ../rules/drawn { any_cake }
+import ../rules/order { Order }
 
 with test_tabs
 
@@ -97,4 +98,17 @@ test "neighboring sheets have their diamonds at the same places, in the band tha
     expect tab.attribute(css("{paper} .diamond:first-of-type"), "d") == "M0 -63l4 4l-4 4l-4-4Z"
     expect tab.attribute(css("{paper} .diamond:last-of-type"), "d") == "M0 55l4 4l-4 4l-4-4Z"
   }
+}
+
+test "a long name at the edge of the cake is all on the paper, mirrored or not" {
+  set_time_limit(120s)
+  decorations = [rose(-73, 0, size: 26, guest: "Anna-Charlotte Fitzgerald")]
+  tab = open_with(Design { cake: :round(180), order: Order { small: 2, large: 6 }, decorations })
+  tab.click("Decorating guide")
+  if each(false, true) { tab.click("Mirror it, to transfer the lettering") }
+  tab.set_printing(true)
+  expect tab.count(css(".sheet")) == 1
+  expect texts(tab, ".caption") == ["Anna-Charlotte Fitzgerald’s rose, 2.6 cm"]
+  (tile, caption) = (tab.bounding_box(css(".tile")), tab.bounding_box(css(".caption")))
+  expect tile.x <= caption.x and caption.x + caption.width <= tile.x + tile.width
 }
