@@ -3,7 +3,7 @@ import random { Rng }
 import ./cake { Cake }
 import ./decoration { Decoration, Item, Kind, Message, Mount, Topping }
 import ./design { Design }
-import ./geometry { Point }
+import ./geometry { Point, heading, pi }
 import ./job { Style }
 import ./order { Helping, Order, Ratio }
 
@@ -56,6 +56,42 @@ pub fn any_cake(seed: u32) -> Design {
     promised = if rng.chance(0.4) { some(one_of(edit rng, Helping.all)) } else { none }
     topping = Topping { kind: one_of(edit rng, Kind.all), size: rng.between(10, 40), promised }
     scatter(edit design, :topping(topping), edit rng)
+  }
+
+  design
+}
+
+// A cake that only just fits its sheets, with toppings that touch its edge all round and more in a
+// row across it. Most are for guests with long names.
+pub fn named_cake(seed: u32) -> Design {
+  var rng = random.new(seed)
+  cake =
+    one_of(edit rng, [Cake.round(182), :round(232), :rectangle(182, 232), :rectangle(356, 456)])
+  names: List<Text> = [
+    "",
+    "Bo",
+    "Anna-Charlotte Fitzgerald",
+    "Шушана Щедрова-Жемчужникова",
+    "W".repeat(40),
+    "🎂".repeat(20),
+  ]
+  var design = Design { cake, order: Order { small: 2, large: 0 } }
+  for i in 0..11 {
+    (kind, guest) = (one_of(edit rng, Kind.all), one_of(edit rng, names))
+    size = 2 * rng.between(10, 20)
+    target = if i < 8 {
+      heading(F64(i) * pi / 4.0) * 999.0
+    } else {
+      Point { x: F64(i - 9) * 30.0, y: 20.0 }
+    }
+
+    at = cake.nearest_within(target, F64(size) / 2.0)
+    design.decorations.push(Decoration {
+      item: :topping(Topping { kind, size, promised: Helping.small, guest }),
+      color: :pink,
+      x: at.x.trunc().to_int_clamped(-400, 400),
+      y: at.y.trunc().to_int_clamped(-400, 400),
+    })
   }
 
   design

@@ -1,7 +1,7 @@
-import test_tabs { css }
+import test_tabs { BoundingBox, BrowserTab, css }
 import ../helpers { drawn_cuts, enter, open_with, rose, sheet, texts }
 import ../rules/design { Design }
-import ../rules/drawn { any_cake }
+import ../rules/drawn { any_cake, named_cake }
 import ../rules/order { Order }
 
 with test_tabs
@@ -111,4 +111,53 @@ test "a long name at the edge of the cake is all on the paper, mirrored or not" 
   expect texts(tab, ".caption") == ["Anna-Charlotte Fitzgerald’s rose, 2.6 cm"]
   (tile, caption) = (tab.bounding_box(css(".tile")), tab.bounding_box(css(".caption")))
   expect tile.x <= caption.x and caption.x + caption.width <= tile.x + tile.width
+}
+
+// The part of the guide that's printed on a sheet, in millimeters from the middle of the cake.
+fn printed_on(tab: BrowserTab, paper: Str) -> BoundingBox {
+  words = tab.attribute(css("{paper} .tile"), "viewBox") else panic("no viewBox")
+  [x, y, width, height] =
+    words.split(' ').list().filter_map(it => it.to_float()) else panic("{words}")
+  BoundingBox { x, y, width, height }
+}
+
+// Where the browser really draws each caption, in those terms.
+fn caption_boxes(tab: BrowserTab) -> List<BoundingBox> {
+  (first, tile) =
+    (printed_on(tab, ".sheet:first-child"), tab.bounding_box(css(".sheet:first-child .tile")))
+  tab.bounding_boxes(css(".sheet:first-child .caption")).map(box => BoundingBox {
+    x: first.x + millimeters(box.x - tile.x),
+    y: first.y + millimeters(box.y - tile.y),
+    width: millimeters(box.width),
+    height: millimeters(box.height),
+  })
+}
+
+test "on the taped sheets, every caption is whole, clear of the others and beside its topping" {
+  set_time_limit(240s)
+  design = named_cake(u32(each(0..8)))
+  tab = open_with(design)
+  tab.click(each("cm", "in"))
+  tab.click("Decorating guide")
+  for flip in [1, -1] {
+    tab.set_printing(true)
+    (first, last) = (printed_on(tab, ".sheet:first-child"), printed_on(tab, ".sheet:last-child"))
+    (words, boxes) = (texts(tab, ".sheet:first-child .caption"), caption_boxes(tab))
+    expect boxes.size == design.decorations.size
+    for id, decoration in design.decorations {
+      box = boxes[id]
+      expect words[id].starts_with("{design.name_of(id)}, ")
+      expect first.x <= box.x and box.x + box.width <= last.x + last.width
+      expect first.y <= box.y and box.y + box.height <= last.y + last.height
+      expect boxes.count(other => other.overlaps(box)) == 1
+
+      (x, y) = (F64(flip * decoration.x), F64(decoration.y))
+      distance =
+        (x - x.clamp(box.x, box.x + box.width)).hypot(y - y.clamp(box.y, box.y + box.height))
+      expect distance < F64(decoration.footprint().radius) / 10.0 + 6.0
+    }
+
+    tab.set_printing(false)
+    tab.click("Mirror it, to transfer the lettering")
+  }
 }
