@@ -59,6 +59,10 @@ The brief leaves the rest open, so it was decided like this:
 - A suggested move keeps off the 4 mm border, and goes no further onto lettering, cream or another
   solid. A change of color or of a name moves nothing.
 - A mirrored guide is laid face down.
+- On the taped sheets, each topping's caption can be read whole. It's centered under its topping,
+  unless it would run off the paper or cover a cross or another caption. Then it goes to a free place
+  close by, with a line back to its topping. Only a heap of toppings can push one further off, and if
+  the paper has no free place left, it stays where it is.
 - Every tab shows the same design, which outlasts a crash. Undo lasts only until the page is reloaded
   or another tab makes a change. A saved design that can't be read gives way to an example.
 - A cake is from 10 to 80 cm each way, with up to 100 portions of each size and 60 decorations.
@@ -78,7 +82,7 @@ that breaks the rules. Its proofs are about calls that return, so they don't rul
 | Moves | Each listed move is of a solid, and is made exactly, with no other decoration changed. It ends at least 3 mm inside the cake's edge. The moved design gets the very plan that was promised. If there was a plan before, that has fewer marked portions and let-down guests in all. Advice for another cake is never taken. | Finding the moves, that they keep off other decorations, telling who's let down, the words for them, and that saving keeps the design as it is. The limit of 2.5 cm is checked at run time. |
 | The card | The cut that each figure asks for is more than 2 mm from every solid. It's within 2 mm of a cut in a second plan, which keeps the rules above and has small and large portions in the same order, with each solid on the portion that has the same number. Any portion that's past the margin only in that plan is picked out for a note. | Where a figure puts the knife, which portion a point is on, that the second plan's cuts are near to the picture's, the words and notes, the order of the steps, and finding figures at all. |
 | "Can't cut" | An order is turned down as empty or too fine just when it is. Otherwise the planner gives up only if the previous cuts won't do and the search has failed. The check accepts any layout that can be followed, whose portions are right and whose cuts are found clear, and a square cut with room to spare is found clear. | That the search finds anything, and that a slanting cut with room is found clear. |
-| The guide | Its sheets overlap, and reach past the cake on every side. | That they print at full size. Nothing has been tried on a real printer. |
+| The guide | Its sheets overlap, and reach past the cake on every side. The room that's set aside for each caption is all on the taped sheets. | That each topping gets a caption, whose letters keep to that room, beside it and clear of the others. That the sheets print at full size. Nothing has been tried on a real printer. |
 
 The tests use three models that are apart from the planner and the card:
 

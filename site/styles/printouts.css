@@ -94,6 +94,7 @@
 .rim { fill: none; stroke: #221a16; stroke-width: 0.6 }
 .cross { stroke: #221a16; stroke-width: 0.5 }
 .diamond { fill: none; stroke: #2f6fb5; stroke-width: 0.4 }
+.leader { stroke: #221a16; stroke-width: 0.2 }
 
 .caption {
   fill: #221a16;

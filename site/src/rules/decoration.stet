@@ -91,7 +91,7 @@ pub fn Message.point_at(self, along: F64) -> Point {
 }
 
 // In tenths of the letters' size.
-fn letter_width(letter: Char) -> Int {
+pub fn letter_width(letter: Char) -> Int {
   match letter {
     ' ' | 'i' | 'j' | 'l' | 'I' | '.' | ',' | '\'' | '’' | '!' => 3
     'f' | 'r' | 's' | 't' => 4

@@ -1,5 +1,6 @@
 // The decorating guide, which prints at full size on as many sheets as it takes.
 import icons { Icon }
+import ../rules/captions { Caption, captions_for }
 import ../rules/sheets { overlap, sheet_height, sheet_starts, sheet_width }
 import ../rules/units { Unit }
 import ../studio
@@ -16,6 +17,8 @@ pub view GuideScreen() {
   live tops = sheet_starts(studio.design.cake.depth(), sheet_height)
   live has_marks = studio.outcome is :planned(plan) and plan.marked_count() > 0
   live count = @lefts.size * @tops.size
+  live flip = if @is_mirrored { -1 } else { 1 }
+  live captions = captions_for(studio.design, studio.unit, @flip)
 
   <div class="print-screen">
     <section class="panel print-controls" aria-label="Printing">
@@ -65,8 +68,9 @@ pub view GuideScreen() {
               role="img"
               aria-label="Part of the guide"
             >
-              <Template shows_cuts={@shows_cuts} flip={if @is_mirrored { -1 } else { 1 }}/>
+              <Template shows_cuts={@shows_cuts} flip={@flip}/>
               <Joins left={left} top={top} lefts={@lefts} tops={@tops}/>
+              <Captions captions={@captions}/>
             </svg>
           </article>
         }
@@ -92,12 +96,25 @@ view Template(shows_cuts: Bool, flip: Int) {
       </g>
     }
   </g>
+}
 
-  // The captions go on top, and aren't mirrored.
-  for id, decoration in studio.design.decorations key id {
-    :topping(topping) = decoration.item else continue
-    <text class="caption" x={flip * decoration.x} y={decoration.y + topping.size / 2 + 4}>
-      "{studio.design.name_of(id)}, {studio.unit.length(F64(topping.size))}"
+// These go on top, and aren't mirrored. One that has been moved has a line back to its topping.
+view Captions(captions: List<Caption>) {
+  for caption in captions {
+    if not caption.is_moved() { continue }
+    (right, down) = caption.frame.way_from(caption.x, caption.y)
+    <path class="leader" d="M{caption.x} {caption.y}l{right} {down}"/>
+  }
+  for caption in captions {
+    frame = caption.frame
+    <text
+      class="caption"
+      x={(frame.left + frame.right) / 2}
+      y={frame.bottom - 1}
+      textLength={caption.length()}
+      lengthAdjust="spacingAndGlyphs"
+    >
+      {caption.text}
     </text>
   }
 }

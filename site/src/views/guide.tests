@@ -113,6 +113,13 @@ test "a long name at the edge of the cake is all on the paper, mirrored or not" 
   expect tile.x <= caption.x and caption.x + caption.width <= tile.x + tile.width
 }
 
+test "a caption that has been moved has a line back to its topping" {
+  decorations = [rose(-30, 0, guest: "Anna-Charlotte"), rose(0, 0, guest: "Maximilian")]
+  tab = open_with(Design { ..sheet, cake: :round(180), decorations })
+  tab.click("Decorating guide")
+  expect tab.attribute(css(".leader"), "d") == "M0 0l0 -16"
+}
+
 // The part of the guide that's printed on a sheet, in millimeters from the middle of the cake.
 fn printed_on(tab: BrowserTab, paper: Str) -> BoundingBox {
   words = tab.attribute(css("{paper} .tile"), "viewBox") else panic("no viewBox")
