@@ -2,8 +2,11 @@
 // middle of the cake, so that the answer is exact.
 part proofs/clearance
 
-// The knife stays more than 2 mm from anything solid.
+// The knife stays more than 2 mm from anything solid. A tight figure on the card keeps more than 1.
 pub const knife_room = 20
+pub const tight_room = 10
+
+pub type Room = Int where tight_room <= it <= knife_room
 
 pub type Coordinate = Int where -5000 <= it <= 5000
 pub type Extent = Int where 0 <= it <= 10_000
@@ -17,22 +20,30 @@ pub data Footprint { center: Spot, half_width: Extent = 0, half_depth: Extent = 
 // Whether one point of a cut leaves room around one point of a footprint's core. So that points
 // between the tenths count too, every length is magnified by `scale`. The first point is
 // `along / scale` of the way along the cut, and the second is (x, y) from the footprint's center.
-spec fn leaves_room(cut: Cut, solid: Footprint, scale: Int, along: Int, x: Int, y: Int) -> Bool {
+spec fn leaves_room(
+  cut: Cut,
+  solid: Footprint,
+  room: Room,
+  scale: Int,
+  along: Int,
+  x: Int,
+  y: Int,
+) -> Bool {
   dx = (cut.from.x - solid.center.x) * (scale - along) + (cut.to.x - solid.center.x) * along - x
   dy = (cut.from.y - solid.center.y) * (scale - along) + (cut.to.y - solid.center.y) * along - y
-  room = (solid.radius + knife_room) * scale
-  dx * dx + dy * dy > room * room
+  reach = (solid.radius + room) * scale
+  dx * dx + dy * dy > reach * reach
 }
 
 spec fn is_in_core(solid: Footprint, scale: Int, x: Int, y: Int) -> Bool {
   x.abs() <= solid.half_width * scale and y.abs() <= solid.half_depth * scale
 }
 
-// The rule itself: no point of the cut comes within the knife's room of any point of the solid.
-pub spec fn misses(cut: Cut, solid: Footprint) -> Bool {
+// The rule itself: no point of the cut comes within `room` of any point of the solid.
+pub spec fn misses(cut: Cut, solid: Footprint, room: Room) -> Bool {
   every scale: Int, along: Int, x: Int, y: Int {
     if scale > 0 and 0 <= along <= scale and is_in_core(solid, scale, x, y) {
-      leaves_room(cut, solid, scale, along, x, y)
+      leaves_room(cut, solid, room, scale, along, x, y)
     }
   }
 }
@@ -42,29 +53,29 @@ data Direction { x: Component, y: Component }
 
 // Two convex shapes are apart if there's a direction in which one lies wholly beyond the other.
 // For these two, it's square to the cut, or else it points from the core to an end of the cut.
-pub fn Cut.is_clear_of(self, solid: Footprint) -> Bool {
-  claim if result { misses(self, solid) }
+pub fn Cut.is_clear_of(self, solid: Footprint, room: Room = knife_room) -> Bool {
+  claim if result { misses(self, solid, room) }
 
   // A cut that's square to the cake is accepted if it passes with room to spare.
-  spec room = solid.radius + knife_room
+  spec reach = solid.radius + room
   claim if @from.x == @to.x
       and @from != @to
-      and (@from.x - solid.center.x).abs() > solid.half_width + room {
+      and (@from.x - solid.center.x).abs() > solid.half_width + reach {
     result
   }
 
   claim if @from.y == @to.y
       and @from != @to
-      and (@from.y - solid.center.y).abs() > solid.half_depth + room {
+      and (@from.y - solid.center.y).abs() > solid.half_depth + reach {
     result
   }
 
   (dx, dy) = (@to.x - @from.x, @to.y - @from.y)
-  proof square_cuts_pass(self, solid)
-  lies_beyond(self, solid, Direction { x: -dy, y: dx })
-    or lies_beyond(self, solid, Direction { x: dy, y: -dx })
-    or lies_beyond(self, solid, from_core(solid, @from))
-    or lies_beyond(self, solid, from_core(solid, @to))
+  proof square_cuts_pass(self, solid, room)
+  lies_beyond(self, solid, room, Direction { x: -dy, y: dx })
+    or lies_beyond(self, solid, room, Direction { x: dy, y: -dx })
+    or lies_beyond(self, solid, room, from_core(solid, @from))
+    or lies_beyond(self, solid, room, from_core(solid, @to))
 }
 
 fn from_core(solid: Footprint, spot: Spot) -> Direction {
@@ -75,19 +86,19 @@ fn from_core(solid: Footprint, spot: Spot) -> Direction {
   }
 }
 
-fn lies_beyond(cut: Cut, solid: Footprint, way: Direction) -> Bool {
-  claim if result { misses(cut, solid) }
+fn lies_beyond(cut: Cut, solid: Footprint, room: Room, way: Direction) -> Bool {
+  claim if result { misses(cut, solid, room) }
 
   gap = min(lead(cut.from, solid, way), lead(cut.to, solid, way))
-  room = solid.radius + knife_room
-  if gap <= 0 or gap * gap <= room * room * (way.x * way.x + way.y * way.y) { return false }
+  reach = solid.radius + room
+  if gap <= 0 or gap * gap <= reach * reach * (way.x * way.x + way.y * way.y) { return false }
 
   prove every scale: Int, along: Int, x: Int, y: Int {
     if scale > 0 and 0 <= along <= scale and is_in_core(solid, scale, x, y) {
-      leaves_room(cut, solid, scale, along, x, y)
+      leaves_room(cut, solid, room, scale, along, x, y)
     }
   } by {
-    gap_leaves_room(cut, solid, way, gap, scale, along, x, y)
+    gap_leaves_room(cut, solid, room, way, gap, scale, along, x, y)
   }
 
   true

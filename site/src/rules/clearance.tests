@@ -12,6 +12,11 @@ test "a cut has to pass more than 2 mm from a flower, on either side" {
   expect cut(-900, -171, 900, -171).is_clear_of(rose)
 }
 
+test "a tight cut has to pass more than 1 mm from it" {
+  expect not cut(-900, 160, 900, 160).is_clear_of(rose, room: tight_room)
+  expect cut(-900, 161, 900, 161).is_clear_of(rose, room: tight_room)
+}
+
 test "a cut that points at a flower may stop short of it" {
   expect cut(900, 0, 171, 0).is_clear_of(rose)
   expect cut(171, 0, 900, 0).is_clear_of(rose)

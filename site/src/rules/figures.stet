@@ -1,6 +1,6 @@
 // The figures on a cutting card. They're rounded, so they don't give quite the plan's own cuts, and
 // the cuts that they do give have to keep the rules too. Only this file can make a set of them.
-import ./clearance { Cut, Spot, misses }
+import ./clearance { Cut, Spot, knife_room, misses }
 import ./geometry { Polygon }
 import ./job { Job, cut_between }
 import ./layout { Layout }
@@ -31,7 +31,7 @@ pub type Figures {
   claim every i, measure in @measures {
     asked_for(@plan.job, @unit, measure) is some(cut)
       and is_alike(cut, @as_cut.strokes[i].cut)
-      and every solid in @plan.job.solids { misses(cut, solid.footprint) }
+      and every solid in @plan.job.solids { misses(cut, solid.footprint, knife_room) }
   }
 
 // Returns none if the measures break a rule, or aren't the layout's.

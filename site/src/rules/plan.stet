@@ -1,6 +1,6 @@
 // A cutting plan that keeps the rules. The page shows no other kind, and only this file can make
 // one, so a search can propose whatever it likes.
-import ./clearance { misses }
+import ./clearance { Room, knife_room, misses }
 import ./geometry { Polygon }
 import ./job { Job, Solid, point_of }
 import ./layout { Carving, Layout, Piece, Stroke, leaves }
@@ -14,8 +14,10 @@ pub data Portion {
   is_marked: Bool,
 }
 
+// `room` is the knife's, except in a plan that comes of following a card's figures.
 pub type Plan {
   pub readonly job: Job,
+  pub readonly room: Room,
   pub readonly layout: Layout,
   pub readonly strokes: List<Stroke>,
   pub readonly portions: List<Portion>,
@@ -32,7 +34,7 @@ pub type Plan {
     <= @portions.size + 2
   // No cut passes through a solid decoration.
   claim every stroke in @strokes {
-    every solid in @job.solids { misses(stroke.cut, solid.footprint) }
+    every solid in @job.solids { misses(stroke.cut, solid.footprint, @room) }
   }
   // A portion is marked if it strays by more than the margin, and not otherwise.
   claim every portion in @portions {
@@ -57,11 +59,13 @@ fn is_crumb(job: Job, portion: Portion) -> Bool {
 }
 
 // Follows a layout on the job's cake. Returns none if that breaks a rule.
-pub fn Plan.check(job: Job, layout: Layout) -> Plan? {
-  claim if result is some(plan) { plan.job == job and identical(plan.layout, layout) }
+pub fn Plan.check(job: Job, layout: Layout, room: Room = knife_room) -> Plan? {
+  claim if result is some(plan) {
+    plan.job == job and plan.room == room and identical(plan.layout, layout)
+  }
 
   // Nothing is refused without a reason.
-  claim if layout.carve(job.cake.outline()) is some(carving) and is_sound(job, carving) {
+  claim if layout.carve(job.cake.outline()) is some(carving) and is_sound(job, carving, room) {
     result is not none
   }
 
@@ -83,20 +87,22 @@ pub fn Plan.check(job: Job, layout: Layout) -> Plan? {
   if 2 * (served - job.cake.area()).abs() > portions.size + 2 { return none }
   if portions.any(portion => is_crumb(job, portion)) { return none }
   for stroke in carving.strokes {
-    if not job.solids.all(solid => stroke.cut.is_clear_of(solid.footprint)) { return none }
+    if not job.solids.all(solid => stroke.cut.is_clear_of(solid.footprint, room: room)) {
+      return none
+    }
   }
 
-  Plan { job, layout, strokes: carving.strokes, portions }
+  Plan { job, room, layout, strokes: carving.strokes, portions }
 }
 
-spec fn is_sound(job: Job, carving: Carving) -> Bool {
+spec fn is_sound(job: Job, carving: Carving, room: Room) -> Bool {
   (pieces, order, cake) = (carving.pieces, job.order, job.cake.area())
   has_no_crumbs = every piece in pieces {
     3 * area_of(piece.outline) * order.total_shares() >= cake * order.shares(piece.helping)
   }
 
   is_clear = every stroke in carving.strokes {
-    every solid in job.solids { stroke.cut.is_clear_of(solid.footprint) }
+    every solid in job.solids { stroke.cut.is_clear_of(solid.footprint, room: room) }
   }
 
   pieces.count(piece => piece.helping == :small) == order.small

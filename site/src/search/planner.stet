@@ -1,4 +1,5 @@
 // Chooses the plan for a job, or says why there's none.
+import ../rules/clearance { knife_room }
 import ../rules/geometry { middle }
 import ../rules/job { Job, Style, point_of }
 import ../rules/layout { Layout, Pattern, Stroke }
@@ -15,7 +16,8 @@ pub fn Outcome.plan(self) -> read Plan? {
   if self is :planned(plan) { plan } else { none }
 }
 
-// A plan is for this job and no other, and an order is turned down just when it has to be.
+// A plan is for this job and no other, and leaves the knife its full room. An order is turned down
+// just when it has to be.
 pub spec fn answers(outcome: Outcome, job: Job) -> Bool {
   order = job.order
   is_too_fine = any helping in Helping.all {
@@ -24,7 +26,8 @@ pub spec fn answers(outcome: Outcome, job: Job) -> Bool {
   }
 
   match outcome {
-    :planned(plan) => plan.job == job and order.total() > 0 and not is_too_fine
+    :planned(plan) =>
+      plan.job == job and plan.room == knife_room and order.total() > 0 and not is_too_fine
     :nothing_ordered => order.total() == 0
     :too_small => is_too_fine
     :blocked => order.total() > 0 and not is_too_fine

@@ -1,7 +1,7 @@
 // A design together with its plan. The page shows both from one of these, so the cuts on the screen
 // and on paper can't be those of another cake.
 import ../rules/advice { Advice }
-import ../rules/clearance { misses }
+import ../rules/clearance { knife_room, misses }
 import ../rules/design { Design }
 import ../rules/geometry { Point }
 import ../rules/job { Job }
@@ -28,7 +28,7 @@ pub type Project { pub readonly design: Design, pub readonly outcome: Outcome }
   claim if @outcome is :planned(plan) {
     every decoration in @design.decorations {
       if decoration.is_solid() {
-        every stroke in plan.strokes { misses(stroke.cut, decoration.footprint()) }
+        every stroke in plan.strokes { misses(stroke.cut, decoration.footprint(), knife_room) }
       }
     }
   }
