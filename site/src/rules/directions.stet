@@ -10,8 +10,14 @@ data Entry { mark: Mark, words: Text, is_main: Bool, depth: Int }
 pub fn directions_for(figures: Figures) -> List<Direction> {
   ruler = Ruler { cake: figures.plan.job.cake, unit: figures.unit }
   entries = List.filled_by(figures.measures.size, i => {
-    (mark, stroke) = (figures.measures[i].mark, figures.as_cut.strokes[i])
-    Entry { mark, words: ruler.words(mark), is_main: stroke.is_main, depth: stroke.depth }
+    (measure, stroke) = (figures.measures[i], figures.as_cut.strokes[i])
+    words = if measure.is_tight {
+      "about {ruler.words(measure.mark)}"
+    } else {
+      ruler.words(measure.mark)
+    }
+
+    Entry { mark: measure.mark, words, is_main: stroke.is_main, depth: stroke.depth }
   })
 
   all = match figures.as_cut.layout.pattern {

@@ -76,20 +76,31 @@ test "wedges are given by the clock, and a cut that's off center by its point" {
 }
 
 // The flowers keep the knife more than 17 mm from their centers.
-test "a figure is rounded away from a flower, and is finer between two of them" {
+test "a figure is rounded away from a flower, and is tight between two of them" {
   steps: List<Step> = [split(0.0, 0.3), serve, serve]
   (left, right) = (flower(0, -17, 0), flower(1, 18, 0))
   expect said(:rectangle(300, 100), :rows, steps) == ["Cut portions 1–2. From the left: 15.0"]
   expect said(:rectangle(300, 100), :rows, steps, solids: [left])
     == ["Cut portions 1–2. From the left: 15.1"]
   expect said(:rectangle(300, 100), :rows, steps, solids: [left, right])
-    == ["Cut portions 1–2. From the left: 15.05"]
+    == ["Cut portions 1–2. From the left: about 15.0"]
 }
 
 // The margin ends at 165 mm, and the nearest sixteenth is at 165.1.
-test "a figure is finer where rounding would take a portion past the margin" {
+test "a figure is no finer, and isn't tight, where rounding takes a portion past the margin" {
   expect said(:rectangle(300, 100), :rows, [split(0.0, 14.9), serve, serve], unit: :inches)
-    == ["Cut portions 1–2. From the left: 6\u{a0}31/64"]
+    == ["Cut portions 1–2. From the left: 6\u{a0}1/2"]
+}
+
+test "a strip with a tight cut has a step of its own" {
+  alike: List<Step> = [split(0.0, 0.3), serve, serve]
+  steps = [split(90.0, 0.0, is_main: true)] + alike + alike
+  expect said(:rectangle(300, 200), :rows, steps, solids: [flower(0, -17, 50), flower(1, 18, 50)])
+    == [
+      "Cut 2 strips from side to side. From the back: 10.0",
+      "Cut portions 1–2. From the left: 15.0",
+      "Cut portions 3–4. From the left: about 15.0",
+    ]
 }
 
 test "a slant is listed after the cut that it runs into" {

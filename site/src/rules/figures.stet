@@ -1,6 +1,6 @@
 // The figures on a cutting card. They're rounded, so they don't give quite the plan's own cuts, and
 // the cuts that they do give have to keep the rules too. Only this file can make a set of them.
-import ./clearance { Cut, Spot, knife_room, misses }
+import ./clearance { Cut, Room, Spot, knife_room, misses, tight_room }
 import ./geometry { Polygon }
 import ./job { Job, cut_between }
 import ./layout { Layout }
@@ -10,7 +10,11 @@ import ./plan { Plan }
 import ./units { Unit }
 
 // A mark, and the strip that it's read across.
-pub data Measure { mark: Mark, strip: Polygon }
+pub data Measure { mark: Mark, strip: Polygon, is_tight: Bool = false }
+
+pub fn room_for(is_tight: Bool) -> Room {
+  if is_tight { tight_room } else { knife_room }
+}
 
 // `as_cut` is what comes of following the figures, which has a measure for each of its cuts.
 pub type Figures {
@@ -26,26 +30,33 @@ pub type Figures {
   claim every solid in @plan.job.solids {
     @as_cut.portion_under(solid) == @plan.portion_under(solid)
   }
-  // The cut that each figure asks for misses every solid, and is the one that's made.
+  // Each figure asks for the cut that's made.
   claim @measures.size == @as_cut.strokes.size
   claim every i, measure in @measures {
-    asked_for(@plan.job, @unit, measure) is some(cut)
-      and is_alike(cut, @as_cut.strokes[i].cut)
-      and every solid in @plan.job.solids { misses(cut, solid.footprint, knife_room) }
+    asked_for(@plan.job, @unit, measure) is some(cut) and is_alike(cut, @as_cut.strokes[i].cut)
+  }
+  // Both keep more than 2 mm from every solid, or else the figure is tight and they keep more
+  // than 1.
+  claim every i, measure in @measures {
+    room: Room = if measure.is_tight { 10 } else { 20 }
+    asked_for(@plan.job, @unit, measure) is some(cut) and every solid in @plan.job.solids {
+      misses(cut, solid.footprint, room) and misses(@as_cut.strokes[i].cut, solid.footprint, room)
+    }
   }
 
 // Returns none if the measures break a rule, or aren't the layout's.
 pub fn Figures.check(plan: Plan, unit: Unit, measures: List<Measure>, layout: Layout) -> Figures? {
   claim if result is some(figures) { identical(figures.plan, plan) and figures.unit == unit }
 
-  as_cut = try Plan.check(plan.job, layout)
+  as_cut = try Plan.check(plan.job, layout, room: tight_room)
   if as_cut.portions.map(it => it.helping) != plan.portions.map(it => it.helping) { return none }
   if plan.job.solids.any(it => as_cut.portion_under(it) != plan.portion_under(it)) { return none }
   if measures.size != as_cut.strokes.size { return none }
   for i, measure in measures {
-    cut = try asked_for(plan.job, unit, measure)
-    if not is_alike(cut, as_cut.strokes[i].cut) { return none }
-    if not plan.job.solids.all(solid => cut.is_clear_of(solid.footprint)) { return none }
+    (asked, made) = (try asked_for(plan.job, unit, measure), as_cut.strokes[i].cut)
+    if not is_alike(asked, made) { return none }
+    room = room_for(measure.is_tight)
+    if not (is_clear(asked, plan.job, room) and is_clear(made, plan.job, room)) { return none }
   }
 
   Figures { plan, unit, measures, as_cut }
@@ -66,6 +77,10 @@ pub fn Figures.spoiled(self) -> List<Int> {
   }
 
   found
+}
+
+fn is_clear(cut: Cut, job: Job, room: Room) -> Bool {
+  job.solids.all(solid => cut.is_clear_of(solid.footprint, room: room))
 }
 
 fn asked_for(job: Job, unit: Unit, measure: Measure) -> Cut? {

@@ -14,19 +14,30 @@ fn cut_at(x: F64, left: Helping = :small, right: Helping = :large) -> Layout {
   Layout { pattern: :columns, steps: [:split(line, true), :serve(left), :serve(right)] }
 }
 
-fn is_accepted(tenths: [Int], layout: Layout) -> Bool {
+fn is_accepted(millimeters: [Int], layout: Layout, is_tight: Bool = false) -> Bool {
   plan = Plan.check(loaf, cut_at(150.3)) else panic("no plan")
-  measures = tenths.map(it => Measure { mark: :across(:left, it, it), strip: loaf.cake.outline() })
+  measures = millimeters.map(it => Measure {
+    mark: :across(:left, it, it),
+    strip: loaf.cake.outline(),
+    is_tight,
+  })
+
   Figures.check(plan, :centimeters, measures, layout) is not none
 }
 
 test "figures are refused if they're too near a flower, or aren't those of the layout" {
-  expect is_accepted([1510], cut_at(151.0))
-  expect not is_accepted([1500], cut_at(151.0)) and not is_accepted([1510], cut_at(150.0))
-  expect not is_accepted([1540], cut_at(151.0)) and not is_accepted([], cut_at(151.0))
-  expect not is_accepted([1510], cut_at(151.0, left: :large, right: :small))
+  expect is_accepted([151], cut_at(151.0))
+  expect not is_accepted([150], cut_at(151.0)) and not is_accepted([151], cut_at(150.0))
+  expect not is_accepted([154], cut_at(151.0)) and not is_accepted([], cut_at(151.0))
+  expect not is_accepted([151], cut_at(151.0, left: :large, right: :small))
+}
+
+test "a figure within 2 mm of a flower is accepted only as tight, and one within 1 mm never" {
+  expect is_accepted([150], cut_at(150.0), is_tight: true) and not is_accepted([150], cut_at(150.0))
+  expect not is_accepted([149], cut_at(150.0), is_tight: true)
+  expect not is_accepted([150], cut_at(149.0), is_tight: true)
 }
 
 test "figures are refused if they'd leave a flower on another portion than the picture shows" {
-  expect not is_accepted([1100], cut_at(110.0))
+  expect not is_accepted([110], cut_at(110.0))
 }

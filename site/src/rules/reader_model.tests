@@ -7,19 +7,22 @@ import ./sight_model { Slit }
 import ./units { Unit }
 
 // `written` has each cut between the ends that the card gives it. `made` has it as it's cut, along
-// the same line, from the edge or a cut that's already there to the next.
+// the same line, from the edge or a cut that's already there to the next. `is_tight` says of each
+// whether it had "about" before it.
 pub data Reader {
   cake: Cake,
   unit: Unit,
   pieces: List<Polygon>,
   written: List<Slit> = [],
   made: List<Slit> = [],
+  is_tight: List<Bool> = [],
 }
 
 // `numbers` has the place of each portion's number.
 pub fn follow_card(directions: [Direction], cake: Cake, unit: Unit, numbers: [Point]) -> Reader {
   var reader = Reader { cake, unit, pieces: [cake.outline()] }
-  for direction in directions {
+  for printed in directions {
+    direction = Direction { ..printed, marks: printed.marks.map(it => it.replace("about ", "")) }
     is_from_left = direction.text.ends_with("From the left:")
     if is_from_left or direction.text.ends_with("From the back:") {
       reader.cut_strips(direction, is_from_left, numbers)
@@ -27,6 +30,11 @@ pub fn follow_card(directions: [Direction], cake: Cake, unit: Unit, numbers: [Po
       reader.cut_all(direction.marks.map(mark => Slit { from: middle, to: reader.place(mark) }))
     } else {
       reader.cut_all(direction.marks.map(mark => reader.between(mark)))
+    }
+
+    // A step's marks are cut once in each of its strips.
+    while reader.is_tight.size < reader.made.size {
+      reader.is_tight += printed.marks.map(it => it.starts_with("about "))
     }
   }
 
@@ -97,6 +105,9 @@ fn Reader.length(self, figure: Str) -> F64 {
     else => part.to_float() else panic("{figure}")
   })
 
+  // The ruler has only millimeters, or sixteenths of an inch.
+  lines = amount * if @unit == :inches { 16.0 } else { 10.0 }
+  expect lines.is_near(lines.round(), 1e-9)
   amount * if @unit == :inches { 25.4 } else { 10.0 }
 }
 

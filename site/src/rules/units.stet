@@ -1,11 +1,11 @@
 // Lengths are kept in millimeters, and shown in whichever unit the bakery uses.
 import json { Json }
 
-// A unit is divided into ticks of about a tenth of a millimeter. `steps` has the number of them
-// between the lines of an ordinary ruler, and then of finer ones.
-pub table Unit | symbol: Str | millimeters: F64 | ticks: Int | steps: [Int; 4] {
-  centimeters  | "cm"        | 10.0             | 100        | [10, 5, 2, 1]
-  inches       | "in"        | 25.4             | 256        | [16, 8, 4, 1]
+// A unit is divided into the ticks of an ordinary ruler. A figure is a whole number of those, so
+// there's no way to write a finer one.
+pub table Unit | symbol: Str | millimeters: F64 | ticks: Int {
+  centimeters  | "cm"        | 10.0             | 10
+  inches       | "in"        | 25.4             | 16
 }
 
 pub Unit is Json
@@ -22,16 +22,13 @@ pub fn Unit.to_millimeters(self, amount: F64) -> Int? { (amount * @millimeters).
 
 // A length as it's read off a ruler, which has tenths of a centimeter or sixteenths of an inch.
 pub fn Unit.reading(self, millimeters: F64) -> Text {
-  step = @steps[0]
-  @figure(step * (millimeters / @length_of(step)).round().to_int_clamped())
+  @figure((millimeters / @length_of(1)).round().to_int_clamped())
 }
 
 pub fn Unit.length_of(self, ticks: Int) -> F64 { F64(ticks) * @millimeters / F64(@ticks) }
 
 pub fn Unit.figure(self, ticks: Int) -> Text {
-  if self == :centimeters {
-    return (F64(ticks) / 100.0).to_fixed(if ticks % 10 == 0 { 1 } else { 2 })
-  }
+  if self == :centimeters { return (F64(ticks) / 10.0).to_fixed(1) }
 
   var parts = ticks, per_inch = @ticks
   while per_inch > 1 and parts % 2 == 0 { (parts, per_inch) = (parts / 2, per_inch / 2) }
@@ -66,7 +63,7 @@ test "typing in the size that's shown gives the same cake, whatever its size" {
   }
 }
 
-test "a figure is as fine as it needs to be" {
-  expect [1230, 1235, 7].map(ticks => Unit.centimeters.figure(ticks)) == ["12.3", "12.35", "0.07"]
-  expect [264, 4].map(ticks => Unit.inches.figure(ticks)) == ["1\u{a0}1/32", "1/64"]
+test "a figure is in millimeters or sixteenths of an inch" {
+  expect [123, 120, 1].map(ticks => Unit.centimeters.figure(ticks)) == ["12.3", "12.0", "0.1"]
+  expect [17, 1].map(ticks => Unit.inches.figure(ticks)) == ["1\u{a0}1/16", "1/16"]
 }

@@ -9,7 +9,12 @@ fn expect_card_to_work(design: Design, plan: Plan, unit: Unit) {
   figures = figures_for(plan, unit) else panic("no figures were found")
   centers = plan.portions.map(portion => portion.outline.centroid())
   reader = follow_card(directions_for(figures), design.cake, unit, centers)
-  expect least_room(reader.written + reader.made, design.decorations) > 2.0
+  for i, is_tight in reader.is_tight {
+    room = least_room([reader.written[i], reader.made[i]], design.decorations)
+
+    // The check rounds a cut's ends to a tenth of a millimeter, which moves it by up to 0.07.
+    expect if is_tight { 1.0 < room < 2.08 } else { room > 2.0 }
+  }
 
   // Each number in the picture is on a piece of its own, with the decorations that it shows.
   cut = CutCake { cake: design.cake, slits: reader.made }
@@ -50,6 +55,21 @@ test "so does following the card for cakes of every size, with plaques" {
 // In the first two, a spoke would end at a later cut. In the third, many cuts meet at one point.
 test "so does following the card for wedges that crowd the middle" {
   design = each(party_cake(3_829_775_752), any_cake(117), any_cake(4453))
+  :planned(plan) = plan_for(design.job(), effort: :quick) else panic("no plan was found")
+  for unit in Unit.all { expect_card_to_work(design, plan, unit) }
+}
+
+// In inches, each has a cut with no point of the ruler to end at, until an earlier figure is
+// changed.
+test "so does following the card for cuts that meet at a narrow angle" {
+  design = party_cake(u32(each(28, 40, 458, 2147, 2291)))
+  :planned(plan) = plan_for(design.job(), effort: :quick) else panic("no plan was found")
+  for unit in Unit.all { expect_card_to_work(design, plan, unit) }
+}
+
+// The nearest figures in inches would leave a piece of under a third of its size.
+test "so does following the card for a portion that only just counts as one" {
+  design = any_cake(u32(each(254, 662, 917)))
   :planned(plan) = plan_for(design.job(), effort: :quick) else panic("no plan was found")
   for unit in Unit.all { expect_card_to_work(design, plan, unit) }
 }

@@ -16,53 +16,60 @@ pub fn Form.in_order(self, from: Point, to: Point) -> (Point, Point) {
   if is_reversed { (to, from) } else { (from, to) }
 }
 
-// `fineness` picks one of the unit's steps.
-pub fn marks_near(
-  ruler: Ruler,
-  form: Form,
-  first: Point,
-  second: Point,
-  fineness: Int,
-) -> List<Mark> {
+// The forms to try for a cut with these ends, and whether as a tight figure. A cut that's square
+// to its strip is tight before it's given a slant.
+pub fn Form.tries(self, first: Point, second: Point) -> List<(Form, Bool)> {
+  match self {
+    :between => [(self, false), (self, true)]
+    :across(edge) if is_square(edge, first, second) => [
+      (self, false),
+      (self, true),
+      (:between, false),
+      (:between, true),
+    ]
+    else => [(self, false), (:between, false), (self, true), (:between, true)]
+  }
+}
+
+fn is_square(edge: Edge, first: Point, second: Point) -> Bool {
+  (if edge == :left { first.x - second.x } else { first.y - second.y }).abs() < 0.05
+}
+
+// `count` is how many ticks or minutes to try for each number in the mark.
+pub fn marks_near(ruler: Ruler, form: Form, first: Point, second: Point, count: Int) -> List<Mark> {
   match form {
     :across(edge) => {
-      is_square = (distance(ruler, first, edge) - distance(ruler, second, edge)).abs() < 0.05
-      ends = figures_near(ruler, second, edge, fineness)
-      figures_near(ruler, first, edge, fineness).flat_map(
+      ends = figures_near(ruler, second, edge, count)
+      figures_near(ruler, first, edge, count).flat_map(
         start => ends
-          .filter(end => end == start or not is_square)
+          .filter(end => end == start or not is_square(edge, first, second))
           .map(end => Mark.across(edge, start, end))
       )
     }
-    :spoke => places_near(ruler, second, fineness).map(end => Mark.spoke(end))
+    :spoke => places_near(ruler, second, count).map(end => Mark.spoke(end))
     :between => {
-      ends = places_near(ruler, second, fineness)
-      places_near(ruler, first, fineness)
-        .flat_map(start => ends.map(end => Mark.between(start, end)))
+      ends = places_near(ruler, second, count)
+      places_near(ruler, first, count).flat_map(start => ends.map(end => Mark.between(start, end)))
     }
   }
 }
 
-fn places_near(ruler: Ruler, point: Point, fineness: Int) -> List<Place> {
+fn places_near(ruler: Ruler, point: Point, count: Int) -> List<Place> {
   var places = List<Place>()
-  if fineness == 0
-      and ruler.cake is :round(diameter)
-      and point.length() > F64(diameter) / 2.0 - 0.2 {
-    places = either_side((point.angle() + pi / 2.0) * 360.0 / pi)
+  if ruler.cake is :round(diameter) and point.length() > F64(diameter) / 2.0 - 0.2 {
+    places = nearest_to((point.angle() + pi / 2.0) * 360.0 / pi, count)
       .map(minutes => Place.clock(minutes.floor_mod(720)))
   }
 
-  for left in figures_near(ruler, point, :left, fineness) {
-    places += figures_near(ruler, point, :back, fineness).map(back => Place.point(left, back))
+  for left in figures_near(ruler, point, :left, count) {
+    places += figures_near(ruler, point, :back, count).map(back => Place.point(left, back))
   }
 
   places
 }
 
-fn figures_near(ruler: Ruler, point: Point, edge: Edge, fineness: Int) -> List<Int> {
-  step = ruler.unit.steps[fineness]
-  either_side(distance(ruler, point, edge) / ruler.unit.length_of(step))
-    .map(count => count * step)
+fn figures_near(ruler: Ruler, point: Point, edge: Edge, count: Int) -> List<Int> {
+  nearest_to(distance(ruler, point, edge) / ruler.unit.length_of(1), count)
     .filter(ticks => ticks >= 0)
 }
 
@@ -70,8 +77,9 @@ fn distance(ruler: Ruler, point: Point, edge: Edge) -> F64 {
   if edge == :left { point.x - ruler.corner().x } else { point.y - ruler.corner().y }
 }
 
-// The whole numbers on either side of a value, the nearer first.
-fn either_side(value: F64) -> List<Int> {
+// The `count` whole numbers that are nearest to a value, the nearer first.
+fn nearest_to(value: F64, count: Int) -> List<Int> {
   nearest = value.round().to_int_clamped()
-  [nearest, if value < F64(nearest) { nearest - 1 } else { nearest + 1 }]
+  way = if value < F64(nearest) { -1 } else { 1 }
+  List.filled_by(count, i => nearest + way * if i % 2 == 1 { (i + 1) / 2 } else { -i / 2 })
 }

@@ -57,8 +57,17 @@ test "the card owns up to a portion that its own figures take past the margin" {
 }
 
 // These roses leave the knife a gap of 0.06 mm.
-test "the card gives no figures that would bring the knife too near" {
+test "a slant with hardly any room is tight" {
   tab = open_with(Design { ..halved(300, 1.65, 1.04), decorations: [rose(-16, 0), rose(18, 2)] })
+  tab.click("Cutting card")
+  expect texts(tab, ".mark") == ["about 15.2 → 15.0"]
+}
+
+// The cut meets the right side at 13°. That's 0.5 mm from the nearest sixteenth, so a knife that's
+// lined up by one would leave the cake more than 2 mm from where the figure says.
+test "the card gives only the picture if even tight figures can't be found" {
+  tab = open_with(Design { ..halved(109, -13.0, 21.6), cake: :rectangle(109, 300) })
+  tab.click("in")
   tab.click("Cutting card")
   expect drawn_cuts(tab, picture: ".cutting-card").size == 1
   expect texts(tab, ".steps li") == [
