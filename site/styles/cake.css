@@ -36,6 +36,10 @@
 }
 
 .cut.main { stroke-width: 1.8; stroke-dasharray: none }
+
+/* Heavy dots tell a tight cut from the others without color. */
+.cut.tight { stroke-width: 4; stroke-dasharray: 0 7; stroke-linecap: round }
+
 .small-portion { fill: var(--small); opacity: 0.2 }
 .shared { position: absolute; width: 0; height: 0 }
 .hatch { fill: var(--marked) }
@@ -77,5 +81,6 @@
 }
 
 .cut-key { height: 0; border: 0; border-top: 2px dashed; border-radius: 0 }
+.tight-key { border-top: 4px dotted }
 .small-key { background: color-mix(in srgb, var(--small) 30%, transparent) }
 .marked-key { background: repeating-linear-gradient(135deg, var(--marked) 0 2px, #fbdcb4 2px 6px) }

@@ -159,6 +159,7 @@
   white-space: nowrap;
 }
 
+.cutting-card .tight-note { margin-bottom: 1.5mm; font-weight: 600 }
 .key-to-marks { color: #5d524b; font-size: 8.5pt }
 
 @media print {

@@ -62,6 +62,18 @@ pub fn Figures.check(plan: Plan, unit: Unit, measures: List<Measure>, layout: La
   Figures { plan, unit, measures, as_cut }
 }
 
+// The indexes of the tight cuts, which come in the same order as the picture's.
+pub fn Figures.tight_cuts(self) -> List<Int> {
+  claim every i, measure in @measures { result.has(i) == measure.is_tight }
+
+  var found = List<Int>()
+  for i, measure in @measures {
+    if measure.is_tight { found.push(i) }
+  }
+
+  found
+}
+
 // The indexes of the portions that aren't marked in the picture, but that the figures take past the
 // margin.
 pub fn Figures.spoiled(self) -> List<Int> {

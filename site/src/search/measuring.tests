@@ -16,6 +16,17 @@ fn expect_card_to_work(design: Design, plan: Plan, unit: Unit) {
     expect if is_tight { 1.0 < room < 2.08 } else { room > 2.0 }
   }
 
+  // The picture dots as many cuts as the words call tight, and each is beside one of those.
+  expect figures.tight_cuts().size == reader.is_tight.count(it => it)
+  for i in figures.tight_cuts() {
+    (from, to) = (point_of(plan.strokes[i].cut.from), point_of(plan.strokes[i].cut.to))
+    expect List.filled_by(reader.made.size, j => j).any(j => {
+      knife = Polygon { corners: [reader.made[j].from, reader.made[j].to] }
+      reader.is_tight[j]
+        and knife.nearest_to((from + to) / 2.0).distance_to((from + to) / 2.0) < 2.1
+    })
+  }
+
   // Each number in the picture is on a piece of its own, with the decorations that it shows.
   cut = CutCake { cake: design.cake, slits: reader.made }
   expect reader.pieces.size == design.order.small + design.order.large

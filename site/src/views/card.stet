@@ -38,6 +38,7 @@ pub view CardScreen() {
 view Card(design: Design, plan: Plan) {
   live figures = figures_for(plan, studio.unit)
   live directions = if @figures is some(figures) { directions_for(figures) } else { [] }
+  live tight = @figures?.tight_cuts() else []
 
   <article class="cutting-card light">
     <header>
@@ -50,8 +51,8 @@ view Card(design: Design, plan: Plan) {
     </header>
     <div class="card-top">
       <div>
-        <Diagram design={design} plan={plan} unit={studio.unit}/>
-        <Legend plan={plan}/>
+        <Diagram design={design} plan={plan} unit={studio.unit} tight={@tight}/>
+        <Legend plan={plan} has_tight={not @tight.is_empty()}/>
       </div>
       <Notes design={design} plan={plan} figures={@figures}/>
     </div>
@@ -74,6 +75,11 @@ view Card(design: Design, plan: Plan) {
       }
       if plan.strokes.is_empty() { <li>"Serve it whole."</li> }
     </ol>
+    if not @tight.is_empty() {
+      <p class="tight-note">
+        "Cuts that say “about” are tight, and are dotted in the picture. They pass close to decorations, so steer them by eye."
+      </p>
+    }
     if @figures is some(figures) { <p class="key-to-marks">{key_to(figures)}</p> }
   </article>
 }

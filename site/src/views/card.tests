@@ -1,4 +1,4 @@
-import test_tabs { css }
+import test_tabs { BrowserTab, css }
 import ../helpers { drawn_cuts, enter, headline, number, open_with, rose, sheet, texts }
 import ../rules/decoration { Decoration, Message }
 import ../rules/geometry { Line, heading }
@@ -54,6 +54,73 @@ test "the card owns up to a portion that its own figures take past the margin" {
     "By the figures below, portion 1 is 11% too large.",
     "By the figures below, portion 2 is 11% too small.",
   ]
+}
+
+// The first rose ends 98 mm from the left, and the second begins 15 mm before `x`.
+fn between_roses(x: Int) -> Design {
+  Design {
+    cake: :rectangle(200, 100),
+    order: Order { small: 2, large: 0 },
+    decorations: [rose(-17, 0), rose(x - 100, 0)],
+  }
+}
+
+fn expect_nothing_tight(tab: BrowserTab) {
+  expect tab.count(css(".cutting-card .tight")) == 0
+  for word in ["about", "Tight", "tight", "by eye"] {
+    expect not tab.has_text(css(".cutting-card"), word)
+  }
+}
+
+test "a cut through a gap of 5 mm is tight, and the card says to steer it by eye" {
+  tab = open_with(between_roses(118))
+  tab.click("Cutting card")
+  expect headline(tab) == "2 fair portions" and texts(tab, ".mark") == ["about 10.0"]
+  expect tab.count(css(".cutting-card .cut.tight")) == 1
+    and texts(tab, ".legend li").has("Tight cut")
+  expect texts(tab, ".tight-note") == [
+    "Cuts that say “about” are tight, and are dotted in the picture. They pass close to decorations, so steer them by eye.",
+  ]
+  tab.click("Portions")
+  expect tab.count(css(".cut")) == 1 and tab.count(css(".tight")) == 0
+}
+
+test "with a gap of 6 mm, it has a plain figure in either unit" {
+  (unit, figure) = each(("cm", "10.1"), ("in", "4"))
+  tab = open_with(between_roses(119))
+  tab.click(unit)
+  tab.click("Cutting card")
+  expect texts(tab, ".mark") == [figure]
+  expect_nothing_tight(tab)
+}
+
+test "the picture dots just the tight cuts, and the card speaks of them once" {
+  decorations = [rose(-67, 50), rose(-32, 50), rose(32, -50), rose(67, -50)]
+  tab = open_with(Design { ..sheet, decorations })
+  tab.click("Cutting card")
+  expect texts(tab, ".mark").count(it => it.starts_with("about ")) == 2
+  cuts = drawn_cuts(tab, picture: ".cutting-card")
+  for i, [x1, y1, x2, y2] in cuts {
+    (x, y) = ((x1 + x2) / 2.0, (y1 + y2) / 2.0)
+    is_between_roses = (x + y).abs() < 1.0 and x.abs() > 40.0
+    expect tab.count(css(".cutting-card line.tight:nth-of-type({i + 1})")) == Int(is_between_roses)
+  }
+
+  expect tab.count(css(".cut.tight")) == 2 and tab.count(css(".tight-note")) == 1
+}
+
+// Both cuts are halfway between two ticks. Portion 1 comes out 51 by 67 mm, which is 34.17 cm²
+// for an intended 33.67.
+test "rounding past a margin of 1% is noted, and makes no cut tight" {
+  tab = open_with(Design {
+    cake: :rectangle(101, 100),
+    order: Order { small: 0, large: 3, margin: 1 },
+  })
+
+  tab.click("Cutting card")
+  expect texts(tab, ".mark") == ["6.7", "5.1"]
+  expect texts(tab, ".card-faults li") == ["By the figures below, portion 1 is 2% too large."]
+  expect_nothing_tight(tab)
 }
 
 // These roses leave the knife a gap of 0.06 mm.

@@ -38,10 +38,19 @@ fn points_of(outline: Polygon) -> Text {
   outline.corners.map(corner => "{corner.x.to_fixed(1)},{corner.y.to_fixed(1)}").join(" ")
 }
 
-pub view Cuts(plan: Plan) {
+// `tight` has the indexes of the cuts that are tight on the card.
+pub view Cuts(plan: Plan, tight: List<Int> = []) {
   for i, stroke in plan.strokes key i {
     (from, to) = (point_of(stroke.cut.from), point_of(stroke.cut.to))
-    <line class="cut" class.main={stroke.is_main} x1={from.x} y1={from.y} x2={to.x} y2={to.y}/>
+    <line
+      class="cut"
+      class.main={stroke.is_main}
+      class.tight={tight.has(i)}
+      x1={from.x}
+      y1={from.y}
+      x2={to.x}
+      y2={to.y}
+    />
   }
 }
 
@@ -76,9 +85,12 @@ pub view Labels(plan: Plan, decorations: List<Decoration>, zoom: F64 = 1.0) {
   </g>
 }
 
-pub view Legend(plan: Plan) {
+pub view Legend(plan: Plan, has_tight: Bool = false) {
   <ul class="legend">
     <li><span class="key cut-key"></span>"Cut"</li>
+    if has_tight {
+      <li><span class="key cut-key tight-key"></span>"Tight cut"</li>
+    }
     if plan.job.order.small > 0 {
       <li><span class="key" class.small-key={plan.job.order.large > 0}>"S"</span>"Small"</li>
     }

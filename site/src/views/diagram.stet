@@ -5,7 +5,7 @@ import ../rules/units { Unit }
 import ./cuts { Cuts, Labels, Portions }
 import ./picture { DecorationArt, Edge }
 
-pub view Diagram(design: Design, plan: Plan, unit: Unit) {
+pub view Diagram(design: Design, plan: Plan, unit: Unit, tight: List<Int> = []) {
   live width = F64(design.cake.width())
   live depth = F64(design.cake.depth())
   live gutter = max(@width, @depth) / 14.0
@@ -26,7 +26,7 @@ pub view Diagram(design: Design, plan: Plan, unit: Unit) {
         <DecorationArt decoration={decoration}/>
       </g>
     }
-    <Cuts plan={plan}/>
+    <Cuts plan={plan} tight={tight}/>
     <Labels plan={plan} decorations={design.decorations} zoom={1.3}/>
     <g
       class="rulers"
