@@ -6,6 +6,7 @@ import ./examples { Example }
 import ./rules/advice { Advice }
 import ./rules/design { Design }
 import ./rules/geometry { Point }
+import ./rules/overhang
 import ./rules/units { Unit }
 import ./search/planner { plan_for }
 import ./search/project { Answer, Project }
@@ -46,6 +47,9 @@ pub live design = @project.design
 pub live outcome = @project.outcome
 tested claim if @outcome is :planned(plan) { plan.job == @design.job() }
 
+// The indexes of the decorations to warn of.
+pub live overhanging = overhang.overhanging(@design.decorations, @design.cake)
+
 pub fn set_unit(chosen: Unit) { @saved_unit.set(chosen) }
 
 pub fn select(id: Size?) {
@@ -72,7 +76,9 @@ pub fn replace(next: Design) {
   save(next, none)
 }
 
-pub fn follow(advice: Advice) { replace(@project.design_after(advice) else return) }
+pub fn design_after(advice: Advice) -> Design? { @project.design_after(advice) }
+
+pub fn follow(advice: Advice) { replace(design_after(advice) else return) }
 
 fn save(next: Design, name: Text?) {
   @drag = none

@@ -5,6 +5,7 @@ import ./rules/design { Design }
 import ./rules/figures { Figures }
 import ./rules/job { Solid }
 import ./rules/order { Helping, Order }
+import ./rules/overhang { overhanging }
 import ./rules/plan { Plan, Portion }
 import ./rules/units { Unit }
 import ./search/planner { Outcome }
@@ -20,11 +21,11 @@ pub fn helpings(order: Order) -> Text {
   "{order.small} small and {order.large} large"
 }
 
-pub fn headline(outcome: Outcome, order: Order) -> Text {
+pub fn headline(outcome: Outcome, order: Order, has_overhang: Bool) -> Text {
   portions = order.total().with_noun("portion", "portions")
   match outcome {
     :planned(plan) if plan.marked_count() > 0 => "{portions}, {plan.marked_count()} marked"
-    :planned(plan) if plan.fault_count() > 0 =>
+    :planned(plan) if plan.fault_count() > 0 or has_overhang =>
       "{order.total().with_noun("fair portion", "fair portions")}, but…"
     :planned(_) => order.total().with_noun("fair portion", "fair portions")
     :nothing_ordered => "No portions yet"
@@ -61,6 +62,10 @@ pub fn faults(plan: Plan, design: Design) -> List<Text> {
   sentences + plan.broken_promises().map(solid => broken_promise(plan, solid, design))
 }
 
+pub fn overhang_warning(design: Design, id: Int) -> Text {
+  "{design.name_of(id)} overhangs the edge. Make it smaller, or move it onto the cake."
+}
+
 // A sentence for each portion that's just inside the margin, and that the card's figures take past
 // it.
 pub fn spoiled(figures: Figures) -> List<Text> {
@@ -94,11 +99,14 @@ pub fn direction(move: Move, unit: Unit) -> Text {
   parts.join(" and ")
 }
 
-// What following the advice would give.
-pub fn benefit(after: Plan) -> Text {
+// What following the advice would give. `design` has the moves made.
+pub fn benefit(after: Plan, design: Design) -> Text {
   (marked, let_down) = (after.marked_count(), after.broken_promises().size)
+  over = overhanging(design.decorations, design.cake).size
+  still_over = "{over.with_noun("decoration", "decorations")} overhanging"
   if marked + let_down == 0 {
-    return "That gives {headline(:planned(after), after.job.order)}, with nothing left to mend."
+    rest = if over == 0 { "with nothing left to mend" } else { "but leaves {still_over}" }
+    return "That gives {headline(:planned(after), after.job.order, false)}, {rest}."
   }
 
   var left = List<Text>()
@@ -110,6 +118,7 @@ pub fn benefit(after: Plan) -> Text {
     left.push(let_down.with_noun("guest’s decoration misplaced", "guests’ decorations misplaced"))
   }
 
+  if over > 0 { left.push(still_over) }
   "That leaves {left.join(" and ")}."
 }
 

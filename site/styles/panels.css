@@ -24,6 +24,7 @@
 
 .verdict p, .verdict ul { margin: 0 }
 .verdict ul { padding-left: 1.1rem; font-size: 0.93rem }
+.overhangs { overflow-wrap: anywhere }
 
 /* The forms */
 
@@ -128,6 +129,7 @@
 /* Suggested moves */
 
 .suggestions ul { margin: 0; padding-left: 1.1rem; font-size: 0.93rem }
+.overhangs { overflow-wrap: anywhere }
 .suggestions b { font-weight: 600 }
 
 .ghost-move {

@@ -56,17 +56,19 @@
 
 .sheet > * { --mm: calc(100cqw / 186) }
 
+/* It grows for a warning, up to what a Letter page has to spare. */
 .sheet > header {
   display: flex;
   align-items: center;
   justify-content: space-between;
-  height: calc(13 * var(--mm));
+  min-height: calc(13 * var(--mm));
+  max-height: calc(23 * var(--mm));
   margin: 0;
   font-size: calc(3.6 * var(--mm));
   line-height: 1.25;
 }
 
-.sheet-place { display: block }
+.sheet-place, .sheet-warning { display: block }
 
 .scale-bar {
   flex: none;

@@ -57,6 +57,9 @@ pub view GuideScreen() {
                   if @is_mirrored { ", mirrored" }
                   if @shows_cuts and @has_marks { ". Hatched portions are off size." }
                 </span>
+                if not studio.overhanging.is_empty() {
+                  <b class="sheet-warning">"Something overhangs the edge of the cake."</b>
+                }
               </div>
               <ScaleBar unit={studio.unit}/>
             </header>

@@ -29,7 +29,9 @@ pub view Suggestions() {
             </li>
           }
         </ul>
-        <p>{wording.benefit(advice.plan)}</p>
+        if studio.design_after(advice) is some(design) {
+          <p>{wording.benefit(advice.plan, design)}</p>
+        }
       } else {
         <h2>"No small move was found"</h2>
         <p>{wording.last_resort(studio.design)}</p>
