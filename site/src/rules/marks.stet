@@ -6,8 +6,14 @@ import ./units { Unit }
 
 pub type Edge = left | back
 
-// A point on the rim of a round cake can be a time on a clock's face, with 12 at the back.
-pub type Place = clock(minutes: Int) | point(left: Int, back: Int)
+// A point on the rim of a round cake can be a time on a clock's face, with 12 at the back. The
+// right and front edges of a rectangle may fall between two ticks, so a point on one can name it
+// instead.
+pub type Place =
+  | clock(minutes: Int)
+  | point(left: Int, back: Int)
+  | on_right(back: Int)
+  | on_front(left: Int)
 
 // A cut across a strip has the distances of its ends from an edge, the back or left end first.
 pub type Mark = across(edge: Edge, first: Int, second: Int) | spoke(Place) | between(Place, Place)
@@ -27,6 +33,8 @@ fn Ruler.name_of(self, place: Place) -> Text {
   match place {
     :clock(minutes) => "{(minutes / 60 + 11) % 12 + 1}:{(minutes % 60).zero_pad(2)}"
     :point(left, back) => "({@unit.figure(left)}, {@unit.figure(back)})"
+    :on_right(back) => "(right edge, {@unit.figure(back)})"
+    :on_front(left) => "({@unit.figure(left)}, front edge)"
   }
 }
 
@@ -48,10 +56,12 @@ fn Ruler.chord(self, strip: Polygon, edge: Edge, ticks: Int) -> (Point, Point)? 
   if from.x + from.y < to.x + to.y { (from, to) } else { (to, from) }
 }
 
-fn Ruler.point_at(self, place: Place) -> Point {
+pub fn Ruler.point_at(self, place: Place) -> Point {
   match place {
     :clock(minutes) => heading(F64(minutes) * pi / 360.0 - pi / 2.0) * (F64(@cake.width()) / 2.0)
     :point(left, back) => @corner() + Point { x: @unit.length_of(left), y: @unit.length_of(back) }
+    :on_right(back) => @corner() + Point { x: F64(@cake.width()), y: @unit.length_of(back) }
+    :on_front(left) => @corner() + Point { x: @unit.length_of(left), y: F64(@cake.depth()) }
   }
 }
 

@@ -96,7 +96,10 @@ fn Reader.place(self, words: Str) -> Point {
   }
 
   (left, some(back)) = words.replace("(", "").replace(")", "").cut_text(", ") else panic("{words}")
-  Point { x: @length(left) - right, y: @length(back) - front }
+  Point {
+    x: if left == "right edge" { right } else { @length(left) - right },
+    y: if back == "front edge" { front } else { @length(back) - front },
+  }
 }
 
 fn Reader.length(self, figure: Str) -> F64 {

@@ -10,7 +10,7 @@ import ../rules/marks { Mark, Ruler }
 import ../rules/order { Helping, Order }
 import ../rules/plan { Plan }
 import ../rules/units { Unit }
-import ./rounding { Form, marks_near }
+import ./rounding { Form, marks_near, marks_on_sides }
 
 // How often a figure may be chosen again for the sake of later ones, on a card and for one cut.
 const most_retries = 120
@@ -140,8 +140,18 @@ fn Draft.choose(
   (first, second) = form.in_order(aim.from, aim.to)
   for (tried, is_tight) in form.tries(first, second) {
     // The ticks on either side of each end come first, and then the next ones out.
-    for count in [2, 4] {
-      for mark in marks_near(@ruler, tried, first, second, count) {
+    for round in 0..3 {
+      marks = match round {
+        0 => marks_near(@ruler, tried, first, second, 2)
+        1 => marks_near(@ruler, tried, first, second, 4)
+        else => if tried == :between {
+          marks_on_sides(@ruler, piece, planned, first, second)
+        } else {
+          break
+        }
+      }
+
+      for mark in marks {
         (from, to) = @ruler.ends(mark, strip) else continue
         line = line_through(from, to, planned.normal) else continue
         if max(line.height_of(first).abs(), line.height_of(second).abs()) > 2.0 { continue }

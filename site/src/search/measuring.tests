@@ -70,10 +70,10 @@ test "so does following the card for wedges that crowd the middle" {
   for unit in Unit.all { expect_card_to_work(design, plan, unit) }
 }
 
-// In inches, each has a cut with no point of the ruler to end at, until an earlier figure is
-// changed.
+// In inches, each has a cut with no point of the ruler near its end. It takes another figure for an
+// earlier cut, or a point further along, or one on the cake's edge.
 test "so does following the card for cuts that meet at a narrow angle" {
-  design = party_cake(u32(each(28, 40, 458, 2147, 2291)))
+  design = party_cake(u32(each(28, 40, 458, 2147, 2291, 5374, 655_370)))
   :planned(plan) = plan_for(design.job(), effort: :quick) else panic("no plan was found")
   for unit in Unit.all { expect_card_to_work(design, plan, unit) }
 }

@@ -1,5 +1,5 @@
 // The marks that come near to a cut, with the plainest and the nearest first.
-import ../rules/geometry { Point, pi }
+import ../rules/geometry { Line, Point, Polygon, pi }
 import ../rules/marks { Edge, Mark, Place, Ruler }
 
 // The kind of mark that a cut is to have.
@@ -52,6 +52,46 @@ pub fn marks_near(ruler: Ruler, form: Form, first: Point, second: Point, count: 
       places_near(ruler, first, count).flat_map(start => ends.map(end => Mark.between(start, end)))
     }
   }
+}
+
+// The last resort, for a cut that meets a side of its piece at a narrow angle. Its end has to be
+// very near that side, but can slide a long way along it without leaving the planned line.
+pub fn marks_on_sides(
+  ruler: Ruler,
+  piece: Polygon,
+  planned: Line,
+  first: Point,
+  second: Point,
+) -> List<Mark> {
+  ends = places_on_sides(ruler, piece, planned, second)
+  places_on_sides(ruler, piece, planned, first)
+    .flat_map(start => ends.map(end => Mark.between(start, end)))
+}
+
+fn places_on_sides(ruler: Ruler, piece: Polygon, planned: Line, end: Point) -> List<Place> {
+  var close = List<(F64, Place)>()
+  for place in places_near(ruler, end, 20) {
+    point = ruler.point_at(place)
+    if planned.height_of(point).abs() > 2.0 { continue }
+
+    // Of places that are as near to the side, the one that slides least is best.
+    close.push((piece.nearest_to(point).distance_to(point) + point.distance_to(end) / 50.0, place))
+  }
+
+  close.sorted_by(it => it.0)[..min(4, close.size)].map(it => it.1) + places_on_edge(ruler, end)
+}
+
+fn places_on_edge(ruler: Ruler, end: Point) -> List<Place> {
+  :rectangle(width, depth) = ruler.cake else return []
+  if end.x > F64(width) / 2.0 - 0.01 {
+    return figures_near(ruler, end, :back, 2).map(back => Place.on_right(back))
+  }
+
+  if end.y > F64(depth) / 2.0 - 0.01 {
+    return figures_near(ruler, end, :left, 2).map(left => Place.on_front(left))
+  }
+
+  []
 }
 
 fn places_near(ruler: Ruler, point: Point, count: Int) -> List<Place> {

@@ -1,9 +1,11 @@
 import test_tabs { BrowserTab, css }
 import ../helpers { drawn_cuts, enter, headline, number, open_with, rose, sheet, texts }
 import ../rules/decoration { Decoration, Message }
+import ../rules/drawn { any_cake }
 import ../rules/geometry { Line, heading }
 import ../rules/layout { Layout }
 import ../rules/order { Order }
+import ../search/planner { plan_for }
 
 with test_tabs
 
@@ -132,11 +134,21 @@ test "a slant with hardly any room is tight" {
 
 // The cut meets the right side at 13°. That's 0.5 mm from the nearest sixteenth, so a knife that's
 // lined up by one would leave the cake more than 2 mm from where the figure says.
-test "the card gives only the picture if even tight figures can't be found" {
+test "a cut that grazes an edge between two ticks ends at that edge by name" {
   tab = open_with(Design { ..halved(109, -13.0, 21.6), cake: :rectangle(109, 300) })
   tab.click("in")
   tab.click("Cutting card")
-  expect drawn_cuts(tab, picture: ".cutting-card").size == 1
+  expect texts(tab, ".mark") == ["(1 5/8, 0) → (right edge, 11 7/16)"]
+}
+
+// It's the only one of the first 30,000 of these cakes that gets none.
+test "the card gives only the picture if even tight figures can't be found" {
+  design = any_cake(22_007)
+  plan = plan_for(design.job(), effort: :quick).plan() else panic("no plan was found")
+  tab = open_with(Design { ..design, layout: plan.layout })
+  tab.click("in")
+  tab.click("Cutting card")
+  expect drawn_cuts(tab, picture: ".cutting-card").size == plan.strokes.size
   expect texts(tab, ".steps li") == [
     "Cut along the lines in the picture. They pass too near the decorations to be given in figures.",
   ]
