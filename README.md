@@ -46,14 +46,18 @@ The brief leaves the rest open, so it was decided like this:
   share one.
 - **The card's figures keep the rules too.** Each is a whole millimeter, a sixteenth of an inch or a
   minute of the clock, and is rounded away from a solid decoration, to keep more than 2 mm from it.
-  Where rounding takes a portion past the margin, the card says so.
+  Where rounding takes a portion past the margin, the card says so, and no other figure is tried for
+  that. A cut that grazes the right or front edge may name that edge in place of a distance. The
+  cake's size, in the card's heading, is shown as it was typed.
 - Where no such figure is found, the cut is **tight**. Its figure has "about" before it, and keeps
   more than 1 mm from every solid. The card's picture shows which cuts are tight, and the card says
-  once to steer them by eye. If even tight figures can't be found, it gives only the picture.
+  once to steer them by eye. A cut that's square to its strip isn't given a slant to save it from
+  being tight. If even tight figures can't be found, the card gives only the picture.
 - A decoration **overhangs** if some of it lies beyond the cake's edge, and not if it just touches.
   A topping or a plaque counts by its outline, and piped lettering by a band along its curve, as deep
   as its letter size. The result names each one, and has no green tick, and each sheet of the guide
-  says that something overhangs. That changes no cut, moves nothing and doesn't stop printing.
+  says that something overhangs. That changes no cut, moves nothing and doesn't stop printing. A
+  topping's outline is the circle of its size, and piping with no words never overhangs.
 - Cuts stay where they are until a change breaks them or the search finds better ones. So the same
   cake can get different cuts if it's reached another way, and its cuts are saved with it.
 - A suggested move keeps off the 4 mm border, and goes no further onto lettering, cream or another
@@ -76,22 +80,24 @@ that breaks the rules. Its proofs are about calls that return, so they don't rul
 | | Proved | Where the proof stops, and tests take over |
 |-|-|-|
 | Count | A plan has exactly the ordered numbers of small and of large portions, and none is under a third of its size. The portions are the pieces that come of splitting the cake along the plan's cuts, one at a time. A split keeps each corner on its own side, and gives both halves the ends of the cut. | Working out where a line crosses a piece's edge, and the order of the halves' corners. A round cake is a polygon of 360 sides. |
-| Solids | No point of a cut in a plan is within 2 mm of a solid decoration in the design. All but cream, piping and a lifted plaque are solid. A topping is taken at its full size, and a plaque as longer than its words and 1.4 times as deep. Working that out can't panic. | That each is drawn at that size. A cut's ends are first rounded to 0.1 mm. |
+| Solids | No point of a cut in a design's plan is within 2 mm of a solid decoration in the design. All but cream, piping and a lifted plaque are solid. A topping is taken at its full size, and a plaque as longer than its words and 1.4 times as deep. Working that out can't panic. | That each is drawn at that size. A cut's ends are first rounded to 0.1 mm. |
 | Sizes | Each portion has the measured area of its own piece, and the areas add up to the cake's, apart from rounding each to 1 mm². A portion is marked if its area is off by more than the margin, and not otherwise, and its percentage is within one point. | Measuring a polygon's area, and the shares that make up the intended size. |
 | The design that's shown | A design and its plan are kept in one value, whose plan is for that design's cake, order and solids. That holds at each step of a drag, and for a design from an undo, a file or another tab. | That the page takes both from that one value, which a `tested claim` checks after each event of each page test, and that each screen draws them truly. |
 | Moves | Each listed move is of a solid, and is made exactly, with no other decoration changed. It ends at least 3 mm inside the cake's edge. The moved design gets the very plan that was promised. If there was a plan before, that has fewer marked portions and let-down guests in all. Advice for another cake is never taken. | Finding the moves, that they keep off other decorations, telling who's let down, the words for them, and that saving keeps the design as it is. The limit of 2.5 cm is checked at run time. |
-| The card | The cut that each figure asks for is more than 2 mm from every solid. It's within 2 mm of a cut in a second plan, which keeps the rules above and has small and large portions in the same order, with each solid on the portion that has the same number. Any portion that's past the margin only in that plan is picked out for a note. | Where a figure puts the knife, which portion a point is on, that the second plan's cuts are near to the picture's, the words and notes, the order of the steps, and finding figures at all. |
+| The card | The cut that each figure asks for is within 2 mm of a cut in a second plan. Both are more than 2 mm from every solid, or else the figure is tight, and they're more than 1 mm. The cuts that are picked out for dotting have the numbers of just the tight figures. The second plan keeps the rules above on counts and sizes, and has small and large portions in the same order, with each solid on the portion that has the same number. Any portion that's past the margin only in that plan is picked out for a note. | Where a figure puts the knife, which portion a point is on, that the second plan's cuts are near to the picture's, the words and notes, the order of the steps, that a cut isn't tight without need, and finding figures at all. A figure is held as a whole number of a ruler's ticks or of minutes, and printing it as that is tested. |
+| Overhangs | A topping or a plaque is picked out for a warning just when its outline doesn't fit within the cake's edge. | Piped lettering, and that each screen and sheet gives the warning. |
 | "Can't cut" | An order is turned down as empty or too fine just when it is. Otherwise the planner gives up only if the previous cuts won't do and the search has failed. The check accepts any layout that can be followed, whose portions are right and whose cuts are found clear, and a square cut with room to spare is found clear. | That the search finds anything, and that a slanting cut with room is found clear. |
 | The guide | Its sheets overlap, and reach past the cake on every side. The room that's set aside for each caption is all on the taped sheets. | That each topping gets a caption, whose letters keep to that room, beside it and clear of the others. That the sheets print at full size. Nothing has been tried on a real printer. |
 
-The tests use three models that are apart from the planner and the card:
+The tests use four models that are apart from the planner and the card:
 
 - One floods a 1 mm grid, to count the pieces of small cakes.
 - One measures the piece at a point by what can be seen from there. It checks which piece has which
   size, mark, number and guest, for cakes of 10 to 80 cm with plaques, and for what the screens draw
   through drags, undos, files and other tabs.
 - One reads the card's words, in both units, and cuts the cake as they say. It shares only the code for
-  polygons and the cake's outline.
+  polygons and the cake's outline. Its ruler has nothing finer than millimeters or sixteenths.
+- One goes round the edge of a decoration, to see how far it gets past the cake's.
 
 Cakes like the brief's are drawn at random, with thirty portions and eight children's flowers. Each
 has to get a plan, during a drag too, and a card with figures. Of a fixed thirty, 27 must have no
