@@ -48,7 +48,7 @@ The brief leaves the rest open, so it was decided like this:
   minute of the clock, and is rounded away from a solid decoration, to keep more than 2 mm from it.
   Where rounding takes a portion past the margin, the card says so, and no other figure is tried for
   that. A cut that grazes the right or front edge may name that edge in place of a distance. The
-  cake's size, in the card's heading, is shown as it was typed.
+  cake's size, in the card's heading, is shown as in its field, even in hundredths of an inch.
 - Where no such figure is found, the cut is **tight**. Its figure has "about" before it, and keeps
   more than 1 mm from every solid. The card's picture shows which cuts are tight, and the card says
   once to steer them by eye. A cut that's square to its strip isn't given a slant to save it from
