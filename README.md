@@ -29,6 +29,9 @@ and opened again. **Help** lists the keys.
 5. No figure puts the knife through a solid decoration, and any that comes within 2 mm of one is
    shown as tight.
 6. A decoration is warned of just when it overhangs.
+7. An arrangement gives every guest a portion of their own, of the promised size, with 4 mm of room
+   round each topping that it placed, or it changes nothing. An arranged cake keeps rules 1 to 6.
+8. Neither arranging nor a suggested move ever shifts a pinned decoration.
 
 The brief leaves the rest open, so it was decided like this:
 
@@ -62,6 +65,21 @@ The brief leaves the rest open, so it was decided like this:
   cake can get different cuts if it's reached another way, and its cuts are saved with it.
 - A suggested move keeps off the 4 mm border, and goes no further onto lettering, cream or another
   solid. A change of color or of a name moves nothing.
+- **A guest list** adds a promised topping for each name, and then arranges the cake. Names are
+  trimmed, blank lines are skipped, and a repeated name is another guest. The whole list is refused
+  if a name is over 40 letters, the cake would pass 60 decorations, or more guests would be promised
+  that size of portion than the order has. A list that isn't added stays, until the page is reloaded.
+- **Arranging** moves every promised topping that isn't pinned, and nothing else. Each ends at least
+  4 mm from every cut and from the edge, and on no other decoration. If no solid had to stay put, no
+  portion is marked and Rows has no slanting cut. Otherwise cuts may slant, with as few marked
+  portions as it finds. Arranging again at once changes nothing.
+- If no arrangement is found, nothing changes, and the page offers the largest smaller size that it
+  found to work, if there is one. That shrinks just the unpinned guests' toppings that are larger.
+  The offer lapses when the design or the list changes. A list, an arrangement or an accepted offer is
+  one step of Undo.
+- Any solid decoration can be **pinned**. It can still be moved by hand, and stays pinned. Pins are
+  saved, change no cut and never show on paper, and a duplicate isn't pinned. They're mentioned when a
+  fault remains that no move mends, or no arrangement is found.
 - A mirrored guide is laid face down.
 - On the taped sheets, each topping's caption can be read whole. It's centered under its topping,
   unless it would run off the paper or cover a cross or another caption. Then it goes to a free place
