@@ -14,11 +14,17 @@ pub fn add_message() {
   add(Decoration { item: :message(Message { text: "With love" }), color })
 }
 
-// The copy is for another guest, so it has no name yet.
+// The copy is for another guest, so it has no name yet, and no place to be pinned to.
 pub fn duplicate_selected() {
   var twin = copy studio.design.decorations[studio.selected else return]
   if edit twin.item is :topping(topping) { topping.guest = "" }
+  twin.has_pin = false
   add(twin)
+}
+
+pub fn toggle_pin() {
+  id = studio.selected else return
+  if studio.design.decorations[id].is_solid() { revise(id, it => it.has_pin = not it.has_pin) }
 }
 
 fn add(decoration: Decoration) {

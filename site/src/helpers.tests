@@ -81,3 +81,11 @@ pub fn pull(tab: BrowserTab, from: (Int, Int), to: (Int, Int)) {
   tab.pointer_down()
   tab.point_at(stage, F64(to.0), F64(to.1))
 }
+
+pub fn pinned(decoration: Decoration) -> Decoration { Decoration { ..decoration, has_pin: true } }
+
+// The names of the decorations that are drawn with a pin.
+pub fn pins(tab: BrowserTab) -> List<Text> {
+  names = tab.texts(css(".decorations span"))
+  names.filter(name => tab.count(css(".decoration[aria-label='{name}'] .pin")) == 1)
+}

@@ -23,6 +23,9 @@
 .decoration:hover .halo { opacity: 0.15 }
 .decoration:is([aria-pressed=true], :focus-visible) .halo { opacity: 0.32 }
 
+.stage .pin path { stroke: #3b3f46; stroke-width: 1.1; stroke-linecap: round }
+.stage .pin circle { fill: #1f5fbf; stroke: #fff; stroke-width: 0.8 }
+
 /* The plan */
 
 .cut, .labels, .small-portion, .marked { pointer-events: none }

@@ -106,6 +106,9 @@
 }
 
 .inspector h2 { overflow-wrap: anywhere }
+.actions { display: flex; flex-wrap: wrap; gap: 0.4rem }
+.actions button { flex: 1 1 auto; padding-inline: 0.5rem }
+.actions [aria-pressed=true] { border-color: var(--primary); background: var(--primary); color: var(--primary-foreground) }
 .results p { margin: 0 }
 .results p.muted { font-size: 0.9rem }
 .decorations { margin: 0 -0.5rem; padding: 0; list-style: none }
@@ -122,6 +125,7 @@
 }
 
 .decorations svg { flex: none; width: 1.4rem; height: 1.4rem }
+.decorations svg.pin { width: 1rem; color: var(--primary-text) }
 .decorations span { flex: 1; overflow-wrap: anywhere }
 .decorations small { color: var(--muted-foreground); white-space: nowrap }
 .slider > span { display: flex; justify-content: space-between }

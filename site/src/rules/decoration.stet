@@ -55,7 +55,7 @@ pub fn Item.takes_the_same_room_as(self, other: Item) -> Bool {
 }
 
 // `x` and `y` are its center, measured from the middle of the cake.
-pub data Decoration { item: Item, color: Color, x: Offset = 0, y: Offset = 0 }
+pub data Decoration { item: Item, color: Color, x: Offset = 0, y: Offset = 0, has_pin: Bool = false }
 
 // The lettering is stretched or squeezed to this length, so that it's the same in any font.
 pub fn Message.length(self) -> Int {
@@ -119,6 +119,9 @@ pub fn Decoration.is_solid(self) -> Bool {
 pub fn Decoration.promised(self) -> Helping? {
   if @item is :topping(topping) and topping.kind.is_solid { topping.promised } else { none }
 }
+
+// The page never shifts one that's pinned. A plaque's pin doesn't count while its words are soft.
+pub fn Decoration.is_pinned(self) -> Bool { @has_pin and @is_solid() }
 
 // What it covers. For a message, that's its plaque, or where one would be.
 pub fn Decoration.footprint(self) -> Footprint {

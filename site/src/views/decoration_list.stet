@@ -17,6 +17,7 @@ pub view DecorationList() {
               class="plain"
               aria-current={studio.selected == id}
               aria-label="Edit {studio.design.name_of(id)}"
+              aria-description={if decoration.is_pinned() { "Pinned" } else { none }}
               on.click={studio.select(id)}
             >
               match decoration.item {
@@ -24,6 +25,7 @@ pub view DecorationList() {
                 :message(_) => <Icon name={icons.signature}/>
               }
               <span>{studio.design.name_of(id)}</span>
+              if decoration.is_pinned() { <Icon name={icons.pin} class="pin"/> }
               if studio.outcome.plan()?.portion_with(id) is some(index) {
                 <small>"Portion {index + 1}"</small>
               }

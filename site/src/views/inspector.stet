@@ -43,7 +43,16 @@ view Settings(id: Size, decoration: Decoration) {
       "The knife doesn’t have to go round it."
     }
   </p>
-  <div class="pair">
+  <div class="actions">
+    if decoration.is_solid() {
+      <button
+        aria-pressed={decoration.is_pinned()}
+        data-tip="Keep it here when arranging or suggesting moves"
+        on.click={decorating.toggle_pin()}
+      >
+        <Icon name={icons.pin}/>"Pin"
+      </button>
+    }
     <button on.click={decorating.duplicate_selected()}>
       <Icon name={icons.copy_icon}/>"Duplicate"
     </button>

@@ -90,6 +90,7 @@ view Movable(id: Size, decoration: Decoration, on.press) {
     role="button"
     aria-label={studio.design.name_of(id)}
     aria-pressed={studio.selected == id}
+    aria-description={if decoration.is_pinned() { "Pinned" } else { none }}
     on.pointerdown={on.press()}
     on.focus={if not studio.is_dragging { studio.select(id) }}
     on.keydown.enter={studio.select(id)}
@@ -103,6 +104,20 @@ view Movable(id: Size, decoration: Decoration, on.press) {
       <Outline decoration={decoration} grow={2.0} class="halo"/>
     }
     <g class="art"><DecorationArt decoration={decoration}/></g>
+    if decoration.is_pinned() { <Pin decoration={decoration}/> }
+  </g>
+}
+
+// It's stuck in at the back right, and is the same size on the screen for any cake.
+view Pin(decoration: Decoration) {
+  live footprint = decoration.footprint()
+  live right = F64(@footprint.half_width + @footprint.radius / 2) / 10.0
+  live back = F64(@footprint.half_depth + @footprint.radius / 2) / 10.0
+  live scale = F64(max(studio.design.cake.width(), studio.design.cake.depth())) / 300.0
+
+  <g class="pin" transform="translate({@right} {-@back}) scale({@scale})">
+    <path d="M0 0L5-7"/>
+    <circle cx="5" cy="-7" r="3.2"/>
   </g>
 }
 
