@@ -1,6 +1,6 @@
 // Pinning a decoration, and what a pin holds against.
-import test_tabs { css, open_tab }
-import ./helpers { drawn_cuts, open_with, pinned, pins, place_of, rose, sheet }
+import test_tabs { css, open_tab, wait }
+import ./helpers { drawn_cuts, headline, open_with, pinned, pins, place_of, rose, sheet, texts }
 import ./rules/decoration { Decoration, Message }
 import ./rules/design { Design }
 import ./rules/geometry { Line, Point }
@@ -92,4 +92,55 @@ test "a design from before there were pins opens with the same cuts, and nothing
   tab.reload()
   expect drawn_cuts(tab) == [[12.0, -50.0, 12.0, 50.0]]
   expect tab.count(css(".decoration")) == 1 and pins(tab).is_empty()
+}
+
+const loaf = Design { cake: :rectangle(200, 100), order: Order { small: 2, large: 0 } }
+
+test "no move is suggested for a pinned rose, and the pin is mentioned" {
+  tab = open_with(Design { ..loaf, decorations: [rose(0, 0)] })
+  wait(1s)
+  cuts = drawn_cuts(tab)
+  expect texts(tab, ".faults li") == ["Portion 1 is 17% too small.", "Portion 2 is 17% too large."]
+  expect texts(tab, ".suggestions li") == ["Rose 1 1.4 cm right"]
+
+  tab.click("Edit Rose 1")
+  tab.click("Pin")
+  expect tab.count(css(".suggestions button, .ghost-move")) == 0
+  wait(1s)
+  expect drawn_cuts(tab) == cuts and tab.count(css(".suggestions button, .ghost-move")) == 0
+  expect texts(tab, ".pin-note")
+    == ["Rose 1 is pinned, so it stays where it is. Unpinning it may help."]
+
+  tab.click("Pin")
+  wait(1s)
+  expect texts(tab, ".suggestions li") == ["Rose 1 1.4 cm right"]
+  expect tab.count(css(".pin-note")) == 0
+}
+
+test "of two roses that touch, the one that isn't pinned is moved" {
+  decorations = [pinned(rose(-14, 0, guest: "Al")), rose(16, 0, guest: "Bo")]
+  tab = open_with(Design { ..loaf, decorations })
+  wait(1s)
+  expect tab.count(css(".pin-note")) == 0
+  tab.click("Make the move")
+  expect headline(tab) == "2 fair portions" and place_of(tab, "Al’s rose") == (-14, 0)
+}
+
+// The first two can't be parted, but the last two can.
+test "pins are mentioned when the moves would leave a fault" {
+  decorations = [
+    pinned(rose(-160, 0, guest: "Al")),
+    pinned(rose(-140, 0, guest: "Bo")),
+    rose(85, 0, guest: "Cy"),
+    rose(115, 0, guest: "Di"),
+  ]
+  tab = open_with(Design {
+    cake: :rectangle(400, 100),
+    order: Order { small: 4, large: 0 },
+    decorations,
+  })
+
+  wait(1s)
+  expect tab.count(css(".suggestions button")) == 1
+  expect tab.has_text(css(".pin-note"), "where they are: Al’s rose, Bo’s rose.")
 }

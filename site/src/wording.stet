@@ -141,6 +141,15 @@ pub fn last_resort(design: Design) -> Text {
   "Try a wider margin, another way of cutting, or smaller decorations that are further apart."
 }
 
+// What's pinned, for when that may be why something can't be done.
+pub fn pins(design: Design) -> Text? {
+  match design.pinned().map(id => design.name_of(id)) {
+    [] => none
+    [name] => "{name} is pinned, so it stays where it is. Unpinning it may help."
+    names => "These are pinned, so they stay where they are: {names.join(", ")}. Unpinning some may help."
+  }
+}
+
 pub fn title(design: Design) -> Text {
   if design.title.is_blank() { "Your cake" } else { design.title.trim() }
 }

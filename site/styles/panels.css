@@ -133,7 +133,7 @@
 /* Suggested moves */
 
 .suggestions ul { margin: 0; padding-left: 1.1rem; font-size: 0.93rem }
-.overhangs { overflow-wrap: anywhere }
+.pin-note { overflow-wrap: anywhere }
 .suggestions b { font-weight: 600 }
 
 .ghost-move {

@@ -59,6 +59,8 @@ pub fn Advice.check(job: Job, faults: Int?, moves: List<Move>, layout: Layout) -
   Advice { job, moves, plan }
 }
 
+pub fn Advice.moves_any_of(self, ids: [Int]) -> Bool { @moves.any(move => ids.has(move.id)) }
+
 fn after_moves(job: Job, moves: [Move]) -> Job? {
   claim if result is some(moved) {
     moved == Job { ..job, solids: moved.solids } and moved.solids.size == job.solids.size

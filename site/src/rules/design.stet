@@ -111,9 +111,29 @@ pub spec fn are_moved(before: [Decoration], moves: [Move], after: [Decoration]) 
   after.size == before.size and every id, decoration in before {
     after[id].item == decoration.item
       and after[id].color == decoration.color
+      and after[id].has_pin == decoration.has_pin
       and after[id].x == decoration.x + move_of(moves, id).right
       and after[id].y == decoration.y + move_of(moves, id).forward
   }
+}
+
+// Whether each pinned decoration is just as it was, and where it was.
+pub spec fn keeps_pins(before: Design, after: Design) -> Bool {
+  every id, decoration in before.decorations {
+    if decoration.is_pinned() { after.decorations.get(id) == decoration }
+  }
+}
+
+// The indexes of the pinned decorations.
+pub fn Design.pinned(self) -> List<Int> {
+  claim every id, decoration in @decorations { result.has(id) == decoration.is_pinned() }
+
+  var found = List<Int>()
+  for id, decoration in @decorations {
+    if decoration.is_pinned() { found.push(id) }
+  }
+
+  found
 }
 
 pub fn Design.is_full(self) -> Bool { @decorations.size == max_decorations }

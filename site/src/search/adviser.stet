@@ -9,15 +9,15 @@ import ./region { Leeway, Obstacle }
 import ./search { find_layout }
 
 // `current` is the plan as it stands, or none if the cake can't be cut at all. `soft` has the
-// decorations that the job leaves out.
-pub fn advise(job: Job, current: read Plan?, soft: [Cover]) -> Advice? {
+// decorations that the job leaves out, and `pinned` has the ids of the solids that have to stay.
+pub fn advise(job: Job, current: read Plan?, soft: [Cover], pinned: [Int] = []) -> Advice? {
   claim if result is some(advice) { advice.job == job }
   claim if result is some(advice) and current is some(plan) {
     advice.plan.fault_count() < plan.fault_count()
   }
 
   var best: Advice? = none
-  for leeway in leeways(job, current, soft) {
+  for leeway in leeways(job, current, soft, pinned) {
     advice = advise_with(job, current?.fault_count(), leeway) else continue
     if best is some(rival) and rank(rival) <= rank(advice) { continue }
     best = advice
@@ -27,9 +27,10 @@ pub fn advise(job: Job, current: read Plan?, soft: [Cover]) -> Advice? {
 }
 
 // It's best if only the decorations that are in trouble have to move.
-fn leeways(job: Job, current: read Plan?, soft: [Cover]) -> List<Leeway> {
-  everything = job.solids.map(solid => solid.id)
-  troubled = if current is some(plan) { troubled_in(plan) } else { [] }
+fn leeways(job: Job, current: read Plan?, soft: [Cover], pinned: [Int]) -> List<Leeway> {
+  everything = job.solids.map(solid => solid.id).filter(id => not pinned.has(id))
+  troubled = (if current is some(plan) { troubled_in(plan) } else { [] })
+    .filter(id => not pinned.has(id))
   var found = [3.0, 7.0, 13.0, 22.0].map(slack => Leeway { slack, ids: everything, soft })
   if 0 < troubled.size < everything.size {
     found += [7.0, 22.0].map(slack => Leeway { slack, ids: troubled, soft })

@@ -2,7 +2,7 @@
 // and on paper can't be those of another cake.
 import ../rules/advice { Advice }
 import ../rules/clearance { knife_room, misses }
-import ../rules/design { Design }
+import ../rules/design { Design, keeps_pins }
 import ../rules/geometry { Point }
 import ../rules/job { Job }
 import ../rules/layout { Layout }
@@ -67,13 +67,19 @@ pub fn Project.drag(edit self, id: Size, target: Point) {
   self = Project { design, outcome: plan_for(job, previous: previous, effort: :quick) }
 }
 
-// The design to go on with if the advice is taken. It's none if that's advice for another cake.
+// The design to go on with if the advice is taken. It's none if that's advice for another cake, or
+// would move a pinned decoration.
 pub fn Project.design_after(self, advice: Advice) -> Design? {
-  claim (result is not none) == (advice.job == @design.job() and @outcome is :planned(_) | :blocked)
+  claim (result is not none)
+    == (advice.job == @design.job()
+      and @outcome is :planned(_) | :blocked
+      and not advice.moves_any_of(@design.pinned()))
+  claim if result is some(design) { keeps_pins(@design, design) }
 
   // Once it's saved and its plan is worked out again, that's the very plan that was promised.
   claim if result is some(design) { identical(Project(design).outcome, :planned(advice.plan)) }
 
   if advice.job != @design.job() or @outcome is :nothing_ordered | :too_small { return none }
+  if advice.moves_any_of(@design.pinned()) { return none }
   @design.after(advice)
 }

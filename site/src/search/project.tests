@@ -11,7 +11,8 @@ import ./measuring { figures_for }
 
 fn advice_for(project: Project) -> Advice? {
   if project.outcome.plan()?.fault_count() == 0 { return none }
-  advise(project.design.job(), project.outcome.plan(), soft_covers(project.design.decorations))
+  (design, plan) = (project.design, project.outcome.plan())
+  advise(design.job(), plan, soft_covers(design.decorations), pinned: design.pinned())
 }
 
 test "an answer that's for another cake isn't used" {
@@ -76,6 +77,25 @@ test "a suggested move ends at a place where the decorator could have put it" {
   }
 
   expect moved_count >= 30
+}
+
+test "advice is refused once what it moves is pinned, and new advice leaves that alone" {
+  set_time_limit(240s)
+  var advised_again = 0
+  for seed in 0..16 {
+    var design = party_cake(u32(seed))
+    advice = advice_for(Project(design)) else continue
+    id = (advice.moves.first() else continue).id
+    design.decorations[id].has_pin = true
+    project = Project(design)
+    expect project.design_after(advice) is none
+
+    moved = project.design_after(advice_for(project) else continue) else panic("it wasn't taken")
+    expect moved.decorations[id] == design.decorations[id]
+    advised_again += 1
+  }
+
+  expect advised_again >= 5
 }
 
 // The gap between a flower and the middle of a message's letters, or the edge of some cream.

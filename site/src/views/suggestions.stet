@@ -32,12 +32,18 @@ pub view Suggestions() {
         if studio.design_after(advice) is some(design) {
           <p>{wording.benefit(advice.plan, design)}</p>
         }
+        if advice.plan.fault_count() > 0 { <PinNote/> }
       } else {
         <h2>"No small move was found"</h2>
         <p>{wording.last_resort(studio.design)}</p>
+        <PinNote/>
       }
     </section>
   }
+}
+
+pub view PinNote() {
+  if wording.pins(studio.design) is some(note) { <p class="pin-note">{note}</p> }
 }
 
 // Where each decoration would go, with a line from where it is.
