@@ -2,11 +2,13 @@
 // middle of the cake, so that the answer is exact.
 part proofs/clearance
 
-// The knife stays more than 2 mm from anything solid. A tight figure on the card keeps more than 1.
+// The knife stays more than 2 mm from anything solid. A tight figure on the card keeps more than 1,
+// and a topping that the page places gets more than 4.
 pub const knife_room = 20
 pub const tight_room = 10
+pub const guest_room = 40
 
-pub type Room = Int where tight_room <= it <= knife_room
+pub type Room = Int where tight_room <= it <= guest_room
 
 pub type Coordinate = Int where -5000 <= it <= 5000
 pub type Extent = Int where 0 <= it <= 10_000

@@ -90,6 +90,17 @@ pub fn Message.point_at(self, along: F64) -> Point {
   Point { x: radius * (distance / radius).sin(), y: radius * (1.0 - (distance / radius).cos()) }
 }
 
+// How far a point is from the line along its middle. Both are measured from its center.
+pub fn Message.distance_to(self, point: Point) -> F64 {
+  along = if @radius() is some(radius) {
+    (point.x / radius).atan2(1.0 - point.y / radius) / F64(@bend).to_radians()
+  } else {
+    point.x / max(F64(@length()), 1.0)
+  }
+
+  @point_at(along.clamp(-0.5, 0.5)).distance_to(point)
+}
+
 // In tenths of the letters' size.
 pub fn letter_width(letter: Char) -> Int {
   match letter {
@@ -122,6 +133,13 @@ pub fn Decoration.promised(self) -> Helping? {
 
 // The page never shifts one that's pinned. A plaque's pin doesn't count while its words are soft.
 pub fn Decoration.is_pinned(self) -> Bool { @has_pin and @is_solid() }
+
+// Whether arranging may move it.
+pub fn Decoration.is_movable(self) -> Bool {
+  claim result == (@item is :topping(topping) and topping.kind != :swirl and topping.promised is not none and not @has_pin)
+
+  @promised() is not none and not @is_pinned()
+}
 
 // What it covers. For a message, that's its plaque, or where one would be.
 pub fn Decoration.footprint(self) -> Footprint {

@@ -136,6 +136,11 @@ pub fn Design.pinned(self) -> List<Int> {
   found
 }
 
+// Whether arranging has to cut round something that it can't move.
+pub fn Design.has_fixed_solid(self) -> Bool {
+  @decorations.any(it => it.is_solid() and not it.is_movable())
+}
+
 pub fn Design.is_full(self) -> Bool { @decorations.size == max_decorations }
 
 // Adds a decoration at the first place with room for it, going out from its own in a spiral. If

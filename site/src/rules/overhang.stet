@@ -35,7 +35,7 @@ fn overhangs(decoration: Decoration, cake: Cake) -> Bool {
 
 // Whether there's room on the cake for a footprint's radius all round each point of its core.
 // Lengths are tenths of a millimeter, so that just touching the edge is told exactly.
-spec fn fits(outline: Footprint, cake: Cake) -> Bool {
+pub spec fn fits(outline: Footprint, cake: Cake) -> Bool {
   every x: Int, y: Int {
     if (x - outline.center.x).abs() <= outline.half_width
         and (y - outline.center.y).abs() <= outline.half_depth {
@@ -53,7 +53,7 @@ spec fn has_room(cake: Cake, x: Int, y: Int, radius: Int) -> Bool {
 }
 
 // Only the corner that's furthest from the middle has to be tried.
-fn sticks_out(outline: Footprint, cake: Cake) -> Bool {
+pub fn sticks_out(outline: Footprint, cake: Cake) -> Bool {
   claim result == not fits(outline, cake)
 
   proof corner_decides(outline, cake)
