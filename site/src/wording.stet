@@ -146,7 +146,8 @@ pub fn pins(design: Design) -> Text? {
   match design.pinned().map(id => design.name_of(id)) {
     [] => none
     [name] => "{name} is pinned, so it stays where it is. Unpinning it may help."
-    names => "These are pinned, so they stay where they are: {names.join(", ")}. Unpinning some may help."
+    names =>
+      "These are pinned, so they stay where they are: {names.join(", ")}. Unpinning some may help."
   }
 }
 

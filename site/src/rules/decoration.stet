@@ -55,7 +55,13 @@ pub fn Item.takes_the_same_room_as(self, other: Item) -> Bool {
 }
 
 // `x` and `y` are its center, measured from the middle of the cake.
-pub data Decoration { item: Item, color: Color, x: Offset = 0, y: Offset = 0, has_pin: Bool = false }
+pub data Decoration {
+  item: Item,
+  color: Color,
+  x: Offset = 0,
+  y: Offset = 0,
+  has_pin: Bool = false,
+}
 
 // The lettering is stretched or squeezed to this length, so that it's the same in any font.
 pub fn Message.length(self) -> Int {
@@ -136,7 +142,11 @@ pub fn Decoration.is_pinned(self) -> Bool { @has_pin and @is_solid() }
 
 // Whether arranging may move it.
 pub fn Decoration.is_movable(self) -> Bool {
-  claim result == (@item is :topping(topping) and topping.kind != :swirl and topping.promised is not none and not @has_pin)
+  claim result
+    == (@item is :topping(topping)
+      and topping.kind != :swirl
+      and topping.promised is not none
+      and not @has_pin)
 
   @promised() is not none and not @is_pinned()
 }

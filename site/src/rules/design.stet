@@ -7,7 +7,7 @@ import ./decoration { Decoration, Words }
 import ./geometry { Point, heading }
 import ./job { Job, Solid, Style, gap_between }
 import ./layout { Layout }
-import ./order { Order }
+import ./order { Helping, Order }
 
 part proofs/design
 
@@ -134,6 +134,15 @@ pub fn Design.pinned(self) -> List<Int> {
   }
 
   found
+}
+
+pub fn Design.promised_count(self, helping: Helping) -> Int {
+  @decorations.count(it => it.promised() == helping)
+}
+
+// A size of portion that more guests are promised than the order has.
+pub fn Design.overpromised(self) -> Helping? {
+  Helping.all.first_where(helping => @promised_count(helping) > @order.count(helping))
 }
 
 // Whether arranging has to cut round something that it can't move.

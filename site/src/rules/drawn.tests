@@ -1,7 +1,7 @@
 // Designs that are drawn from a seed, at the sizes that a bakery really makes.
 import random { Rng }
 import ./cake { Cake }
-import ./decoration { Decoration, Item, Kind, Message, Mount, Topping }
+import ./decoration { Decoration, Diameter, Item, Kind, Message, Mount, Topping }
 import ./design { Design }
 import ./geometry { Point, heading, pi }
 import ./job { Style }
@@ -106,3 +106,17 @@ fn scatter(edit design: Design, item: Item, edit rng: Rng) {
   decoration.place(Point { x, y }, design.cake)
   design.decorations.push(decoration)
 }
+
+// The brief's cake, with its message across the middle and its eight roses in a heap.
+pub fn heaped_party(cake: Cake, size: Diameter = 26) -> Design {
+  var design = Design { cake, order: Order { small: 8, large: 22 } }
+  design.decorations.push(Decoration { item: :message(Message { text: "Happy Birthday" }), color: :brown })
+  for guest in children {
+    rose = Topping { kind: :rose, size, promised: Helping.small, guest }
+    design.decorations.push(Decoration { item: :topping(rose), color: :pink, x: 40, y: 60 })
+  }
+
+  design
+}
+
+pub const children: List<Text> = ["Mia", "Noah", "Ava", "Leo", "Zara", "Omar", "Ivy", "Finn"]

@@ -33,6 +33,15 @@ pub fn Polygon.after(self, index: Int) -> read Point {
   @corners[if index + 1 == @corners.size { 0 } else { index + 1 }]
 }
 
+// The line along the side after a corner, with the polygon before it. It's none if that side is too
+// short to have a direction.
+pub fn Polygon.side(self, index: Int) -> Line? {
+  run = @after(index) - @corners[index]
+  if run.length() < 0.01 { return none }
+  outward = Point { x: run.y, y: -run.x } / run.length()
+  Line { normal: outward, offset: outward.dot(@corners[index]) }
+}
+
 pub fn Polygon.area(self) -> F64 {
   var doubled = 0.0
   for i, corner in @corners { doubled += corner.cross(@after(i)) }

@@ -26,6 +26,10 @@ pub data Order { small: Count, large: Count, ratio: Ratio = :half_more, margin: 
 
 pub fn Order.total(self) -> Int { @small + @large }
 
+pub fn Order.count(self, helping: Helping) -> Count {
+  if helping == :small { @small } else { @large }
+}
+
 pub fn Order.shares(self, helping: Helping) -> Int {
   match helping {
     :small => 4

@@ -29,8 +29,8 @@ pub fn advise(job: Job, current: read Plan?, soft: [Cover], pinned: [Int] = []) 
 // It's best if only the decorations that are in trouble have to move.
 fn leeways(job: Job, current: read Plan?, soft: [Cover], pinned: [Int]) -> List<Leeway> {
   everything = job.solids.map(solid => solid.id).filter(id => not pinned.has(id))
-  troubled = (if current is some(plan) { troubled_in(plan) } else { [] })
-    .filter(id => not pinned.has(id))
+  troubled =
+    (if current is some(plan) { troubled_in(plan) } else { [] }).filter(id => not pinned.has(id))
   var found = [3.0, 7.0, 13.0, 22.0].map(slack => Leeway { slack, ids: everything, soft })
   if 0 < troubled.size < everything.size {
     found += [7.0, 22.0].map(slack => Leeway { slack, ids: troubled, soft })

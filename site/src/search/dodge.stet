@@ -82,7 +82,7 @@ fn Shortlist.try_aim(edit self, region: Region, targets: Targets, aim: Aim, fami
 // An oversized decoration's side gets its surplus, so that the whole cake shares the loss and not
 // just the portions next to it.
 fn exact_line(region: Region, targets: Targets, aim: Aim) -> Line {
-  share = share_of(region, targets, aim.tally)
+  share = share_of(region, targets, aim.tally) + aim.extra
   line = region.outline.line_for(heading(aim.angle), share, region.area)
   surplus = region.surplus()
   if not (0.0 < surplus < region.area) { return line }

@@ -53,13 +53,11 @@ fn room_for(outline: Polygon, obstacle: Obstacle, spare: F64) -> Polygon? {
 }
 
 // The part of `whole` that's at least `depth` inside each side of an outline.
-fn inside(whole: Polygon, outline: Polygon, depth: fn(Point) -> F64) -> Polygon? {
+pub fn inside(whole: Polygon, outline: Polygon, depth: fn(Point) -> F64) -> Polygon? {
   var room = whole
-  for i, corner in outline.corners {
-    side = outline.after(i) - corner
-    if side.length() < 0.01 { continue }
-    outward = Point { x: side.y, y: -side.x } / side.length()
-    limit = Line { normal: outward, offset: outward.dot(corner) - depth(outward) }
+  for i in 0..outline.corners.size {
+    side = outline.side(i) else continue
+    limit = Line { ..side, offset: side.offset - depth(side.normal) }
     if room.corners.all(it => limit.height_of(it) < 0.0) { continue }
     room = (try room.split(limit)).before
   }

@@ -9,11 +9,13 @@ pub type Guide =
   | wheel
   | fan(hub: Point)
   | anyhow
+  | given(aim: Aim, is_main: Bool)
 
-// One way to make a region's first cut, with the portions to leave before it.
-pub data Aim { angle: F64, tally: Tally, cost: F64 }
+// One way to make a region's first cut, with the portions to leave before it. They get `extra` area
+// beyond their share.
+pub data Aim { angle: F64, tally: Tally, cost: F64, extra: F64 = 0.0 }
 
-pub fn Guide.is_main(self) -> Bool { self is :strips(_, _) | :wheel }
+pub fn Guide.is_main(self) -> Bool { self is :strips(_, _) | :wheel | :given(_, true) }
 
 // The guide for a part of the region, once the first cut has been made.
 pub fn Guide.within(self, part: Region, is_before: Bool) -> Guide {
@@ -42,6 +44,7 @@ pub fn Guide.aims(self, region: Region, targets: Targets) -> List<Aim> {
       aim(region, spoke_angle(region, hub, share_of(region, targets, tally)), tally)
     })
     :anyhow => free_aims(region)
+    :given(only, _) => [only]
   }
 
   aims.sorted_by(it => it.cost)
@@ -112,7 +115,7 @@ fn wheel_aims(region: Region, targets: Targets) -> List<Aim> {
 
 // The angle of the cut from a hub on the region's edge that leaves `area` behind it, going
 // clockwise. It adds up the triangles that the hub makes with each side.
-fn spoke_angle(region: Region, hub: Point, area: F64) -> F64 {
+pub fn spoke_angle(region: Region, hub: Point, area: F64) -> F64 {
   corners = region.outline.corners
   start = corners.find_where(corner => corner == first_corner(region, hub)) else 0
   var left = area

@@ -84,7 +84,8 @@ pub fn restore(job: Job, saved: Layout?) -> Outcome {
   plan_for(job)
 }
 
-fn refusal(job: Job) -> Outcome? {
+// Why the order is turned down, if it is.
+pub fn refusal(job: Job) -> Outcome? {
   if job.order.total() == 0 { return :nothing_ordered }
   smallest = if job.order.small > 0 { Helping.small } else { Helping.large }
   if job.cake.area() * job.order.shares(smallest) < least_portion_area * job.order.total_shares() {

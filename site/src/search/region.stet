@@ -122,6 +122,10 @@ pub fn Targets.of(job: Job) -> Targets {
   }
 }
 
+pub fn Targets.area_of(self, helping: Helping) -> F64 {
+  if helping == :small { @small } else { @large }
+}
+
 pub fn Targets.area_for(self, tally: Tally) -> F64 {
   F64(tally.small) * @small + F64(tally.large) * @large
 }

@@ -1,0 +1,155 @@
+// Searches for a scheme that gives every guest room and looks designed, by simulated annealing. It
+// counts work and not time, and its numbers are seeded, so a cake always gets the same answer.
+import random { Rng }
+import ../rules/geometry { pi }
+import ../rules/job { Job }
+import ../rules/layout { Layout, Pattern }
+import ./region { Leeway, Region, Targets }
+import ./scheme { Frame, Scheme }
+import ./seating { Guest, Placed, Setting }
+import ./slicing { Slicing, slice }
+
+// How many schemes each entry tries in each heat, after which the worse half of them drop out.
+const heats = [200, 400, 800, 1600]
+
+// How often the race is run again, if its winner has two toppings close together.
+const most_reruns = 2
+
+// `flaws` counts the guests who have no room or aren't served. `misfits` has the former.
+data Trial {
+  scheme: Scheme,
+  slicing: Slicing,
+  placed: List<Placed> = [],
+  misfits: List<Guest> = [],
+  flaws: Int = 0,
+  marked: Int = 0,
+  cost: F64,
+}
+
+fn Trial.rank(self) -> (Int, Int, F64) { (@flaws, @marked, @cost) }
+
+data Annealer { job: Job, setting: Setting, whole: Region, targets: Targets }
+
+// Cuts, and a place for each guest that they have room for.
+pub data Proposal { layout: Layout, placed: List<Placed> }
+
+// `job` has only the solids that stay put. Returns none if they block every scheme.
+pub fn propose(job: Job, setting: Setting) -> Proposal? {
+  annealer = Annealer { job, setting, whole: Region.whole(job, Leeway {}), targets: Targets.of(job) }
+  var rng = random.new(1)
+  var best = try annealer.race(edit rng)
+  for _ in 0..most_reruns {
+    if best.flaws > 0 or not setting.is_crowded(best.placed) { break }
+    if annealer.race(edit rng) is some(rival) and rival.rank() < best.rank() { best = rival }
+  }
+
+  layout = Layout { pattern: pattern_of(job, best.scheme.frame), steps: best.slicing.steps }
+  Proposal { layout, placed: best.placed }
+}
+
+// Each frame is entered twice.
+fn Annealer.race(self, edit rng: Rng) -> Trial? {
+  var trials = List<Trial>()
+  for frame in frames(@job) + frames(@job) { trials.push(@first_try(frame, edit rng) else continue) }
+  for length in heats {
+    for edit trial in trials { @anneal(edit trial, length, edit rng) }
+    trials.sort_by(it => it.rank())
+    trials.truncate((trials.size + 1) / 2)
+  }
+
+  trials.first()
+}
+
+// Solids can block a scheme altogether, so it may take a few.
+fn Annealer.first_try(self, frame: Frame, edit rng: Rng) -> Trial? {
+  for _ in 0..10 {
+    return @judge(Scheme(frame, @job.cake, @job.order, @setting.guests, edit rng)) else continue
+  }
+
+  none
+}
+
+// Plain cuts do for any angle too.
+fn frames(job: Job) -> List<Frame> {
+  var found = List<Frame>()
+  total = job.order.total()
+  for is_upright in [false, true] {
+    if job.style != :rows and job.cake is :round(_) {
+      // Half a wedge's turn puts a wedge on the middle line, for an odd number of guests.
+      for turn in [0.0, pi / F64(total)] {
+        found.push(Frame { strip_count: min(2, total), is_upright, is_fanned: true, turn })
+      }
+    }
+
+    if job.style == :wedges { continue }
+    length = F64(if is_upright { job.cake.width() } else { job.cake.depth() })
+    square = (length / (F64(job.cake.area()) / F64(total)).sqrt()).floor().to_int_clamped(1, total)
+    for strip_count in max(1, square - 1)..=min(total, square + 2) {
+      found.push(Frame { strip_count, is_upright })
+    }
+  }
+
+  found
+}
+
+fn pattern_of(job: Job, frame: Frame) -> Pattern {
+  match job.style {
+    :rows => if frame.is_upright { :columns } else { :rows }
+    :wedges => :wedges
+    :freehand => :freehand
+  }
+}
+
+// Wanders from a trial, and replaces it with any better one that it comes across.
+fn Annealer.anneal(self, edit best: Trial, length: Int, edit rng: Rng) {
+  var current = copy best
+  for step in 0..length {
+    var scheme = copy current.scheme
+    for _ in 0..=rng.below(2) { scheme.vary(current.misfits, edit rng) }
+    if scheme == current.scheme { continue }
+    trial = @judge(scheme) else continue
+    if trial.rank() < best.rank() { best = trial }
+    temperature = 5.0 * 0.1.pow(F64(step) / F64(length))
+    if trial.cost - current.cost < -temperature * rng.float().ln() { current = trial }
+  }
+}
+
+fn Annealer.judge(self, scheme: Scheme) -> Trial? {
+  slicing = try slice(scheme, @whole, @targets)
+  var trial = Trial {
+    scheme,
+    slicing,
+    cost: slicing.crookedness + if scheme.frame.is_upright { 1.0 } else { 0.0 },
+  }
+
+  var all = List<Placed>()
+  for (outline, seat) in slicing.portions {
+    margins = (outline.area() / @targets.area_of(seat.helping) - 1.0).abs() / @targets.margin
+    if margins > 1.0 { trial.marked += 1 }
+    trial.cost += if margins > 1.0 {
+      20.0 + margins
+    } else {
+      2.0 * margins.powi(2) + 4.0 * margins.powi(4)
+    }
+
+    if not scheme.frame.is_fanned { trial.cost += 6.0 * max(0.0, outline.thinness() - 1.0) }
+
+    held = @setting.pinned.filter(it => outline.holds(it.at))
+    is_kept = seat.guest is none and held.any(it => it.guest.helping == seat.helping)
+    trial.flaws += held.size - Int(is_kept)
+
+    guest = seat.guest else continue
+    fit = @setting.berth(outline, guest.radius).best_fit()
+    trial.cost += fit.cost + 2.0 * fit.shortfall
+    all.push(Placed { guest, at: fit.at })
+    if fit.shortfall > 0.0 {
+      trial.misfits.push(guest)
+    } else {
+      trial.placed.push(Placed { guest, at: fit.at })
+    }
+  }
+
+  trial.cost += 30.0 * F64(trial.flaws) + 4.0 * F64(trial.misfits.size) + @setting.untidiness(all)
+  trial.flaws += trial.misfits.size
+  trial
+}

@@ -1,0 +1,217 @@
+// Finds the place for a guest's topping within a portion, and judges how the places look together.
+import ../rules/cake { Cake }
+import ../rules/clearance { guest_room }
+import ../rules/decoration { Decoration }
+import ../rules/design { Design }
+import ../rules/geometry { Line, Point, Polygon, middle }
+import ../rules/order { Helping }
+import ./fitting { inside }
+
+// The extra allows for rounding the ends of a cut.
+const cut_room = F64(guest_room) / 10.0 + 0.08
+
+// A topping would rather be this far from any other decoration.
+const elbow_room = 4.0
+
+// `id` is the decoration's index. Toppings that look the same have the same `look`.
+pub data Guest { id: Int, radius: F64, helping: Helping, look: Int }
+
+// Part of a decoration that stays put: all that lies within `radius` of a rectangle.
+data Fixture { center: Point, half_width: F64 = 0.0, half_depth: F64 = 0.0, radius: F64 }
+
+// A guest's topping, at its place.
+pub data Placed { guest: Guest, at: Point }
+
+// A design as the arranger sees it. It leaves out where the `guests` are now, so that arranging
+// again gives the same answer.
+pub type Setting {
+  pub readonly cake: Cake,
+  pub readonly guests: List<Guest>,
+  pub readonly pinned: List<Placed>,
+  fixtures: List<Fixture>,
+}
+
+pub fn Setting.of(design: Design) -> Setting {
+  var setting = Setting { cake: design.cake, guests: [], pinned: [], fixtures: [] }
+  for id, decoration in design.decorations {
+    if not decoration.is_movable() { setting.fixtures += fixtures_of(decoration) }
+    helping = decoration.promised() else continue
+    look = design.decorations.find_where(it => looks_like(it, decoration)) else id
+    guest = Guest { id, radius: F64(decoration.footprint().radius) / 10.0, helping, look }
+    if decoration.is_movable() {
+      setting.guests.push(guest)
+    } else {
+      setting.pinned.push(Placed { guest, at: decoration.center() })
+    }
+  }
+
+  setting
+}
+
+fn looks_like(a: Decoration, b: Decoration) -> Bool {
+  a.item is :topping(one)
+    and b.item is :topping(other)
+    and (one.kind, one.size, a.color) == (other.kind, other.size, b.color)
+}
+
+// Curved piping is a string of discs, which are large enough to leave no notch between them.
+fn fixtures_of(decoration: Decoration) -> List<Fixture> {
+  center = decoration.center()
+  if decoration.item is :message(message) and message.mount == :piped {
+    (length, radius) = (F64(message.length()), F64(message.size) / 2.0)
+    if message.length() == 0 { return [] }
+    if message.bend == 0 {
+      return [Fixture { center, half_width: length / 2.0, radius }]
+    }
+
+    gaps = 1 + 3 * message.length() / message.size
+    return List.filled_by(gaps + 1, i => Fixture {
+      center: center + message.point_at(F64(i) / F64(gaps) - 0.5),
+      radius: radius * 1.1,
+    })
+  }
+
+  outline = decoration.footprint()
+  [
+    Fixture {
+      center,
+      half_width: F64(outline.half_width) / 10.0,
+      half_depth: F64(outline.half_depth) / 10.0,
+      radius: F64(outline.radius) / 10.0,
+    },
+  ]
+}
+
+fn Fixture.distance_to(self, point: Point) -> F64 {
+  across = max(0.0, (point.x - @center.x).abs() - @half_width)
+  down = max(0.0, (point.y - @center.y).abs() - @half_depth)
+  (across * across + down * down).sqrt() - @radius
+}
+
+// How well a topping sits at a point, which is in whole millimeters. `shortfall` is the room that
+// it lacks, and `cost` grows as it leaves the middle of its portion or crowds a decoration.
+pub data Fit { at: Point, shortfall: F64, cost: F64 }
+
+fn Fit.is_better_than(self, other: Fit) -> Bool {
+  @shortfall < other.shortfall or (@shortfall == other.shortfall and @cost < other.cost)
+}
+
+// One portion, as a place for a topping of this radius.
+pub type Berth {
+  cake: Cake,
+  radius: F64,
+  outline: Polygon,
+  sides: List<Line>,
+  centroid: Point,
+  width: F64,
+  fixtures: List<Fixture>,
+}
+
+pub fn Setting.berth(self, outline: Polygon, radius: F64) -> Berth {
+  centroid = outline.centroid()
+  var sides = List<Line>(), reach = 0.0
+  for i, corner in outline.corners {
+    reach = max(reach, corner.distance_to(centroid))
+    sides.push(outline.side(i) else continue)
+  }
+
+  fixtures = @fixtures.filter(it => it.distance_to(centroid) < reach)
+  Berth { cake: @cake, radius, outline, sides, centroid, width: outline.area().sqrt(), fixtures }
+}
+
+pub fn Berth.fit_at(self, point: Point) -> Fit {
+  at = Point { x: point.x.round(), y: point.y.round() }
+  var depth = F64.infinity(), gap = elbow_room
+  if @cake is :round(diameter) { depth = F64(diameter) / 2.0 - at.length() }
+  for side in @sides { depth = min(depth, -side.height_of(at)) }
+  for fixture in @fixtures { gap = min(gap, fixture.distance_to(at) - @radius) }
+  Fit {
+    at,
+    shortfall: max(0.0, max(@radius + cut_room - depth, 0.001 - gap)),
+    cost: 10.0 * at.distance_to(@centroid) / @width + 0.5 * (elbow_room - max(gap, 0.0)),
+  }
+}
+
+// The best place that it finds, which has a shortfall if there's no room.
+pub fn Berth.best_fit(self) -> Fit {
+  central = @fit_at(@centroid)
+  if central.shortfall == 0.0 and central.cost * @width < 10.0 { return central }
+  room = inside(@outline, @outline, _ => @radius + cut_room) else return central
+  start = if room.holds(@centroid) { @centroid } else { room.nearest_to(@centroid) }
+  var best = @improved(@fit_at(start), 1.0)
+  if best.shortfall == 0.0 and @fixtures.is_empty() { return best }
+
+  // A decoration may be in the way, so it looks all over the portion.
+  (left, right) = room.span(Point { x: 1.0, y: 0.0 })
+  (back, front) = room.span(Point { x: 0.0, y: 1.0 })
+  for i in 0..=6 {
+    for j in 0..=6 {
+      fit = @fit_at(Point {
+        x: left + (right - left) * F64(i) / 6.0,
+        y: back + (front - back) * F64(j) / 6.0,
+      })
+
+      if fit.is_better_than(best) { best = fit }
+    }
+  }
+
+  @improved(best, (max(right - left, front - back) / 12.0).ceil())
+}
+
+// Goes on to a better neighbor for as long as there is one, in steps that get shorter.
+fn Berth.improved(self, start: Fit, first_step: F64) -> Fit {
+  var best = start, step = first_step
+  while step >= 1.0 {
+    from = best.at
+    for x in [0.0, -step, step] {
+      for y in [0.0, -step, step] {
+        fit = @fit_at(from + Point { x, y })
+        if fit.is_better_than(best) { best = fit }
+      }
+    }
+
+    if best.at == from { step = (step / 2.0).floor() }
+  }
+
+  best
+}
+
+pub fn mirrored(point: Point) -> Point { Point { x: -point.x, y: point.y } }
+
+// How far the toppings are from looking designed, together with the pinned ones. They should be
+// spread out and balanced, and left should mirror right. It's a bonus if front mirrors back.
+pub fn Setting.untidiness(self, placed: [Placed]) -> F64 {
+  all = @pinned + placed
+  if all.is_empty() { return 0.0 }
+  share = F64(@cake.area()) / F64(all.size)
+  var cost = 0.0, sum = middle
+  for i, one in all {
+    var across = F64.infinity(), down = F64.infinity(), is_matched = false
+    for j, other in all {
+      (dx, dy) = (one.at.x - other.at.x, one.at.y - other.at.y)
+      (sx, sy) = (one.at.x + other.at.x, one.at.y + other.at.y)
+      if j < i { cost += 1.5 * share / (dx * dx + dy * dy + 100.0) }
+      down = min(down, dx * dx + sy * sy)
+      if sx * sx + dy * dy < across {
+        (across, is_matched) = (sx * sx + dy * dy, one.guest.look == other.guest.look)
+      }
+    }
+
+    cost += 4.0 * mismatch(across) + 0.4 * mismatch(down) + if is_matched { 0.0 } else { 0.4 }
+    sum += one.at
+  }
+
+  cost + 1.5 * sum.length() / share.sqrt()
+}
+
+// Whether a topping is much nearer to another than it would be if they were spread evenly.
+pub fn Setting.is_crowded(self, placed: [Placed]) -> Bool {
+  all = @pinned + placed
+  least = 0.6 * (F64(@cake.area()) / F64(all.size)).sqrt()
+  placed.any(one => all.count(other => one.at.distance_to(other.at) < least) > 1)
+}
+
+// From 0 to 1, by the square of the distance from a topping's image to the nearest topping.
+fn mismatch(square: F64) -> F64 {
+  if square <= 2.0 { 0.0 } else { 0.5 + min(square.sqrt(), 20.0) / 40.0 }
+}
