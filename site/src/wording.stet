@@ -8,7 +8,7 @@ import ./rules/order { Helping, Order }
 import ./rules/overhang { overhanging }
 import ./rules/plan { Plan, Portion }
 import ./rules/units { Unit }
-import ./search/planner { Outcome }
+import ./search/planner { Outcome, refusal }
 
 pub fn signed_percent(percent: Int) -> Text {
   if percent > 0 { "+{percent}%" } else if percent < 0 { "−{-percent}%" } else { "0%" }
@@ -125,11 +125,9 @@ pub fn benefit(after: Plan, design: Design) -> Text {
 // What to try when no small move would help.
 pub fn last_resort(design: Design) -> Text {
   job = design.job()
-  for (helping, ordered) in [(Helping.small, job.order.small), (Helping.large, job.order.large)] {
-    promised = job.solids.count(solid => solid.promised == helping)
-    if promised <= ordered { continue }
-    guests = promised.with_noun("guest is", "guests are")
-    return "{guests} promised a {helping.name} portion, but the order has {ordered}."
+  if design.overpromised() is some(helping) {
+    guests = design.promised_count(helping).with_noun("guest is", "guests are")
+    return "{guests} promised a {helping.name} portion, but the order has {job.order.count(helping)}."
   }
 
   if job.solids.first_where(solid => job.is_oversized(solid)) is some(solid) {
@@ -139,6 +137,10 @@ pub fn last_resort(design: Design) -> Text {
   }
 
   "Try a wider margin, another way of cutting, or smaller decorations that are further apart."
+}
+
+pub fn why_not_arranged(design: Design) -> Text {
+  if refusal(design.job()) is some(reason) { explanation(reason, design.order) } else { last_resort(design) }
 }
 
 // What's pinned, for when that may be why something can't be done.

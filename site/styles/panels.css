@@ -145,3 +145,16 @@
 }
 
 .ghost-move rect { fill-opacity: 0.16; stroke-dasharray: 2 2 }
+
+/* The guests */
+
+.report { display: grid; gap: 0.5rem; overflow-wrap: anywhere }
+.report:empty { position: absolute }
+
+.report .problem {
+  display: grid;
+  gap: 0.5rem;
+  padding: 0.75rem;
+  border-radius: var(--radius);
+  background: color-mix(in srgb, var(--warning) 12%, transparent);
+}

@@ -182,3 +182,8 @@ test "whatever is arranged keeps the rules, on cakes of every size and style" {
 
   expect count >= 18
 }
+
+test "so does whatever is arranged from a file, and none makes the search panic" (design: Design) {
+  set_time_limit(400s)
+  expect_rules_kept(design, arrange(design) else return)
+}

@@ -1,5 +1,6 @@
 // The screen where the cake is designed.
 import ./decoration_list { DecorationList }
+import ./guests { Guests }
 import ./inspector { Inspector }
 import ./order_form { OrderForm }
 import ./stage { Stage }
@@ -12,7 +13,7 @@ pub view Workbench() {
     <section class="panel order" aria-label="The order"><OrderForm/></section>
     <div class="bench"><Tray/><Stage/></div>
     <section class="results" aria-label="The plan" tabindex="-1">
-      <div class="panel"><Verdict/><Suggestions/><DecorationList/></div>
+      <div class="panel"><Verdict/><Suggestions/><Guests/><DecorationList/></div>
       <Inspector/>
     </section>
   </div>

@@ -1,0 +1,138 @@
+import json
+import test_tabs { BrowserTab, css, open_tab, wait }
+import ../helpers { drawn_cuts, enter, headline, open_with, pinned, pins, place_of, rose, texts }
+import ../rules/cake { Cake }
+import ../rules/design { Design }
+import ../rules/drawn { children, heaped_party }
+import ../rules/order { Order }
+
+with test_tabs
+
+const loaf = Design { cake: :rectangle(200, 100), order: Order { small: 2, large: 0 } }
+
+fn press(tab: BrowserTab, button: Str) {
+  tab.click(button)
+  wait(1s)
+}
+
+fn report(tab: BrowserTab) -> Text { texts(tab, ".report p").join(" ") }
+
+fn saved(tab: BrowserTab) -> Text? { tab.stored(:unsent, "design") }
+
+// All that the ticket's first case says of the result, the roses and the card.
+fn expect_a_designed_party(tab: BrowserTab) {
+  expect headline(tab) == "30 fair portions" and tab.count(css(".verdict.fair")) == 1
+  expect place_of(tab, "“Happy Birthday”") == (0, 0)
+  roses = children.map(name => place_of(tab, "{name}’s rose"))
+  for (x, y) in roses {
+    expect F64(max(0, x.abs() - 68)).hypot(F64(max(0, y.abs() - 10))) >= 13.0
+    expect roses.any(other => F64(x + other.0).hypot(F64(y - other.1)) <= 2.0)
+    expect roses.count(other => F64(x - other.0).hypot(F64(y - other.1)) <= 50.0) == 1
+  }
+
+  expect roses.count(it => it.1 < 0) >= 3 and roses.count(it => it.1 > 0) >= 3
+  for unit in ["in", "cm"] {
+    tab.click(unit)
+    tab.click("Cutting card")
+    marks = texts(tab, ".mark")
+    expect marks.size >= 8 and not marks.any(it => it.contains("→") or it.contains("about"))
+    expect texts(tab, ".notes h3") == ["Saved for guests"]
+    tab.click("Design")
+  }
+}
+
+test "a heap of roses is arranged, once, and every tab has the same cuts" {
+  set_time_limit(120s)
+  tab = open_with(heaped_party(:round(300)))
+  heaped = drawn_cuts(tab)
+  press(tab, "Arrange")
+  expect report(tab) == "Arranged. Each guest has a portion of their own."
+  expect_a_designed_party(tab)
+
+  (cuts, design) = (drawn_cuts(tab), saved(tab))
+  press(tab, "Arrange")
+  expect report(tab) == "It’s already arranged, so nothing changed." and saved(tab) == design
+  tab.click("Undo")
+  expect drawn_cuts(tab) == heaped and place_of(tab, "Mia’s rose") == (40, 60)
+  expect tab.is_disabled("Undo") and report(tab) == ""
+
+  tab.click("Redo")
+  tab.reload()
+  expect drawn_cuts(tab) == cuts and drawn_cuts(open_tab("/")) == cuts
+}
+
+test "a pinned rose stays where it is, and is still pinned in a downloaded file" {
+  tab = open_with(Design {
+    ..loaf,
+    decorations: [rose(-60, 0, guest: "Bo"), rose(-20, 0, guest: "Ann")],
+  })
+
+  expect texts(tab, ".decorations small") == ["Portion 1", "Portion 1"]
+  tab.click("Edit Bo’s rose")
+  tab.click("Pin")
+  press(tab, "Arrange")
+  expect place_of(tab, "Bo’s rose") == (-60, 0) and headline(tab) == "2 fair portions"
+  expect texts(tab, ".decorations small") == ["Portion 1", "Portion 2"]
+
+  cuts = drawn_cuts(tab)
+  tab.click("Download this design")
+  other = open_tab("/", browser: "phone")
+  other.add_file("cake.json", "application/json", tab.downloads()[0].text().bytes)
+  other.type(css("input[type=file]"), "cake.json")
+  wait(100ms)
+  expect pins(other) == ["Bo’s rose"] and drawn_cuts(other) == cuts
+}
+
+test "with nothing to move, it says so" {
+  tab = open_with(Design {
+    ..loaf,
+    decorations: [each(pinned(rose(0, 0)), rose(0, 0), pinned(rose(0, 0, guest: "Al")))],
+  })
+
+  press(tab, "Arrange")
+  expect report(tab).starts_with("There’s nothing to move.") and tab.is_disabled("Undo")
+}
+
+test "if no arrangement is found, nothing changes, and the pins are mentioned" {
+  decorations = [
+    pinned(rose(-60, 0, guest: "Al")),
+    pinned(rose(-50, 0, guest: "Bo")),
+    rose(0, 0, guest: "Cy"),
+  ]
+  tab = open_with(Design { ..loaf, order: Order { small: 3, large: 0 }, decorations })
+  press(tab, "Arrange")
+  expect report(tab).starts_with("No arrangement was found, so nothing has changed.")
+  expect report(tab)
+    .contains("These are pinned, so they stay where they are: Al’s rose, Bo’s rose.")
+  expect tab.is_disabled("Undo")
+}
+
+test "it says so if the order is what stands in the way" {
+  tab = open_with(Design {
+    ..loaf,
+    decorations: [rose(-60, 0, guest: "Al"), rose(60, 0, guest: "Bo")],
+  })
+
+  for (count, reason) in [
+    ("1", "but the order has 1."),
+    ("0", "the order is for."),
+    ("50", "or fewer portions."),
+  ] {
+    enter(tab, "Small portions", count)
+    press(tab, "Arrange")
+    expect report(tab).starts_with("No arrangement") and report(tab).ends_with(reason)
+  }
+}
+
+test "another tab's change isn't lost to an arrangement that was under way" {
+  tab = open_with(Design { ..loaf, decorations: [rose(0, 0, guest: "Al")] })
+  tab.click("Arrange")
+  expect report(tab) == "Arranging…"
+  tab.store(:unsent, "design", json.encode(Design {
+    ..loaf,
+    decorations: [pinned(rose(-70, 9, guest: "Al"))],
+  }))
+
+  wait(1s)
+  expect place_of(tab, "Al’s rose") == (-70, 9) and report(tab).starts_with("Something was changed")
+}
