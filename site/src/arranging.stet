@@ -1,17 +1,34 @@
-// Arranges the guests' toppings when asked to. That takes a second or so, in a worker.
+// Adds a list of guests, and arranges the guests' toppings. That takes a second or so, in a worker.
 import worker
 import ./rules/design { Design }
+import ./rules/guest_list { GuestList, Refusal }
 import ./search/arranger { arrange }
 import ./studio
 
-// How the last request went. It's `overtaken` if the design changed before it was done.
-pub type Report = arranged | unchanged | nothing_to_move | not_found | overtaken
+pub var list = GuestList {}
 
-// A notice says what it's about, so that it's never shown for a design that has changed since.
-data Notice { design: Design, report: Report }
+// How the last request went. It's `overtaken` if the design or the list changed before it was done.
+pub type Report =
+  | arranged
+  | unchanged
+  | nothing_to_move
+  | refused(Refusal)
+  | not_found(Request)
+  | overtaken
+
+// `design` is the one to arrange, which may have the list's guests on it.
+pub data Request { design: Design, has_list: Bool }
+
+// A notice says what it's about, so that it's never shown once either of those has changed.
+data Notice { design: Design, list: GuestList, report: Report }
 var notice: Notice? = none
 
-pub live report = if @notice is some(last) and last.design == studio.design { some(last.report) } else { none }
+pub live report = if @notice is some(last) and last.design == studio.design and last.list == @list {
+  some(last.report)
+} else {
+  none
+}
+
 pub live is_busy = work_on.running
 
 // Undoing the change doesn't bring it back.
@@ -21,20 +38,29 @@ task lapse {
   @notice = none
 }
 
-fn tell(said: Report) { @notice = Notice { design: studio.design, report: said } }
+fn tell(said: Report) { @notice = Notice { design: studio.design, list: @list, report: said } }
+
+pub fn set_list(changed: GuestList) { @list = changed }
+
+pub fn add_list() {
+  design = @list.added_to(studio.design) catch refusal { return tell(:refused(refusal)) }
+  work_on(Request { design, has_list: true })
+}
 
 pub fn arrange_cake() {
   if not studio.design.decorations.any(it => it.is_movable()) { return tell(:nothing_to_move) }
-  work_on(studio.design)
+  work_on(Request { design: studio.design, has_list: false })
 }
 
-action work_on(design: Design) {
+action work_on(request: Request) {
   restart if running
 
   @notice = none
-  found = await worker.run(() => arrange(design)) else arrange(design)
-  if studio.design != design { return tell(:overtaken) }
-  after = found?.after else return tell(:not_found)
+  (shown, typed) = (studio.design, @list)
+  found = await worker.run(() => arrange(request.design)) else arrange(request.design)
+  if studio.design != shown or (request.has_list and @list != typed) { return tell(:overtaken) }
+  after = found?.after else return tell(:not_found(request))
   studio.replace(after)
-  tell(if after == design { :unchanged } else { :arranged })
+  if request.has_list { @list.lines = "" }
+  tell(if after == shown { :unchanged } else { :arranged })
 }

@@ -1,8 +1,10 @@
 // What the page says about a plan.
 import ./rules/advice { Move }
 import ./rules/cake { Cake }
-import ./rules/design { Design }
+import ./rules/decoration { max_letters }
+import ./rules/design { Design, max_decorations }
 import ./rules/figures { Figures }
+import ./rules/guest_list { Refusal }
 import ./rules/job { Solid }
 import ./rules/order { Helping, Order }
 import ./rules/overhang { overhanging }
@@ -137,6 +139,19 @@ pub fn last_resort(design: Design) -> Text {
   }
 
   "Try a wider margin, another way of cutting, or smaller decorations that are further apart."
+}
+
+pub fn list_refusal(reason: Refusal, helping: Helping, order: Order) -> Text {
+  why = match reason {
+    :no_names => "Type the guests’ names, one to a line."
+    :long_name(name) => "The name that begins “{name.first_bytes(20)}” is over {max_letters} letters."
+    :too_many_decorations(count) =>
+      "The cake would have {count} decorations, and it can have up to {max_decorations}."
+    :too_many_guests(count) =>
+      "{count.with_noun("guest", "guests")} would be promised a {helping.name} portion, but the order has {order.count(helping)}."
+  }
+
+  "Nobody was added. {why}"
 }
 
 pub fn why_not_arranged(design: Design) -> Text {

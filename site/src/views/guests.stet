@@ -1,8 +1,12 @@
-// The guests' toppings, which the page arranges.
+// The guest list, and arranging the guests' toppings.
 import icons { Icon }
 import ../arranging { Report }
+import ../rules/decoration { Kind }
+import ../rules/guest_list { GuestList }
+import ../rules/order { Helping }
 import ../studio
 import ../wording
+import ./slider { Slider }
 import ./suggestions { PinNote }
 
 pub view Guests() {
@@ -16,6 +20,7 @@ pub view Guests() {
         <Icon name={icons.sparkles}/>"Arrange"
       </button>
     </header>
+    <ListForm/>
     <div class="report" role="status">
       if arranging.is_busy {
         <p class="row muted"><span class="spinner"></span>"Arranging…"</p>
@@ -24,6 +29,49 @@ pub view Guests() {
       }
     </div>
   </section>
+}
+
+view ListForm() {
+  live list = arranging.list
+
+  <form on.submit={arranging.add_list()}>
+    <textarea
+      aria-label="Guests’ names, one to a line"
+      placeholder="Guests’ names, one to a line"
+      rows="3"
+      autocapitalize="words"
+      spellcheck="false"
+      value={@list.lines}
+      on.input={arranging.set_list(GuestList { ..@list, lines: value })}
+    ></textarea>
+    <div class="pair">
+      <select
+        aria-label="Topping"
+        value={@list.kind}
+        on.change={arranging.set_list(GuestList { ..@list, kind: value })}
+      >
+        for kind in Kind.all if kind.is_solid { <option value={kind.name}>{kind.label}</option> }
+      </select>
+      <select
+        aria-label="Guests’ portions"
+        value={@list.helping}
+        on.change={arranging.set_list(GuestList { ..@list, helping: value })}
+      >
+        for helping in Helping.all {
+          <option value={helping.name}>"{helping.label} portions"</option>
+        }
+      </select>
+    </div>
+    <Slider
+      label="Topping size"
+      shown={studio.unit.length(F64(@list.size))}
+      min="10"
+      max="120"
+      position={@list.size}
+      on.slide={arranging.set_list(GuestList { ..@list, size: value })}
+    />
+    <button><Icon name={icons.user_plus}/>"Add and arrange"</button>
+  </form>
 }
 
 view Said(report: Report) {
@@ -36,10 +84,15 @@ view Said(report: Report) {
     :overtaken => <p class="problem">
       "Something was changed in the meantime, so the cake wasn’t arranged. Try again."
     </p>
-    :not_found => {
+    :refused(refusal) => <p class="problem">
+      {wording.list_refusal(refusal, arranging.list.helping, studio.design.order)}
+    </p>
+    :not_found(request) => {
       <div class="problem">
-        <p>"No arrangement was found, so nothing has changed."</p>
-        <p>{wording.why_not_arranged(studio.design)}</p>
+        <p>
+          "No arrangement was found, so {if request.has_list { "nobody was added" } else { "nothing has changed" }}."
+        </p>
+        <p>{wording.why_not_arranged(request.design)}</p>
         <PinNote/>
       </div>
     }

@@ -17,6 +17,15 @@ fn press(tab: BrowserTab, button: Str) {
 
 fn report(tab: BrowserTab) -> Text { texts(tab, ".report p").join(" ") }
 
+const names = "Guests’ names, one to a line"
+
+fn add_guests(tab: BrowserTab, lines: Str, size: Int = 26, helping: Str = "small") {
+  tab.type(names, lines)
+  tab.type("Topping size", "{size}")
+  tab.type("Guests’ portions", helping)
+  press(tab, "Add and arrange")
+}
+
 fn saved(tab: BrowserTab) -> Text? { tab.stored(:unsent, "design") }
 
 // All that the ticket's first case says of the result, the roses and the card.
@@ -39,6 +48,79 @@ fn expect_a_designed_party(tab: BrowserTab) {
     expect texts(tab, ".notes h3") == ["Saved for guests"]
     tab.click("Design")
   }
+}
+
+test "a list of eight gives a designed cake in plain cuts, and one Undo takes it away" {
+  set_time_limit(120s)
+  party =
+    heaped_party(each(Cake.round(300), :round(280), :rectangle(330, 230), :rectangle(300, 250)))
+  tab = open_with(Design { ..party, decorations: party.decorations[..1].list() })
+  bare = drawn_cuts(tab)
+  add_guests(tab, children.join("\n"))
+  expect tab.value(names) == ""
+  expect_a_designed_party(tab)
+  tab.click("Undo")
+  expect texts(tab, ".decorations span") == ["“Happy Birthday”"] and drawn_cuts(tab) == bare
+}
+
+test "eight guests on eight wedges make an even ring" {
+  tab = open_with(Design { cake: :round(200), order: Order { small: 0, large: 8 }, style: :wedges })
+  add_guests(tab, children.join("\n"), helping: "large")
+  expect headline(tab) == "8 fair portions"
+  expect Set.of(texts(tab, ".decorations small")).size == 8
+  for [x1, y1, x2, y2] in drawn_cuts(tab) {
+    expect (x1 * y2 - x2 * y1).abs() / (x2 - x1).hypot(y2 - y1) < 0.2
+  }
+
+  // A wedge's own middle is 65 mm out, and those of two neighbors are 50 mm apart.
+  roses = children.map(name => place_of(tab, "{name}’s rose"))
+  for (x, y) in roses {
+    expect F64(x).hypot(F64(y)).is_near(65.0, 1.0)
+    expect roses.count(other => F64(x - other.0).hypot(F64(y - other.1)).is_near(50.0, 1.5)) == 2
+  }
+}
+
+test "a list is tidied, and one that the order has no room for stays to be corrected" {
+  tab = open_with(Design { ..loaf, order: Order { small: 3, large: 0 } })
+  add_guests(tab, "  Mia \n\nBo\nMia")
+  expect texts(tab, ".decorations span") == ["Mia’s rose", "Bo’s rose", "Mia’s rose"]
+  expect texts(tab, ".decorations small").sorted() == ["Portion 1", "Portion 2", "Portion 3"]
+
+  design = saved(tab)
+  add_guests(tab, "Zed")
+  expect report(tab)
+    == "Nobody was added. 4 guests would be promised a small portion, but the order has 3."
+  tab.click("Portions")
+  tab.click("Design")
+  expect saved(tab) == design and tab.value(names) == "Zed"
+}
+
+test "the other refusals say why too" {
+  tab = open_with(Design { ..loaf, decorations: List.filled(59, rose(-70, 0)) })
+  for (lines, why) in [
+    (" ", "Type the guests’ names, one to a line."),
+    ("Al\n{"Bo".repeat(21)}", "The name that begins “{"Bo".repeat(10)}” is over 40 letters."),
+    ("Al\nBo", "The cake would have 61 decorations, and it can have up to 60."),
+  ] {
+    add_guests(tab, lines)
+    expect report(tab) == "Nobody was added. {why}" and tab.value(names) == lines
+  }
+
+  expect tab.is_disabled("Undo")
+}
+
+test "a list has the chosen topping, and what's typed while it's arranged isn't lost" {
+  tab = open_with(loaf)
+  tab.type("Topping", "star")
+  add_guests(tab, "Al", size: 40)
+  tab.click("Edit Al’s star")
+  expect tab.value("Size") == "40"
+
+  tab.type(names, "Bo")
+  tab.click("Add and arrange")
+  tab.type(names, "Bob")
+  wait(1s)
+  expect texts(tab, ".decorations span") == ["Al’s star"] and tab.value(names) == "Bob"
 }
 
 test "a heap of roses is arranged, once, and every tab has the same cuts" {

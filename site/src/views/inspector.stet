@@ -4,6 +4,7 @@ import ../decorating { revise }
 import ../rules/decoration { Color, Decoration, Item, Message, Mount, Topping, max_letters }
 import ../rules/order { Helping }
 import ../studio
+import ./slider { Slider }
 
 pub view Inspector() {
   if studio.selected is some(id) {
@@ -91,6 +92,7 @@ view ToppingFields(id: Size, topping: Topping) {
     max="120"
     position={topping.size}
     on.slide={set(Topping { ..topping, size: value }, name: "size")}
+    on.change={studio.settle()}
   />
 }
 
@@ -120,6 +122,7 @@ view MessageFields(id: Size, message: Message) {
     max="40"
     position={message.size}
     on.slide={set(Message { ..message, size: value }, name: "size")}
+    on.change={studio.settle()}
   />
   if message.mount == :piped {
     <Slider
@@ -132,6 +135,7 @@ view MessageFields(id: Size, message: Message) {
       step="10"
       position={message.bend}
       on.slide={set(Message { ..message, bend: value }, name: "curve")}
+      on.change={studio.settle()}
     />
   }
 }
@@ -139,18 +143,4 @@ view MessageFields(id: Size, message: Message) {
 // A change that has a name is one of a burst, which is planned in a hurry until it settles.
 fn set_item(id: Size, item: Item, name: Text?) {
   revise(id, it => it.item = item, name: name, effort: if name is none { :full } else { :quick })
-}
-
-view Slider(label: Str, shown: Str, position: Int, on.slide: Int, ...input) {
-  <label class="slider">
-    <span>{label}<span class="muted">{shown}</span></span>
-    <input
-      type="range"
-      aria-label={label}
-      ...
-      value={position}
-      on.input={on.slide(value)}
-      on.change={studio.settle()}
-    />
-  </label>
 }
