@@ -1,6 +1,6 @@
 // Arrangements, set beside a model of the cake that their cuts leave.
 import ../examples { Example }
-import ../helpers { rose }
+import ../helpers { pinned, rose }
 import ../rules/cake { Cake }
 import ../rules/decoration { Decoration, Message, Topping }
 import ../rules/drawn { any_cake, heaped_party, party_cake }
@@ -167,6 +167,34 @@ test "a cake like the brief's is arranged in plain rows, and arranging again cha
   set_time_limit(240s)
   first = arranged(Design { ..party_cake(u32(each(0..8))), style: :rows })
   expect is_plain(first) and arrange(first.after)?.after == first.after
+}
+
+fn with_pins(seed: Int) -> Design {
+  var design = party_cake(u32(seed))
+  for id in 1..=1 + seed % 7 { design.decorations[id].has_pin = true }
+  design
+}
+
+test "the cuts go round pinned roses with no portion marked, and arranging again changes nothing" {
+  set_time_limit(240s)
+  first = arranged(Design { ..with_pins(each(0..5)), style: :rows })
+  expect first.plan.marked_count() == 0 and arrange(first.after)?.after == first.after
+}
+
+test "the planner's cuts are used if they have fewer marked portions than any scheme's" {
+  set_time_limit(240s)
+  design = with_pins(67)
+  expect annealed(design)?.plan.marked_count() == 1
+  first = arranged(design)
+  expect first.plan.marked_count() == 0 and arrange(first.after)?.after == first.after
+}
+
+test "a topping mirrors a pinned one, if that's near the middle of its portion" {
+  for (held, expected) in [(-60, 60), (-80, 50)] {
+    decorations = [pinned(rose(held, 0, guest: "Bo")), rose(-20, 0, guest: "Ann")]
+    design = Design { cake: :rectangle(200, 100), order: Order { small: 2, large: 0 }, decorations }
+    expect arranged(design).after.decorations[1] == rose(expected, 0, guest: "Ann")
+  }
 }
 
 // Some of these have no arrangement, so they're a fixed sample, and the arrangements are counted.

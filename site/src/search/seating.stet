@@ -176,8 +176,6 @@ fn Berth.improved(self, start: Fit, first_step: F64) -> Fit {
   best
 }
 
-pub fn mirrored(point: Point) -> Point { Point { x: -point.x, y: point.y } }
-
 // How far the toppings are from looking designed, together with the pinned ones. They should be
 // spread out and balanced, and left should mirror right. It's a bonus if front mirrors back.
 pub fn Setting.untidiness(self, placed: [Placed]) -> F64 {
