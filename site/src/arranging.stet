@@ -1,8 +1,9 @@
 // Adds a list of guests, and arranges the guests' toppings. That takes a second or so, in a worker.
 import worker
+import ./rules/decoration { Diameter }
 import ./rules/design { Design }
 import ./rules/guest_list { GuestList, Refusal }
-import ./search/arranger { arrange }
+import ./search/arranger { attempt }
 import ./studio
 
 pub var list = GuestList {}
@@ -13,7 +14,7 @@ pub type Report =
   | unchanged
   | nothing_to_move
   | refused(Refusal)
-  | not_found(Request)
+  | not_found(request: Request, offer: Diameter?)
   | overtaken
 
 // `design` is the one to arrange, which may have the list's guests on it.
@@ -52,14 +53,24 @@ pub fn arrange_cake() {
   work_on(Request { design: studio.design, has_list: false })
 }
 
+pub fn accept_offer() {
+  if @report is some(:not_found(request, some(size))) {
+    work_on(Request { ..request, design: request.design.shrunk_to(size) })
+  }
+}
+
 action work_on(request: Request) {
   restart if running
 
   @notice = none
   (shown, typed) = (studio.design, @list)
-  found = await worker.run(() => arrange(request.design)) else arrange(request.design)
+  outcome = await worker.run(() => attempt(request.design)) else attempt(request.design)
   if studio.design != shown or (request.has_list and @list != typed) { return tell(:overtaken) }
-  after = found?.after else return tell(:not_found(request))
+  after = match outcome {
+    :arranged(found) => found.after
+    :failed(size) => return tell(:not_found(request, size))
+  }
+
   studio.replace(after)
   if request.has_list { @list.lines = "" }
   tell(if after == shown { :unchanged } else { :arranged })

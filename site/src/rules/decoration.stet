@@ -16,7 +16,9 @@ pub table Color | label: Str | main: Literal | deep: Literal | pale: Literal {
   brown         | "Brown"    | "#6d432b"     | "#3d2213"     | "#a87a5b"
 }
 
-pub type Diameter = Int where 10 <= it <= 120
+pub const min_diameter = 10
+
+pub type Diameter = Int where min_diameter <= it <= 120
 pub type LetterSize = Int where 8 <= it <= 40
 
 // The angle that a message turns through from end to end, in degrees. It's positive for an arch.

@@ -3,7 +3,7 @@ import json { Json }
 import unicode
 import ./advice { Advice, Move, has_moved, move_of }
 import ./cake { Cake }
-import ./decoration { Decoration, Words }
+import ./decoration { Decoration, Diameter, Topping, Words }
 import ./geometry { Point, heading }
 import ./job { Job, Solid, Style, gap_between }
 import ./layout { Layout }
@@ -134,6 +134,28 @@ pub fn Design.pinned(self) -> List<Int> {
   }
 
   found
+}
+
+// The design with no topping that arranging may move any larger than `size`.
+pub fn Design.shrunk_to(self, size: Diameter) -> Design {
+  claim identical(result, Design { ..self, decorations: result.decorations })
+  claim result.decorations.size == @decorations.size
+  claim every id, was in @decorations {
+    result.decorations[id]
+      == if was.is_movable() and was.item is :topping(topping) and topping.size > size {
+        Decoration { ..was, item: :topping(Topping { ..topping, size }) }
+      } else {
+        was
+      }
+  }
+
+  Design { ..self, decorations: @decorations.map(it => shrunk(it, size)) }
+}
+
+fn shrunk(decoration: Decoration, size: Diameter) -> Decoration {
+  :topping(topping) = decoration.item else return decoration
+  if not decoration.is_movable() { return decoration }
+  Decoration { ..decoration, item: :topping(Topping { ..topping, size: min(topping.size, size) }) }
 }
 
 pub fn Design.promised_count(self, helping: Helping) -> Int {

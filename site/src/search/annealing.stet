@@ -15,6 +15,10 @@ const heats = [200, 400, 800, 1600]
 // How often the race is run again, if its winner has two toppings close together.
 const most_reruns = 2
 
+// All but `best` stop at the first scheme that will do, and a `glance` gives up after one heat.
+// They take the same steps until they stop, so `best` succeeds wherever the others do.
+pub type Goal = glance | first | best
+
 // `flaws` counts the guests who have no room or aren't served. `misfits` has the former.
 data Trial {
   scheme: Scheme,
@@ -28,18 +32,18 @@ data Trial {
 
 fn Trial.rank(self) -> (Int, Int, F64) { (@flaws, @marked, @cost) }
 
-data Annealer { job: Job, setting: Setting, whole: Region, targets: Targets }
+data Annealer { goal: Goal, job: Job, setting: Setting, whole: Region, targets: Targets }
 
 // Cuts, and a place for each guest that they have room for.
 pub data Proposal { layout: Layout, placed: List<Placed> }
 
 // `job` has only the solids that stay put. Returns none if they block every scheme.
-pub fn propose(job: Job, setting: Setting) -> Proposal? {
-  annealer = Annealer { job, setting, whole: Region.whole(job, Leeway {}), targets: Targets.of(job) }
+pub fn propose(job: Job, setting: Setting, goal: Goal) -> Proposal? {
+  annealer = Annealer { goal, job, setting, whole: Region.whole(job, Leeway {}), targets: Targets.of(job) }
   var rng = random.new(1)
   var best = try annealer.race(edit rng)
   for _ in 0..most_reruns {
-    if best.flaws > 0 or not setting.is_crowded(best.placed) { break }
+    if goal != :best or best.flaws > 0 or not setting.is_crowded(best.placed) { break }
     if annealer.race(edit rng) is some(rival) and rival.rank() < best.rank() { best = rival }
   }
 
@@ -52,13 +56,20 @@ fn Annealer.race(self, edit rng: Rng) -> Trial? {
   var trials = List<Trial>()
   for frame in frames(@job) + frames(@job) { trials.push(@first_try(frame, edit rng) else continue) }
   for length in heats {
-    for edit trial in trials { @anneal(edit trial, length, edit rng) }
+    for edit trial in trials {
+      @anneal(edit trial, length, edit rng)
+      if @will_do(trial) { return trial }
+    }
+
     trials.sort_by(it => it.rank())
+    if @goal == :glance { break }
     trials.truncate((trials.size + 1) / 2)
   }
 
   trials.first()
 }
+
+fn Annealer.will_do(self, trial: Trial) -> Bool { @goal != :best and trial.flaws == 0 }
 
 // Solids can block a scheme altogether, so it may take a few.
 fn Annealer.first_try(self, frame: Frame, edit rng: Rng) -> Trial? {
@@ -104,6 +115,7 @@ fn pattern_of(job: Job, frame: Frame) -> Pattern {
 fn Annealer.anneal(self, edit best: Trial, length: Int, edit rng: Rng) {
   var current = copy best
   for step in 0..length {
+    if @will_do(best) { return }
     var scheme = copy current.scheme
     for _ in 0..=rng.below(2) { scheme.vary(current.misfits, edit rng) }
     if scheme == current.scheme { continue }

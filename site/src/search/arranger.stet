@@ -1,10 +1,11 @@
 // Places the guests' toppings to suit plain cuts. Nothing here is trusted: what it finds becomes an
 // arrangement only by passing `Arrangement.check`.
 import ../rules/arrangement { Arrangement }
+import ../rules/decoration { Diameter, min_diameter }
 import ../rules/design { Design, keeps_pins }
 import ../rules/job { Job }
 import ../rules/layout { Layout, Piece }
-import ./annealing { Proposal, propose }
+import ./annealing { Goal, Proposal, propose }
 import ./planner { refusal }
 import ./project { Project }
 import ./reseating { even_up, seat_on }
@@ -21,8 +22,8 @@ pub fn arrange(design: Design) -> Arrangement? {
     identical(Project(found.after).outcome, :planned(found.plan))
   }
 
-  if refusal(design.job()) is not none or design.overpromised() is not none { return none }
-  var best = annealed(design)
+  if not has_portions_for_all(design) { return none }
+  var best = annealed(design, :best)
   if best?.plan.marked_count() == 0 { return best }
 
   // Only fewer marks count, so that the cuts from arranging once don't win the second time.
@@ -35,17 +36,50 @@ pub fn arrange(design: Design) -> Arrangement? {
   best
 }
 
+pub type Attempt = arranged(Arrangement) | failed(size_that_works: Diameter?)
+
+pub fn attempt(design: Design) -> Attempt {
+  claim if result is :arranged(found) { identical(arrange(design), some(found)) }
+
+  :arranged(arrange(design) else return :failed(size_that_works(design)))
+}
+
+// The largest size that it finds the toppings can be shrunk to, for a design that has no
+// arrangement. Glances narrow it down, and then it looks properly at the sizes just above.
+fn size_that_works(design: Design) -> Diameter? {
+  if not has_portions_for_all(design) { return none }
+  spares = spare_layouts(design)
+  too_large = try design.decorations.filter(it => it.is_movable()).map(it => it.footprint().radius / 5).max()
+  var low: Int = min_diameter, high: Int = too_large
+  if high == low or not works(design.shrunk_to(low), :first, spares) { return none }
+  while high - low > 1 {
+    size = (low + high) / 2
+    if works(design.shrunk_to(size), :glance, spares) { low = size } else { high = size }
+  }
+
+  while low + 1 < too_large and works(design.shrunk_to(low + 1), :first, spares) { low += 1 }
+  low
+}
+
+fn works(design: Design, goal: Goal, spares: [Layout]) -> Bool {
+  annealed(design, goal) is not none or spares.any(layout => reseated(design, layout) is not none)
+}
+
+fn has_portions_for_all(design: Design) -> Bool {
+  refusal(design.job()) is none and design.overpromised() is none
+}
+
 // The job without the toppings that are to be placed.
 fn fixed_job(design: Design) -> Job {
   job = design.job()
   Job { ..job, solids: job.solids.filter(it => not design.decorations[it.id].is_movable()) }
 }
 
-fn annealed(design: Design) -> Arrangement? {
+fn annealed(design: Design, goal: Goal) -> Arrangement? {
   claim if result is some(found) { identical(found.before, design) }
 
   setting = Setting.of(design)
-  checked(design, setting, try propose(fixed_job(design), setting))
+  checked(design, setting, try propose(fixed_job(design), setting, goal))
 }
 
 // The planner is better at getting round awkward solids, and the cake's own cuts may be better yet.

@@ -184,7 +184,7 @@ test "the cuts go round pinned roses with no portion marked, and arranging again
 test "the planner's cuts are used if they have fewer marked portions than any scheme's" {
   set_time_limit(240s)
   design = with_pins(67)
-  expect annealed(design)?.plan.marked_count() == 1
+  expect annealed(design, :best)?.plan.marked_count() == 1
   first = arranged(design)
   expect first.plan.marked_count() == 0 and arrange(first.after)?.after == first.after
 }
@@ -195,6 +195,16 @@ test "a topping mirrors a pinned one, if that's near the middle of its portion" 
     design = Design { cake: :rectangle(200, 100), order: Order { small: 2, large: 0 }, decorations }
     expect arranged(design).after.decorations[1] == rose(expected, 0, guest: "Ann")
   }
+}
+
+test "the size that's offered can be arranged, and the next one up can't" {
+  set_time_limit(240s)
+  party = heaped_party(:round(300), size: 60)
+  design = each(party, Design { ..party, style: :wedges })
+  :failed(some(size)) = attempt(design) else panic("nothing was offered")
+  expect size >= if design.style == :rows { 31 } else { 12 }
+  _ = arranged(design.shrunk_to(size))
+  expect arrange(design.shrunk_to(size + 1)) is none
 }
 
 // Some of these have no arrangement, so they're a fixed sample, and the arrangements are counted.

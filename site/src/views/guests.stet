@@ -87,12 +87,20 @@ view Said(report: Report) {
     :refused(refusal) => <p class="problem">
       {wording.list_refusal(refusal, arranging.list.helping, studio.design.order)}
     </p>
-    :not_found(request) => {
+    :not_found(request, offer) => {
       <div class="problem">
         <p>
           "No arrangement was found, so {if request.has_list { "nobody was added" } else { "nothing has changed" }}."
         </p>
-        <p>{wording.why_not_arranged(request.design)}</p>
+        if offer is some(size) {
+          shown = studio.unit.length(F64(size))
+          <p>"The guests’ toppings would fit at {shown}."</p>
+          <button class="primary" on.click={arranging.accept_offer()}>
+            "Shrink to {shown} and arrange"
+          </button>
+        } else {
+          <p>{wording.why_not_arranged(request.design)}</p>
+        }
         <PinNote/>
       </div>
     }

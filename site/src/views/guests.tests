@@ -28,6 +28,10 @@ fn add_guests(tab: BrowserTab, lines: Str, size: Int = 26, helping: Str = "small
 
 fn saved(tab: BrowserTab) -> Text? { tab.stored(:unsent, "design") }
 
+fn sizes(tab: BrowserTab) -> List<Int> {
+  json.decode<Design>(saved(tab) else "").decorations.map(it => it.footprint().radius / 5)
+}
+
 // All that the ticket's first case says of the result, the roses and the card.
 fn expect_a_designed_party(tab: BrowserTab) {
   expect headline(tab) == "30 fair portions" and tab.count(css(".verdict.fair")) == 1
@@ -123,6 +127,66 @@ test "a list has the chosen topping, and what's typed while it's arranged isn't 
   expect texts(tab, ".decorations span") == ["Al’s star"] and tab.value(names) == "Bob"
 }
 
+fn offered(tab: BrowserTab) -> List<Text> { texts(tab, ".report button") }
+
+fn ask_too_much() -> BrowserTab {
+  tab = open_with(Design { ..loaf, order: Order { small: 8, large: 0 } })
+  add_guests(tab, children.join("\n"), size: 60)
+  tab
+}
+
+test "roses that are too large aren't added, and the offer of smaller ones is one step of Undo" {
+  tab = ask_too_much()
+  expect report(tab).starts_with("No arrangement was found, so nobody was added.")
+  expect tab.count(css(".decoration")) == 0 and tab.value(names) == children.join("\n")
+  expect offered(tab) == ["Shrink to 4.1 cm and arrange"] and tab.is_disabled("Undo")
+
+  press(tab, css(".report button"))
+  expect headline(tab) == "8 fair portions" and tab.value(names) == "" and offered(tab).is_empty()
+  expect children.map(name => place_of(tab, "{name}’s rose")).sorted()
+    == [-75, -25, 25, 75].flat_map(x => [(x, -25), (x, 25)])
+  expect sizes(tab) == List.filled(8, 41)
+  tab.click("Undo")
+  expect tab.count(css(".decoration")) == 0 and tab.is_disabled("Undo")
+}
+
+test "the offer lapses for good when the design or the list changes" {
+  tab = ask_too_much()
+  expect offered(tab).size == 1
+  match each("cake", "names", "size") {
+    "cake" => {
+      enter(tab, "Width", "21")
+      expect offered(tab).is_empty()
+      tab.click("Undo")
+    }
+    "names" => tab.type(names, "Mia")
+    else => tab.type("Topping size", "59")
+  }
+
+  expect offered(tab).is_empty()
+}
+
+test "an offer shrinks just the unpinned guests' toppings that are larger, and leaves the list" {
+  decorations = [
+    pinned(rose(-150, 0, size: 94, guest: "Al")),
+    rose(-50, 0, size: 94),
+    rose(0, 0, size: 110, guest: "Bo"),
+    rose(0, 0, size: 20, guest: "Cy"),
+  ]
+  tab = open_with(Design {
+    cake: :rectangle(400, 100),
+    order: Order { small: 4, large: 0 },
+    decorations,
+  })
+
+  tab.type(names, "Di")
+  press(tab, "Arrange")
+  expect tab.has_text(css(".report .pin-note"), "Al’s rose is pinned")
+  press(tab, css(".report button"))
+  expect sizes(tab) == [94, 94, 91, 20] and tab.value(names) == "Di"
+  expect headline(tab) == "4 fair portions" and place_of(tab, "Al’s rose") == (-150, 0)
+}
+
 test "a heap of roses is arranged, once, and every tab has the same cuts" {
   set_time_limit(120s)
   tab = open_with(heaped_party(:round(300)))
@@ -186,7 +250,7 @@ test "if no arrangement is found, nothing changes, and the pins are mentioned" {
   expect report(tab).starts_with("No arrangement was found, so nothing has changed.")
   expect report(tab)
     .contains("These are pinned, so they stay where they are: Al’s rose, Bo’s rose.")
-  expect tab.is_disabled("Undo")
+  expect tab.is_disabled("Undo") and offered(tab).is_empty()
 }
 
 test "it says so if the order is what stands in the way" {
