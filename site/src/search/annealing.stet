@@ -6,49 +6,57 @@ import ../rules/job { Job }
 import ../rules/layout { Layout, Pattern }
 import ./region { Leeway, Region, Targets }
 import ./scheme { Frame, Scheme }
-import ./seating { Guest, Placed, Setting }
+import ./seating { Guest, Placed, Setting, cut_room }
 import ./slicing { Slicing, slice }
 
 // How many schemes each entry tries in each heat, after which the worse half of them drop out.
 const heats = [200, 400, 800, 1600]
 
-// How often the race is run again, if its winner has two toppings close together.
+// How often the race is run again, if its winner has toppings close together or marked portions.
 const most_reruns = 2
 
 // All but `best` stop at the first scheme that will do, and a `glance` gives up after one heat.
 // They take the same steps until they stop, so `best` succeeds wherever the others do.
 pub type Goal = glance | first | best
 
-// `flaws` counts the guests who have no room or aren't served. `misfits` has the former.
+// `misfits` are the guests who have no room on their portions, or are pinned somewhere else.
 data Trial {
   scheme: Scheme,
   slicing: Slicing,
   placed: List<Placed> = [],
   misfits: List<Guest> = [],
-  flaws: Int = 0,
   marked: Int = 0,
   cost: F64,
 }
 
-fn Trial.rank(self) -> (Int, Int, F64) { (@flaws, @marked, @cost) }
+fn Trial.rank(self) -> (Int, Int, F64) { (@misfits.size, @marked, @cost) }
 
 data Annealer { goal: Goal, job: Job, setting: Setting, whole: Region, targets: Targets }
 
 // Cuts, and a place for each guest that they have room for.
 pub data Proposal { layout: Layout, placed: List<Placed> }
 
-// `job` has only the solids that stay put. Returns none if they block every scheme.
+// `job` has only the solids that stay put. Returns none if they block every scheme, or if a
+// topping is plainly too large.
 pub fn propose(job: Job, setting: Setting, goal: Goal) -> Proposal? {
+  if setting.guests.any(guest => is_too_large(guest, job)) { return none }
   annealer = Annealer { goal, job, setting, whole: Region.whole(job, Leeway {}), targets: Targets.of(job) }
   var rng = random.new(1)
   var best = try annealer.race(edit rng)
   for _ in 0..most_reruns {
-    if goal != :best or best.flaws > 0 or not setting.is_crowded(best.placed) { break }
+    is_poor = if job.solids.is_empty() { setting.is_crowded(best.placed) } else { best.marked > 0 }
+    if goal != :best or not best.misfits.is_empty() or not is_poor { break }
     if annealer.race(edit rng) is some(rival) and rival.rank() < best.rank() { best = rival }
   }
 
   layout = Layout { pattern: pattern_of(job, best.scheme.frame), steps: best.slicing.steps }
   Proposal { layout, placed: best.placed }
+}
+
+// Whether a topping and the room round it cover more than a fair portion has.
+fn is_too_large(guest: Guest, job: Job) -> Bool {
+  targets = Targets.of(job)
+  pi * (guest.radius + cut_room).powi(2) > targets.area_of(guest.helping) * (1.0 + targets.margin)
 }
 
 // Each frame is entered twice.
@@ -69,12 +77,13 @@ fn Annealer.race(self, edit rng: Rng) -> Trial? {
   trials.first()
 }
 
-fn Annealer.will_do(self, trial: Trial) -> Bool { @goal != :best and trial.flaws == 0 }
+fn Annealer.will_do(self, trial: Trial) -> Bool { @goal != :best and trial.misfits.is_empty() }
 
 // Solids can block a scheme altogether, so it may take a few.
 fn Annealer.first_try(self, frame: Frame, edit rng: Rng) -> Trial? {
+  guests = @setting.guests + @setting.pinned.map(it => it.guest)
   for _ in 0..10 {
-    return @judge(Scheme(frame, @job.cake, @job.order, @setting.guests, edit rng)) else continue
+    return @judge(Scheme(frame, @job.cake, @job.order, guests, edit rng)) else continue
   }
 
   none
@@ -146,11 +155,14 @@ fn Annealer.judge(self, scheme: Scheme) -> Trial? {
 
     if not scheme.frame.is_fanned { trial.cost += 6.0 * max(0.0, outline.thinness() - 1.0) }
 
-    held = @setting.pinned.filter(it => outline.holds(it.at))
-    is_kept = seat.guest is none and held.any(it => it.guest.helping == seat.helping)
-    trial.flaws += held.size - Int(is_kept)
-
     guest = seat.guest else continue
+    if guest.pin is some(pin) {
+      if outline.holds(pin) { continue }
+      trial.misfits.push(guest)
+      trial.cost += 10.0 + outline.nearest_to(pin).distance_to(pin) / 4.0
+      continue
+    }
+
     fit = @setting.berth(outline, guest.radius).best_fit()
     trial.cost += fit.cost + 2.0 * fit.shortfall
     all.push(Placed { guest, at: fit.at })
@@ -161,7 +173,6 @@ fn Annealer.judge(self, scheme: Scheme) -> Trial? {
     }
   }
 
-  trial.cost += 30.0 * F64(trial.flaws) + 4.0 * F64(trial.misfits.size) + @setting.untidiness(all)
-  trial.flaws += trial.misfits.size
+  trial.cost += 4.0 * F64(trial.misfits.size) + @setting.untidiness(all)
   trial
 }

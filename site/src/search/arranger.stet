@@ -49,7 +49,8 @@ pub fn attempt(design: Design) -> Attempt {
 fn size_that_works(design: Design) -> Diameter? {
   if not has_portions_for_all(design) { return none }
   spares = spare_layouts(design)
-  too_large = try design.decorations.filter(it => it.is_movable()).map(it => it.footprint().radius / 5).max()
+  too_large =
+    try design.decorations.filter(it => it.is_movable()).map(it => it.footprint().radius / 5).max()
   var low: Int = min_diameter, high: Int = too_large
   if high == low or not works(design.shrunk_to(low), :first, spares) { return none }
   while high - low > 1 {

@@ -181,10 +181,10 @@ test "the cuts go round pinned roses with no portion marked, and arranging again
   expect first.plan.marked_count() == 0 and arrange(first.after)?.after == first.after
 }
 
-test "the planner's cuts are used if they have fewer marked portions than any scheme's" {
+test "the planner's cuts are used where no scheme gets round the pins" {
   set_time_limit(240s)
   design = with_pins(67)
-  expect annealed(design, :best)?.plan.marked_count() == 1
+  expect annealed(design, :best) is none
   first = arranged(design)
   expect first.plan.marked_count() == 0 and arrange(first.after)?.after == first.after
 }

@@ -86,8 +86,10 @@ fn seats_for(order: Order, guests: [Guest]) -> List<Seat> {
 }
 
 fn is_like(a: Seat, b: Seat) -> Bool {
-  a.helping == b.helping and (a.guest is none) == (b.guest is none)
+  a.helping == b.helping and ((a.guest is none) == (b.guest is none) or is_pinned(a) or is_pinned(b))
 }
+
+fn is_pinned(seat: Seat) -> Bool { seat.guest?.pin is not none }
 
 // The strips from the back or the left, each in the order that it's cut. A fan's goes clockwise.
 pub fn Scheme.strips(self) -> List<List<Seat>> {
@@ -118,7 +120,7 @@ pub fn Scheme.strips(self) -> List<List<Seat>> {
   (first + last).filter(strip => not strip.is_empty())
 }
 
-// Makes one small change at random. It's often to one of the `misfits`, who have no room.
+// Makes one small change at random. It's often to one of the `misfits`, whose seats won't do.
 pub fn Scheme.vary(edit self, misfits: [Guest], edit rng: Rng) {
   if rng.chance(if misfits.is_empty() { 0.1 * @generosity } else { 0.08 }) {
     @generosity = F64(rng.below(5)) / 4.0
@@ -132,6 +134,13 @@ pub fn Scheme.vary(edit self, misfits: [Guest], edit rng: Rng) {
   }
 
   pairing = copy @bands[band][index]
+
+  // Which side a seat is on matters only if its topping is pinned.
+  if pairing.twin is some(twin) and (is_pinned(pairing.seat) or is_pinned(twin)) and rng.chance(0.2) {
+    @bands[band][index] = Pairing { seat: twin, twin: pairing.seat }
+    return
+  }
+
   match rng.below(10) {
     0..=2 => @put(@bands[band].remove(index), edit rng)
     3..=7 => {

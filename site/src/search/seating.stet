@@ -8,13 +8,14 @@ import ../rules/order { Helping }
 import ./fitting { inside }
 
 // The extra allows for rounding the ends of a cut.
-const cut_room = F64(guest_room) / 10.0 + 0.08
+pub const cut_room = F64(guest_room) / 10.0 + 0.08
 
 // A topping would rather be this far from any other decoration.
 const elbow_room = 4.0
 
-// `id` is the decoration's index. Toppings that look the same have the same `look`.
-pub data Guest { id: Int, radius: F64, helping: Helping, look: Int }
+// `id` is the decoration's index. Toppings that look the same have the same `look`. `pin` is
+// where it has to stay, if it's pinned.
+pub data Guest { id: Int, radius: F64, helping: Helping, look: Int, pin: Point? = none }
 
 // Part of a decoration that stays put: all that lies within `radius` of a rectangle.
 data Fixture { center: Point, half_width: F64 = 0.0, half_depth: F64 = 0.0, radius: F64 }
@@ -41,7 +42,7 @@ pub fn Setting.of(design: Design) -> Setting {
     if decoration.is_movable() {
       setting.guests.push(guest)
     } else {
-      setting.pinned.push(Placed { guest, at: decoration.center() })
+      setting.pinned.push(Placed { guest: Guest { ..guest, pin: decoration.center() }, at: decoration.center() })
     }
   }
 
