@@ -196,7 +196,7 @@ pub fn Setting.untidiness(self, placed: [Placed]) -> F64 {
       }
     }
 
-    cost += 4.0 * mismatch(across) + 0.4 * mismatch(down) + if is_matched { 0.0 } else { 0.4 }
+    cost += 4.0 * mismatch(across) + mismatch(down) + if is_matched { 0.0 } else { 0.4 }
     sum += one.at
   }
 
