@@ -87,6 +87,8 @@ type Act =
   | reorder
   | reshape
   | take_advice
+  | pin
+  | add_guest
   | undo
   | redo
   | open_file
@@ -106,6 +108,15 @@ fn act(tab: BrowserTab, what: Act) {
     :take_advice => {
       wait(1s)
       if tab.count(css(".suggestions button")) == 1 { tab.click(css(".suggestions button")) }
+    }
+    :pin => {
+      tab.focus(css(".decoration[aria-label='{design.name_of(0)}']"))
+      tab.press("p")
+    }
+    :add_guest => {
+      tab.type("Guests’ names, one to a line", "Cy")
+      tab.click("Add and arrange")
+      wait(1s)
     }
     :undo => if not tab.is_disabled("Undo") { tab.click("Undo") }
     :redo => if not tab.is_disabled("Redo") { tab.click("Redo") }
@@ -128,7 +139,7 @@ test "after each kind of change, every screen has a plan that keeps the rules fo
   tab = open_with(start)
   acts: List<Act> = [
     :nudge, :take_advice, :reorder, :undo, :undo, :redo, :open_file, :undo, :add, :other_tab,
-    :reshape, :reload,
+    :reshape, :reload, :pin, :add_guest,
   ]
   for what in acts {
     act(tab, what)

@@ -151,8 +151,8 @@
 .guest-panel form { display: grid; gap: 0.6rem; margin: 0 }
 .guest-panel .pair { grid-template-columns: 5fr 6fr; gap: 0.6rem }
 .guest-panel textarea { width: 100%; max-height: 14rem }
-.report { display: grid; gap: 0.5rem; overflow-wrap: anywhere }
-.report:empty { position: absolute }
+.report { display: grid; gap: 0.5rem; scroll-margin: 1rem; overflow-wrap: anywhere }
+.report:empty { margin-top: -0.8rem }
 
 .report .problem {
   display: grid;

@@ -1,5 +1,6 @@
 // The guest list, and arranging the guests' toppings.
 import icons { Icon }
+import ../advising
 import ../arranging { Report }
 import ../rules/decoration { Kind }
 import ../rules/guest_list { GuestList }
@@ -10,6 +11,16 @@ import ./slider { Slider }
 import ./suggestions { PinNote }
 
 pub view Guests() {
+  // Success shows on the cake. Anything else may be below the fold, or behind the inspector, and
+  // suggested moves can push it down.
+  task show_report {
+    run while arranging.report is some(report) and report != :arranged
+    restart on advising.is_looking
+
+    await next_draw()
+    Window.scroll_into_view("guest-report")
+  }
+
   <section class="guest-panel" aria-labelledby="guests-heading">
     <header>
       <h2 id="guests-heading">"Guests"</h2>
@@ -21,7 +32,7 @@ pub view Guests() {
       </button>
     </header>
     <ListForm/>
-    <div class="report" role="status">
+    <div id="guest-report" class="report" role="status">
       if arranging.is_busy {
         <p class="row muted"><span class="spinner"></span>"Arranging…"</p>
       } else if arranging.report is some(report) {

@@ -1,5 +1,5 @@
 import json
-import test_tabs { BrowserTab, css, open_tab, wait }
+import test_tabs { BrowserTab, becomes_true, css, open_tab, wait }
 import ../helpers { drawn_cuts, enter, headline, open_with, pinned, pins, place_of, rose, texts }
 import ../rules/cake { Cake }
 import ../rules/design { Design }
@@ -185,6 +185,40 @@ test "an offer shrinks just the unpinned guests' toppings that are larger, and l
   press(tab, css(".report button"))
   expect sizes(tab) == [94, 94, 91, 20] and tab.value(names) == "Di"
   expect headline(tab) == "4 fair portions" and place_of(tab, "Al’s rose") == (-150, 0)
+}
+
+test "a list can be added, and its offer accepted, by the keyboard alone" {
+  set_time_limit(120s)
+  tab = open_with(loaf)
+  tab.focus("Arrange")
+  for key in ["tab", "a", "enter", "p", "tab", "tab", "tab", "end", "tab", "enter"] {
+    tab.press(key)
+  }
+
+  expect becomes_true(60s, () => offered(tab).size == 1)
+  for key in ["tab", "enter"] { tab.press(key) }
+  expect becomes_true(60s, () => texts(tab, ".decorations span") == ["a’s rose", "p’s rose"])
+}
+
+test "an offer is brought into view, on a phone or in a short window" {
+  set_time_limit(120s)
+  (width, height) = each((360, 600), (1280, 600))
+  tab = open_with(Design { ..loaf, decorations: [rose(0, 0, size: 100, guest: "Al")] })
+  tab.resize(width, height)
+  tab.type(names, children.join("\n"))
+  tab.click("Arrange")
+  expect becomes_true(60s, () => offered(tab).size == 1)
+  wait(1s)
+  box = tab.bounding_box(css(".report button"))
+  expect box.y >= 0.0 and box.y + box.height <= F64(height)
+  expect not tab.overflows_horizontally(css("html"))
+}
+
+test "choosing a topping by its letter doesn't duplicate or pin the selected decoration" {
+  tab = open_with(Design { ..loaf, decorations: [rose(-50, 0)] })
+  tab.click("Edit Rose 1")
+  for key in ["d", "p"] { tab.press_in("Topping", key) }
+  expect tab.count(css(".decoration")) == 1 and pins(tab).is_empty()
 }
 
 test "a heap of roses is arranged, once, and every tab has the same cuts" {

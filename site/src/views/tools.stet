@@ -79,6 +79,21 @@ view Help(on.close) {
       </li>
       <li>"Print the decorating guide for the bench, and the cutting card for the box."</li>
     </ol>
+    <h3>"Guests and pins"</h3>
+    <ul>
+      <li>
+        "Type or paste names under Guests, one to a line. Add and arrange gives each a topping, on a "
+        "portion of their own."
+      </li>
+      <li>
+        "Arrange moves the guests’ toppings to suit plain cuts, with 4 mm of room round each. If "
+        "they don’t fit, nothing changes, and a smaller size may be offered."
+      </li>
+      <li>
+        "Click anything solid and press Pin, and neither Arrange nor a suggested move will shift it. "
+        "You can still move it yourself. Pins aren’t printed."
+      </li>
+    </ul>
     <h3>"Keys"</h3>
     <p>"Tab goes to a decoration. The arrows move it by 1 mm, or by 10 with Shift."</p>
     <shortcuts.Sheet commands={commands.commands}/>

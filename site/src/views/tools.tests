@@ -91,7 +91,7 @@ test "cuts from a file aren't shown if they'd go through a flower" {
 test "the help opens and closes" {
   tab = open_tab("/")
   tab.click("Help")
-  expect tab.is_visible("How it works")
+  expect tab.is_visible("How it works") and tab.is_visible("Guests and pins")
   tab.press("escape")
   expect not tab.is_visible("How it works")
 }
