@@ -12,9 +12,12 @@ in Stet, whose pages are experimental, and it has only been tried in Chromium.
 1. Choose a round or rectangular cake, the numbers of small and large portions, and a margin.
 2. Add flowers and a message, and drag them into place. The cuts slide and lean out of their way as
    you go. Click a flower to promise it to a guest, and the cuts try to give it a portion of its own.
-3. If a portion is marked or a guest is let down, the page looks for moves of up to 2.5 cm that
+3. Or type the names under **Guests**, and the page adds a topping for each and places them to suit
+   plain cuts. **Arrange** does that for the guests who are already on the cake. **Pin** anything
+   solid that should stay where it is.
+4. If a portion is marked or a guest is let down, the page looks for moves of up to 2.5 cm that
    would help. It shows them on the cake, and makes them at a click.
-4. Print the **decorating guide**, which is full size across sheets of A4 or Letter, and the
+5. Print the **decorating guide**, which is full size across sheets of A4 or Letter, and the
    **cutting card** for the box, which has measured steps and says whose portion is whose.
 
 **New** has examples, and the last 20 cakes that made way for another. A design can also be downloaded
@@ -76,10 +79,18 @@ The brief leaves the rest open, so it was decided like this:
 - If no arrangement is found, nothing changes, and the page offers the largest smaller size that it
   found to work, if there is one. That shrinks just the unpinned guests' toppings that are larger.
   The offer lapses when the design or the list changes. A list, an arrangement or an accepted offer is
-  one step of Undo.
+  one step of Undo. If the design, or a list that's being added, changes while the page is still
+  working, the result is dropped and the page says so.
+- **"No arrangement" means that the search found none.** It tries strips or wedges with the portions
+  in different orders, and takes no account of where the unpinned toppings were. It keeps to exact
+  sizes where it can, and uses some of the margin if a topping needs it. It keeps a little more than
+  4 mm, so a topping that would fit with exactly that is offered a millimeter smaller. Any angle gets
+  plain cuts too. Piping counts as a band as deep as its letter size, with round ends.
 - Any solid decoration can be **pinned**. It can still be moved by hand, and stays pinned. Pins are
   saved, change no cut and never show on paper, and a duplicate isn't pinned. They're mentioned when a
-  fault remains that no move mends, or no arrangement is found.
+  fault remains that no move mends, or no arrangement is found. A pinned decoration still keeps its
+  place in proportion when the cake is resized. A plaque's pin doesn't count while it's piped or
+  lifted off.
 - A mirrored guide is laid face down.
 - On the taped sheets, each topping's caption can be read whole. It's centered under its topping,
   unless it would run off the paper or cover a cross or another caption. Then it goes to a free place
@@ -91,9 +102,9 @@ The brief leaves the rest open, so it was decided like this:
 
 ## What's proved, and what's only tested
 
-The searches for cuts, moves and figures aren't trusted. What they propose is **checked on every
-call**, and so is a layout from a file. `stet prove` proves that those checks let through nothing
-that breaks the rules. Its proofs are about calls that return, so they don't rule out a panic.
+The searches for cuts, moves, arrangements and figures aren't trusted. What they propose is **checked
+on every call**, and so is a layout from a file. `stet prove` proves that those checks let through
+nothing that breaks the rules. Its proofs are about calls that return, so they don't rule out a panic.
 
 | | Proved | Where the proof stops, and tests take over |
 |-|-|-|
@@ -101,7 +112,9 @@ that breaks the rules. Its proofs are about calls that return, so they don't rul
 | Solids | No point of a cut in a design's plan is within 2 mm of a solid decoration in the design. All but cream, piping and a lifted plaque are solid. A topping is taken at its full size, and a plaque as longer than its words and 1.4 times as deep. Working that out can't panic. | That each is drawn at that size. A cut's ends are first rounded to 0.1 mm. |
 | Sizes | Each portion has the measured area of its own piece, and the areas add up to the cake's, apart from rounding each to 1 mm². A portion is marked if its area is off by more than the margin, and not otherwise, and its percentage is within one point. | Measuring a polygon's area, and the shares that make up the intended size. |
 | The design that's shown | A design and its plan are kept in one value, whose plan is for that design's cake, order and solids. That holds at each step of a drag, and for a design from an undo, a file or another tab. | That the page takes both from that one value, which a `tested claim` checks after each event of each page test, and that each screen draws them truly. |
-| Moves | Each listed move is of a solid, and is made exactly, with no other decoration changed. It ends at least 3 mm inside the cake's edge. The moved design gets the very plan that was promised. If there was a plan before, that has fewer marked portions and let-down guests in all. Advice for another cake is never taken. | Finding the moves, that they keep off other decorations, telling who's let down, the words for them, and that saving keeps the design as it is. The limit of 2.5 cm is checked at run time. |
+| Moves | Each listed move is of a solid, and is made exactly, with no other decoration changed. It ends at least 3 mm inside the cake's edge. The moved design gets the very plan that was promised. If there was a plan before, that has fewer marked portions and let-down guests in all. Advice for another cake is never taken, and nor is any that moves a pinned decoration. | Finding the moves, that none is shown for a pinned decoration, that they keep off other decorations, telling who's let down, the words for them, and that saving keeps the design as it is. The limit of 2.5 cm is checked at run time. |
+| Arranging | An arrangement changes only the cuts and the places of promised toppings that aren't pinned. Every guest has a portion of the promised size, and no two have the same one. Each placed topping is at least 4 mm from every cut and from the edge, and overlaps no other topping or cream. If no solid had to stay put, no portion is marked and Rows has no slanting cut. The arranged design gets the very plan that was checked, so the rows above hold for it. | Finding an arrangement at all, how it looks, how few portions are marked, and that a second one changes nothing. Which portion a point is on, and keeping off piping and plaques. That the page saves it only over the design that it was made for, as one step of Undo. |
+| Lists and offers | A list is refused just when it has no names or breaks one of its three limits. Otherwise each name gets a topping of the chosen kind, size and portion, and nothing else changes. Shrinking changes just the sizes of the unpinned guests' toppings that are larger. | Reading the names from the lines, the reasons that are given, finding the size to offer, and that the offer lapses. |
 | The card | The cut that each figure asks for is within 2 mm of a cut in a second plan. Both are more than 2 mm from every solid, or else the figure is tight, and they're more than 1 mm. The cuts that are picked out for dotting have the numbers of just the tight figures. The second plan keeps the rules above on counts and sizes, and has small and large portions in the same order, with each solid on the portion that has the same number. Any portion that's past the margin only in that plan is picked out for a note. | Where a figure puts the knife, which portion a point is on, that the second plan's cuts are near to the picture's, the words and notes, the order of the steps, that a cut isn't tight without need, and finding figures at all. A figure is held as a whole number of a ruler's ticks or of minutes, and printing it as that is tested. |
 | Overhangs | A topping or a plaque is picked out for a warning just when its outline doesn't fit within the cake's edge. | Piped lettering, and that each screen and sheet gives the warning. |
 | "Can't cut" | An order is turned down as empty or too fine just when it is. Otherwise the planner gives up only if the previous cuts won't do and the search has failed. The check accepts any layout that can be followed, whose portions are right and whose cuts are found clear, and a square cut with room to spare is found clear. | That the search finds anything, and that a slanting cut with room is found clear. |
@@ -112,7 +125,7 @@ The tests use four models that are apart from the planner and the card:
 - One floods a 1 mm grid, to count the pieces of small cakes.
 - One measures the piece at a point by what can be seen from there. It checks which piece has which
   size, mark, number and guest, for cakes of 10 to 80 cm with plaques, and for what the screens draw
-  through drags, undos, files and other tabs.
+  through drags, undos, files and other tabs. It checks arrangements too.
 - One reads the card's words, in both units, and cuts the cake as they say. It shares only the code for
   polygons and the cake's outline. Its ruler has nothing finer than millimeters or sixteenths.
 - One goes round the edge of a decoration, to see how far it gets past the cake's.
@@ -120,6 +133,10 @@ The tests use four models that are apart from the planner and the card:
 Cakes like the brief's are drawn at random, with thirty portions and eight children's flowers. Each
 has to get a plan, during a drag too, and a card with figures. Of a fixed thirty, 27 must have no
 marked portion, and 28 no fault at all once the suggested moves are made.
+
+In Chromium on a desktop, arranging a cake like the brief's took about a second, and finding a size
+to offer took one or two, or five with pins in the way. With 200 portions and 59 guests, either took
+under ten.
 
     stet prove --thorough
     stet test --thorough --scripts
@@ -129,7 +146,7 @@ marked portion, and 28 no fault at all once the suggested moves are made.
 - site/src/rules/ has the design, the geometry and the proved checks. Start with plan.stet. The
   lemmas are in its proofs/, and the top proofs/ has the searches that `stet prove` has saved.
 - site/src/search/ finds cuts, moves and the card's figures. Start with planner.stet. project.stet
-  ties a design to its plan.
+  ties a design to its plan, and arranger.stet places the guests' toppings.
 - site/src/studio.stet has the state and its history, and site/src/views/ has the screens.
 
 It uses Stet's look, icons, tabs, menus, dialog, toasts, tooltips, shortcuts, file button, data table

@@ -39,7 +39,9 @@ task lapse {
   @notice = none
 }
 
-fn tell(said: Report) { @notice = Notice { design: studio.design, list: @list, report: said } }
+fn tell(said: Report) {
+  @notice = Notice { design: studio.design, list: @list, report: said }
+}
 
 pub fn set_list(changed: GuestList) { @list = changed }
 

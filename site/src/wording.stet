@@ -144,18 +144,22 @@ pub fn last_resort(design: Design) -> Text {
 pub fn list_refusal(reason: Refusal, helping: Helping, order: Order) -> Text {
   why = match reason {
     :no_names => "Type the guests’ names, one to a line."
-    :long_name(name) => "The name that begins “{name.first_bytes(20)}” is over {max_letters} letters."
+    :long_name(name) =>
+      "The name that begins “{name.first_bytes(20)}” is over {max_letters} letters."
     :too_many_decorations(count) =>
       "The cake would have {count} decorations, and it can have up to {max_decorations}."
-    :too_many_guests(count) =>
-      "{count.with_noun("guest", "guests")} would be promised a {helping.name} portion, but the order has {order.count(helping)}."
+    :too_many_guests(count) => "{count.with_noun("guest", "guests")} would be promised a {helping.name} portion, but the order has {order.count(helping)}."
   }
 
   "Nobody was added. {why}"
 }
 
 pub fn why_not_arranged(design: Design) -> Text {
-  if refusal(design.job()) is some(reason) { explanation(reason, design.order) } else { last_resort(design) }
+  if refusal(design.job()) is some(reason) {
+    explanation(reason, design.order)
+  } else {
+    last_resort(design)
+  }
 }
 
 // What's pinned, for when that may be why something can't be done.

@@ -110,7 +110,11 @@ fn scatter(edit design: Design, item: Item, edit rng: Rng) {
 // The brief's cake, with its message across the middle and its eight roses in a heap.
 pub fn heaped_party(cake: Cake, size: Diameter = 26) -> Design {
   var design = Design { cake, order: Order { small: 8, large: 22 } }
-  design.decorations.push(Decoration { item: :message(Message { text: "Happy Birthday" }), color: :brown })
+  design.decorations.push(Decoration {
+    item: :message(Message { text: "Happy Birthday" }),
+    color: :brown,
+  })
+
   for guest in children {
     rose = Topping { kind: :rose, size, promised: Helping.small, guest }
     design.decorations.push(Decoration { item: :topping(rose), color: :pink, x: 40, y: 60 })

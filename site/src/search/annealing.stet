@@ -40,7 +40,14 @@ pub data Proposal { layout: Layout, placed: List<Placed> }
 // topping is plainly too large.
 pub fn propose(job: Job, setting: Setting, goal: Goal) -> Proposal? {
   if setting.guests.any(guest => is_too_large(guest, job)) { return none }
-  annealer = Annealer { goal, job, setting, whole: Region.whole(job, Leeway {}), targets: Targets.of(job) }
+  annealer = Annealer {
+    goal,
+    job,
+    setting,
+    whole: Region.whole(job, Leeway {}),
+    targets: Targets.of(job),
+  }
+
   var rng = random.new(1)
   var best = try annealer.race(edit rng)
   for _ in 0..most_reruns {
@@ -62,7 +69,10 @@ fn is_too_large(guest: Guest, job: Job) -> Bool {
 // Each frame is entered twice.
 fn Annealer.race(self, edit rng: Rng) -> Trial? {
   var trials = List<Trial>()
-  for frame in frames(@job) + frames(@job) { trials.push(@first_try(frame, edit rng) else continue) }
+  for frame in frames(@job) + frames(@job) {
+    trials.push(@first_try(frame, edit rng) else continue)
+  }
+
   for length in heats {
     for edit trial in trials {
       @anneal(edit trial, length, edit rng)

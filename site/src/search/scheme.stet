@@ -86,7 +86,8 @@ fn seats_for(order: Order, guests: [Guest]) -> List<Seat> {
 }
 
 fn is_like(a: Seat, b: Seat) -> Bool {
-  a.helping == b.helping and ((a.guest is none) == (b.guest is none) or is_pinned(a) or is_pinned(b))
+  a.helping == b.helping
+    and ((a.guest is none) == (b.guest is none) or is_pinned(a) or is_pinned(b))
 }
 
 fn is_pinned(seat: Seat) -> Bool { seat.guest?.pin is not none }
@@ -136,7 +137,9 @@ pub fn Scheme.vary(edit self, misfits: [Guest], edit rng: Rng) {
   pairing = copy @bands[band][index]
 
   // Which side a seat is on matters only if its topping is pinned.
-  if pairing.twin is some(twin) and (is_pinned(pairing.seat) or is_pinned(twin)) and rng.chance(0.2) {
+  if pairing.twin is some(twin)
+      and (is_pinned(pairing.seat) or is_pinned(twin))
+      and rng.chance(0.2) {
     @bands[band][index] = Pairing { seat: twin, twin: pairing.seat }
     return
   }

@@ -42,7 +42,10 @@ pub fn Setting.of(design: Design) -> Setting {
     if decoration.is_movable() {
       setting.guests.push(guest)
     } else {
-      setting.pinned.push(Placed { guest: Guest { ..guest, pin: decoration.center() }, at: decoration.center() })
+      setting.pinned.push(Placed {
+        guest: Guest { ..guest, pin: decoration.center() },
+        at: decoration.center(),
+      })
     }
   }
 
