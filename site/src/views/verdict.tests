@@ -50,9 +50,9 @@ test "a message that's too long is warned of until it's shortened, and again aft
   tab = open_with(gateau)
   expect_result(tab, "12 fair portions, but…", ["“Congratulations Alexandra”"])
   tab.click("Edit “Congratulations Alexandra”")
-  expect texts(tab, ".slider .muted")[0] == "30.1 cm long"
+  expect texts(tab, ".inspector .slider .muted")[0] == "30.1 cm long"
   tab.type("Size", "15")
-  expect texts(tab, ".slider .muted")[0] == "17.4 cm long"
+  expect texts(tab, ".inspector .slider .muted")[0] == "17.4 cm long"
   expect_result(tab, "12 fair portions", [])
   tab.click("Undo")
   expect_result(tab, "12 fair portions, but…", ["“Congratulations Alexandra”"])
