@@ -60,4 +60,5 @@
 }
 
 .help { width: min(34rem, 100% - 2rem) }
+.help h2 { outline: none }
 .help footer { display: flex; justify-content: end }

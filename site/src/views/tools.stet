@@ -67,7 +67,8 @@ view Tool(label: Str, children: view(), ...button) {
 
 view Help(on.close) {
   <dialog.Dialog class="help" aria-label="Help" on.close={on.close()}>
-    <h2>"How it works"</h2>
+    // With the focus on Close, a short window would open at the end.
+    <h2 tabindex="-1" autofocus>"How it works"</h2>
     <ol>
       <li>"Choose the cake, and say how many small and large portions it’s for."</li>
       <li>
