@@ -18,7 +18,8 @@ in Stet, whose pages are experimental, and it has only been tried in Chromium.
 4. If a portion is marked or a guest is let down, the page looks for moves of up to 2.5 cm that
    would help. It shows them on the cake, and makes them at a click.
 5. Print the **decorating guide**, which is full size across sheets of A4 or Letter, and the
-   **cutting card** for the box, which has measured steps and says whose portion is whose.
+   **cutting card** for the box, which has measured steps and says whose portion is whose. Tick
+   **Round figures** for a card that's quicker to follow with a kitchen ruler.
 
 **New** has examples, and the last 20 cakes that made way for another. A design can also be downloaded
 and opened again. **Help** lists the keys.
@@ -35,6 +36,8 @@ and opened again. **Help** lists the keys.
 7. An arrangement gives every guest a portion of their own, of the promised size, with 4 mm of room
    round each topping that it placed, or it changes nothing. An arranged cake keeps rules 1 to 6.
 8. Neither arranging nor a suggested move ever shifts a pinned decoration.
+9. Ticking or unticking Round figures changes nothing but the card, which keeps rules 1 to 5 either
+   way.
 
 The brief leaves the rest open, so it was decided like this:
 
@@ -59,6 +62,19 @@ The brief leaves the rest open, so it was decided like this:
   more than 1 mm from every solid. The card's picture shows which cuts are tight, and the card says
   once to steer them by eye. A cut that's square to its strip isn't given a slant to save it from
   being tight. If even tight figures can't be found, the card gives only the picture.
+- With **Round figures** ticked, the card prefers half centimeters, quarter inches and steps of five
+  minutes, and its key says that the figures are rounded. The picture, its numbers and the heading
+  stay as they are. The box starts off, and is remembered as the unit is: for every cake, apart from
+  the design and from Undo.
+- **A round figure gives way to the rules.** It's the round one that's nearest to the picture's cut,
+  or else the one on the cut's other side, as when it's rounded away from a solid. If neither will
+  do, that figure stays a fine one, and the others are still rounded. One won't do if it would make
+  a cut tight, cross a solid or the middle of a portion, leave less than a third of a portion, or
+  leave a cut's end more than 2 mm from where the knife stops. A tight cut stays tight, and a card
+  with only a picture stays so. A point on a right or front edge that isn't at a round figure names
+  that edge.
+- **A round figure doesn't give way to the margin.** As with any figure, the card names each portion
+  that it takes past the margin, and no other figure is tried for that.
 - A decoration **overhangs** if some of it lies beyond the cake's edge, and not if it just touches.
   A topping or a plaque counts by its outline, and piped lettering by a band along its curve, as deep
   as its letter size. The result names each one, and has no green tick, and each sheet of the guide
