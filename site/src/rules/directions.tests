@@ -1,4 +1,4 @@
-import ../search/measuring { figures_for }
+import ../search/measuring { figures_for, round_off }
 import ./cake { Cake }
 import ./geometry { Line, heading }
 import ./job { Job, Solid }
@@ -20,10 +20,12 @@ fn said(
   steps: List<Step>,
   unit: Unit = :centimeters,
   solids: List<Solid> = [],
+  is_round: Bool = false,
 ) -> List<Text> {
   job = Job { cake, order: Order { small: steps.count(step => step == serve), large: 0 }, solids }
   plan = Plan.check(job, Layout { pattern, steps }) else panic("the layout breaks a rule")
-  figures = figures_for(plan, unit) else panic("no figures")
+  fine = figures_for(plan, unit) else panic("no figures")
+  figures = if is_round { round_off(fine) } else { fine }
   directions_for(figures).map(direction => "{direction.text} {direction.marks.join("; ")}")
 }
 
@@ -119,4 +121,82 @@ test "a layout that only says it's in strips is given from end to end" {
 
 test "one portion needs no directions" {
   for pattern in Pattern.all { expect said(:round(100), pattern, [serve]) == [] }
+}
+
+// The marks for one cut of a loaf 300 mm long, with round figures.
+fn rounded(step: Step, solids: List<Solid> = [], unit: Unit = :centimeters) -> Text {
+  said(
+    :rectangle(300, 100),
+    :rows,
+    [step, serve, serve],
+    unit: unit,
+    solids: solids,
+    is_round: true,
+  )[0].replace("Cut portions 1–2. From the left: ", "")
+}
+
+// At 85 mm, the fine figure is 3 3/8, which is halfway between two quarters.
+test "a round figure is the nearest to the cut itself" {
+  expect [2.4, 2.5, 2.6, -2.6].map(x => rounded(split(0.0, x))) == ["15.0", "15.5", "15.5", "14.5"]
+  expect rounded(split(0.0, -65.0), unit: :inches) == "3\u{a0}1/4"
+}
+
+// The cut is at 152 mm. The first flower ends at 149, and the second begins at 156.
+test "a round figure goes away from a flower, and stays fine in place of becoming tight" {
+  (left, right) = (flower(0, -16, 0), flower(1, 21, 0))
+  expect rounded(split(0.0, 2.0)) == "15.0"
+  expect rounded(split(0.0, 2.0), solids: [left]) == "15.5"
+  expect rounded(split(0.0, 2.0), solids: [left, right]) == "15.2"
+
+  // Here both round figures would leave exactly 2 mm.
+  expect rounded(split(0.0, 2.0), solids: [flower(0, -17, 0), flower(1, 22, 0)]) == "15.2"
+}
+
+// The gaps run from 148 to 153 mm, and from 149 to 154.
+test "a tight figure is round if that keeps more than 1 mm" {
+  expect rounded(split(0.0, 0.7), solids: [flower(0, -17, 0), flower(1, 18, 0)]) == "about 15.0"
+  expect rounded(split(0.0, 1.3), solids: [flower(0, -16, 0), flower(1, 19, 0)]) == "about 15.1"
+}
+
+// The flowers are at the back, where they leave the knife only 151 to 153 mm.
+test "each end of a slant is rounded off, even if the other can't be" {
+  slant = split(10.0, -6.7)
+  expect rounded(slant) == "15.0 → 13.5"
+  expect rounded(slant, solids: [flower(0, -16, -50), flower(1, 21, -50)]) == "15.2 → 13.5"
+}
+
+test "a cut that can't be rounded off doesn't hold back the others" {
+  steps: List<Step> = [split(0.0, -48.0), serve, split(0.0, 52.0), serve, serve]
+  solids = [flower(0, -66, 0), flower(1, -29, 0)]
+  expect said(:rectangle(300, 100), :rows, steps, solids: solids, is_round: true)
+    == ["Cut portions 1–3. From the left: 10.2; 20.0"]
+}
+
+// The first portion is a third of its size at 51 mm.
+test "a round figure never leaves less than a third of a portion" {
+  steps: List<Step> = [split(0.0, -101.0), serve, serve]
+  expect said(:rectangle(306, 100), :rows, steps, is_round: true)
+    == ["Cut portions 1–2. From the left: 5.5"]
+}
+
+test "points in brackets are rounded off, and name an edge that isn't at a round figure" {
+  steps: List<Step> = [split(90.0, 2.0), serve, serve]
+  expect said(:rectangle(200, 100), :freehand, steps, is_round: true)
+    == ["Cut right across: (20.0, 5.0) → (0.0, 5.0)"]
+  expect said(:rectangle(203, 100), :freehand, steps, is_round: true)
+    == ["Cut right across: (right edge, 5.0) → (0.0, 5.0)"]
+  expect said(:rectangle(203, 100), :freehand, steps, unit: :inches, is_round: true)
+    == ["Cut right across: (8, 2) → (0, 2)"]
+  expect said(:rectangle(200, 103), :freehand, [split(0.0, 2.0), serve, serve], is_round: true)
+    == ["Cut right across: (10.0, 0.0) → (10.0, front edge)"]
+}
+
+// The spoke is between 3:04 and 3:05. At 3:05 it would be too near the first flower, and at 3:00 it
+// would pass on the other side of the second.
+test "a round figure never jumps over a decoration" {
+  steps: List<Step> = [split(180.0, 0.0, is_main: true), split(92.2, 0.0), serve, serve, serve]
+  (ahead, behind) = (flower(0, 380, 23, radius: 5), flower(1, 392, 7, radius: 4))
+  (count, time) = each((0, "3:05"), (1, "3:00"), (2, "3:04"))
+  expect said(:round(800), :wedges, steps, solids: [ahead, behind][..count], is_round: true)[1]
+    == "From the middle, cut out to: {time}"
 }

@@ -2,10 +2,10 @@
 import json { Json }
 
 // A unit is divided into the ticks of an ordinary ruler. A figure is a whole number of those, so
-// there's no way to write a finer one.
-pub table Unit | symbol: Str | millimeters: F64 | ticks: Int {
-  centimeters  | "cm"        | 10.0             | 10
-  inches       | "in"        | 25.4             | 16
+// there's no way to write a finer one. A round figure is a multiple of `round_ticks`.
+pub table Unit | symbol: Str | millimeters: F64 | ticks: Int | round_ticks: Int {
+  centimeters  | "cm"        | 10.0             | 10         | 5
+  inches       | "in"        | 25.4             | 16         | 4
 }
 
 pub Unit is Json

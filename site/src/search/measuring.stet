@@ -1,6 +1,6 @@
 // Chooses the figures for a plan's card. Each is the nearest on an ordinary ruler, or else it's
-// rounded away from a decoration, or else it's tight. Nothing here is trusted: what it finds has to
-// pass `Figures.check`.
+// rounded away from a decoration, or else it's tight. A second pass can then make them rounder.
+// Nothing here is trusted: what it finds has to pass `Figures.check`.
 import ../rules/clearance { Footprint, Room }
 import ../rules/figures { Figures, Measure, is_alike, room_for }
 import ../rules/geometry { Halves, Line, Point, Polygon, middle }
@@ -10,6 +10,7 @@ import ../rules/marks { Mark, Ruler }
 import ../rules/order { Helping, Order }
 import ../rules/plan { Plan }
 import ../rules/units { Unit }
+import ./round_marks { round_marks, round_step }
 import ./rounding { Form, marks_near, marks_on_sides }
 
 // How often a figure may be chosen again for the sake of later ones, on a card and for one cut.
@@ -24,19 +25,45 @@ pub fn figures_for(plan: Plan, unit: Unit) -> Figures? {
   attempt(plan, unit, plan.layout.pattern) else attempt(plan, unit, :freehand)
 }
 
-fn attempt(plan: Plan, unit: Unit, pattern: Pattern) -> Figures? {
+// The same card with round figures, wherever those keep the rules.
+pub fn round_off(fine: Figures) -> Figures {
+  // Its picture is the same, down to which cuts are dotted.
+  claim identical(result.plan, fine.plan) and result.unit == fine.unit
+  claim result.measures.size == fine.measures.size
+  claim every i, measure in result.measures { measure.is_tight == fine.measures[i].is_tight }
+
+  round =
+    attempt(fine.plan, fine.unit, fine.as_cut.layout.pattern, fine: fine.measures) else return fine
+  if round.measures.map(it => it.is_tight) == fine.measures.map(it => it.is_tight) {
+    round
+  } else {
+    fine
+  }
+}
+
+fn attempt(plan: Plan, unit: Unit, pattern: Pattern, fine: [Measure] = []) -> Figures? {
   claim if result is some(figures) { identical(figures.plan, plan) and figures.unit == unit }
 
   ruler = Ruler { cake: plan.job.cake, unit }
   solids = plan.job.solids.map(solid => solid.footprint)
   var draft = Draft { ruler, order: plan.job.order, pattern, solids, whole: ruler.cake.outline() }
+  if not fine.is_empty() {
+    draft.fine = fine
+    draft.setbacks = List.filled(fine.size, 0)
+    draft.landmarks = solids.map(solid => point_of(solid.center))
+      + plan.portions.map(portion => portion.outline.centroid())
+  }
+
   _ = try draft.follow(plan.layout.steps, draft.whole, none)
   Figures.check(plan, unit, draft.measures, Layout { pattern, steps: draft.steps })
 }
 
 // `steps` has the lines that the measures give. `late` has the cuts round the present piece that
 // the card puts after its spokes. `stuck` has the ends of the cuts that got no figure, and the
-// corners of the pieces that came out too small.
+// corners of the pieces that came out too small. In the second pass, `fine` has the first one's
+// measures, `setbacks` counts each cut's new marks that left a later cut or portion with no way,
+// and `landmarks` has the middles of the solids and of the picture's portions, which no cut may
+// cross.
 data Draft {
   ruler: Ruler,
   order: Order,
@@ -48,6 +75,9 @@ data Draft {
   late: List<Line> = [],
   stuck: List<Point> = [],
   retries: Int = 0,
+  fine: List<Measure> = [],
+  setbacks: List<Int> = [],
+  landmarks: List<Point> = [],
 }
 
 // Deals with one piece, as the earlier figures have left it, and returns how many of the steps that
@@ -83,26 +113,101 @@ fn Draft.split(
   frame = if makes_strips { copy @whole } else { strip else piece }
   inner = if makes_strips { none } else { some(copy frame) }
   aim = try piece.split(planned)
+  if not @fine.is_empty() {
+    return @split_roundly(planned, is_main, later, aim, piece, frame, inner)
+  }
+
   form = @form_of(planned, is_main)
-  (step_count, measure_count, late_count) = (@steps.size, @measures.size, @late.size)
   var shunned = List<Point>()
   while @choose(planned, aim, form, piece, frame, shunned) is some((measure, line, halves)) {
-    if measure.mark is not :spoke(_) and not @steps.is_empty() { @late.push(line) }
-    @steps.push(:split(line, is_main))
-    used = @follow_halves(later, measure, halves, inner)
-    @late.truncate(late_count)
-    if used is some(count) { return 1 + count }
+    if @make(measure, line, is_main, later, halves, inner) is some(used) { return used }
 
     // A later cut that meets this one at a narrow angle may have no point of the ruler to end at.
     // So if the trouble is at a point on this cut, it gets a figure that keeps off that point.
     if @retries == most_retries or shunned.size == most_retries_of_a_cut { return none }
     shunned.push(try @stuck.last_where(end => line.height_of(end).abs() < 0.01))
     @retries += 1
-    @steps.truncate(step_count)
-    @measures.truncate(measure_count)
   }
 
   @stuck += [aim.from, aim.to]
+  none
+}
+
+// Gives a cut the roundest mark that will do. It's of the same kind as before, and tight if it was.
+fn Draft.split_roundly(
+  edit self,
+  planned: Line,
+  is_main: Bool,
+  later: [Step],
+  aim: Halves,
+  piece: Polygon,
+  frame: Polygon,
+  inner: Polygon?,
+) -> Int? {
+  index = @measures.size + cuts_in_first_half(later)
+  Measure { mark: fine, is_tight, .. } = copy @fine[index]
+  for mark in round_marks(@ruler, fine, aim) {
+    if mark != fine and @setbacks[index] == most_retries_of_a_cut { continue }
+    (from, to) = @ruler.ends(mark, frame) else continue
+    line = line_through(from, to, planned.normal) else continue
+    halves = piece.split(line) else continue
+    if mark != fine and @leaves_picture(mark, line, halves, planned, piece) { continue }
+    if not @will_do(mark, from, to, halves, room_for(is_tight)) { continue }
+    measure = Measure { mark, strip: copy frame, is_tight }
+    if @make(measure, line, is_main, later, halves, inner) is some(used) { return used }
+
+    // The later cuts once had figures to suit the fine mark, so it's an earlier cut that has to
+    // give way. At worst, they all go back to their fine marks.
+    if mark == fine { return none }
+    @setbacks[index] += 1
+  }
+
+  none
+}
+
+// Whether a cut is more than a round step from the planned one, as it can be where it grazes the
+// rim, or has a landmark on the wrong side.
+fn Draft.leaves_picture(
+  self,
+  mark: Mark,
+  line: Line,
+  halves: Halves,
+  planned: Line,
+  piece: Polygon,
+) -> Bool {
+  [halves.from, halves.to].any(end => planned.height_of(end).abs() > round_step(@ruler, mark))
+    or @landmarks.any(it => line.height_of(it) * planned.height_of(it) < 0.0 and piece.holds(it))
+}
+
+// Among the measures, a cut comes after those of its first half. That half's steps end once they've
+// served one more piece than they've made cuts.
+fn cuts_in_first_half(later: [Step]) -> Int {
+  var cuts = 0, served = 0
+  while served <= cuts {
+    if later[cuts + served] is :serve(_) { served += 1 } else { cuts += 1 }
+  }
+
+  cuts
+}
+
+// Makes a cut and deals with its halves, or else takes it all back.
+fn Draft.make(
+  edit self,
+  measure: Measure,
+  line: NearLine,
+  is_main: Bool,
+  later: [Step],
+  halves: Halves,
+  strip: Polygon?,
+) -> Int? {
+  (step_count, measure_count, late_count) = (@steps.size, @measures.size, @late.size)
+  if measure.mark is not :spoke(_) and not @steps.is_empty() { @late.push(line) }
+  @steps.push(:split(line, is_main))
+  used = @follow_halves(later, measure, halves, strip)
+  @late.truncate(late_count)
+  if used is some(count) { return 1 + count }
+  @steps.truncate(step_count)
+  @measures.truncate(measure_count)
   none
 }
 

@@ -1,30 +1,53 @@
+import ../rules/cake { Cake }
 import ../rules/design { Design }
 import ../rules/directions { directions_for }
 import ../rules/drawn { any_cake, party_cake }
+import ../rules/job { Style }
 import ../rules/reader_model { follow_card }
-import ../rules/sight_model { CutCake, least_room, percent_over }
+import ../rules/sight_model { CutCake, least_room, percent_over, whole_area }
 import ./planner { plan_for }
 
 fn expect_card_to_work(design: Design, plan: Plan, unit: Unit) {
-  figures = figures_for(plan, unit) else panic("no figures were found")
+  fine = figures_for(plan, unit) else panic("no figures were found")
+  expect_figures_to_work(design, fine)
+  round = round_off(fine)
+  expect round.tight_cuts() == fine.tight_cuts()
+  expect_figures_to_work(design, round, is_round: true)
+}
+
+fn expect_figures_to_work(design: Design, figures: Figures, is_round: Bool = false) {
+  (plan, unit) = (figures.plan, figures.unit)
   centers = plan.portions.map(portion => portion.outline.centroid())
   reader = follow_card(directions_for(figures), design.cake, unit, centers)
   for i, is_tight in reader.is_tight {
     room = least_room([reader.written[i], reader.made[i]], design.decorations)
 
-    // The check rounds a cut's ends to a tenth of a millimeter, which moves it by up to 0.07.
-    expect if is_tight { 1.0 < room < 2.08 } else { room > 2.0 }
+    // The check rounds a cut's ends to a tenth of a millimeter, which moves it by up to 0.07. A
+    // tight cut stays so when it's rounded off, even if that gives it more room.
+    expect if is_tight { 1.0 < room and (is_round or room < 2.08) } else { room > 2.0 }
   }
 
   // The picture dots as many cuts as the words call tight, and each is beside one of those.
+  leeway = if is_round { step_on(design, unit) + 0.2 } else { 2.1 }
   expect figures.tight_cuts().size == reader.is_tight.count(it => it)
   for i in figures.tight_cuts() {
     (from, to) = (point_of(plan.strokes[i].cut.from), point_of(plan.strokes[i].cut.to))
     expect List.filled_by(reader.made.size, j => j).any(j => {
       knife = Polygon { corners: [reader.made[j].from, reader.made[j].to] }
       reader.is_tight[j]
-        and knife.nearest_to((from + to) / 2.0).distance_to((from + to) / 2.0) < 2.1
+        and knife.nearest_to((from + to) / 2.0).distance_to((from + to) / 2.0) < leeway
     })
+  }
+
+  // Rounding off leaves each cut beside the picture's line.
+  if is_round {
+    for i, stroke in plan.strokes {
+      (from, to) = (point_of(stroke.cut.from), point_of(stroke.cut.to))
+      made = figures.as_cut.strokes[i].cut
+      expect [made.from, made.to].all(
+        end => (point_of(end) - from).cross(to - from).abs() < leeway * from.distance_to(to)
+      )
+    }
   }
 
   // Each number in the picture is on a piece of its own, with the decorations that it shows.
@@ -37,8 +60,11 @@ fn expect_card_to_work(design: Design, plan: Plan, unit: Unit) {
     piece = reader.pieces.first_where(it => it.holds(centers[i])) else panic("a number is lost")
     expect piece.area().is_near(F64(figures.as_cut.portions[i].area), 0.51)
     if portion.is_marked or figures.spoiled().has(i) { continue }
-    least = percent_over(design, portion.helping, piece.area() - 0.51)
-    most = percent_over(design, portion.helping, piece.area() + 0.51)
+
+    // The page rounds the piece's area to 1 mm², and the whole cake's too.
+    slack = 0.51 + 0.5 * piece.area() / whole_area(design.cake)
+    least = percent_over(design, portion.helping, piece.area() - slack)
+    most = percent_over(design, portion.helping, piece.area() + slack)
     expect least <= F64(design.order.margin) and most >= -F64(design.order.margin)
   }
 
@@ -47,6 +73,12 @@ fn expect_card_to_work(design: Design, plan: Plan, unit: Unit) {
       expect cut.are_together(centers[index], decoration.center())
     }
   }
+}
+
+// It's this far from one round figure to the next, on the ruler or along the rim.
+fn step_on(design: Design, unit: Unit) -> F64 {
+  along_rim = if design.cake is :round(diameter) { F64(diameter) * 3.1416 / 144.0 } else { 0.0 }
+  max(along_rim, if unit == :inches { 6.35 } else { 5.0 })
 }
 
 test "following the card for a cake like the brief's keeps the rules" (seed: u32) {
@@ -83,4 +115,80 @@ test "so does following the card for a portion that only just counts as one" {
   design = any_cake(u32(each(254, 662, 917)))
   :planned(plan) = plan_for(design.job(), effort: :quick) else panic("no plan was found")
   for unit in Unit.all { expect_card_to_work(design, plan, unit) }
+}
+
+// In each, the nearest round figure for a slant that grazes the rim would move it by 8 to 12 mm.
+test "so does following the card for a slant that grazes the rim" {
+  design = each(any_cake(131), any_cake(1362), party_cake(1626))
+  :planned(plan) = plan_for(design.job(), effort: :quick) else panic("no plan was found")
+  for unit in Unit.all { expect_card_to_work(design, plan, unit) }
+}
+
+// By its round figures, a portion is 1359.49 mm², where the margin ends at 1358.97.
+test "so does following the card for a portion that's within rounding of the margin" {
+  design = any_cake(3734)
+  :planned(plan) = plan_for(design.job(), effort: :quick) else panic("no plan was found")
+  expect_card_to_work(design, plan, :centimeters)
+}
+
+// Some of these wedges are narrower than five minutes, and the rows are as small as portions get.
+test "so does following the card for as many portions as a cake can have" {
+  set_time_limit(240s)
+  (cake, style, small, large) = each(
+    (Cake.round(800), Style.wedges, 100, 100),
+    (Cake.round(400), Style.wedges, 69, 0),
+    (Cake.rectangle(100, 100), Style.rows, 20, 0),
+  )
+  design = Design { cake, style, order: Order { small, large } }
+  :planned(plan) = plan_for(design.job(), effort: :quick) else panic("no plan was found")
+  for unit in Unit.all { expect_card_to_work(design, plan, unit) }
+}
+
+// Whether each figure in the card's steps is round, going by how it's written.
+fn roundness_of(figures: Figures) -> List<Bool> {
+  directions_for(figures)
+    .flat_map(direction => direction.marks)
+    .flat_map(
+      mark => mark
+        .replace("(", "")
+        .replace(")", "")
+        .replace(",", "")
+        .words()
+        .list()
+        .map(it => "{it}")
+    )
+    .filter(word => word[0].is_digit())
+    .map(word => if figures.unit == :inches and not word.has(':') {
+      not word.ends_with("/8") and not word.ends_with("/16")
+    } else {
+      word.ends_with("0") or word.ends_with("5")
+    })
+}
+
+test "on a bare cake in rows, every figure is rounded off, and the card gets no longer" {
+  set_time_limit(120s)
+  cake = each(Cake.rectangle(270, 203), :rectangle(381, 254), :round(229))
+  design = Design { cake, order: Order { small: each(3, 8, 16, 24), large: each(0, 7) } }
+  :planned(plan) = plan_for(design.job(), effort: :quick) else panic("no plan was found")
+  for unit in Unit.all {
+    fine = figures_for(plan, unit) else panic("no figures were found")
+    expect roundness_of(round_off(fine)).all(it => it)
+    expect directions_for(round_off(fine)).size <= directions_for(fine).size
+  }
+}
+
+// In the last four, a later cut has no figure until an earlier one gives up its round one.
+test "on cakes like the brief's, most of each card's figures are rounded off, and 9 in 10 of all" {
+  set_time_limit(240s)
+  var all = List<Bool>()
+  for seed in List.filled_by(20, i => i) + [319, 485, 1300, 1336] {
+    :planned(plan) = plan_for(party_cake(u32(seed)).job(), effort: :quick) else panic("no plan")
+    for unit in Unit.all {
+      card = roundness_of(round_off(figures_for(plan, unit) else panic("no figures were found")))
+      expect 2 * card.count(it => it) > card.size
+      all += card
+    }
+  }
+
+  expect 10 * all.count(it => it) >= 9 * all.size
 }

@@ -7,7 +7,7 @@ import ../rules/directions { directions_for }
 import ../rules/labels { soft_covers }
 import ../rules/units { Unit }
 import ./adviser { advise }
-import ./measuring { figures_for }
+import ./measuring { figures_for, round_off }
 
 fn advice_for(project: Project) -> Advice? {
   if project.outcome.plan()?.fault_count() == 0 { return none }
@@ -142,5 +142,7 @@ test "a flower that's clear of the lettering and the cream is still clear once i
 test "no design from a file makes the planner or the card panic" (design: Design, unit: Unit) {
   set_time_limit(240s)
   plan = Project(design).outcome.plan() else return
-  _ = directions_for(figures_for(plan, unit) else return)
+  figures = figures_for(plan, unit) else return
+  _ = directions_for(figures)
+  _ = directions_for(round_off(figures))
 }

@@ -82,23 +82,35 @@ fn places_on_sides(ruler: Ruler, piece: Polygon, planned: Line, end: Point) -> L
 }
 
 fn places_on_edge(ruler: Ruler, end: Point) -> List<Place> {
-  :rectangle(width, depth) = ruler.cake else return []
-  if end.x > F64(width) / 2.0 - 0.01 {
-    return figures_near(ruler, end, :back, 2).map(back => Place.on_right(back))
+  match far_side(ruler, end) {
+    some(:left) => figures_near(ruler, end, :back, 2).map(back => Place.on_right(back))
+    some(:back) => figures_near(ruler, end, :left, 2).map(left => Place.on_front(left))
+    none => []
   }
+}
 
-  if end.y > F64(depth) / 2.0 - 0.01 {
-    return figures_near(ruler, end, :left, 2).map(left => Place.on_front(left))
+// If a point is on the right or the front of a rectangle, this is the edge that's opposite.
+pub fn far_side(ruler: Ruler, point: Point) -> Edge? {
+  :rectangle(width, depth) = ruler.cake else return none
+  if point.x > F64(width) / 2.0 - 0.01 { return Edge.left }
+  if point.y > F64(depth) / 2.0 - 0.01 { return Edge.back }
+  none
+}
+
+// The time on the clock at a point, if that's on the rim of a round cake.
+pub fn minutes_at(ruler: Ruler, point: Point) -> F64? {
+  :round(diameter) = ruler.cake else return none
+  if point.length() > F64(diameter) / 2.0 - 0.2 {
+    (point.angle() + pi / 2.0) * 360.0 / pi
+  } else {
+    none
   }
-
-  []
 }
 
 fn places_near(ruler: Ruler, point: Point, count: Int) -> List<Place> {
   var places = List<Place>()
-  if ruler.cake is :round(diameter) and point.length() > F64(diameter) / 2.0 - 0.2 {
-    places = nearest_to((point.angle() + pi / 2.0) * 360.0 / pi, count)
-      .map(minutes => Place.clock(minutes.floor_mod(720)))
+  if minutes_at(ruler, point) is some(time) {
+    places = nearest_to(time, count).map(minutes => Place.clock(minutes.floor_mod(720)))
   }
 
   for left in figures_near(ruler, point, :left, count) {
@@ -109,16 +121,16 @@ fn places_near(ruler: Ruler, point: Point, count: Int) -> List<Place> {
 }
 
 fn figures_near(ruler: Ruler, point: Point, edge: Edge, count: Int) -> List<Int> {
-  nearest_to(distance(ruler, point, edge) / ruler.unit.length_of(1), count)
-    .filter(ticks => ticks >= 0)
+  nearest_to(ticks_to(ruler, point, edge), count).filter(ticks => ticks >= 0)
 }
 
-fn distance(ruler: Ruler, point: Point, edge: Edge) -> F64 {
-  if edge == :left { point.x - ruler.corner().x } else { point.y - ruler.corner().y }
+pub fn ticks_to(ruler: Ruler, point: Point, edge: Edge) -> F64 {
+  distance = if edge == :left { point.x - ruler.corner().x } else { point.y - ruler.corner().y }
+  distance / ruler.unit.length_of(1)
 }
 
 // The `count` whole numbers that are nearest to a value, the nearer first.
-fn nearest_to(value: F64, count: Int) -> List<Int> {
+pub fn nearest_to(value: F64, count: Int) -> List<Int> {
   nearest = value.round().to_int_clamped()
   way = if value < F64(nearest) { -1 } else { 1 }
   List.filled_by(count, i => nearest + way * if i % 2 == 1 { (i + 1) / 2 } else { -i / 2 })
