@@ -17,6 +17,7 @@ import ./search/search { Effort }
 live older = storage.slot("design", Example.birthday.design())
 live saved = storage.slot("design", @older.value, area: :unsent, on.outside_change: start_afresh())
 live saved_unit = storage.slot("unit", Unit.centimeters)
+live saved_rounding = storage.slot("round_figures", false)
 
 var history = undo.History<Design>.new(max_steps: 200)
 
@@ -31,6 +32,7 @@ var drag: Drag? = none
 pub var selected: Size? = none
 
 pub live unit = @saved_unit.value
+pub live wants_round_figures = @saved_rounding.value
 pub live is_dragging = @drag is not none
 pub live can_undo = @history.can_undo()
 pub live can_redo = @history.can_redo()
@@ -51,6 +53,7 @@ tested claim if @outcome is :planned(plan) { plan.job == @design.job() }
 pub live overhanging = overhang.overhanging(@design.decorations, @design.cake)
 
 pub fn set_unit(chosen: Unit) { @saved_unit.set(chosen) }
+pub fn set_round_figures(is_wanted: Bool) { @saved_rounding.set(is_wanted) }
 
 pub fn select(id: Size?) {
   if id != @selected { @burst = none }

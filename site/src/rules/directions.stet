@@ -1,6 +1,7 @@
 // A plan's figures, as steps for someone with a knife and a ruler.
 import ./figures { Figures }
 import ./marks { Edge, Mark, Ruler }
+import ./units { Unit }
 
 // There's one mark for each cut.
 pub data Direction { text: Text, marks: List<Text> }
@@ -94,7 +95,7 @@ fn end_to_end(entries: [Entry]) -> List<Direction> {
 }
 
 // How to read the marks, for those that need it.
-pub fn key_to(figures: Figures) -> Text {
+pub fn key_to(figures: Figures, is_round: Bool) -> Text {
   unit = figures.unit
   marks = directions_for(figures).flat_map(direction => direction.marks)
   var key = "The back of the cake is at the top of the picture."
@@ -110,5 +111,16 @@ pub fn key_to(figures: Figures) -> Text {
     }
   }
 
+  if is_round and not marks.is_empty() {
+    key += " The figures are rounded to {round_steps(marks, unit)}, except where a cut needs a finer one."
+  }
+
   key
+}
+
+fn round_steps(marks: [Text], unit: Unit) -> Text {
+  on_ruler = if unit == :inches { "quarter inches" } else { "half centimeters" }
+  if not marks.any(mark => mark.has(':')) { return on_ruler }
+  has_distances = marks.any(mark => mark.has('(') or not mark.has(':'))
+  if has_distances { "{on_ruler} and five minutes" } else { "five minutes" }
 }

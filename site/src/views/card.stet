@@ -4,7 +4,7 @@ import ../rules/design { Design }
 import ../rules/directions { directions_for, key_to }
 import ../rules/figures { Figures }
 import ../rules/plan { Plan }
-import ../search/measuring { figures_for }
+import ../search/measuring { figures_for, round_off }
 import ../studio
 import ../wording
 import ./cuts { Legend }
@@ -16,6 +16,14 @@ pub view CardScreen() {
     <section class="panel print-controls" aria-label="Printing">
       <h2>"Cutting card"</h2>
       <p>"For the box, so that whoever has the knife at the party cuts it as you planned."</p>
+      <label>
+        <input
+          type="checkbox"
+          checked={studio.wants_round_figures}
+          on.change={studio.set_round_figures(checked)}
+        />
+        "Round figures"
+      </label>
       <button
         class="primary"
         disabled={studio.outcome is not :planned(_)}
@@ -36,7 +44,8 @@ pub view CardScreen() {
 }
 
 view Card(design: Design, plan: Plan) {
-  live figures = figures_for(plan, studio.unit)
+  live fine = figures_for(plan, studio.unit)
+  live figures = if studio.wants_round_figures { @fine.map(it => round_off(it)) } else { @fine }
   live directions = if @figures is some(figures) { directions_for(figures) } else { [] }
   live tight = @figures?.tight_cuts() else []
 
@@ -80,7 +89,9 @@ view Card(design: Design, plan: Plan) {
         "Cuts that say “about” are tight, and are dotted in the picture. They pass close to decorations, so steer them by eye."
       </p>
     }
-    if @figures is some(figures) { <p class="key-to-marks">{key_to(figures)}</p> }
+    if @figures is some(figures) {
+      <p class="key-to-marks">{key_to(figures, studio.wants_round_figures)}</p>
+    }
   </article>
 }
 
