@@ -95,6 +95,13 @@ view Help(on.close) {
         "You can still move it yourself. Pins aren’t printed."
       </li>
     </ul>
+    <h3>"Rounder figures"</h3>
+    <p>
+      "Tick Round figures, beside Print the card, and the card prefers half centimeters, quarter "
+      "inches and five minutes on the clock. A figure stays finer where a cut needs that, as between "
+      "two flowers. Portions come out less even, and the card names any that go past the margin. "
+      "Nothing but the card changes, and the choice is kept for every cake."
+    </p>
     <h3>"Keys"</h3>
     <p>"Tab goes to a decoration. The arrows move it by 1 mm, or by 10 with Shift."</p>
     <shortcuts.Sheet commands={commands.commands}/>

@@ -92,6 +92,7 @@ test "the help opens and closes" {
   tab = open_tab("/")
   tab.click("Help")
   expect tab.is_visible("How it works") and tab.is_visible("Guests and pins")
+  expect tab.has_text(css(".help"), "Tick Round figures")
   expect tab.is_focused(css(".help h2"))
   tab.press("escape")
   expect not tab.is_visible("How it works")
