@@ -68,13 +68,17 @@ The brief leaves the rest open, so it was decided like this:
   the design and from Undo.
 - **A round figure gives way to the rules.** It's the round one that's nearest to the picture's cut,
   or else the one on the cut's other side, as when it's rounded away from a solid. If neither will
-  do, that figure stays a fine one, and the others are still rounded. One won't do if it would make
-  a cut tight, cross a solid or the middle of a portion, leave less than a third of a portion, or
-  leave a cut's end more than 2 mm from where the knife stops. A tight cut stays tight, and a card
-  with only a picture stays so. A point on a right or front edge that isn't at a round figure names
-  that edge.
+  do, that figure stays a fine one, and the others are still rounded. One won't do if it would:
+  - make a cut tight, or take the knife past a solid or the middle of a portion;
+  - put the cut more than one round step from the picture's, or its end more than 2 mm from where
+    the knife stops;
+  - leave less than a third of a portion, or a later cut with no figure. The search for a way round
+    that is limited, so a figure can stay fine without need, mostly among narrow wedges.
+- With round figures, just the same cuts are tight, and a card with only a picture stays so. A point
+  on a right or front edge that isn't at a round figure names that edge.
 - **A round figure doesn't give way to the margin.** As with any figure, the card names each portion
-  that it takes past the margin, and no other figure is tried for that.
+  that it takes past the margin, and no other figure is tried for that. On cakes like the brief's
+  with scattered flowers, that's about 6 portions of the 30 where it was 1, or 12 in Wedges.
 - A decoration **overhangs** if some of it lies beyond the cake's edge, and not if it just touches.
   A topping or a plaque counts by its outline, and piped lettering by a band along its curve, as deep
   as its letter size. The result names each one, and has no green tick, and each sheet of the guide
@@ -132,6 +136,7 @@ nothing that breaks the rules. Its proofs are about calls that return, so they d
 | Arranging | An arrangement changes only the cuts and the places of promised toppings that aren't pinned. Every guest has a portion of the promised size, and no two have the same one. Each placed topping is at least 4 mm from every cut and from the edge, and overlaps no other topping or cream. If no solid had to stay put, no portion is marked and Rows has no slanting cut. The arranged design gets the very plan that was checked, so the rows above hold for it. | Finding an arrangement at all, how it looks, how few portions are marked, and that a second one changes nothing. Which portion a point is on, and keeping off piping and plaques. That the page saves it only over the design that it was made for, as one step of Undo. |
 | Lists and offers | A list is refused just when it has no names or breaks one of its three limits. Otherwise each name gets a topping of the chosen kind, size and portion, and nothing else changes. Shrinking changes just the sizes of the unpinned guests' toppings that are larger. | Reading the names from the lines, the reasons that are given, finding the size to offer, and that the offer lapses. |
 | The card | The cut that each figure asks for is within 2 mm of a cut in a second plan. Both are more than 2 mm from every solid, or else the figure is tight, and they're more than 1 mm. The cuts that are picked out for dotting have the numbers of just the tight figures. The second plan keeps the rules above on counts and sizes, and has small and large portions in the same order, with each solid on the portion that has the same number. Any portion that's past the margin only in that plan is picked out for a note. | Where a figure puts the knife, which portion a point is on, that the second plan's cuts are near to the picture's, the words and notes, the order of the steps, that a cut isn't tight without need, and finding figures at all. A figure is held as a whole number of a ruler's ticks or of minutes, and printing it as that is tested. |
+| Round figures | All of the row above holds for a card with round figures. It's for the same plan and unit as the card without them, and has just the same cuts tight. | That any figure comes out round, that it's the nearest that will do, the words of the key, that the box is remembered, and that it changes nothing else. |
 | Overhangs | A topping or a plaque is picked out for a warning just when its outline doesn't fit within the cake's edge. | Piped lettering, and that each screen and sheet gives the warning. |
 | "Can't cut" | An order is turned down as empty or too fine just when it is. Otherwise the planner gives up only if the previous cuts won't do and the search has failed. The check accepts any layout that can be followed, whose portions are right and whose cuts are found clear, and a square cut with room to spare is found clear. | That the search finds anything, and that a slanting cut with room is found clear. |
 | The guide | Its sheets overlap, and reach past the cake on every side. The room that's set aside for each caption is all on the taped sheets. | That each topping gets a caption, whose letters keep to that room, beside it and clear of the others. That the sheets print at full size. Nothing has been tried on a real printer. |
@@ -142,17 +147,19 @@ The tests use four models that are apart from the planner and the card:
 - One measures the piece at a point by what can be seen from there. It checks which piece has which
   size, mark, number and guest, for cakes of 10 to 80 cm with plaques, and for what the screens draw
   through drags, undos, files and other tabs. It checks arrangements too.
-- One reads the card's words, in both units, and cuts the cake as they say. It shares only the code for
-  polygons and the cake's outline. Its ruler has nothing finer than millimeters or sixteenths.
+- One reads the card's words, in both units and with round figures or without, and cuts the cake as
+  they say. It shares only the code for polygons and the cake's outline. Its ruler has nothing finer
+  than millimeters or sixteenths.
 - One goes round the edge of a decoration, to see how far it gets past the cake's.
 
 Cakes like the brief's are drawn at random, with thirty portions and eight children's flowers. Each
 has to get a plan, during a drag too, and a card with figures. Of a fixed thirty, 27 must have no
-marked portion, and 28 no fault at all once the suggested moves are made.
+marked portion, and 28 no fault at all once the suggested moves are made. Of the figures for a fixed
+24, nine in ten must come out round when that's asked for.
 
 In Chromium on a desktop, arranging a cake like the brief's took about a second, and finding a size
 to offer took one or two, or five with pins in the way. With 200 portions and 59 guests, either took
-under ten.
+under ten. Rounding off the figures for 200 portions and 60 flowers took a third of a second at most.
 
     stet prove --thorough
     stet test --thorough --scripts
