@@ -123,23 +123,33 @@ The brief leaves the rest open, so it was decided like this:
 ## What's proved, and what's only tested
 
 The searches for cuts, moves, arrangements and figures aren't trusted. What they propose is **checked
-on every call**, and so is a layout from a file. `stet prove` proves that those checks let through
-nothing that breaks the rules. Its proofs are about calls that return, so they don't rule out a panic.
+on every call**, and so are the cuts in a file. The table says what `stet prove` proves of anything
+that passes. These things are only tested, in every row:
 
-| | Proved | Where the proof stops, and tests take over |
+- That a search finds an answer, or a good one.
+- Where a line crosses a piece's edge, a piece's area, and which portion a point is on. A round cake
+  is cut as a polygon of 360 sides, and a cut's ends are rounded to 0.1 mm.
+- That the screens and printouts show the answers truly, and that saving keeps them as they are.
+- That the page doesn't panic.
+
+| | Proved | Only tested |
 |-|-|-|
-| Count | A plan has exactly the ordered numbers of small and of large portions, and none is under a third of its size. The portions are the pieces that come of splitting the cake along the plan's cuts, one at a time. A split keeps each corner on its own side, and gives both halves the ends of the cut. | Working out where a line crosses a piece's edge, and the order of the halves' corners. A round cake is a polygon of 360 sides. |
-| Solids | No point of a cut in a design's plan is within 2 mm of a solid decoration in the design. All but cream, piping and a lifted plaque are solid. A topping is taken at its full size, and a plaque as longer than its words and 1.4 times as deep. Working that out can't panic. | That each is drawn at that size. A cut's ends are first rounded to 0.1 mm. |
-| Sizes | Each portion has the measured area of its own piece, and the areas add up to the cake's, apart from rounding each to 1 mm². A portion is marked if its area is off by more than the margin, and not otherwise, and its percentage is within one point. | Measuring a polygon's area, and the shares that make up the intended size. |
-| The design that's shown | A design and its plan are kept in one value, whose plan is for that design's cake, order and solids. That holds at each step of a drag, and for a design from an undo, a file or another tab. | That the page takes both from that one value, which a `tested claim` checks after each event of each page test, and that each screen draws them truly. |
-| Moves | Each listed move is of a solid, and is made exactly, with no other decoration changed. It ends at least 3 mm inside the cake's edge. The moved design gets the very plan that was promised. If there was a plan before, that has fewer marked portions and let-down guests in all. Advice for another cake is never taken, and nor is any that moves a pinned decoration. | Finding the moves, that none is shown for a pinned decoration, that they keep off other decorations, telling who's let down, the words for them, and that saving keeps the design as it is. The limit of 2.5 cm is checked at run time. |
-| Arranging | An arrangement changes only the cuts and the places of promised toppings that aren't pinned. Every guest has a portion of the promised size, and no two have the same one. Each placed topping is at least 4 mm from every cut and from the edge, and overlaps no other topping or cream. If no solid had to stay put, no portion is marked and Rows has no slanting cut. The arranged design gets the very plan that was checked, so the rows above hold for it. | Finding an arrangement at all, how it looks, how few portions are marked, and that a second one changes nothing. Which portion a point is on, and keeping off piping and plaques. That the page saves it only over the design that it was made for, as one step of Undo. |
-| Lists and offers | A list is refused just when it has no names or breaks one of its three limits. Otherwise each name gets a topping of the chosen kind, size and portion, and nothing else changes. Shrinking changes just the sizes of the unpinned guests' toppings that are larger. | Reading the names from the lines, the reasons that are given, finding the size to offer, and that the offer lapses. |
-| The card | The cut that each figure asks for is within 2 mm of a cut in a second plan. Both are more than 2 mm from every solid, or else the figure is tight, and they're more than 1 mm. The cuts that are picked out for dotting have the numbers of just the tight figures. The second plan keeps the rules above on counts and sizes, and has small and large portions in the same order, with each solid on the portion that has the same number. Any portion that's past the margin only in that plan is picked out for a note. | Where a figure puts the knife, which portion a point is on, that the second plan's cuts are near to the picture's, the words and notes, the order of the steps, that a cut isn't tight without need, and finding figures at all. A figure is held as a whole number of a ruler's ticks or of minutes, and printing it as that is tested. |
-| Round figures | All of the row above holds for a card with round figures. It's for the same plan and unit as the card without them, and has just the same cuts tight. | That any figure comes out round, that it's the nearest that will do, the words of the key, that the box is remembered, and that it changes nothing else. |
-| Overhangs | A topping or a plaque is picked out for a warning just when its outline doesn't fit within the cake's edge. | Piped lettering, and that each screen and sheet gives the warning. |
-| "Can't cut" | An order is turned down as empty or too fine just when it is. Otherwise the planner gives up only if the previous cuts won't do and the search has failed. The check accepts any layout that can be followed, whose portions are right and whose cuts are found clear, and a square cut with room to spare is found clear. | That the search finds anything, and that a slanting cut with room is found clear. |
+| Count | A plan has exactly the ordered numbers of small and of large portions, and none is under a third of its size. The portions are the pieces that its cuts leave, made one at a time. | That each piece's corners are in the right order. |
+| Solids | No cut in a design's plan comes within 2 mm of a solid decoration. All but cream, piping and a lifted plaque are solid. A topping counts at its full size. A plaque counts as longer than its words, and 1.4 times as deep as its letter size. | That each is drawn at that size. |
+| Sizes | The portions' areas add up to the cake's, apart from rounding each to 1 mm². A portion is marked just when its area is off by more than the margin, and its percentage is right to within one point. This is about the cuts in the picture, and not the card's figures. | Working out the intended sizes from the order. |
+| The design that's shown | The plan that's kept with a design is for that design's cake, order and solids. That holds at each step of a drag, and for a design from an undo, a file or another tab. | That the page shows the two together, which is checked after each event of each page test. |
+| Moves | Only solids are moved, each by just the listed amount, and never a pinned one. The moved design gets the very plan that was promised. If there was a plan before, the new one has fewer faults, counting marked portions and let-down guests together. Moves that were found for another cake are never made. | Telling who's let down, that no move is shown for a pinned decoration, and that moves keep off other decorations. Two limits are checked on every call: a move is at most 2.5 cm, and it ends at least 3 mm inside the edge. |
+| Arranging | An arrangement changes only the cuts and the places of promised toppings that aren't pinned. Every guest has a portion of the promised size, and no two have the same one. Each placed topping is at least 4 mm from every cut and from the edge, and overlaps no other topping or cream. If no solid had to stay put, no portion is marked and Rows has no slanting cut. The arranged design gets the very plan that was checked, so the rows above hold for it. | Keeping off piping and plaques, and that arranging again changes nothing. That it's saved only over the design that it was made for, as one step of Undo. |
+| Lists and offers | A list is refused just when it has no names or breaks one of its three limits. Otherwise the cake that goes to be arranged has a topping for each name, of the chosen kind, size and portion, and no other change. Shrinking changes just the sizes of the unpinned guests' toppings that are larger. | Reading the names from the lines, counting the guests who are already on the cake, the reasons for a refusal, and that an offer works and lapses. |
+| The card | The figures are rounded, so their cuts aren't quite the picture's. Those cuts still give the ordered numbers of portions, with none under a third of its size. Each portion number stands for the same small or large portion as in the picture, with the same solids on it. Each cut keeps more than 2 mm from every solid, or else it's picked out as tight and keeps more than 1 mm. A portion that's past the margin by the figures, but not in the picture, is picked out for a note. | Turning a figure into its cut, how near that is to the picture's, and that a cut isn't tight without need. The order of the steps, and that no figure is printed finer than a ruler or clock has. |
+| Round figures | All of the row above holds with round figures. The card has the same plan and unit as without them, and just the same cuts are tight. | That any figure comes out round, that it's the nearest that will do, that the box is remembered, and that it changes nothing else. |
+| Overhangs | A topping or a plaque is picked out for a warning just when its outline doesn't fit within the cake's edge. | Piped lettering. |
+| "Can't cut" | An order is turned down as empty, or for portions under 5 cm², just when that's so. Otherwise the page gives up only if the previous cuts won't do and the search has failed. The check accepts any cuts that give the right portions and that it finds clear of the solids. It finds a square cut clear if it has room to spare. | That a slanting cut with room to spare is found clear. |
 | The guide | Its sheets overlap, and reach past the cake on every side. The room that's set aside for each caption is all on the taped sheets. | That each topping gets a caption, whose letters keep to that room, beside it and clear of the others. That the sheets print at full size. Nothing has been tried on a real printer. |
+
+**The card's percentage for a marked portion is neither proved nor tested against its figures.** It's
+the picture's percentage, and cutting by round figures can give a very different one, such as 44% too
+small where the card says 16%. See REVIEWS.md.
 
 The tests use four models that are apart from the planner and the card:
 
