@@ -52,3 +52,50 @@ README.md allows each of these, or could be read so, but each could hurt a user.
 4. **Should a pin keep its proportion even at the edge?** In the birthday example, pin Mia's rose,
    and set the diameter to 15 and then back to 30. The smaller cake pushes it off the border, so it
    ends 11.6 cm from the middle, where it was 12.4.
+
+## 2027-01-09, a second review, at b4b84bd
+
+One more bug was found, a smaller one. The code is as it was, so the bug above is still open.
+Everything was tried on the built page, in Chromium.
+
+- 3,700 random clicks, drags and keys, some in the middle of a drag, with Undo, Redo and reloads
+  among them. There was no panic, wrong count, cut too near a solid or wrong warning of an overhang.
+- 609 sets of suggested moves were made. None took a solid off the cake, or more than a millimeter
+  or so onto another decoration, and each left as many marked portions as it said.
+- Cakes with a known fair answer: 378 bare ones at a 1% margin, 225 rings of roses and 374 grids of
+  them. Only 19 grids had faults (see question 2). On 1,400 bare cakes, Round figures never changed
+  the card's picture, or steps that were round already.
+- Also tried: the guide's scale in a PDF, which is full size on A4 and Letter even with the longest
+  titles; touch at a phone's width; downloads with odd titles, each opened twice; and 60 crowded
+  flowers, where the longest wait was 18 seconds, to arrange. No real printer or phone was used.
+
+### Bug: clicking a flower straight after typing a message is lost, and can make the cuts worse
+
+**Input.** Choose New, then Sheet cake that needs a nudge. Click “Priya!”, choose "On a plaque that
+stays", and change its words to `Bye`. Without pressing Enter or Tab, click the rose in the back left
+corner, on the cake itself. Then press Undo.
+
+**The right answer.** It should be as it is when Enter is pressed before the click. The rose's
+settings open, the result is "28 portions, 11 marked", and one Undo brings back “Priya!”. A click
+that moves nothing shouldn't change the cuts, or be a step of Undo.
+
+**What it did.** No settings opened, and the result was "28 portions, **18** marked". Undo left the
+words as `Bye`, and changed the cuts to those with 11 marked. With `Jo` it's 12 marked in place of 7.
+The lost click and the extra step of Undo happen with piping too: in the birthday example, change
+“Mia” to `Mila` and click Ava's rose. Some words and cakes don't show it.
+
+### For the owner to decide
+
+1. **Should mending a piped message change the cuts?** Choose A bare cake, make it rectangular and
+   30 × 30 cm, set Small to 8 and add a message. Add and arrange eight guests. Then add "!" to the
+   message, and press Enter. The knife's room at the nearest rose falls from 12 mm to 2.1, and six
+   guests get other portion numbers, so a card that's been printed no longer matches. Nothing says
+   so. The cuts changed on 23 of 119 arranged cakes. README.md lets the search replace cuts with
+   better ones, but these lose the 4 mm that arranging gave.
+2. **Should Rows find a plain grid of oblong portions?** Take a 30 × 30 cm cake for 32 large, with a
+   2.8 cm rose in the middle of each portion of an 8 × 4 grid. Rows marks 8 portions and suggests 16
+   moves, though the grid is exactly fair. Any angle gives fair portions, but nothing points to it.
+   Grids of 10 × 3 and 12 × 5 had the same trouble on some sheet cakes.
+3. **Should a message in Hebrew or Arabic run from right to left?** Its letters do, but the line
+   doesn't. So in `מזל טוב!` the "!" is drawn before the first word, and a name in Latin letters goes
+   at the wrong end too. A decorator who can't read the script would pipe it as it's drawn.
