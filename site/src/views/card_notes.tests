@@ -1,10 +1,79 @@
 // What the card says under "Take note".
-import test_tabs { BrowserTab, open_tab }
-import ../helpers { enter, texts }
+import json
+import test_tabs { BrowserTab, css, open_tab }
+import ../helpers { enter, open_with, texts }
+import ../rules/design { Design }
+import ../rules/directions { Direction }
+import ../rules/drawn { any_cake, party_cake }
+import ../rules/plan { Plan }
+import ../rules/reader_model { follow_card }
+import ../rules/sight_model { percent_over }
+import ../rules/units { Unit }
+import ../search/planner { plan_for, restore }
 
 with test_tabs
 
 fn notes(tab: BrowserTab) -> List<Text> { texts(tab, ".card-faults li") }
+
+// The tab gives every space as a plain one, but the reader expects none within a figure.
+fn unbroken(mark: Str) -> Text {
+  var joined = Text(mark)
+  for before in 0..10 {
+    for after in 1..10 {
+      joined = joined.replace("{before} {after}", "{before}\u{a0}{after}")
+    }
+  }
+
+  joined
+}
+
+// The area of each portion, once the cake is cut by the steps that the page shows.
+fn areas_by_steps(tab: BrowserTab, plan: Plan, unit: Unit) -> List<F64> {
+  var directions = List<Direction>()
+  for i, step in tab.texts(css(".steps li")) {
+    if step.starts_with("Lift off") { continue }
+    marks = tab.texts(css(".steps li:nth-child({i + 1}) .mark")).map(it => unbroken(it))
+    directions.push(Direction { text: "{step.cut(':').0}:", marks })
+  }
+
+  centers = plan.portions.map(portion => portion.outline.centroid())
+  pieces = follow_card(directions, plan.job.cake, unit, centers).pieces
+  centers.map(center => pieces.first_where(it => it.holds(center))?.area() else panic("it's lost"))
+}
+
+// How far a portion's note says that it's over (+) or under (-) its size, if it says so.
+fn percent_in(note: Str) -> F64? {
+  (before, some(after)) = note.cut('%') else return none
+  percent = before.cut_last(' ').1?.to_float() else panic("{note}")
+  if after == " too large." { percent } else { -percent }
+}
+
+fn note_on(all: [Text], index: Int) -> Text? {
+  all.first_where(note => note.lower_ascii().contains("portion {index + 1} "))
+}
+
+// A portion has a note just when it's past the margin in the picture or by the steps, and the note
+// is true of the steps.
+fn expect_true_notes(tab: BrowserTab, unit: Unit) {
+  design = json.decode<Design>(tab.stored(:unsent, "design") else panic("nothing is saved"))
+  :planned(plan) = restore(design.job(), design.layout) else panic("there's no plan")
+  (all, margin) = (notes(tab), F64(design.order.margin))
+  for i, area in areas_by_steps(tab, plan, unit) {
+    off = percent_over(design, plan.portions[i].helping, area)
+
+    // The page rounds a piece's area to 1 mm², and the whole cake's too.
+    slack = percent_over(design, plan.portions[i].helping, area + 1.0) - off
+    note = note_on(all, i)
+    if note is some(words) and percent_in(words) is some(said) {
+      expect said.is_near(off, 1.0 + slack) and off.abs() > margin - slack
+      expect words.starts_with("By the figures below")
+    } else {
+      expect off.abs() < margin + slack
+      within = "The figures below bring portion {i + 1} within the margin."
+      expect note == if plan.portions[i].is_marked { some(within) } else { none }
+    }
+  }
+}
 
 fn thirty_wedges_and_a_rose() -> BrowserTab {
   tab = open_tab("/")
@@ -25,4 +94,28 @@ test "a marked portion's note has the size that the steps give, and other screen
   tab.click("Portions")
   expect texts(tab, "tbody tr")[21..23]
     == ["22 Large 13.7 cm² Marked −16%", "23 Large 13.7 cm² Marked −16%"]
+}
+
+test "those notes are all true of the steps, with round figures or without" {
+  set_time_limit(120s)
+  tab = thirty_wedges_and_a_rose()
+  expect_true_notes(tab, :centimeters)
+  tab.click("Round figures")
+  expect_true_notes(tab, :centimeters)
+}
+
+test "so are the notes for cakes of every kind, in either unit" {
+  set_time_limit(240s)
+  seed = each(0..16)
+  design = if seed % 3 == 0 { party_cake(u32(seed)) } else { any_cake(u32(seed)) }
+  unit = Unit.all[seed % 2]
+  tab = open_with(Design {
+    ..design,
+    layout: plan_for(design.job(), effort: :quick).plan()?.layout,
+  })
+
+  for target in [unit.symbol, "Cutting card"] { tab.click(target) }
+  expect_true_notes(tab, unit)
+  tab.click("Round figures")
+  expect_true_notes(tab, unit)
 }
