@@ -38,6 +38,7 @@ and opened again. **Help** lists the keys.
 8. Neither arranging nor a suggested move ever shifts a pinned decoration.
 9. Ticking or unticking Round figures changes nothing but the card, which keeps rules 1 to 5 either
    way.
+10. Every percentage under "Take note" is within one point of what following the card gives.
 
 The brief leaves the rest open, so it was decided like this:
 
@@ -58,6 +59,10 @@ The brief leaves the rest open, so it was decided like this:
   Where rounding takes a portion past the margin, the card says so, and no other figure is tried for
   that. A cut that grazes the right or front edge may name that edge in place of a distance. The
   cake's size, in the card's heading, is shown as in its field, even in hundredths of an inch.
+- **"Take note" goes by the card's steps.** It has each portion that's past the margin, in the picture
+  or by the figures, with the size that the figures give. If they bring a marked portion within the
+  margin, it says that instead. The picture, the other screens and a card without figures have the
+  picture's percentages.
 - Where no such figure is found, the cut is **tight**. Its figure has "about" before it, and keeps
   more than 1 mm from every solid. The card's picture shows which cuts are tight, and the card says
   once to steer them by eye. A cut that's square to its strip isn't given a slant to save it from
@@ -141,15 +146,11 @@ that passes. These things are only tested, in every row:
 | Moves | Only solids are moved, each by just the listed amount, and never a pinned one. The moved design gets the very plan that was promised. If there was a plan before, the new one has fewer faults, counting marked portions and let-down guests together. Moves that were found for another cake are never made. | Telling who's let down, that no move is shown for a pinned decoration, and that moves keep off other decorations. Two limits are checked on every call: a move is at most 2.5 cm, and it ends at least 3 mm inside the edge. |
 | Arranging | An arrangement changes only the cuts and the places of promised toppings that aren't pinned. Every guest has a portion of the promised size, and no two have the same one. Each placed topping is at least 4 mm from every cut and from the edge, and overlaps no other topping or cream. If no solid had to stay put, no portion is marked and Rows has no slanting cut. The arranged design gets the very plan that was checked, so the rows above hold for it. | Keeping off piping and plaques, and that arranging again changes nothing. That it's saved only over the design that it was made for, as one step of Undo. |
 | Lists and offers | A list is refused just when it has no names or breaks one of its three limits. Otherwise the cake that goes to be arranged has a topping for each name, of the chosen kind, size and portion, and no other change. Shrinking changes just the sizes of the unpinned guests' toppings that are larger. | Reading the names from the lines, counting the guests who are already on the cake, the reasons for a refusal, and that an offer works and lapses. |
-| The card | The figures are rounded, so their cuts aren't quite the picture's. Those cuts still give the ordered numbers of portions, with none under a third of its size. Each portion number stands for the same small or large portion as in the picture, with the same solids on it. Each cut keeps more than 2 mm from every solid, or else it's picked out as tight and keeps more than 1 mm. A portion that's past the margin by the figures, but not in the picture, is picked out for a note. | Turning a figure into its cut, how near that is to the picture's, and that a cut isn't tight without need. The order of the steps, and that no figure is printed finer than a ruler or clock has. |
+| The card | The figures are rounded, so their cuts aren't quite the picture's. Those cuts still give the ordered numbers of portions, with none under a third of its size. Each portion number stands for the same small or large portion as in the picture, with the same solids on it. Each cut keeps more than 2 mm from every solid, or else it's picked out as tight and keeps more than 1 mm. A portion gets a note just when it's past the margin, in the picture or by the figures. The note has a percentage just when the figures leave it past the margin, and that's right for their cuts to within one point. | Turning a figure into its cut, how near that is to the picture's, and that a cut isn't tight without need. The order of the steps, the notes' wording, and that no figure is printed finer than a ruler or clock has. |
 | Round figures | All of the row above holds with round figures. The card has the same plan and unit as without them, and just the same cuts are tight. | That any figure comes out round, that it's the nearest that will do, that the box is remembered, and that it changes nothing else. |
 | Overhangs | A topping or a plaque is picked out for a warning just when its outline doesn't fit within the cake's edge. | Piped lettering. |
 | "Can't cut" | An order is turned down as empty, or for portions under 5 cm², just when that's so. Otherwise the page gives up only if the previous cuts won't do and the search has failed. The check accepts any cuts that give the right portions and that it finds clear of the solids. It finds a square cut clear if it has room to spare. | That a slanting cut with room to spare is found clear. |
 | The guide | Its sheets overlap, and reach past the cake on every side. The room that's set aside for each caption is all on the taped sheets. | That each topping gets a caption, whose letters keep to that room, beside it and clear of the others. That the sheets print at full size. Nothing has been tried on a real printer. |
-
-**The card's percentage for a marked portion is neither proved nor tested against its figures.** It's
-the picture's percentage, and cutting by round figures can give a very different one, such as 44% too
-small where the card says 16%. See REVIEWS.md.
 
 The tests use four models that are apart from the planner and the card:
 

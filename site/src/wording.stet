@@ -8,7 +8,7 @@ import ./rules/guest_list { Refusal }
 import ./rules/job { Solid }
 import ./rules/order { Helping, Order }
 import ./rules/overhang { overhanging }
-import ./rules/plan { Plan, Portion }
+import ./rules/plan { Plan }
 import ./rules/units { Unit }
 import ./search/planner { Outcome, refusal }
 
@@ -58,25 +58,33 @@ pub fn explanation(outcome: Outcome, order: Order) -> Text {
 pub fn faults(plan: Plan, design: Design) -> List<Text> {
   var sentences = List<Text>()
   for i, portion in plan.portions {
-    if portion.is_marked { sentences.push("Portion {i + 1} is {misfit(portion)}.") }
+    if portion.is_marked { sentences.push("Portion {i + 1} is {misfit(portion.percent_off)}.") }
   }
 
-  sentences + plan.broken_promises().map(solid => broken_promise(plan, solid, design))
+  sentences + broken_promises(plan, design)
+}
+
+// The same for a card with figures, whose cuts aren't quite the picture's.
+pub fn faults_as_cut(figures: Figures, design: Design) -> List<Text> {
+  sentences = figures.notes().map(note => if note.percent_off is some(percent) {
+    "By the figures below, portion {note.index + 1} is {misfit(percent)}."
+  } else {
+    "The figures below bring portion {note.index + 1} within the margin."
+  })
+
+  sentences + broken_promises(figures.plan, design)
 }
 
 pub fn overhang_warning(design: Design, id: Int) -> Text {
   "{design.name_of(id)} overhangs the edge. Make it smaller, or move it onto the cake."
 }
 
-// A sentence for each portion that's just inside the margin, and that the card's figures take past
-// it.
-pub fn spoiled(figures: Figures) -> List<Text> {
-  figures.spoiled()
-    .map(i => "By the figures below, portion {i + 1} is {misfit(figures.as_cut.portions[i])}.")
+fn misfit(percent_off: Int) -> Text {
+  "{percent_off.abs()}% too {if percent_off > 0 { "large" } else { "small" }}"
 }
 
-fn misfit(portion: Portion) -> Text {
-  "{portion.percent_off.abs()}% too {if portion.percent_off > 0 { "large" } else { "small" }}"
+fn broken_promises(plan: Plan, design: Design) -> List<Text> {
+  plan.broken_promises().map(solid => broken_promise(plan, solid, design))
 }
 
 fn broken_promise(plan: Plan, solid: Solid, design: Design) -> Text {

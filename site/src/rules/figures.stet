@@ -74,18 +74,35 @@ pub fn Figures.tight_cuts(self) -> List<Int> {
   found
 }
 
-// The indexes of the portions that aren't marked in the picture, but that the figures take past the
-// margin.
-pub fn Figures.spoiled(self) -> List<Int> {
+// What the figures make of a portion. `percent_off` is none if they bring it within the margin.
+pub data Note { index: Int, percent_off: Int? }
+
+// There's a note for each portion that's past the margin, in the picture or by the figures.
+pub fn Figures.notes(self) -> List<Note> {
+  spec order = @plan.job.order
+  spec cake = @plan.job.cake.area()
   claim every i, portion in @as_cut.portions {
-    result.has(i)
-      == (strays(@plan.job.order, portion.helping, portion.area, @plan.job.cake.area())
-        and not @plan.portions[i].is_marked)
+    result.any(note => note.index == i)
+      == (strays(order, portion.helping, portion.area, cake) or @plan.portions[i].is_marked)
   }
 
-  var found = List<Int>()
-  for i, portion in @as_cut.portions {
-    if portion.is_marked and not @plan.portions[i].is_marked { found.push(i) }
+  // Each is true of the portion as it's cut, to within one point.
+  claim every note in result {
+    @as_cut.portions.get(note.index) is some(portion)
+      and (note.percent_off is not none) == strays(order, portion.helping, portion.area, cake)
+      and if note.percent_off is some(percent) {
+        due = cake * order.shares(portion.helping)
+        (99 + percent) * due < 100 * portion.area * order.total_shares() < (101 + percent) * due
+      }
+  }
+
+  var found = List<Note>()
+  for index, portion in @as_cut.portions {
+    if portion.is_marked {
+      found.push(Note { index, percent_off: portion.percent_off })
+    } else if @plan.portions[index].is_marked {
+      found.push(Note { index, percent_off: none })
+    }
   }
 
   found

@@ -101,7 +101,7 @@ test "the brief's eight roses are spread out and mirrored, on cakes of many size
   expect roses.count(it => it.y < 0) >= 3 and roses.count(it => it.y > 0) >= 3
   for unit in Unit.all {
     figures = figures_for(arrangement.plan, unit) else panic("no figures")
-    expect figures.spoiled().is_empty() and figures.tight_cuts().is_empty()
+    expect figures.notes().is_empty() and figures.tight_cuts().is_empty()
   }
 }
 

@@ -55,11 +55,12 @@ fn expect_figures_to_work(design: Design, figures: Figures, is_round: Bool = fal
   expect reader.pieces.size == design.order.small + design.order.large
   expect centers.all(a => centers.count(b => cut.are_together(a, b)) == 1)
 
-  // A portion that's past the margin is marked in the picture, or else the card says so.
+  // If a portion is past the margin, the card says by how much.
+  noted = figures.notes().filter(it => it.percent_off is not none).map(it => it.index)
   for i, portion in plan.portions {
     piece = reader.pieces.first_where(it => it.holds(centers[i])) else panic("a number is lost")
     expect piece.area().is_near(F64(figures.as_cut.portions[i].area), 0.51)
-    if portion.is_marked or figures.spoiled().has(i) { continue }
+    if noted.has(i) { continue }
 
     // The page rounds the piece's area to 1 mm², and the whole cake's too.
     slack = 0.51 + 0.5 * piece.area() / whole_area(design.cake)

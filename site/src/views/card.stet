@@ -98,7 +98,8 @@ view Card(design: Design, plan: Plan) {
 // Whose portion is whose, and what isn't as it was ordered.
 view Notes(design: Design, plan: Plan, figures: Figures?) {
   live guests = plan.job.solids.filter(solid => solid.promised is not none)
-  live faults = wording.faults(plan, design) + (figures.map(it => wording.spoiled(it)) else [])
+  live faults =
+    figures.map(it => wording.faults_as_cut(it, design)) else wording.faults(plan, design)
 
   if not @guests.is_empty() or not @faults.is_empty() {
     <div class="notes">

@@ -27,13 +27,17 @@ test "the card has the design's cuts, how to make them, and whose portion is who
 }
 
 // The cut is 108.9 mm from the left. The nearest figure, 4 5/16, would be 1.5 mm from the rose.
+// So the card's is at 107.95 mm, which is 28% short of 150 where the picture's is 27%.
 test "the card owns up to marked portions, and measures in the chosen unit" {
   order = Order { small: 2, large: 0 }
   tab = open_with(Design { cake: :rectangle(300, 100), order, decorations: [rose(1, 0, size: 80)] })
   tab.click("in")
   tab.click("Cutting card")
-  expect texts(tab, ".card-faults li")
-    == ["Portion 1 is 27% too small.", "Portion 2 is 27% too large."]
+  expect texts(tab, ".card-faults li") == [
+    "By the figures below, portion 1 is 28% too small.",
+    "By the figures below, portion 2 is 28% too large.",
+  ]
+  expect texts(tab, ".cutting-card .off") == ["−27%", "+27%"]
   expect tab.count(css(".cutting-card .marked")) == 2
   expect texts(tab, ".mark") == ["4 1/4"] and tab.has_text(css(".key-to-marks"), "in inches")
 }
@@ -152,6 +156,9 @@ test "the card gives only the picture if even tight figures can't be found" {
   expect texts(tab, ".steps li") == [
     "Cut along the lines in the picture. They pass too near the decorations to be given in figures.",
   ]
+
+  // With no figures to go by, the notes have the picture's percentages.
+  expect plan.marked_count() > 0 and texts(tab, ".card-faults li") == wording.faults(plan, design)
 }
 
 test "there's no card to print for a cake that can't be cut" {

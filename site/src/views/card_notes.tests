@@ -48,8 +48,11 @@ fn percent_in(note: Str) -> F64? {
   if after == " too large." { percent } else { -percent }
 }
 
+// A note about a guest can name a portion too, but says nothing of its size.
 fn note_on(all: [Text], index: Int) -> Text? {
-  all.first_where(note => note.lower_ascii().contains("portion {index + 1} "))
+  all.first_where(
+    it => it.lower_ascii().contains("portion {index + 1} ") and not it.contains("guest")
+  )
 }
 
 // A portion has a note just when it's past the margin in the picture or by the steps, and the note
