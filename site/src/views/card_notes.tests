@@ -105,6 +105,7 @@ test "those notes are all true of the steps, with round figures or without" {
   expect_true_notes(tab, :centimeters)
   tab.click("Round figures")
   expect_true_notes(tab, :centimeters)
+  expect (percent_in(note_on(notes(tab), 20) else "") else 0.0) >= -16.0
 }
 
 test "so are the notes for cakes of every kind, in either unit" {

@@ -80,6 +80,38 @@ test "figures that are round already stay as they are" {
   expect not tab.is_visible("Take note")
 }
 
+// The minutes after 12:00 of a time such as "6:05".
+fn minutes_of(time: Str) -> Int {
+  (hour, some(minute)) = time.cut(':') else panic("{time}")
+  (hour.to_int() else panic("{time}")) % 12 * 60 + (minute.to_int() else panic("{time}"))
+}
+
+// Each wedge is meant to be 24 minutes wide, so one of 20 would be 17% too small.
+test "thirty wedges stay within the margin, and most of their figures are still rounded" {
+  tab = open_card(wedges(30))
+  tab.click("Round figures")
+  expect not tab.is_visible("Take note")
+  marks = texts(tab, ".mark")
+  expect marks[0] == "6:00 → 12:00"
+  spokes = marks[1..].map(it => minutes_of(it))
+  expect spokes.size == 28 and spokes.count(it => it % 5 == 0) >= 20
+  all = (spokes + [0, 360, 720]).sorted()
+  for i in 1..all.size { expect 22 <= all[i] - all[i - 1] <= 26 }
+}
+
+test "nor do round figures add a note for other bare cakes" {
+  order = Order { small: 8, large: 22 }
+  (design, unit) = each(
+    (Design { cake: :round(280), order, style: :wedges }, "cm"),
+    (Design { cake: :rectangle(330, 230), order }, "cm"),
+    (bare(:rectangle(100, 100), 20), "in"),
+  )
+  tab = open_card(design)
+  choose_unit(tab, unit)
+  tab.click("Round figures")
+  expect key(tab).contains("rounded") and not tab.is_visible("Take note")
+}
+
 test "a card with points in brackets and times rounds both" {
   tab = open_card(wedges(7))
   tab.click("Round figures")
