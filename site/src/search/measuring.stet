@@ -32,6 +32,26 @@ pub fn round_off(fine: Figures) -> Figures {
   claim result.measures.size == fine.measures.size
   claim every i, measure in result.measures { measure.is_tight == fine.measures[i].is_tight }
 
+  // It takes no portion past the margin, and leaves none that was past it further out.
+  spec order = fine.plan.job.order
+  spec cake = fine.plan.job.cake.area()
+  claim every i, portion in result.as_cut.portions {
+    was = fine.as_cut.portions[i]
+    due = cake * order.shares(portion.helping)
+    if portion.is_marked {
+      was.is_marked
+        and (portion.area * order.total_shares() - due).abs()
+          <= (was.area * order.total_shares() - due).abs()
+    }
+  }
+
+  // Whoever ticks the box never sees a new note, or a higher percentage.
+  claim every note in result.notes() {
+    any was in fine.notes() {
+      was.index == note.index and (note.percent_off else 0).abs() <= (was.percent_off else 0).abs()
+    }
+  }
+
   round =
     attempt(fine.plan, fine.unit, fine.as_cut.layout.pattern, fine: fine.measures) else return fine
   if round.measures.map(it => it.is_tight) == fine.measures.map(it => it.is_tight) {

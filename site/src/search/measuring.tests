@@ -13,6 +13,16 @@ fn expect_card_to_work(design: Design, plan: Plan, unit: Unit) {
   round = round_off(fine)
   expect round.tight_cuts() == fine.tight_cuts()
   expect_figures_to_work(design, round, is_round: true)
+  expect_to_be_as_fair(design, round, fine)
+}
+
+// The areas are those that the reader found. They're rounded to 1 mm², and so is the cake's.
+fn expect_to_be_as_fair(design: Design, round: Figures, fine: Figures) {
+  for i, portion in round.as_cut.portions {
+    off = percent_over(design, portion.helping, F64(portion.area)).abs()
+    was = percent_over(design, portion.helping, F64(fine.as_cut.portions[i].area)).abs()
+    expect off <= max(was, F64(design.order.margin)) + 200.0 / whole_area(design.cake)
+  }
 }
 
 fn expect_figures_to_work(design: Design, figures: Figures, is_round: Bool = false) {
