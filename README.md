@@ -39,6 +39,7 @@ and opened again. **Help** lists the keys.
 9. Ticking or unticking Round figures changes nothing but the card, which keeps rules 1 to 5 either
    way.
 10. Every percentage under "Take note" is within one point of what following the card gives.
+    Ticking Round figures never adds a note or raises one's percentage.
 
 The brief leaves the rest open, so it was decided like this:
 
@@ -56,7 +57,7 @@ The brief leaves the rest open, so it was decided like this:
   share one.
 - **The card's figures keep the rules too.** Each is a whole millimeter, a sixteenth of an inch or a
   minute of the clock, and is rounded away from a solid decoration, to keep more than 2 mm from it.
-  Where rounding takes a portion past the margin, the card says so, and no other figure is tried for
+  Where that takes a portion past the margin, the card says so, and no other figure is tried for
   that. A cut that grazes the right or front edge may name that edge in place of a distance. The
   cake's size, in the card's heading, is shown as in its field, even in hundredths of an inch.
 - **"Take note" goes by the card's steps.** It has each portion that's past the margin, in the picture
@@ -77,13 +78,12 @@ The brief leaves the rest open, so it was decided like this:
   - make a cut tight, or take the knife past a solid or the middle of a portion;
   - put the cut more than one round step from the picture's, or its end more than 2 mm from where
     the knife stops;
-  - leave less than a third of a portion, or a later cut with no figure. The search for a way round
-    that is limited, so a figure can stay fine without need, mostly among narrow wedges.
+  - take a portion past the margin, or leave one further out that's past it with the box off;
+  - leave less than a third of a portion, or a later cut with no figure.
+- The page goes over the card until no figure that's still fine can be rounded by itself. Its search
+  for figures that can only be rounded together is limited, so another choice might round more.
 - With round figures, just the same cuts are tight, and a card with only a picture stays so. A point
   on a right or front edge that isn't at a round figure names that edge.
-- **A round figure doesn't give way to the margin.** As with any figure, the card names each portion
-  that it takes past the margin, and no other figure is tried for that. On cakes like the brief's
-  with scattered flowers, that's about 6 portions of the 30 where it was 1, or 12 in Wedges.
 - A decoration **overhangs** if some of it lies beyond the cake's edge, and not if it just touches.
   A topping or a plaque counts by its outline, and piped lettering by a band along its curve, as deep
   as its letter size. The result names each one, and has no green tick, and each sheet of the guide
@@ -147,7 +147,7 @@ that passes. These things are only tested, in every row:
 | Arranging | An arrangement changes only the cuts and the places of promised toppings that aren't pinned. Every guest has a portion of the promised size, and no two have the same one. Each placed topping is at least 4 mm from every cut and from the edge, and overlaps no other topping or cream. If no solid had to stay put, no portion is marked and Rows has no slanting cut. The arranged design gets the very plan that was checked, so the rows above hold for it. | Keeping off piping and plaques, and that arranging again changes nothing. That it's saved only over the design that it was made for, as one step of Undo. |
 | Lists and offers | A list is refused just when it has no names or breaks one of its three limits. Otherwise the cake that goes to be arranged has a topping for each name, of the chosen kind, size and portion, and no other change. Shrinking changes just the sizes of the unpinned guests' toppings that are larger. | Reading the names from the lines, counting the guests who are already on the cake, the reasons for a refusal, and that an offer works and lapses. |
 | The card | The figures are rounded, so their cuts aren't quite the picture's. Those cuts still give the ordered numbers of portions, with none under a third of its size. Each portion number stands for the same small or large portion as in the picture, with the same solids on it. Each cut keeps more than 2 mm from every solid, or else it's picked out as tight and keeps more than 1 mm. A portion gets a note just when it's past the margin, in the picture or by the figures. The note has a percentage just when the figures leave it past the margin, and that's right for their cuts to within one point. | Turning a figure into its cut, how near that is to the picture's, and that a cut isn't tight without need. The order of the steps, the notes' wording, and that no figure is printed finer than a ruler or clock has. |
-| Round figures | All of the row above holds with round figures. The card has the same plan and unit as without them, and just the same cuts are tight. | That any figure comes out round, that it's the nearest that will do, that the box is remembered, and that it changes nothing else. |
+| Round figures | All of the row above holds with round figures. The card has the same plan and unit as without them, and just the same cuts are tight. Rounding takes no portion past the margin and leaves none further out, so it adds no note on a portion's size and raises no percentage. The tight cuts and the sizes are checked on every call, and the card keeps its fine figures if that fails. | That any figure comes out round, that it's the nearest that will do, that none stays fine without need, that the box is remembered, and that it changes nothing else. |
 | Overhangs | A topping or a plaque is picked out for a warning just when its outline doesn't fit within the cake's edge. | Piped lettering. |
 | "Can't cut" | An order is turned down as empty, or for portions under 5 cm², just when that's so. Otherwise the page gives up only if the previous cuts won't do and the search has failed. The check accepts any cuts that give the right portions and that it finds clear of the solids. It finds a square cut clear if it has room to spare. | That a slanting cut with room to spare is found clear. |
 | The guide | Its sheets overlap, and reach past the cake on every side. The room that's set aside for each caption is all on the taped sheets. | That each topping gets a caption, whose letters keep to that room, beside it and clear of the others. That the sheets print at full size. Nothing has been tried on a real printer. |
@@ -160,17 +160,18 @@ The tests use four models that are apart from the planner and the card:
   through drags, undos, files and other tabs. It checks arrangements too.
 - One reads the card's words, in both units and with round figures or without, and cuts the cake as
   they say. It shares only the code for polygons and the cake's outline. Its ruler has nothing finer
-  than millimeters or sixteenths.
+  than millimeters or sixteenths. It checks the card's notes too.
 - One goes round the edge of a decoration, to see how far it gets past the cake's.
 
 Cakes like the brief's are drawn at random, with thirty portions and eight children's flowers. Each
 has to get a plan, during a drag too, and a card with figures. Of a fixed thirty, 27 must have no
 marked portion, and 28 no fault at all once the suggested moves are made. Of the figures for a fixed
-24, nine in ten must come out round when that's asked for.
+24, 17 in 20 must come out round when that's asked for.
 
 In Chromium on a desktop, arranging a cake like the brief's took about a second, and finding a size
 to offer took one or two, or five with pins in the way. With 200 portions and 59 guests, either took
-under ten. Rounding off the figures for 200 portions and 60 flowers took a third of a second at most.
+under ten. Rounding off the figures for 200 portions and 60 flowers took about a third of a second,
+or a second with a margin of 1%.
 
     stet prove --thorough
     stet test --thorough --scripts

@@ -58,7 +58,9 @@ pub fn explanation(outcome: Outcome, order: Order) -> Text {
 pub fn faults(plan: Plan, design: Design) -> List<Text> {
   var sentences = List<Text>()
   for i, portion in plan.portions {
-    if portion.is_marked { sentences.push("Portion {i + 1} is {misfit(portion.percent_off)}.") }
+    if portion.is_marked {
+      sentences.push("Portion {i + 1} is {misfit(portion.percent_off)}.")
+    }
   }
 
   sentences + broken_promises(plan, design)

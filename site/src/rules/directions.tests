@@ -135,10 +135,16 @@ fn rounded(step: Step, solids: List<Solid> = [], unit: Unit = :centimeters) -> T
   )[0].replace("Cut portions 1–2. From the left: ", "")
 }
 
-// At 85 mm, the fine figure is 3 3/8, which is halfway between two quarters.
+// At 148.5 mm, the fine figure is 5 7/8, which is halfway between two quarters.
 test "a round figure is the nearest to the cut itself" {
   expect [2.4, 2.5, 2.6, -2.6].map(x => rounded(split(0.0, x))) == ["15.0", "15.5", "15.5", "14.5"]
-  expect rounded(split(0.0, -65.0), unit: :inches) == "3\u{a0}1/4"
+  expect rounded(split(0.0, -1.5), unit: :inches) == "5\u{a0}3/4"
+}
+
+// The margin ends at 135 mm. At 85 and 136 mm, the nearest quarters are at 82.6 and 133.4.
+test "it's the one on the cut's other side, if the nearest would be past the margin or further out" {
+  expect rounded(split(0.0, -65.0), unit: :inches) == "3\u{a0}1/2"
+  expect rounded(split(0.0, -14.0), unit: :inches) == "5\u{a0}1/2"
 }
 
 // The cut is at 152 mm. The first flower ends at 149, and the second begins at 156.
@@ -194,9 +200,17 @@ test "points in brackets are rounded off, and name an edge that isn't at a round
 // The spoke is between 3:04 and 3:05. At 3:05 it would be too near the first flower, and at 3:00 it
 // would pass on the other side of the second.
 test "a round figure never jumps over a decoration" {
-  steps: List<Step> = [split(180.0, 0.0, is_main: true), split(92.2, 0.0), serve, serve, serve]
+  steps: List<Step> = [
+    split(180.0, 0.0, is_main: true),
+    split(92.2, 0.0),
+    serve,
+    serve,
+    split(90.0, 0.0),
+    serve,
+    serve,
+  ]
   (ahead, behind) = (flower(0, 380, 23, radius: 5), flower(1, 392, 7, radius: 4))
   (count, time) = each((0, "3:05"), (1, "3:00"), (2, "3:04"))
   expect said(:round(800), :wedges, steps, solids: [ahead, behind][..count], is_round: true)[1]
-    == "From the middle, cut out to: {time}"
+    == "From the middle, cut out to: {time}; 9:00"
 }

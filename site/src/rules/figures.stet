@@ -5,9 +5,11 @@ import ./geometry { Polygon }
 import ./job { Job, cut_between }
 import ./layout { Layout }
 import ./marks { Mark, Ruler }
-import ./order { strays }
+import ./order { Area, Helping, Order, strays }
 import ./plan { Plan }
 import ./units { Unit }
+
+part proofs/figures
 
 // A mark, and the strip that it's read across.
 pub data Measure { mark: Mark, strip: Polygon, is_tight: Bool = false }
@@ -92,7 +94,10 @@ pub fn Figures.notes(self) -> List<Note> {
       and (note.percent_off is not none) == strays(order, portion.helping, portion.area, cake)
       and if note.percent_off is some(percent) {
         due = cake * order.shares(portion.helping)
-        (99 + percent) * due < 100 * portion.area * order.total_shares() < (101 + percent) * due
+        percent == portion.percent_off
+          and (99 + percent) * due
+            < 100 * portion.area * order.total_shares()
+            < (101 + percent) * due
       }
   }
 

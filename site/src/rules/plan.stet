@@ -123,6 +123,12 @@ fn weigh(job: Job, piece: Piece) -> Portion {
   Portion { outline: piece.outline, helping: piece.helping, area, percent_off, is_marked }
 }
 
+// Whether a portion is within the margin, or else no further out than another way of cutting it.
+pub fn Portion.is_as_fair_as(self, other: Portion, job: Job) -> Bool {
+  (due, shares) = (job.cake.area() * job.order.shares(@helping), job.order.total_shares())
+  not @is_marked or (@area * shares - due).abs() <= (other.area * shares - due).abs()
+}
+
 // The index of the portion that a decoration is on.
 pub fn Plan.portion_under(self, solid: Solid) -> Size? {
   @portions.find_where(portion => portion.outline.holds(point_of(solid.footprint.center)))

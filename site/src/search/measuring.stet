@@ -1,14 +1,14 @@
 // Chooses the figures for a plan's card. Each is the nearest on an ordinary ruler, or else it's
-// rounded away from a decoration, or else it's tight. A second pass can then make them rounder.
+// rounded away from a decoration, or else it's tight. Later passes can then make them rounder.
 // Nothing here is trusted: what it finds has to pass `Figures.check`.
 import ../rules/clearance { Footprint, Room }
-import ../rules/figures { Figures, Measure, is_alike, room_for }
+import ../rules/figures { Figures, Measure, has_no_worse_note, is_alike, room_for }
 import ../rules/geometry { Halves, Line, Point, Polygon, middle }
 import ../rules/job { cut_between, point_of }
 import ../rules/layout { Layout, NearLine, Pattern, Step }
 import ../rules/marks { Mark, Ruler }
 import ../rules/order { Helping, Order }
-import ../rules/plan { Plan }
+import ../rules/plan { Plan, Portion }
 import ../rules/units { Unit }
 import ./round_marks { round_marks, round_step }
 import ./rounding { Form, marks_near, marks_on_sides }
@@ -52,24 +52,51 @@ pub fn round_off(fine: Figures) -> Figures {
     }
   }
 
-  round =
-    attempt(fine.plan, fine.unit, fine.as_cut.layout.pattern, fine: fine.measures) else return fine
-  if round.measures.map(it => it.is_tight) == fine.measures.map(it => it.is_tight) {
-    round
-  } else {
-    fine
+  round = roundest(fine)
+  if round.measures.map(it => it.is_tight) != fine.measures.map(it => it.is_tight) { return fine }
+  for i, portion in round.as_cut.portions {
+    if not portion.is_as_fair_as(fine.as_cut.portions[i], fine.plan.job) { return fine }
+  }
+
+  proof has_no_worse_note(round, fine)
+  round
+}
+
+// One round figure can make way for another, so this goes over the card until nothing changes. It
+// can't go in circles, since the first cut whose mark a pass changes always gets a rounder one.
+fn roundest(fine: Figures) -> Figures {
+  claim identical(result.plan, fine.plan) and result.unit == fine.unit
+
+  var best = copy fine
+  loop {
+    next = attempt(
+      fine.plan,
+      fine.unit,
+      fine.as_cut.layout.pattern,
+      earlier: best.measures,
+      fine: fine.as_cut.portions,
+    ) else return best
+    if next.measures.map(it => it.mark) == best.measures.map(it => it.mark) { return best }
+    best = next
   }
 }
 
-fn attempt(plan: Plan, unit: Unit, pattern: Pattern, fine: [Measure] = []) -> Figures? {
+fn attempt(
+  plan: Plan,
+  unit: Unit,
+  pattern: Pattern,
+  earlier: [Measure] = [],
+  fine: [Portion] = [],
+) -> Figures? {
   claim if result is some(figures) { identical(figures.plan, plan) and figures.unit == unit }
 
   ruler = Ruler { cake: plan.job.cake, unit }
   solids = plan.job.solids.map(solid => solid.footprint)
   var draft = Draft { ruler, order: plan.job.order, pattern, solids, whole: ruler.cake.outline() }
-  if not fine.is_empty() {
+  if not earlier.is_empty() {
+    draft.earlier = earlier
     draft.fine = fine
-    draft.setbacks = List.filled(fine.size, 0)
+    draft.setbacks = List.filled(earlier.size, 0)
     draft.landmarks = solids.map(solid => point_of(solid.center))
       + plan.portions.map(portion => portion.outline.centroid())
   }
@@ -80,10 +107,11 @@ fn attempt(plan: Plan, unit: Unit, pattern: Pattern, fine: [Measure] = []) -> Fi
 
 // `steps` has the lines that the measures give. `late` has the cuts round the present piece that
 // the card puts after its spokes. `stuck` has the ends of the cuts that got no figure, and the
-// corners of the pieces that came out too small. In the second pass, `fine` has the first one's
-// measures, `setbacks` counts each cut's new marks that left a later cut or portion with no way,
-// and `landmarks` has the middles of the solids and of the picture's portions, which no cut may
-// cross.
+// corners of the pieces that came out too small. In a pass that rounds off, `earlier` has the last
+// pass's measures and `fine` has the first one's portions. `on_trial` counts the cuts round the
+// present piece that have a new mark, and `setbacks` counts each cut's new marks that left a later
+// cut or portion with no way. `landmarks` has the middles of the solids and of the picture's
+// portions, which no cut may cross.
 data Draft {
   ruler: Ruler,
   order: Order,
@@ -95,7 +123,9 @@ data Draft {
   late: List<Line> = [],
   stuck: List<Point> = [],
   retries: Int = 0,
-  fine: List<Measure> = [],
+  earlier: List<Measure> = [],
+  fine: List<Portion> = [],
+  on_trial: Int = 0,
   setbacks: List<Int> = [],
   landmarks: List<Point> = [],
 }
@@ -133,7 +163,7 @@ fn Draft.split(
   frame = if makes_strips { copy @whole } else { strip else piece }
   inner = if makes_strips { none } else { some(copy frame) }
   aim = try piece.split(planned)
-  if not @fine.is_empty() {
+  if not @earlier.is_empty() {
     return @split_roundly(planned, is_main, later, aim, piece, frame, inner)
   }
 
@@ -164,25 +194,54 @@ fn Draft.split_roundly(
   frame: Polygon,
   inner: Polygon?,
 ) -> Int? {
-  index = @measures.size + cuts_in_first_half(later)
-  Measure { mark: fine, is_tight, .. } = copy @fine[index]
-  for mark in round_marks(@ruler, fine, aim) {
-    if mark != fine and @setbacks[index] == most_retries_of_a_cut { continue }
+  first_cuts = cuts_in_first_half(later)
+  index = @measures.size + first_cuts
+  end = index + 2 + cuts_in_first_half(later[2 * first_cuts + 1..])
+  Measure { mark: earlier, is_tight, .. } = copy @earlier[index]
+  marks: List<Mark> = if @is_spent(index) { [earlier] } else { round_marks(@ruler, earlier, aim) }
+  for mark in marks {
+    is_new = mark != earlier
+    if is_new and @is_spent(index) { continue }
     (from, to) = @ruler.ends(mark, frame) else continue
     line = line_through(from, to, planned.normal) else continue
     halves = piece.split(line) else continue
-    if mark != fine and @leaves_picture(mark, line, halves, planned, piece) { continue }
+    is_fair = @may_be_fair(halves.before, @fine[@measures.size..index + 1])
+      and @may_be_fair(halves.after, @fine[index + 1..end])
+    if is_new and (not is_fair or @leaves_picture(mark, line, halves, planned, piece)) { continue }
+    if not is_fair { return none }
     if not @will_do(mark, from, to, halves, room_for(is_tight)) { continue }
     measure = Measure { mark, strip: copy frame, is_tight }
-    if @make(measure, line, is_main, later, halves, inner) is some(used) { return used }
+    @on_trial += Int(is_new)
+    used = @make(measure, line, is_main, later, halves, inner)
+    @on_trial -= Int(is_new)
 
-    // The later cuts once had figures to suit the fine mark, so it's an earlier cut that has to
-    // give way. At worst, they all go back to their fine marks.
-    if mark == fine { return none }
+    // The later cuts once had figures to suit the earlier mark, so if that fails, it's a cut before
+    // this one that has to give way. At worst, they all go back to their earlier marks.
+    if used is not none or not is_new { return used }
     @setbacks[index] += 1
   }
 
   none
+}
+
+// A cut gets only a few tries to suit another's new mark, or the search would take too long. With
+// none on trial, it tries all of its own.
+fn Draft.is_spent(self, index: Int) -> Bool {
+  @on_trial > 0 and @setbacks[index] >= most_retries_of_a_cut
+}
+
+// Whether a piece has the area for these portions, with each within the margin or else no further
+// out than it is. Areas are rounded, so each cut that's still to come gets 1 mm² of slack.
+fn Draft.may_be_fair(self, piece: Polygon, portions: [Portion]) -> Bool {
+  shares = @order.total_shares()
+  var excess = piece.area().round().to_int_clamped() * shares, leeway = (portions.size - 1) * shares
+  for portion in portions {
+    due = @ruler.cake.area() * @order.shares(portion.helping)
+    excess -= due
+    leeway += max(due * @order.margin / 100, (portion.area * shares - due).abs())
+  }
+
+  excess.abs() <= leeway
 }
 
 // Whether a cut is more than a round step from the planned one, as it can be where it grazes the
@@ -326,10 +385,14 @@ fn Draft.will_do(self, mark: Mark, from: Point, to: Point, halves: Halves, room:
 // shapes that don't overlap are nearest at a corner of one of them.
 fn has_room(from: Point, to: Point, solid: Footprint, room: Room) -> Bool {
   (right, front) = (F64(solid.half_width) / 10.0, F64(solid.half_depth) / 10.0)
+  reach = F64(solid.radius + room) / 10.0 + 0.001
+
+  // Most solids are nowhere near the cut's line.
+  aside = (point_of(solid.center) - from).cross(to - from).abs() / from.distance_to(to)
+  if aside > right + front + reach { return true }
   offsets = [(-right, -front), (right, -front), (right, front), (-right, front)]
   core = Polygon { corners: offsets.map(((x, y)) => point_of(solid.center) + Point { x, y }) }
   cut = Polygon { corners: [from, to] }
-  reach = F64(solid.radius + room) / 10.0 + 0.001
   core.corners.all(corner => cut.nearest_to(corner).distance_to(corner) > reach)
     and cut.corners.all(end => core.nearest_to(end).distance_to(end) > reach)
 }

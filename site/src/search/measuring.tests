@@ -1,6 +1,6 @@
 import ../rules/cake { Cake }
 import ../rules/design { Design }
-import ../rules/directions { directions_for }
+import ../rules/directions { Direction, directions_for }
 import ../rules/drawn { any_cake, party_cake }
 import ../rules/job { Style }
 import ../rules/reader_model { follow_card }
@@ -176,10 +176,15 @@ fn roundness_of(figures: Figures) -> List<Bool> {
     })
 }
 
-test "on a bare cake in rows, every figure is rounded off, and the card gets no longer" {
+// With a narrower margin, a strip may need a fine figure, and so a step of its own.
+test "on a bare cake in rows at 30%, every figure is rounded off, and the card gets no longer" {
   set_time_limit(120s)
   cake = each(Cake.rectangle(270, 203), :rectangle(381, 254), :round(229))
-  design = Design { cake, order: Order { small: each(3, 8, 16, 24), large: each(0, 7) } }
+  design = Design {
+    cake,
+    order: Order { small: each(3, 8, 16, 24), large: each(0, 7), margin: 30 },
+  }
+
   :planned(plan) = plan_for(design.job(), effort: :quick) else panic("no plan was found")
   for unit in Unit.all {
     fine = figures_for(plan, unit) else panic("no figures were found")
@@ -188,8 +193,61 @@ test "on a bare cake in rows, every figure is rounded off, and the card gets no 
   }
 }
 
+// How far each portion is from its size, in percent, when these steps are followed.
+fn misfits(design: Design, plan: Plan, directions: [Direction]) -> List<F64> {
+  centers = plan.portions.map(portion => portion.outline.centroid())
+  pieces = follow_card(directions, design.cake, :centimeters, centers).pieces
+  List.filled_by(centers.size, i => {
+    piece = pieces.first_where(it => it.holds(centers[i])) else panic("a number is lost")
+    percent_over(design, plan.portions[i].helping, piece.area()).abs()
+  })
+}
+
+// The round figures on either side of a lone time or distance. There are none if it's round.
+fn round_neighbors(mark: Str) -> List<Text> {
+  (whole, some(part)) = mark.cut(if mark.has(':') { ':' } else { '.' }) else return []
+  (units, some(ticks)) = (whole.to_int() else 0, part.to_int()) else return []
+  if ticks % 5 == 0 { return [] }
+  [ticks / 5 * 5, ticks / 5 * 5 + 5].map(it => if mark.has(':') {
+    "{units + it / 60}:{it % 60}"
+  } else {
+    "{units + it / 10}.{it % 10}"
+  })
+}
+
+test "on a bare cake, a figure stays fine only if either round one would make a portion unfair" {
+  set_time_limit(240s)
+  (cake, style, small, large, margin) = each(
+    (Cake.round(250), Style.wedges, 0, 30, 10),
+    (Cake.round(280), Style.wedges, 8, 22, 10),
+    (Cake.round(300), Style.wedges, 0, 44, 5),
+    (Cake.rectangle(330, 230), Style.rows, 8, 22, 5),
+    (Cake.rectangle(270, 203), Style.rows, 16, 7, 10),
+    (Cake.rectangle(143, 101), Style.rows, 21, 0, 1),
+  )
+  design = Design { cake, style, order: Order { small, large, margin } }
+  :planned(plan) = plan_for(design.job(), effort: :quick) else panic("no plan was found")
+  fine = figures_for(plan, :centimeters) else panic("no figures were found")
+  allowed = misfits(design, plan, directions_for(fine)).map(it => max(it, F64(margin)))
+  card = directions_for(round_off(fine))
+  var tried = 0
+  for i, direction in card {
+    for j, mark in direction.marks {
+      for round in round_neighbors(mark) {
+        var changed = copy card
+        changed[i].marks[j] = round
+        after = misfits(design, plan, changed)
+        expect List.filled_by(after.size, k => k).any(k => after[k] > allowed[k] + 1e-6)
+        tried += 1
+      }
+    }
+  }
+
+  expect tried > 0
+}
+
 // In the last four, a later cut has no figure until an earlier one gives up its round one.
-test "on cakes like the brief's, most of each card's figures are rounded off, and 9 in 10 of all" {
+test "on cakes like the brief's, most of each card's figures are rounded off, and 17 in 20 of all" {
   set_time_limit(240s)
   var all = List<Bool>()
   for seed in List.filled_by(20, i => i) + [319, 485, 1300, 1336] {
@@ -201,5 +259,5 @@ test "on cakes like the brief's, most of each card's figures are rounded off, an
     }
   }
 
-  expect 10 * all.count(it => it) >= 9 * all.size
+  expect 20 * all.count(it => it) >= 17 * all.size
 }

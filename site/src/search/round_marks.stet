@@ -8,9 +8,12 @@ const round_minutes = 5
 // A figure, a place or a mark, and how far off it is: the sum of the squares, in ticks or minutes.
 data Near<T> { value: T, off: F64 }
 
-// These are of the same kind as `fine`, which is the cut's mark on the ordinary card, and is among
-// them. Those with the fewest figures that aren't round come first, and then the nearest.
+// These are of the same kind as `fine`, which is the cut's mark so far, and is among them. Those
+// with the fewest figures that aren't round come first, and then the nearest. None has more than
+// `fine`.
 pub fn round_marks(ruler: Ruler, fine: Mark, aim: Halves) -> List<Mark> {
+  most = fine_figures_in(ruler, fine)
+  if most == 0 { return [fine] }
   var near = List<Near<Mark>>()
   match fine {
     :across(edge, fine_start, fine_end) => {
@@ -35,7 +38,8 @@ pub fn round_marks(ruler: Ruler, fine: Mark, aim: Halves) -> List<Mark> {
     }
   }
 
-  others = near.sorted_by(it => it.off).map(it => it.value).filter(mark => mark != fine)
+  near.retain(it => it.value != fine and fine_figures_in(ruler, it.value) <= most)
+  others = near.sorted_by(it => it.off).map(it => it.value)
   ([fine] + others).sorted_by(mark => fine_figures_in(ruler, mark))
 }
 

@@ -126,8 +126,8 @@ test "a card with no figures doesn't say that they're rounded" {
   expect key(tab) == "The back of the cake is at the top of the picture."
 }
 
-// The portions are 65, 70 and 65 mm wide, for an intended 66.7.
-test "the card owns up to a portion that round figures take past the margin" {
+// With both figures round, the middle portion would be 70 mm wide, for an intended 66.7.
+test "a figure stays fine where a round one would take a portion past the margin" {
   tab = open_card(Design {
     cake: :rectangle(200, 100),
     order: Order { small: 3, large: 0, margin: 4 },
@@ -135,8 +135,7 @@ test "the card owns up to a portion that round figures take past the margin" {
 
   expect not tab.is_visible("Take note")
   tab.click("Round figures")
-  expect texts(tab, ".mark") == ["6.5", "13.5"] and tab.is_visible("Take note")
-  expect texts(tab, ".card-faults li") == ["By the figures below, portion 2 is 5% too large."]
+  expect texts(tab, ".mark") == ["6.5", "13.3"] and not tab.is_visible("Take note")
   expect headline(tab) == "3 fair portions" and tab.count(css(".cutting-card .marked")) == 0
 }
 

@@ -99,7 +99,7 @@ view Help(on.close) {
     <p>
       "Tick Round figures, beside Print the card, and the card prefers half centimeters, quarter "
       "inches and five minutes on the clock. A figure stays finer where a cut needs that, as between "
-      "two flowers. Portions come out less even, and the card names any that go past the margin. "
+      "two flowers, or to keep a portion within the margin. "
       "Nothing but the card changes, and the choice is kept for every cake."
     </p>
     <h3>"Keys"</h3>
