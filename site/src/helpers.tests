@@ -20,6 +20,10 @@ pub fn open_with(design: Design) -> BrowserTab {
   tab
 }
 
+pub fn stored_design(tab: BrowserTab) -> Design {
+  json.decode<Design>(tab.stored(:unsent, "design") else panic("nothing is saved"))
+}
+
 pub fn enter(tab: BrowserTab, field: Str, text: Str) {
   tab.type(field, text)
   tab.press("enter")

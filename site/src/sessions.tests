@@ -2,7 +2,9 @@
 import json
 import random
 import test_tabs { BrowserTab, css, open_tab, wait }
-import ./helpers { drawn_cuts, enter, number, open_with, place_of, pull, rose, sheet, stage, texts }
+import ./helpers {
+  drawn_cuts, enter, number, open_with, place_of, pull, rose, sheet, stage, stored_design, texts,
+}
 import ./rules/design { Design }
 import ./rules/drawn { any_cake }
 import ./rules/geometry { Point }
@@ -21,10 +23,6 @@ fn stranger() -> Design {
     decorations: [rose(50, 30, size: 50)],
     layout: plan_for(sheet.job()).plan()?.layout,
   }
-}
-
-fn stored_design(tab: BrowserTab) -> Design {
-  json.decode<Design>(tab.stored(:unsent, "design") else panic("nothing is saved"))
 }
 
 fn slits_in(tab: BrowserTab, picture: Str) -> List<Slit> {

@@ -1,7 +1,6 @@
 // What the card says under "Take note".
-import json
 import test_tabs { BrowserTab, css, open_tab }
-import ../helpers { enter, open_with, texts }
+import ../helpers { enter, open_with, stored_design, texts }
 import ../rules/design { Design }
 import ../rules/directions { Direction }
 import ../rules/drawn { any_cake, party_cake }
@@ -58,7 +57,7 @@ fn note_on(all: [Text], index: Int) -> Text? {
 // A portion has a note just when it's past the margin in the picture or by the steps, and the note
 // is true of the steps.
 fn expect_true_notes(tab: BrowserTab, unit: Unit) {
-  design = json.decode<Design>(tab.stored(:unsent, "design") else panic("nothing is saved"))
+  design = stored_design(tab)
   :planned(plan) = restore(design.job(), design.layout) else panic("there's no plan")
   (all, margin) = (notes(tab), F64(design.order.margin))
   for i, area in areas_by_steps(tab, plan, unit) {
