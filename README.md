@@ -40,6 +40,7 @@ and opened again. **Help** lists the keys.
    way.
 10. Every percentage under "Take note" is within one point of what following the card gives.
     Ticking Round figures never adds a note or raises one's percentage.
+11. Changing only piping, cream or a lifted plaque changes no cut and no portion's number.
 
 The brief leaves the rest open, so it was decided like this:
 
@@ -89,8 +90,10 @@ The brief leaves the rest open, so it was decided like this:
   as its letter size. The result names each one, and has no green tick, and each sheet of the guide
   says that something overhangs. That changes no cut, moves nothing and doesn't stop printing. A
   topping's outline is the circle of its size, and piping with no words never overhangs.
-- Cuts stay where they are until a change breaks them or the search finds better ones. So the same
-  cake can get different cuts if it's reached another way, and its cuts are saved with it.
+- Cuts are searched for only after a change to the cake, the portions, the way of cutting or a solid
+  decoration, and not when something soft is added, changed or removed. Even then they stay, unless
+  the change breaks them or the search finds better ones. So the same cake can get different cuts if
+  it's reached another way, and its cuts are saved with it.
 - A suggested move keeps off the 4 mm border, and goes no further onto lettering, cream or another
   solid. A change of color or of a name moves nothing.
 - **A guest list** adds a promised topping for each name, and then arranges the cake. Names are
@@ -135,6 +138,7 @@ that passes. These things are only tested, in every row:
 - Where a line crosses a piece's edge, a piece's area, and which portion a point is on. A round cake
   is cut as a polygon of 360 sides, and a cut's ends are rounded to 0.1 mm.
 - That the screens and printouts show the answers truly, and that saving keeps them as they are.
+- That a change to something soft leaves the cuts alone.
 - That the page doesn't panic.
 
 | | Proved | Only tested |

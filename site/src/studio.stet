@@ -21,8 +21,10 @@ live saved_rounding = storage.slot("round_figures", false)
 
 var history = undo.History<Design>.new(max_steps: 200)
 
-// Changes in a row with the same name, such as the letters of a word, are one step to undo.
-var burst: Text? = none
+// Changes in a row with the same name, such as the letters of a word, are one step to undo. It's
+// hurried if any of them had its cuts laid out with less effort.
+data Burst { name: Text, is_hurried: Bool = false }
+var burst: Burst? = none
 
 // A drag isn't saved until it ends. `grip` is from the pointer to the decoration's center.
 data Drag { id: Size, grip: Point, project: Project }
@@ -65,12 +67,14 @@ pub fn change(make_change: fn(edit Design), name: Text? = none, effort: Effort =
   var next = copy @design
   make_change(edit next)
   previous = @outcome.plan()?.layout else next.layout
-  if next.job() != @saved_job {
+  needs_cuts = not next.job().cuts_like(@saved_job)
+  if needs_cuts {
     next.layout =
       plan_for(next.job(), previous: previous, effort: effort).plan()?.layout else previous
   }
 
   save(next, name)
+  if needs_cuts and effort == :quick and edit @burst is some(burst) { burst.is_hurried = true }
 }
 
 // Takes a design as it is, with its own layout.
@@ -86,15 +90,18 @@ pub fn follow(advice: Advice) { replace(design_after(advice) else return) }
 fn save(next: Design, name: Text?) {
   @drag = none
   if next == @saved.value { return }
-  if name is none or name != @burst { @history.record(@saved.value) }
-  @burst = name
+  if name is none or name != @burst?.name {
+    @history.record(@saved.value)
+    @burst = name.map(it => Burst { name: it })
+  }
+
   @saved.set(next)
 }
 
-// Ends a burst of changes, and searches properly in case they were hurried.
+// Ends a burst of changes, and searches properly if they were hurried.
 pub fn settle() {
-  if @burst is none { return }
-  @burst = none
+  ended = @burst.take() else return
+  if not ended.is_hurried { return }
   plan = plan_for(@saved_job, previous: @saved_layout).plan() else return
   @saved.set(Design { ..@saved.value, layout: plan.layout })
 }
