@@ -1,6 +1,8 @@
 import json
 import test_tabs { BrowserTab, css, open_tab, wait }
-import ../helpers { distance_to_cuts, drawn_cuts, enter, headline, open_with, rose, sheet }
+import ../helpers {
+  distance_to_cuts, drawn_cuts, enter, headline, open_with, rose, sheet, stored_design, texts,
+}
 import ../rules/design { Design }
 
 with test_tabs
@@ -39,6 +41,39 @@ test "a cake that gave way to a new one can be had back after a reload" {
   tab.click("New")
   tab.click("For Bo · 30 × 20 cm · 6 portions")
   expect tab.value("Order") == "For Bo" and drawn_cuts(tab) == cuts
+}
+
+// Opens the highest of the earlier cakes that has this Order name.
+fn reopen(tab: BrowserTab, name: Str) {
+  tab.click("New")
+  index = texts(tab, ".earlier [role=menuitem]").find_where(it => it.starts_with("{name} ·"))
+    else panic("{name}’s cake is lost")
+  tab.click(css(".earlier [role=menuitem]:nth-of-type({index + 1})"))
+}
+
+test "old versions of two orders don't push a third off the list" {
+  set_time_limit(120s)
+  tab = open_with(Design { ..sheet, title: "Carol", decorations: [rose(40, -70)] })
+  carols = stored_design(tab)
+  for name in ["Ann", "Bob"] {
+    start(tab, :blank)
+    tab.type("Order", name)
+  }
+
+  for switch in 0..25 {
+    reopen(tab, if switch % 2 == 0 { "Ann" } else { "Bob" })
+    enter(tab, "Margin", "{switch + 1}")
+  }
+
+  tab.click("New")
+  expect tab.count(css(".earlier [role=menuitem]")) == 20
+  tab.press("escape")
+  reopen(tab, "Carol")
+  expect stored_design(tab) == carols
+  for (name, margin) in [("Ann", "25"), ("Bob", "24")] {
+    reopen(tab, name)
+    expect tab.value("Margin") == margin
+  }
 }
 
 test "an example that hasn't been changed isn't kept" {
