@@ -21,7 +21,7 @@ in Stet, whose pages are experimental, and it has only been tried in Chromium.
    **cutting card** for the box, which has measured steps and says whose portion is whose. Tick
    **Round figures** for a card that's quicker to follow with a kitchen ruler.
 
-**New** has examples, and the last 20 cakes that made way for another. A design can also be downloaded
+**New** has examples, and up to 20 cakes that made way for another. A design can also be downloaded
 and opened again. **Help** lists the keys.
 
 ## Its rules
@@ -124,6 +124,10 @@ The brief leaves the rest open, so it was decided like this:
   unless it would run off the paper or cover a cross or another caption. Then it goes to a free place
   close by, with a line back to its topping. Only a heap of toppings can push one further off, and if
   the paper has no free place left, it stays where it is.
+- **The list under New keeps 20 cakes,** newest first. When one has to go, it's the lowest whose Order
+  name also appears higher up. Only if there's none does the lowest of all go, and the page doesn't
+  say so. Names match exactly, apart from spaces at their ends, and a blank name matches nothing. So
+  old versions of a cake with no name can still push an order off the list.
 - Every tab shows the same design, which outlasts a crash. Undo lasts only until the page is reloaded
   or another tab makes a change. A saved design that can't be read gives way to an example.
 - A cake is from 10 to 80 cm each way, with up to 100 portions of each size and 60 decorations.
@@ -154,6 +158,7 @@ that passes. These things are only tested, in every row:
 | Round figures | All of the row above holds with round figures. The card has the same plan and unit as without them, and just the same cuts are tight. Rounding takes no portion past the margin and leaves none further out, so it adds no note on a portion's size and raises no percentage. The tight cuts and the sizes are checked on every call, and the card keeps its fine figures if that fails. | That any figure comes out round, that it's the nearest that will do, that none stays fine without need, that the box is remembered, and that it changes nothing else. |
 | Overhangs | A topping or a plaque is picked out for a warning just when its outline doesn't fit within the cake's edge. | Piped lettering. |
 | "Can't cut" | An order is turned down as empty, or for portions under 5 cm², just when that's so. Otherwise the page gives up only if the previous cuts won't do and the search has failed. The check accepts any cuts that give the right portions and that it finds clear of the solids. It finds a square cut clear if it has room to spare. | That a slanting cut with room to spare is found clear. |
+| The list under New | A cake goes only from a full list, and one at a time. No Order name is lost from the list while another has two places on it. | Which one goes, the order of the rest, and that a cake is put there when it makes way. |
 | The guide | Its sheets overlap, and reach past the cake on every side. The room that's set aside for each caption is all on the taped sheets. | That each topping gets a caption, whose letters keep to that room, beside it and clear of the others. That the sheets print at full size. Nothing has been tried on a real printer. |
 
 The tests use four models that are apart from the planner and the card:

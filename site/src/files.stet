@@ -32,7 +32,7 @@ pub action open(file: File) {
   }
 }
 
-// It stays on the shelf, at the front, so that it isn't the one to fall off.
+// It stays on the shelf, at the front, so that older cakes fall off before it.
 pub fn reopen(design: Design) {
   @shelf.change(it => it.put(design))
   start_from(design)

@@ -19,7 +19,9 @@ pub data Job { cake: Cake, order: Order, style: Style = :rows, solids: List<Soli
 // Whether the same cuts suit both. Removing something soft changes only the ids of later solids.
 pub fn Job.cuts_like(self, other: Job) -> Bool { without_ids(self) == without_ids(other) }
 
-fn without_ids(job: Job) -> Job { Job { ..job, solids: job.solids.map(it => Solid { ..it, id: 0 }) } }
+fn without_ids(job: Job) -> Job {
+  Job { ..job, solids: job.solids.map(it => Solid { ..it, id: 0 }) }
+}
 
 // How much more a decoration and the knife's room cover than the largest portion may, if at all.
 pub fn Job.surplus_of(self, solid: Solid) -> F64 {

@@ -52,7 +52,7 @@ pub view Tools() {
 
 view EarlierCakes() {
   <div class="earlier" role="group" aria-labelledby="earlier-label">
-    <small id="earlier-label" class="muted">"Earlier cakes (the last {shelf_size} are kept)"</small>
+    <small id="earlier-label" class="muted">"Earlier cakes (up to {shelf_size} are kept)"</small>
     for i, design in files.earlier key i {
       <menus.MenuItem on.click={files.reopen(design)}>
         {wording.summary(design, studio.unit)}
