@@ -41,6 +41,8 @@ and opened again. **Help** lists the keys.
 10. Every percentage under "Take note" is within one point of what following the card gives.
     Ticking Round figures never adds a note or raises one's percentage.
 11. Changing only piping, cream or a lifted plaque changes no cut and no portion's number.
+12. A click on a decoration that moves nothing opens its settings, changes no cut and is no step of
+    Undo.
 
 The brief leaves the rest open, so it was decided like this:
 
@@ -94,6 +96,9 @@ The brief leaves the rest open, so it was decided like this:
   decoration, and not when something soft is added, changed or removed. Even then they stay, unless
   the change breaks them or the search finds better ones. So the same cake can get different cuts if
   it's reached another way, and its cuts are saved with it.
+- While a plaque's words are being typed, or a solid is being resized, the cuts follow in a hurry.
+  They're searched for properly once that's over. A click or a drag on the cake straight after typing
+  goes as it does with Enter pressed first, so any change in the cuts belongs to the typing.
 - A suggested move keeps off the 4 mm border, and goes no further onto lettering, cream or another
   solid. A change of color or of a name moves nothing.
 - **A guest list** adds a promised topping for each name, and then arranges the cake. Names are
@@ -142,7 +147,7 @@ that passes. These things are only tested, in every row:
 - Where a line crosses a piece's edge, a piece's area, and which portion a point is on. A round cake
   is cut as a polygon of 360 sides, and a cut's ends are rounded to 0.1 mm.
 - That the screens and printouts show the answers truly, and that saving keeps them as they are.
-- That a change to something soft leaves the cuts alone.
+- That a change to something soft, or a click that moves nothing, leaves the cuts alone.
 - That the page doesn't panic.
 
 | | Proved | Only tested |

@@ -58,7 +58,7 @@ pub fn set_unit(chosen: Unit) { @saved_unit.set(chosen) }
 pub fn set_round_figures(is_wanted: Bool) { @saved_rounding.set(is_wanted) }
 
 pub fn select(id: Size?) {
-  if id != @selected { @burst = none }
+  if id != @selected { settle() }
   @selected = id
 }
 
@@ -126,7 +126,10 @@ fn start_afresh() {
   (@drag, @burst, @selected) = (none, none, none)
 }
 
+// A press comes before the field that had the focus hears of it. So the typing is settled here, or
+// the drag would start from cuts that are about to be replaced.
 pub fn begin_drag(id: Size, pointer: Point) {
+  settle()
   grip = @design.decorations[id].center() - pointer
   @drag = Drag { id, grip, project: @project }
 }

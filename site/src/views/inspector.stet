@@ -93,6 +93,7 @@ view ToppingFields(id: Size, topping: Topping) {
     position={topping.size}
     on.slide={set(Topping { ..topping, size: value }, name: "size")}
     on.change={studio.settle()}
+    on.pointerup={studio.settle()}
   />
 }
 
@@ -105,7 +106,8 @@ view MessageFields(id: Size, message: Message) {
       maxlength={max_letters}
       value={message.text}
       on.input={set(Message { ..message, text: value }, name: "words")}
-      on.change={studio.settle()}
+      on.keydown.enter={studio.settle()}
+      on.blur={studio.settle()}
     />
   </label>
   <select
@@ -123,6 +125,7 @@ view MessageFields(id: Size, message: Message) {
     position={message.size}
     on.slide={set(Message { ..message, size: value }, name: "size")}
     on.change={studio.settle()}
+    on.pointerup={studio.settle()}
   />
   if message.mount == :piped {
     <Slider
@@ -140,7 +143,8 @@ view MessageFields(id: Size, message: Message) {
   }
 }
 
-// A change that has a name is one of a burst, which is planned in a hurry until it settles.
+// A change that has a name is one of a burst, which is planned in a hurry until it settles. A
+// field that ends as it began has no change event, so Enter, leaving and letting go settle it.
 fn set_item(id: Size, item: Item, name: Text?) {
   revise(id, it => it.item = item, name: name, effort: if name is none { :full } else { :quick })
 }
