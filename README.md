@@ -122,8 +122,10 @@ The brief leaves the rest open, so it was decided like this:
 - Any solid decoration can be **pinned**. It can still be moved by hand, and stays pinned. Pins are
   saved, change no cut and never show on paper, and a duplicate isn't pinned. They're mentioned when a
   fault remains that no move mends, or no arrangement is found. A pinned decoration still keeps its
-  place in proportion when the cake is resized. A plaque's pin doesn't count while it's piped or
-  lifted off.
+  place in proportion when the cake is resized, as far as the edge allows. A plaque's pin doesn't
+  count while it's piped or lifted off.
+- A message's line always runs left to right. In Hebrew or Arabic, that puts punctuation and Latin
+  names at the wrong end.
 - A mirrored guide is laid face down.
 - On the taped sheets, each topping's caption can be read whole. It's centered under its topping,
   unless it would run off the paper or cover a cross or another caption. Then it goes to a free place
@@ -134,7 +136,8 @@ The brief leaves the rest open, so it was decided like this:
   say so. Names match exactly, apart from spaces at their ends, and a blank name matches nothing. So
   old versions of a cake with no name can still push an order off the list.
 - Every tab shows the same design, which outlasts a crash. Undo lasts only until the page is reloaded
-  or another tab makes a change. A saved design that can't be read gives way to an example.
+  or another tab makes a change. A saved design that can't be read gives way to an example, and the
+  page doesn't say so.
 - A cake is from 10 to 80 cm each way, with up to 100 portions of each size and 60 decorations.
 
 ## What's proved, and what's only tested
