@@ -17,19 +17,9 @@ proof fn keeps_orders(full: [Design], going: Int, rest: [Design]) {
     }
   }
 
-  prove every i in 0..full.size {
-    i == going or identical(full[i], rest[if i < going { i } else { i - 1 }])
-  }
-
-  prove every i in 0..rest.size {
-    identical(rest[i], full[if i < going { i } else { i + 1 }])
-  }
-
   prove every lower in 0..full.size {
     every higher in 0..lower {
       if is_same_order(full[higher], full[lower]) { is_old_version(full, lower) }
     }
-  } by {
-    prove identical(full[..lower][higher], full[higher])
   }
 }
