@@ -66,7 +66,7 @@ The brief leaves the rest open, so it was decided like this:
 - **"Take note" goes by the card's steps.** It has each portion that's past the margin, in the picture
   or by the figures, with the size that the figures give. If they bring a marked portion within the
   margin, it says that instead. The picture, the other screens and a card without figures have the
-  picture's percentages.
+  picture's percentages. With nine notes or more, the picture is smaller, to leave them room.
 - Where no such figure is found, the cut is **tight**. Its figure has "about" before it, and keeps
   more than 1 mm from every solid. The card's picture shows which cuts are tight, and the card says
   once to steer them by eye. A cut that's square to its strip isn't given a slant to save it from

@@ -148,6 +148,11 @@
 .notes { flex: 1 1 42mm; display: grid; gap: 1.5mm }
 .notes ul { margin: 0 0 2mm; padding: 0; list-style: none }
 .notes li, .steps li { margin: 0.8mm 0 }
+
+/* A long list gets room for each note on one line, or the card would run onto a second page. */
+.card-top:has(.card-faults li:nth-child(9)) > :first-child { flex-basis: 80mm }
+.notes:has(.card-faults li:nth-child(9)) { flex: 0.01 1 74mm; font-size: 9pt }
+
 .guests b { display: inline-block; min-width: 1.5em; text-align: end; margin-right: 0.4em }
 .steps { margin: 4mm 0 2mm; padding: 3mm 0 0 6mm; border-top: 1px solid #e4dcd6 }
 

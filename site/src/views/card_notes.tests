@@ -98,6 +98,15 @@ test "a marked portion's note has the size that the steps give, and other screen
     == ["22 Large 13.7 cm² Marked −16%", "23 Large 13.7 cm² Marked −16%"]
 }
 
+// Letter is the shorter paper, and has 259 mm between its margins.
+test "a card with twenty notes still fits on a page" {
+  set_time_limit(120s)
+  tab = thirty_wedges_and_a_rose()
+  tab.resize(1300, 1000)
+  expect notes(tab).size == 20
+  expect tab.bounding_box(css(".cutting-card")).height * 25.4 / 96.0 < 259.0
+}
+
 test "those notes are all true of the steps, with round figures or without" {
   set_time_limit(120s)
   tab = thirty_wedges_and_a_rose()
