@@ -38,8 +38,9 @@ and opened again. **Help** lists the keys.
 8. Neither arranging nor a suggested move ever shifts a pinned decoration.
 9. Ticking or unticking Round figures changes nothing but the card, which keeps rules 1 to 5 either
    way.
-10. Every percentage under "Take note" is within one point of what following the card gives.
-    Ticking Round figures never adds a note or raises one's percentage.
+10. Every percentage under "Take note" is within one point of what following the card gives, going
+    by areas that are rounded to 1 mm². Ticking Round figures never adds a note or raises one's
+    percentage.
 11. Changing only piping, cream or a lifted plaque changes no cut and no portion's number.
 12. A click on a decoration that moves nothing opens its settings, changes no cut and is no step of
     Undo.
