@@ -1,12 +1,15 @@
 // What the page's tests share. Lengths are millimeters.
 import json
-import test_tabs { BrowserTab, css, open_tab }
+import test_tabs { BrowserTab, css, open_tab, wait }
 import ./rules/decoration { Decoration, Topping }
 import ./rules/design { Design }
 import ./rules/order { Helping, Order }
 
 // A bare cake of 300 by 200 mm, in six portions that are 100 mm square.
 pub const sheet = Design { cake: :rectangle(300, 200), order: Order { small: 6, large: 0 } }
+
+// A bare cake of 200 by 100 mm, in two such portions.
+pub const loaf = Design { cake: :rectangle(200, 100), order: Order { small: 2, large: 0 } }
 
 pub fn rose(x: Int, y: Int, size: Int = 30, guest: Text = "") -> Decoration {
   promised = if guest.is_empty() { none } else { some(Helping.small) }
@@ -17,6 +20,27 @@ pub fn open_with(design: Design) -> BrowserTab {
   tab = open_tab("/")
   tab.store(:unsent, "design", json.encode(design))
   tab.reload()
+  tab
+}
+
+// `unit` is the symbol of one to choose first.
+pub fn open_card(design: Design, unit: Str? = none) -> BrowserTab {
+  tab = open_with(design)
+  if unit is some(symbol) { tab.click(symbol) }
+  tab.click("Cutting card")
+  tab
+}
+
+pub fn open_file(tab: BrowserTab, contents: Str, name: Str = "cake.json") {
+  tab.add_file(name, "application/json", contents.bytes)
+  tab.type(css("input[type=file]"), name)
+  wait(100ms)
+}
+
+// A first visit, on which the design is opened from a file.
+pub fn open_from_file(design: Design) -> BrowserTab {
+  tab = open_tab("/")
+  open_file(tab, json.encode(design))
   tab
 }
 

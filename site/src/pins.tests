@@ -1,6 +1,8 @@
 // Pinning a decoration, and what a pin holds against.
 import test_tabs { css, open_tab, wait }
-import ./helpers { drawn_cuts, headline, open_with, pinned, pins, place_of, rose, sheet, texts }
+import ./helpers {
+  drawn_cuts, headline, loaf, open_with, pinned, pins, place_of, rose, sheet, texts,
+}
 import ./rules/decoration { Decoration, Message }
 import ./rules/design { Design }
 import ./rules/geometry { Line, Point }
@@ -93,8 +95,6 @@ test "a design from before there were pins opens with the same cuts, and nothing
   expect drawn_cuts(tab) == [[12.0, -50.0, 12.0, 50.0]]
   expect tab.count(css(".decoration")) == 1 and pins(tab).is_empty()
 }
-
-const loaf = Design { cake: :rectangle(200, 100), order: Order { small: 2, large: 0 } }
 
 test "no move is suggested for a pinned rose, and the pin is mentioned" {
   tab = open_with(Design { ..loaf, decorations: [rose(0, 0)] })

@@ -3,7 +3,8 @@ import json
 import random
 import test_tabs { BrowserTab, css, open_tab, wait }
 import ./helpers {
-  drawn_cuts, enter, number, open_with, place_of, pull, rose, sheet, stage, stored_design, texts,
+  drawn_cuts, enter, number, open_card, open_file, open_with, place_of, pull, rose, sheet, stage,
+  stored_design, texts,
 }
 import ./rules/design { Design }
 import ./rules/drawn { any_cake }
@@ -118,11 +119,7 @@ fn act(tab: BrowserTab, what: Act) {
     }
     :undo => if not tab.is_disabled("Undo") { tab.click("Undo") }
     :redo => if not tab.is_disabled("Redo") { tab.click("Redo") }
-    :open_file => {
-      tab.add_file("cake.json", "application/json", json.encode(stranger()).bytes)
-      tab.type(css("input[type=file]"), "cake.json")
-      wait(100ms)
-    }
+    :open_file => open_file(tab, json.encode(stranger()))
     :other_tab => {
       other = open_tab("/")
       enter(other, "Small portions", "{11 - design.order.small}")
@@ -175,8 +172,7 @@ test "the cuts keep the rules at each step of a drag, and after an undo in the m
 }
 
 test "a card that's open follows another tab's change" {
-  tab = open_with(start)
-  tab.click("Cutting card")
+  tab = open_card(start)
   tab.store(:unsent, "design", json.encode(stranger()))
   expect_rules_in(tab, ".cutting-card", stranger())
 }

@@ -1,14 +1,10 @@
-import ../helpers { pinned, rose }
+import ../helpers { loaf, pinned, rose }
 import ./decoration { Message, Mount, Topping }
 import ./geometry { Line, heading }
 import ./order { Order }
 
 // The two roses are in a heap.
-const loaf = Design {
-  cake: :rectangle(200, 100),
-  order: Order { small: 2, large: 0 },
-  decorations: [rose(0, 0, guest: "Al"), rose(0, 0, guest: "Bo")],
-}
+const heaped = Design { ..loaf, decorations: [rose(0, 0, guest: "Al"), rose(0, 0, guest: "Bo")] }
 
 fn halving(offset: F64 = 0.0, degrees: F64 = 0.0) -> Layout {
   line = Line { normal: heading(degrees.to_radians()), offset }
@@ -24,20 +20,20 @@ fn passes(design: Design, al: (Int, Int), bo: (Int, Int), layout: Layout = halvi
 }
 
 fn with_also(other: Decoration) -> Design {
-  Design { ..loaf, decorations: loaf.decorations + [other] }
+  Design { ..heaped, decorations: heaped.decorations + [other] }
 }
 
 test "a placed topping needs 4 mm to a cut and to the edge" {
-  expect passes(loaf, (-20, 0), (81, 31))
-  expect not passes(loaf, (-18, 0), (50, 0))
-  expect not passes(loaf, (-50, 0), (82, 0)) and not passes(loaf, (-50, -32), (50, 0))
-  round = Design { ..loaf, cake: :round(200) }
+  expect passes(heaped, (-20, 0), (81, 31))
+  expect not passes(heaped, (-18, 0), (50, 0))
+  expect not passes(heaped, (-50, 0), (82, 0)) and not passes(heaped, (-50, -32), (50, 0))
+  round = Design { ..heaped, cake: :round(200) }
   expect passes(round, (-50, 0), (57, 57)) and not passes(round, (-50, 0), (58, 57))
 }
 
 test "each guest needs a portion of their own, of the promised size" {
-  expect not passes(loaf, (-75, 0), (-25, 0))
-  mixed = Design { ..loaf, order: Order { small: 1, large: 1 } }
+  expect not passes(heaped, (-75, 0), (-25, 0))
+  mixed = Design { ..heaped, order: Order { small: 1, large: 1 } }
   layout = Layout {
     ..halving(offset: -20.0),
     steps: halving(offset: -20.0).steps[..2].list() + [:serve(:large)],
@@ -51,7 +47,7 @@ test "each guest needs a portion of their own, of the promised size" {
 
 test "a pinned topping stays, and needs only the knife's room" {
   design = Design {
-    ..loaf,
+    ..heaped,
     decorations: [pinned(rose(-18, 0, guest: "Al")), rose(0, 0, guest: "Bo")],
   }
 
@@ -82,11 +78,11 @@ test "a placed topping keeps off cream, lettering and plaques" {
 
 test "a cut may slant, or a portion be marked, only if a solid had to stay put" {
   for layout in [halving(degrees: 5.0), halving(offset: 11.0)] {
-    expect not passes(loaf, (-50, 0), (50, 0), layout: layout)
+    expect not passes(heaped, (-50, 0), (50, 0), layout: layout)
     expect passes(with_also(rose(-80, 30)), (-50, 0), (50, 0), layout: layout)
   }
 
-  expect not passes(Design { ..loaf, style: :freehand }, (-50, 0), (50, 0))
+  expect not passes(Design { ..heaped, style: :freehand }, (-50, 0), (50, 0))
 }
 
 type Near = Int where -200 <= it <= 200

@@ -123,7 +123,7 @@ test "one portion needs no directions" {
   for pattern in Pattern.all { expect said(:round(100), pattern, [serve]) == [] }
 }
 
-// The marks for one cut of a loaf 300 mm long, with round figures.
+// The marks for one cut of a cake that's 300 mm long, with round figures.
 fn rounded(step: Step, solids: List<Solid> = [], unit: Unit = :centimeters) -> Text {
   said(
     :rectangle(300, 100),

@@ -3,7 +3,7 @@ import ./order { Helping, Order }
 import ./samples { flower }
 
 // The knife has to be more than 150 mm from the left.
-const loaf = Job {
+const long_cake = Job {
   cake: :rectangle(300, 100),
   order: Order { small: 1, large: 1 },
   solids: [flower(0, -17, 0)],
@@ -15,10 +15,10 @@ fn cut_at(x: F64, left: Helping = :small, right: Helping = :large) -> Layout {
 }
 
 fn is_accepted(millimeters: [Int], layout: Layout, is_tight: Bool = false) -> Bool {
-  plan = Plan.check(loaf, cut_at(150.3)) else panic("no plan")
+  plan = Plan.check(long_cake, cut_at(150.3)) else panic("no plan")
   measures = millimeters.map(it => Measure {
     mark: :across(:left, it, it),
-    strip: loaf.cake.outline(),
+    strip: long_cake.cake.outline(),
     is_tight,
   })
 

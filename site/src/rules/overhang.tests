@@ -1,8 +1,6 @@
 import random
-import ../helpers { rose }
+import ../helpers { loaf, rose }
 import ./decoration { Bend, Item, Kind, LetterSize, Mount, Topping }
-
-const loaf = Cake.rectangle(200, 100)
 
 // "oooo" is twice as long as its letter size.
 fn words(x: Int, y: Int, bend: Bend = 0, mount: Mount = :piped, text: Text = "oooo") -> Decoration {
@@ -11,7 +9,7 @@ fn words(x: Int, y: Int, bend: Bend = 0, mount: Mount = :piped, text: Text = "oo
 
 test "a topping that just touches the edge doesn't overhang, and one a millimeter further does" {
   roses = [rose(85, 0), rose(86, 0), rose(-85, -35), rose(0, -36), rose(300, 0)]
-  expect overhanging(roses, loaf) == [1, 3, 4]
+  expect overhanging(roses, loaf.cake) == [1, 3, 4]
   expect overhanging([rose(51, -68), rose(52, -68), rose(0, 0, size: 120)], :round(200)) == [1]
   expect overhanging([rose(0, 0, size: 100), rose(0, 0, size: 101)], :round(100)) == [1]
 }
@@ -20,26 +18,28 @@ test "a topping that just touches the edge doesn't overhang, and one a millimete
 test "a plaque counts by its outline, whether it stays or not" {
   mount = each(Mount.plaque, :lifted)
   plaques = [(72, 36), (73, 0), (0, 37)].map(((x, y)) => words(x, y, mount: mount))
-  expect overhanging(plaques, loaf) == [1, 2]
+  expect overhanging(plaques, loaf.cake) == [1, 2]
   expect overhanging([words(40, 74, mount: mount), words(41, 74, mount: mount)], :round(216)) == [1]
 }
 
 test "straight lettering counts by a band with square ends" {
-  expect overhanging([words(80, 40), words(81, 0), words(0, -41)], loaf) == [1, 2]
+  expect overhanging([words(80, 40), words(81, 0), words(0, -41)], loaf.cake) == [1, 2]
   expect overhanging([words(-40, 70), words(-41, 70)], :round(200)) == [1]
 }
 
 // A half circle that's 40 mm long has a radius of 12.7, so its ends are 22.7 to either side.
 test "curved lettering counts by where its curve really goes" {
   arches = [(0, -40), (0, -41), (77, 37), (78, 0), (0, 38)].map(((x, y)) => words(x, y, bend: 180))
-  expect overhanging(arches, loaf) == [1, 3, 4]
+  expect overhanging(arches, loaf.cake) == [1, 3, 4]
   expect overhanging([words(0, 90, bend: -40), words(0, 90), words(0, 91, bend: -40)], :round(200))
     == [1, 2]
 }
 
 test "blank piping has nothing to overhang, but a blank plaque does" {
-  expect overhanging([words(300, 0, text: " "), words(300, 0, mount: :plaque, text: " ")], loaf)
-    == [1]
+  expect overhanging(
+    [words(300, 0, text: " "), words(300, 0, mount: :plaque, text: " ")],
+    loaf.cake,
+  ) == [1]
 }
 
 // A slow model, which goes round a decoration's edge. It gives how far that gets past the cake's.

@@ -4,13 +4,13 @@ import ../rules/order { Order }
 import ../rules/samples { flower }
 import ./planner { plan_for }
 
-const loaf = Job { cake: :rectangle(300, 100), order: Order { small: 2, large: 0 } }
+const long_cake = Job { cake: :rectangle(300, 100), order: Order { small: 2, large: 0 } }
 
 fn advice_for(job: Job) -> Advice? { advise(job, plan_for(job).plan(), []) }
 
 // The cut can be up to 15 mm from the middle, and this rose keeps it 22.1 mm away.
 test "a rose that's in the way is moved a little, and the others stay" {
-  job = Job { ..loaf, solids: [flower(0, -100, 0), flower(1, 20, 0, radius: 40)] }
+  job = Job { ..long_cake, solids: [flower(0, -100, 0), flower(1, 20, 0, radius: 40)] }
   expect plan_for(job).plan()?.marked_count() == 2
   advice = advice_for(job) else panic("no advice")
   [move] = advice.moves else panic("one move would do")
@@ -20,7 +20,7 @@ test "a rose that's in the way is moved a little, and the others stay" {
 
 test "two guests' flowers that touch are parted" {
   solids = [flower(0, -14, 0, promised: :small), flower(1, 14, 0, promised: :small)]
-  advice = advice_for(Job { ..loaf, solids }) else panic("no advice")
+  advice = advice_for(Job { ..long_cake, solids }) else panic("no advice")
   expect advice.plan.fault_count() == 0 and advice.moves.all(move => move.right.abs() <= 8)
 }
 
@@ -34,9 +34,9 @@ test "moves can open a way through a cake that couldn't be cut at all" {
 }
 
 test "there's no advice if the plan is fine, or if no small move would help" {
-  expect advice_for(Job { ..loaf, solids: [flower(0, -100, 0)] }) is none
+  expect advice_for(Job { ..long_cake, solids: [flower(0, -100, 0)] }) is none
   expect advice_for(Job {
-    ..loaf,
+    ..long_cake,
     solids: [flower(0, 0, 0, radius: 44), flower(1, 0, 0, radius: 44)],
   }) is none
 }

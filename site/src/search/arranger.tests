@@ -1,6 +1,6 @@
 // Arrangements, set beside a model of the cake that their cuts leave.
 import ../examples { Example }
-import ../helpers { pinned, rose }
+import ../helpers { loaf, pinned, rose }
 import ../rules/cake { Cake }
 import ../rules/decoration { Decoration, Message, Topping }
 import ../rules/drawn { any_cake, heaped_party, party_cake }
@@ -192,7 +192,7 @@ test "the planner's cuts are used where no scheme gets round the pins" {
 test "a topping mirrors a pinned one, if that's near the middle of its portion" {
   for (held, expected) in [(-60, 60), (-80, 50)] {
     decorations = [pinned(rose(held, 0, guest: "Bo")), rose(-20, 0, guest: "Ann")]
-    design = Design { cake: :rectangle(200, 100), order: Order { small: 2, large: 0 }, decorations }
+    design = Design { ..loaf, decorations }
     expect arranged(design).after.decorations[1] == rose(expected, 0, guest: "Ann")
   }
 }

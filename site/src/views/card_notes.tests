@@ -1,6 +1,6 @@
 // What the card says under "Take note".
 import test_tabs { BrowserTab, css, open_tab }
-import ../helpers { enter, open_with, stored_design, texts }
+import ../helpers { enter, open_card, stored_design, texts }
 import ../rules/design { Design }
 import ../rules/directions { Direction }
 import ../rules/drawn { any_cake, party_cake }
@@ -121,12 +121,8 @@ test "so are the notes for cakes of every kind, in either unit" {
   seed = each(0..16)
   design = if seed % 3 == 0 { party_cake(u32(seed)) } else { any_cake(u32(seed)) }
   unit = Unit.all[seed % 2]
-  tab = open_with(Design {
-    ..design,
-    layout: plan_for(design.job(), effort: :quick).plan()?.layout,
-  })
-
-  for target in [unit.symbol, "Cutting card"] { tab.click(target) }
+  layout = plan_for(design.job(), effort: :quick).plan()?.layout
+  tab = open_card(Design { ..design, layout }, unit: unit.symbol)
   expect_true_notes(tab, unit)
   tab.click("Round figures")
   expect_true_notes(tab, unit)

@@ -1,14 +1,15 @@
 import json
 import test_tabs { BrowserTab, becomes_true, css, open_tab, wait }
-import ../helpers { drawn_cuts, enter, headline, open_with, pinned, pins, place_of, rose, texts }
+import ../helpers {
+  drawn_cuts, enter, headline, loaf, open_file, open_with, pinned, pins, place_of, rose,
+  stored_design, texts,
+}
 import ../rules/cake { Cake }
 import ../rules/design { Design }
 import ../rules/drawn { children, heaped_party }
 import ../rules/order { Order }
 
 with test_tabs
-
-const loaf = Design { cake: :rectangle(200, 100), order: Order { small: 2, large: 0 } }
 
 fn press(tab: BrowserTab, button: Str) {
   tab.click(button)
@@ -26,10 +27,8 @@ fn add_guests(tab: BrowserTab, lines: Str, size: Int = 26, helping: Str = "small
   press(tab, "Add and arrange")
 }
 
-fn saved(tab: BrowserTab) -> Text? { tab.stored(:unsent, "design") }
-
 fn sizes(tab: BrowserTab) -> List<Int> {
-  json.decode<Design>(saved(tab) else "").decorations.map(it => it.footprint().radius / 5)
+  stored_design(tab).decorations.map(it => it.footprint().radius / 5)
 }
 
 // All that the ticket's first case says of the result, the roses and the card.
@@ -90,13 +89,13 @@ test "a list is tidied, and one that the order has no room for stays to be corre
   expect texts(tab, ".decorations span") == ["Mia’s rose", "Bo’s rose", "Mia’s rose"]
   expect texts(tab, ".decorations small").sorted() == ["Portion 1", "Portion 2", "Portion 3"]
 
-  design = saved(tab)
+  design = stored_design(tab)
   add_guests(tab, "Zed")
   expect report(tab)
     == "Nobody was added. 4 guests would be promised a small portion, but the order has 3."
   tab.click("Portions")
   tab.click("Design")
-  expect saved(tab) == design and tab.value(names) == "Zed"
+  expect stored_design(tab) == design and tab.value(names) == "Zed"
 }
 
 test "the other refusals say why too" {
@@ -229,9 +228,10 @@ test "a heap of roses is arranged, once, and every tab has the same cuts" {
   expect report(tab) == "Arranged. Each guest has a portion of their own."
   expect_a_designed_party(tab)
 
-  (cuts, design) = (drawn_cuts(tab), saved(tab))
+  (cuts, design) = (drawn_cuts(tab), stored_design(tab))
   press(tab, "Arrange")
-  expect report(tab) == "It’s already arranged, so nothing changed." and saved(tab) == design
+  expect report(tab) == "It’s already arranged, so nothing changed."
+    and stored_design(tab) == design
   tab.click("Undo")
   expect drawn_cuts(tab) == heaped and place_of(tab, "Mia’s rose") == (40, 60)
   expect tab.is_disabled("Undo") and report(tab) == ""
@@ -257,9 +257,7 @@ test "a pinned rose stays where it is, and is still pinned in a downloaded file"
   cuts = drawn_cuts(tab)
   tab.click("Download this design")
   other = open_tab("/", browser: "phone")
-  other.add_file("cake.json", "application/json", tab.downloads()[0].text().bytes)
-  other.type(css("input[type=file]"), "cake.json")
-  wait(100ms)
+  open_file(other, tab.downloads()[0].text())
   expect pins(other) == ["Bo’s rose"] and drawn_cuts(other) == cuts
 }
 

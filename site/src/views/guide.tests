@@ -1,5 +1,5 @@
 import test_tabs { BoundingBox, BrowserTab, css }
-import ../helpers { drawn_cuts, enter, open_with, rose, sheet, texts }
+import ../helpers { drawn_cuts, enter, loaf, open_with, rose, sheet, texts }
 import ../rules/design { Design }
 import ../rules/drawn { any_cake, named_cake }
 import ../rules/order { Order }
@@ -82,9 +82,12 @@ test "laid as it says, the guide puts every decoration where the design has it" 
 }
 
 test "portions that are marked on the cake are marked on the guide" {
-  var loaf = Design { ..sheet, cake: :rectangle(180, 100), decorations: [rose(0, 0, size: 80)] }
-  loaf.order.small = 2
-  tab = open_with(loaf)
+  tab = open_with(Design {
+    ..loaf,
+    cake: :rectangle(180, 100),
+    decorations: [rose(0, 0, size: 80)],
+  })
+
   tab.click("Decorating guide")
   expect tab.count(css(".sheet .marked")) == 2
   expect tab.has_text(css(".sheet-place"), "Hatched portions are off size.")

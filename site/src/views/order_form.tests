@@ -1,5 +1,5 @@
 import test_tabs { css, open_tab }
-import ../helpers { drawn_cuts, enter, headline, open_with, place_of, rose, sheet, texts }
+import ../helpers { drawn_cuts, enter, headline, loaf, open_with, place_of, rose, sheet, texts }
 import ../rules/design { Design }
 
 with test_tabs
@@ -41,9 +41,12 @@ test "the page says when the portions can't be cut, and draws no cuts" {
 // The rose reaches 39 mm left of the middle, so the cut is 41.1 mm left of it. That leaves 108.9 mm
 // and 191.1 mm where both should be 150, which is 27.4% out.
 test "portions are marked only while they're past the margin" {
-  var loaf = Design { ..sheet, cake: :rectangle(300, 100), decorations: [rose(1, 0, size: 80)] }
-  loaf.order.small = 2
-  tab = open_with(loaf)
+  tab = open_with(Design {
+    ..loaf,
+    cake: :rectangle(300, 100),
+    decorations: [rose(1, 0, size: 80)],
+  })
+
   expect headline(tab) == "2 portions, 2 marked" and tab.count(css(".stage .marked")) == 2
   expect texts(tab, ".stage .off") == ["−27%", "+27%"]
   expect texts(tab, ".faults li") == ["Portion 1 is 27% too small.", "Portion 2 is 27% too large."]

@@ -1,5 +1,5 @@
 import test_tabs { BrowserTab, css, open_tab }
-import ../helpers { drawn_cuts, headline, open_with, rose, texts }
+import ../helpers { drawn_cuts, headline, open_card, rose, texts }
 import ../rules/cake { Cake }
 import ../rules/design { Design }
 import ../rules/order { Order }
@@ -7,12 +7,6 @@ import ../rules/order { Order }
 with test_tabs
 
 fn bare(cake: Cake, small: Int) -> Design { Design { cake, order: Order { small, large: 0 } } }
-
-fn open_card(design: Design) -> BrowserTab {
-  tab = open_with(design)
-  tab.click("Cutting card")
-  tab
-}
 
 fn steps(tab: BrowserTab) -> List<Text> { texts(tab, ".steps li") }
 fn key(tab: BrowserTab) -> Text { texts(tab, ".key-to-marks").join("") }

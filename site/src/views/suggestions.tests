@@ -10,14 +10,14 @@ with test_tabs
 
 // The cut has to be within 15 mm of the middle, and 42 mm from the center of this rose. So it
 // has to move 8 mm or more, and the first of the adviser's tries that goes so far moves it 14.
-const loaf = Design {
+const large_rose = Design {
   cake: :rectangle(300, 100),
   order: Order { small: 2, large: 0 },
   decorations: [rose(20, 0, size: 80)],
 }
 
 test "a suggested move does just what it says, and can be undone" {
-  tab = open_with(loaf)
+  tab = open_with(large_rose)
   expect headline(tab) == "2 portions, 2 marked" and tab.is_visible("Looking for small moves…")
   wait(1s)
   expect texts(tab, ".suggestions li") == ["Rose 1 1.4 cm right"]
@@ -32,7 +32,7 @@ test "a suggested move does just what it says, and can be undone" {
 }
 
 test "advice goes as soon as the design changes" {
-  tab = open_with(loaf)
+  tab = open_with(large_rose)
   wait(1s)
   tab.focus("Rose 1")
   for _ in 0..4 { tab.press("shift+left") }
@@ -72,7 +72,7 @@ test "a plaque that's larger than a portion is named, with the way out" {
 
 test "where no move would help, it says what would" {
   tab = open_with(Design {
-    ..loaf,
+    ..large_rose,
     decorations: [rose(-75, 0, size: 80, guest: "Al"), rose(75, 0, guest: "Bo")],
   })
 
@@ -87,7 +87,7 @@ test "where no move would help, it says what would" {
 // The message begins 4 mm to the right of the rose.
 test "a rose isn't moved onto the message" {
   message = Decoration { item: :message(Message { text: "Mia" }), color: :brown, x: 80 }
-  tab = open_with(Design { ..loaf, decorations: [rose(20, 0, size: 80), message] })
+  tab = open_with(Design { ..large_rose, decorations: [rose(20, 0, size: 80), message] })
   wait(1s)
   if tab.count(css(".suggestions button")) == 1 { tab.click(css(".suggestions button")) }
   expect place_of(tab, "Rose 1").0 <= 24
@@ -95,7 +95,7 @@ test "a rose isn't moved onto the message" {
 
 test "advice goes when a message is moved into its way" {
   message = Decoration { item: :message(Message { text: "Mia" }), color: :brown, x: 110 }
-  tab = open_with(Design { ..loaf, decorations: [rose(20, 0, size: 80), message] })
+  tab = open_with(Design { ..large_rose, decorations: [rose(20, 0, size: 80), message] })
   wait(1s)
   expect texts(tab, ".suggestions li") == ["Rose 1 1.4 cm right"]
   tab.focus("“Mia”")

@@ -1,7 +1,8 @@
 import json
 import test_tabs { BrowserTab, css, open_tab, wait }
 import ../helpers {
-  distance_to_cuts, drawn_cuts, enter, headline, open_with, rose, sheet, stored_design, texts,
+  distance_to_cuts, drawn_cuts, enter, headline, open_file, open_with, rose, sheet, stored_design,
+  texts,
 }
 import ../rules/design { Design }
 
@@ -10,12 +11,6 @@ with test_tabs
 fn start(tab: BrowserTab, example: Example) {
   tab.click("New")
   tab.click(example.label)
-}
-
-fn open_file(tab: BrowserTab, name: Str, contents: Str) {
-  tab.add_file(name, "application/json", contents.bytes)
-  tab.type(css("input[type=file]"), name)
-  wait(100ms)
 }
 
 test "each example is what its name says, and starting one can be undone" {
@@ -103,13 +98,13 @@ test "a downloaded design opens with the same cuts" {
   [file] = tab.downloads() else panic("nothing was downloaded")
   expect file.name == "For Bo.cake.json"
   start(tab, :blank)
-  open_file(tab, file.name, file.text())
+  open_file(tab, file.text(), name: file.name)
   expect tab.value("Order") == "For Bo" and drawn_cuts(tab) == cuts
 }
 
 test "a file that isn't a design changes nothing" {
   tab = open_with(sheet)
-  open_file(tab, "huge.json", json.encode(sheet).replace("300", "3000"))
+  open_file(tab, json.encode(sheet).replace("300", "3000"))
   expect tab.is_visible("That file isn’t a cake design.")
   expect tab.value("Width") == "30" and tab.is_disabled("Undo")
 }
@@ -119,7 +114,7 @@ test "cuts from a file aren't shown if they'd go through a flower" {
   tab.click("Download this design")
   var tampered = json.decode<Design>(tab.downloads()[0].text())
   tampered.decorations.push(rose(50, 0))
-  open_file(tab, "tampered.json", json.encode(tampered))
+  open_file(tab, json.encode(tampered))
   expect drawn_cuts(tab).size == 5 and distance_to_cuts(tab, "Rose 1") > 17.0
 }
 

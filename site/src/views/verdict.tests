@@ -1,6 +1,8 @@
 import json
 import test_tabs { BrowserTab, css, open_tab, wait }
-import ../helpers { drawn_cuts, headline, open_with, place_of, rose, sheet, texts }
+import ../helpers {
+  drawn_cuts, headline, loaf, open_from_file, open_with, place_of, rose, sheet, texts,
+}
 import ../rules/decoration { Decoration, Message }
 import ../rules/design { Design }
 import ../rules/order { Order }
@@ -20,8 +22,6 @@ const gateau = Design {
   decorations: [message],
 }
 
-const loaf = Design { cake: :rectangle(200, 100), order: Order { small: 2, large: 0 } }
-
 // Every screen has the result, and every sheet of the guide says whether something overhangs.
 fn expect_result(tab: BrowserTab, result: Str, names: [Str]) {
   for screen in ["Portions", "Cutting card", "Decorating guide", "Design"] {
@@ -36,14 +36,6 @@ fn expect_result(tab: BrowserTab, result: Str, names: [Str]) {
       expect not tab.is_disabled("Print the guide")
     }
   }
-}
-
-fn open_file(design: Design) -> BrowserTab {
-  tab = open_tab("/")
-  tab.add_file("cake.json", "application/json", json.encode(design).bytes)
-  tab.type(css("input[type=file]"), "cake.json")
-  wait(100ms)
-  tab
 }
 
 test "a message that's too long is warned of until it's shortened, and again after Undo" {
@@ -77,13 +69,17 @@ test "the warning changes no cut, moves nothing and stops no printing" {
 
 test "a rose that a file put wholly off the cake is warned of" {
   order = Order { small: 2, large: 6 }
-  tab = open_file(Design { cake: :round(200), order, decorations: [rose(300, 0, size: 26)] })
+  tab = open_from_file(Design { cake: :round(200), order, decorations: [rose(300, 0, size: 26)] })
   expect_result(tab, "8 fair portions, but…", ["Rose 1"])
 }
 
 test "a rose that just touches the edge isn't, and a millimeter further out it is" {
-  expect_result(open_file(Design { ..loaf, decorations: [rose(85, 0)] }), "2 fair portions", [])
-  tab = open_file(Design { ..loaf, decorations: [rose(86, 0)] })
+  expect_result(
+    open_from_file(Design { ..loaf, decorations: [rose(85, 0)] }),
+    "2 fair portions",
+    [],
+  )
+  tab = open_from_file(Design { ..loaf, decorations: [rose(86, 0)] })
   expect_result(tab, "2 fair portions, but…", ["Rose 1"])
 }
 
