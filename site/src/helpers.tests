@@ -1,9 +1,13 @@
-// What the page's tests share. Lengths are millimeters.
+// What the tests share. Lengths are millimeters.
 import json
 import test_tabs { BrowserTab, css, open_tab, wait }
 import ./rules/decoration { Decoration, Topping }
 import ./rules/design { Design }
+import ./rules/job { Job }
 import ./rules/order { Helping, Order }
+import ./rules/plan { Plan }
+import ./search/planner { plan_for }
+import ./search/search { Effort }
 
 // A bare cake of 300 by 200 mm, in six portions that are 100 mm square.
 pub const sheet = Design { cake: :rectangle(300, 200), order: Order { small: 6, large: 0 } }
@@ -14,6 +18,11 @@ pub const loaf = Design { cake: :rectangle(200, 100), order: Order { small: 2, l
 pub fn rose(x: Int, y: Int, size: Int = 30, guest: Text = "") -> Decoration {
   promised = if guest.is_empty() { none } else { some(Helping.small) }
   Decoration { item: :topping(Topping { kind: :rose, size, promised, guest }), color: :pink, x, y }
+}
+
+pub fn planned(job: Job, effort: Effort = :full) -> Plan {
+  :planned(plan) = plan_for(job, effort: effort) else panic("no plan was found")
+  plan
 }
 
 pub fn open_with(design: Design) -> BrowserTab {

@@ -41,6 +41,21 @@ pub fn follow_card(directions: [Direction], cake: Cake, unit: Unit, numbers: [Po
   reader
 }
 
+// The area of the piece that has each portion's number on it, once the card has been followed.
+pub fn areas_by_card(
+  directions: [Direction],
+  cake: Cake,
+  unit: Unit,
+  numbers: [Point],
+) -> List<F64> {
+  reader = follow_card(directions, cake, unit, numbers)
+  numbers.map(number => reader.area_at(number))
+}
+
+pub fn Reader.area_at(self, point: Point) -> F64 {
+  @pieces.first_where(piece => piece.holds(point))?.area() else panic("a number is lost")
+}
+
 fn Reader.cut_strips(edit self, direction: Direction, is_from_left: Bool, numbers: [Point]) {
   words = direction.text.replace(",", " ").replace(".", " ").split(' ').list()
   strips = if words[1] == "portions" {

@@ -1,4 +1,5 @@
 // Plans for full-size cakes, set beside a model of the cake that their cuts leave.
+import ../helpers { planned }
 import ../rules/design { Design }
 import ../rules/drawn { any_cake, party_cake }
 import ../rules/job { point_of }
@@ -54,7 +55,7 @@ fn expect_true_to_its_cuts(design: Design, plan: Plan) {
 test "a cake like the brief's always gets a plan, which is true to its cuts" (seed: u32) {
   set_time_limit(120s)
   design = party_cake(seed)
-  :planned(plan) = plan_for(design.job()) else panic("no plan was found")
+  plan = planned(design.job())
   if design.style != :freehand { expect plan.layout.pattern.style == design.job().style }
   expect_true_to_its_cuts(design, plan)
 }
@@ -62,16 +63,16 @@ test "a cake like the brief's always gets a plan, which is true to its cuts" (se
 // One of these can be too crowded to cut, so they're a fixed sample, and the plans are counted.
 test "cakes of every size, with plaques, get plans that are true to their cuts" {
   set_time_limit(240s)
-  var planned = 0, marked = 0
+  var with_plans = 0, marked = 0
   for seed in 0..120 {
     design = any_cake(u32(seed))
     :planned(plan) = plan_for(design.job()) else continue
     expect_true_to_its_cuts(design, plan)
-    planned += 1
+    with_plans += 1
     if plan.marked_count() > 0 { marked += 1 }
   }
 
-  expect planned == 120 and marked >= 20
+  expect with_plans == 120 and marked >= 20
 }
 
 // A planner that marked every portion would keep the rules too. These are the counts today.
@@ -81,7 +82,7 @@ test "most cakes like the brief's are cut fairly, and small moves mend most of t
   for seed in 0..30 {
     design = party_cake(u32(seed))
     (job, soft) = (design.job(), soft_covers(design.decorations))
-    :planned(plan) = plan_for(job) else panic("no plan was found")
+    plan = planned(job)
     expect plan.layout.pattern.style == job.style
     if plan.marked_count() == 0 { unmarked += 1 }
     if plan.fault_count() == 0 or advise(job, plan, soft)?.plan.fault_count() == 0 {

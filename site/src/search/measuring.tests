@@ -1,19 +1,28 @@
+import ../helpers { planned }
 import ../rules/cake { Cake }
 import ../rules/design { Design }
 import ../rules/directions { Direction, directions_for }
 import ../rules/drawn { any_cake, party_cake }
 import ../rules/job { Style }
-import ../rules/reader_model { follow_card }
+import ../rules/reader_model { areas_by_card, follow_card }
 import ../rules/sight_model { CutCake, least_room, percent_over, whole_area }
-import ./planner { plan_for }
+import ./search { Effort }
 
-fn expect_card_to_work(design: Design, plan: Plan, unit: Unit) {
-  fine = figures_for(plan, unit) else panic("no figures were found")
-  expect_figures_to_work(design, fine)
-  round = round_off(fine)
-  expect round.tight_cuts() == fine.tight_cuts()
-  expect_figures_to_work(design, round, is_round: true)
-  expect_to_be_as_fair(design, round, fine)
+fn fine_figures(plan: Plan, unit: Unit) -> Figures {
+  figures_for(plan, unit) else panic("no figures were found")
+}
+
+// Follows the design's card in each unit, with round figures and without.
+fn expect_cards_to_work(design: Design, effort: Effort = :quick) {
+  plan = planned(design.job(), effort: effort)
+  for unit in Unit.all {
+    fine = fine_figures(plan, unit)
+    expect_figures_to_work(design, fine)
+    round = round_off(fine)
+    expect round.tight_cuts() == fine.tight_cuts()
+    expect_figures_to_work(design, round, is_round: true)
+    expect_to_be_as_fair(design, round, fine)
+  }
 }
 
 // The areas are those that the reader found. They're rounded to 1 mm², and so is the cake's.
@@ -68,14 +77,14 @@ fn expect_figures_to_work(design: Design, figures: Figures, is_round: Bool = fal
   // If a portion is past the margin, the card says by how much.
   noted = figures.notes().filter(it => it.percent_off is not none).map(it => it.index)
   for i, portion in plan.portions {
-    piece = reader.pieces.first_where(it => it.holds(centers[i])) else panic("a number is lost")
-    expect piece.area().is_near(F64(figures.as_cut.portions[i].area), 0.51)
+    area = reader.area_at(centers[i])
+    expect area.is_near(F64(figures.as_cut.portions[i].area), 0.51)
     if noted.has(i) { continue }
 
     // The page rounds the piece's area to 1 mm², and the whole cake's too.
-    slack = 0.51 + 0.5 * piece.area() / whole_area(design.cake)
-    least = percent_over(design, portion.helping, piece.area() - slack)
-    most = percent_over(design, portion.helping, piece.area() + slack)
+    slack = 0.51 + 0.5 * area / whole_area(design.cake)
+    least = percent_over(design, portion.helping, area - slack)
+    most = percent_over(design, portion.helping, area + slack)
     expect least <= F64(design.order.margin) and most >= -F64(design.order.margin)
   }
 
@@ -94,52 +103,38 @@ fn step_on(design: Design, unit: Unit) -> F64 {
 
 test "following the card for a cake like the brief's keeps the rules" (seed: u32) {
   set_time_limit(120s)
-  design = party_cake(seed)
-  :planned(plan) = plan_for(design.job(), effort: :quick) else panic("no plan was found")
-  for unit in Unit.all { expect_card_to_work(design, plan, unit) }
+  expect_cards_to_work(party_cake(seed))
 }
 
 test "so does following the card for cakes of every size, with plaques" {
   set_time_limit(240s)
-  design = any_cake(u32(each(0..120)))
-  :planned(plan) = plan_for(design.job()) else panic("no plan was found")
-  for unit in Unit.all { expect_card_to_work(design, plan, unit) }
+  expect_cards_to_work(any_cake(u32(each(0..120))), effort: :full)
 }
 
 // In the first two, a spoke would end at a later cut. In the third, many cuts meet at one point.
 test "so does following the card for wedges that crowd the middle" {
-  design = each(party_cake(3_829_775_752), any_cake(117), any_cake(4453))
-  :planned(plan) = plan_for(design.job(), effort: :quick) else panic("no plan was found")
-  for unit in Unit.all { expect_card_to_work(design, plan, unit) }
+  expect_cards_to_work(each(party_cake(3_829_775_752), any_cake(117), any_cake(4453)))
 }
 
 // In inches, each has a cut with no point of the ruler near its end. It takes another figure for an
 // earlier cut, or a point further along, or one on the cake's edge.
 test "so does following the card for cuts that meet at a narrow angle" {
-  design = party_cake(u32(each(28, 40, 458, 2147, 2291, 5374, 655_370)))
-  :planned(plan) = plan_for(design.job(), effort: :quick) else panic("no plan was found")
-  for unit in Unit.all { expect_card_to_work(design, plan, unit) }
+  expect_cards_to_work(party_cake(u32(each(28, 40, 458, 2147, 2291, 5374, 655_370))))
 }
 
 // The nearest figures in inches would leave a piece of under a third of its size.
 test "so does following the card for a portion that only just counts as one" {
-  design = any_cake(u32(each(254, 662, 917)))
-  :planned(plan) = plan_for(design.job(), effort: :quick) else panic("no plan was found")
-  for unit in Unit.all { expect_card_to_work(design, plan, unit) }
+  expect_cards_to_work(any_cake(u32(each(254, 662, 917))))
 }
 
 // In each, the nearest round figure for a slant that grazes the rim would move it by 8 to 12 mm.
 test "so does following the card for a slant that grazes the rim" {
-  design = each(any_cake(131), any_cake(1362), party_cake(1626))
-  :planned(plan) = plan_for(design.job(), effort: :quick) else panic("no plan was found")
-  for unit in Unit.all { expect_card_to_work(design, plan, unit) }
+  expect_cards_to_work(each(any_cake(131), any_cake(1362), party_cake(1626)))
 }
 
 // By its round figures, a portion is 1359.49 mm², where the margin ends at 1358.97.
 test "so does following the card for a portion that's within rounding of the margin" {
-  design = any_cake(3734)
-  :planned(plan) = plan_for(design.job(), effort: :quick) else panic("no plan was found")
-  expect_card_to_work(design, plan, :centimeters)
+  expect_cards_to_work(any_cake(3734))
 }
 
 // Some of these wedges are narrower than five minutes, and the rows are as small as portions get.
@@ -150,9 +145,7 @@ test "so does following the card for as many portions as a cake can have" {
     (Cake.round(400), Style.wedges, 69, 0),
     (Cake.rectangle(100, 100), Style.rows, 20, 0),
   )
-  design = Design { cake, style, order: Order { small, large } }
-  :planned(plan) = plan_for(design.job(), effort: :quick) else panic("no plan was found")
-  for unit in Unit.all { expect_card_to_work(design, plan, unit) }
+  expect_cards_to_work(Design { cake, style, order: Order { small, large } })
 }
 
 // Whether each figure in the card's steps is round, going by how it's written.
@@ -185,9 +178,9 @@ test "on a bare cake in rows at 30%, every figure is rounded off, and the card g
     order: Order { small: each(3, 8, 16, 24), large: each(0, 7), margin: 30 },
   }
 
-  :planned(plan) = plan_for(design.job(), effort: :quick) else panic("no plan was found")
+  plan = planned(design.job(), effort: :quick)
   for unit in Unit.all {
-    fine = figures_for(plan, unit) else panic("no figures were found")
+    fine = fine_figures(plan, unit)
     expect roundness_of(round_off(fine)).all(it => it)
     expect directions_for(round_off(fine)).size <= directions_for(fine).size
   }
@@ -196,11 +189,8 @@ test "on a bare cake in rows at 30%, every figure is rounded off, and the card g
 // How far each portion is from its size, in percent, when these steps are followed.
 fn misfits(design: Design, plan: Plan, directions: [Direction]) -> List<F64> {
   centers = plan.portions.map(portion => portion.outline.centroid())
-  pieces = follow_card(directions, design.cake, :centimeters, centers).pieces
-  List.filled_by(centers.size, i => {
-    piece = pieces.first_where(it => it.holds(centers[i])) else panic("a number is lost")
-    percent_over(design, plan.portions[i].helping, piece.area()).abs()
-  })
+  areas = areas_by_card(directions, design.cake, :centimeters, centers)
+  List.filled_by(areas.size, i => percent_over(design, plan.portions[i].helping, areas[i]).abs())
 }
 
 // The round figures on either side of a lone time or distance. There are none if it's round.
@@ -226,8 +216,8 @@ test "on a bare cake, a figure stays fine only if either round one would make a 
     (Cake.rectangle(143, 101), Style.rows, 21, 0, 1),
   )
   design = Design { cake, style, order: Order { small, large, margin } }
-  :planned(plan) = plan_for(design.job(), effort: :quick) else panic("no plan was found")
-  fine = figures_for(plan, :centimeters) else panic("no figures were found")
+  plan = planned(design.job(), effort: :quick)
+  fine = fine_figures(plan, :centimeters)
   allowed = misfits(design, plan, directions_for(fine)).map(it => max(it, F64(margin)))
   card = directions_for(round_off(fine))
   var tried = 0
@@ -251,9 +241,9 @@ test "on cakes like the brief's, most of each card's figures are rounded off, an
   set_time_limit(240s)
   var all = List<Bool>()
   for seed in List.filled_by(20, i => i) + [319, 485, 1300, 1336] {
-    :planned(plan) = plan_for(party_cake(u32(seed)).job(), effort: :quick) else panic("no plan")
+    plan = planned(party_cake(u32(seed)).job(), effort: :quick)
     for unit in Unit.all {
-      card = roundness_of(round_off(figures_for(plan, unit) else panic("no figures were found")))
+      card = roundness_of(round_off(fine_figures(plan, unit)))
       expect 2 * card.count(it => it) > card.size
       all += card
     }

@@ -1,14 +1,10 @@
+import ../helpers { planned }
 import ../rules/cake { Cake }
 import ../rules/clearance { Cut, Footprint, Spot }
 import ../rules/job { Solid }
 import ../rules/order { Order }
 import ../rules/samples { flower }
 import ./grid_model { areas_after }
-
-fn planned(job: Job) -> Plan {
-  :planned(plan) = plan_for(job) else panic("no plan was found")
-  plan
-}
 
 fn cuts_of(plan: Plan) -> List<Cut> { plan.strokes.map(stroke => stroke.cut) }
 

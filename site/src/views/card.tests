@@ -1,13 +1,12 @@
 import test_tabs { BrowserTab, css }
 import ../helpers {
-  drawn_cuts, enter, headline, loaf, number, open_card, open_with, rose, sheet, texts,
+  drawn_cuts, enter, headline, loaf, number, open_card, open_with, planned, rose, sheet, texts,
 }
 import ../rules/decoration { Decoration, Message }
 import ../rules/drawn { any_cake }
 import ../rules/geometry { Line, heading }
 import ../rules/layout { Layout }
 import ../rules/order { Order }
-import ../search/planner { plan_for }
 
 with test_tabs
 
@@ -137,7 +136,7 @@ test "a cut that grazes an edge between two ticks ends at that edge by name" {
 // It's the only one of the first 30,000 of these cakes that gets none.
 test "the card gives only the picture if even tight figures can't be found" {
   design = any_cake(22_007)
-  plan = plan_for(design.job(), effort: :quick).plan() else panic("no plan was found")
+  plan = planned(design.job(), effort: :quick)
   tab = open_card(Design { ..design, layout: plan.layout }, unit: "in")
   expect drawn_cuts(tab, picture: ".cutting-card").size == plan.strokes.size
   expect texts(tab, ".steps li") == [

@@ -4,8 +4,7 @@ import ../helpers { enter, open_card, stored_design, texts }
 import ../rules/design { Design }
 import ../rules/directions { Direction }
 import ../rules/drawn { any_cake, party_cake }
-import ../rules/plan { Plan }
-import ../rules/reader_model { follow_card }
+import ../rules/reader_model { areas_by_card }
 import ../rules/sight_model { percent_over }
 import ../rules/units { Unit }
 import ../search/planner { plan_for, restore }
@@ -26,8 +25,8 @@ fn unbroken(mark: Str) -> Text {
   joined
 }
 
-// The area of each portion, once the cake is cut by the steps that the page shows.
-fn areas_by_steps(tab: BrowserTab, plan: Plan, unit: Unit) -> List<F64> {
+// The steps that the page shows for cutting.
+fn directions_on(tab: BrowserTab) -> List<Direction> {
   var directions = List<Direction>()
   for i, step in tab.texts(css(".steps li")) {
     if step.starts_with("Lift off") { continue }
@@ -35,9 +34,7 @@ fn areas_by_steps(tab: BrowserTab, plan: Plan, unit: Unit) -> List<F64> {
     directions.push(Direction { text: "{step.cut(':').0}:", marks })
   }
 
-  centers = plan.portions.map(portion => portion.outline.centroid())
-  pieces = follow_card(directions, plan.job.cake, unit, centers).pieces
-  centers.map(center => pieces.first_where(it => it.holds(center))?.area() else panic("it's lost"))
+  directions
 }
 
 // How far a portion's note says that it's over (+) or under (-) its size, if it says so.
@@ -60,7 +57,8 @@ fn expect_true_notes(tab: BrowserTab, unit: Unit) {
   design = stored_design(tab)
   :planned(plan) = restore(design.job(), design.layout) else panic("there's no plan")
   (all, margin) = (notes(tab), F64(design.order.margin))
-  for i, area in areas_by_steps(tab, plan, unit) {
+  centers = plan.portions.map(portion => portion.outline.centroid())
+  for i, area in areas_by_card(directions_on(tab), design.cake, unit, centers) {
     off = percent_over(design, plan.portions[i].helping, area)
 
     // The page rounds a piece's area to 1 mm², and the whole cake's too.
