@@ -142,7 +142,7 @@ test "after each kind of change, every screen has a plan that keeps the rules fo
   }
 }
 
-test "so it does after changes in a random order" {
+test "after changes in a random order, the cuts on the cake keep the rules for the saved design" {
   set_time_limit(240s)
   var rng = random.new(each(0..4))
   tab = open_with(start)
@@ -197,7 +197,7 @@ test "nothing moves, and no cut changes, for a choice that's only about looks or
     if decoration.promised() is not none { tab.type("Guest’s name", "Sam") }
   }
 
-  // So it is for choosing what's already chosen.
+  // Choosing what's already chosen changes nothing either.
   for group in ["[aria-label=Shape]", "[aria-labelledby=style-label]"] {
     tab.click(css("{group} [aria-pressed=true]"))
   }

@@ -66,7 +66,7 @@ test "an arranged cake keeps its cuts while its piping and cream are changed" {
   expect cutting(tab) == arranged
 }
 
-test "and when the message that was added before the roses is removed" {
+test "an arranged cake keeps its cuts when a message that was added before the roses is removed" {
   set_time_limit(240s)
   tab = arranged_for_eight()
   arranged = cutting(tab)

@@ -34,7 +34,7 @@ test "a click straight after typing on a plaque opens the rose's settings, and i
   expect texts(tab, ".stage .lettering") == ["Good luck,", "Priya!"] and drawn_cuts(tab) == before
 }
 
-test "so it is after typing piped words" {
+test "a click straight after typing piped words opens the rose's settings, and is no step of Undo" {
   set_time_limit(120s)
   tab = open_with(Example.birthday.design())
   tab.click("Edit “Mia”")
@@ -91,7 +91,7 @@ test "whatever is done on the cake after typing words, Enter makes no difference
   expect outcome_of("Words", "Bye", gesture, false) == outcome_of("Words", "Bye", gesture, true)
 }
 
-test "nor does it after typing in the order's fields" {
+test "Enter makes no difference to a click or a drag after typing in the order's fields" {
   set_time_limit(240s)
   (field, text) = each(("Order", "Bo"), ("Small portions", "10"), ("Margin", "20"))
   gesture = each(Gesture.click, :drag)

@@ -142,7 +142,7 @@ test "a round figure is the nearest to the cut itself" {
 }
 
 // The margin ends at 135 mm. At 85 and 136 mm, the nearest quarters are at 82.6 and 133.4.
-test "it's the one on the cut's other side, if the nearest would be past the margin or further out" {
+test "a round figure is on the cut's other side, if the nearest would make a portion less fair" {
   expect rounded(split(0.0, -65.0), unit: :inches) == "3\u{a0}1/2"
   expect rounded(split(0.0, -14.0), unit: :inches) == "5\u{a0}1/2"
 }

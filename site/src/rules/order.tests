@@ -15,7 +15,7 @@ test "a portion right on the margin is inside it, and the next size isn't" {
   expect party.percent_off(:large, 2699, 14_000) == -11
 }
 
-test "other figures are rounded to the nearest" {
+test "a percentage that isn't just past the margin is rounded to the nearest" {
   expect party.percent_off(:small, 2009, 14_000) == 0
   expect party.percent_off(:small, 1989, 14_000) == -1
   expect party.percent_off(:small, 3004, 14_000) == 50

@@ -17,7 +17,7 @@ fn arranged(design: Design) -> Arrangement {
   arrangement
 }
 
-// This goes by the ticket's words, and shares nothing with `Arrangement.check`.
+// This goes by the README's rules for arranging, and shares nothing with `Arrangement.check`.
 fn expect_rules_kept(design: Design, arrangement: Arrangement) {
   (after, plan) = (arrangement.after, arrangement.plan)
   slits = plan.strokes.map(it => Slit { from: point_of(it.cut.from), to: point_of(it.cut.to) })
@@ -221,7 +221,7 @@ test "whatever is arranged keeps the rules, on cakes of every size and style" {
   expect count >= 18
 }
 
-test "so does whatever is arranged from a file, and none makes the search panic" (design: Design) {
+test "any file is arranged within the rules or not at all, with no panic" (design: Design) {
   set_time_limit(400s)
   expect_rules_kept(design, arrange(design) else return)
 }

@@ -101,44 +101,44 @@ fn step_on(design: Design, unit: Unit) -> F64 {
   max(along_rim, if unit == :inches { 6.35 } else { 5.0 })
 }
 
-test "following the card for a cake like the brief's keeps the rules" (seed: u32) {
+test "following the card keeps the rules for a cake like the brief's" (seed: u32) {
   set_time_limit(120s)
   expect_cards_to_work(party_cake(seed))
 }
 
-test "so does following the card for cakes of every size, with plaques" {
+test "following the card keeps the rules for cakes of every size, with plaques" {
   set_time_limit(240s)
   expect_cards_to_work(any_cake(u32(each(0..120))), effort: :full)
 }
 
 // In the first two, a spoke would end at a later cut. In the third, many cuts meet at one point.
-test "so does following the card for wedges that crowd the middle" {
+test "following the card keeps the rules for wedges that crowd the middle" {
   expect_cards_to_work(each(party_cake(3_829_775_752), any_cake(117), any_cake(4453)))
 }
 
 // In inches, each has a cut with no point of the ruler near its end. It takes another figure for an
 // earlier cut, or a point further along, or one on the cake's edge.
-test "so does following the card for cuts that meet at a narrow angle" {
+test "following the card keeps the rules for cuts that meet at a narrow angle" {
   expect_cards_to_work(party_cake(u32(each(28, 40, 458, 2147, 2291, 5374, 655_370))))
 }
 
 // The nearest figures in inches would leave a piece of under a third of its size.
-test "so does following the card for a portion that only just counts as one" {
+test "following the card keeps the rules for a portion that only just counts as one" {
   expect_cards_to_work(any_cake(u32(each(254, 662, 917))))
 }
 
 // In each, the nearest round figure for a slant that grazes the rim would move it by 8 to 12 mm.
-test "so does following the card for a slant that grazes the rim" {
+test "following the card keeps the rules for a slant that grazes the rim" {
   expect_cards_to_work(each(any_cake(131), any_cake(1362), party_cake(1626)))
 }
 
 // By its round figures, a portion is 1359.49 mm², where the margin ends at 1358.97.
-test "so does following the card for a portion that's within rounding of the margin" {
+test "following the card keeps the rules for a portion that's within rounding of the margin" {
   expect_cards_to_work(any_cake(3734))
 }
 
 // Some of these wedges are narrower than five minutes, and the rows are as small as portions get.
-test "so does following the card for as many portions as a cake can have" {
+test "following the card keeps the rules for as many portions as a cake can have" {
   set_time_limit(240s)
   (cake, style, small, large) = each(
     (Cake.round(800), Style.wedges, 100, 100),

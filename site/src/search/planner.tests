@@ -75,7 +75,7 @@ test "a layout is dropped if it would cut a flower, or is in another style" {
     == :freehand
 }
 
-test "it says why there's no plan" {
+test "the planner says why there's no plan" {
   expect plan_for(Job { ..six, order: Order { small: 0, large: 0 } }) is :nothing_ordered
   expect plan_for(Job { cake: :rectangle(100, 100), order: Order { small: 21, large: 0 } })
     is :too_small

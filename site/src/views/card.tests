@@ -86,7 +86,7 @@ test "a cut through a gap of 5 mm is tight, and the card says to steer it by eye
   expect tab.count(css(".cut")) == 1 and tab.count(css(".tight")) == 0
 }
 
-test "with a gap of 6 mm, it has a plain figure in either unit" {
+test "a cut through a gap of 6 mm has a plain figure in either unit" {
   (unit, figure) = each(("cm", "10.1"), ("in", "4"))
   tab = open_card(between_roses(119), unit: unit)
   expect texts(tab, ".mark") == [figure]

@@ -105,7 +105,7 @@ test "a card with twenty notes still fits on a page" {
   expect tab.bounding_box(css(".cutting-card")).height * 25.4 / 96.0 < 259.0
 }
 
-test "those notes are all true of the steps, with round figures or without" {
+test "the notes for thirty wedges and a rose are true of the steps, with round figures or without" {
   set_time_limit(120s)
   tab = thirty_wedges_and_a_rose()
   expect_true_notes(tab, :centimeters)
@@ -114,7 +114,7 @@ test "those notes are all true of the steps, with round figures or without" {
   expect (percent_in(note_on(notes(tab), 20) else "") else 0.0) >= -16.0
 }
 
-test "so are the notes for cakes of every kind, in either unit" {
+test "the notes for cakes of every kind are true of the steps, in either unit" {
   set_time_limit(240s)
   seed = each(0..16)
   design = if seed % 3 == 0 { party_cake(u32(seed)) } else { any_cake(u32(seed)) }

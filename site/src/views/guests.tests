@@ -31,7 +31,8 @@ fn sizes(tab: BrowserTab) -> List<Int> {
   stored_design(tab).decorations.map(it => it.footprint().radius / 5)
 }
 
-// All that the ticket's first case says of the result, the roses and the card.
+// The portions are fair, the roses are spread out, mirrored and off the message, and the card has
+// only plain figures.
 fn expect_a_designed_party(tab: BrowserTab) {
   expect headline(tab) == "30 fair portions" and tab.count(css(".verdict.fair")) == 1
   expect place_of(tab, "“Happy Birthday”") == (0, 0)
@@ -98,7 +99,7 @@ test "a list is tidied, and one that the order has no room for stays to be corre
   expect stored_design(tab) == design and tab.value(names) == "Zed"
 }
 
-test "the other refusals say why too" {
+test "a list that's empty, has a long name or would overfill the cake is refused, with the reason" {
   tab = open_with(Design { ..loaf, decorations: List.filled(59, rose(-70, 0)) })
   for (lines, why) in [
     (" ", "Type the guests’ names, one to a line."),
@@ -149,7 +150,7 @@ test "roses that are too large aren't added, and the offer of smaller ones is on
   expect tab.count(css(".decoration")) == 0 and tab.is_disabled("Undo")
 }
 
-test "the offer lapses for good when the design or the list changes" {
+test "an offer of smaller toppings lapses for good when the design or the list changes" {
   tab = ask_too_much()
   expect offered(tab).size == 1
   match each("cake", "names", "size") {
@@ -261,7 +262,7 @@ test "a pinned rose stays where it is, and is still pinned in a downloaded file"
   expect pins(other) == ["Bo’s rose"] and drawn_cuts(other) == cuts
 }
 
-test "with nothing to move, it says so" {
+test "Arrange says so if there's nothing to move" {
   tab = open_with(Design {
     ..loaf,
     decorations: [each(pinned(rose(0, 0)), rose(0, 0), pinned(rose(0, 0, guest: "Al")))],
@@ -285,7 +286,7 @@ test "if no arrangement is found, nothing changes, and the pins are mentioned" {
   expect tab.is_disabled("Undo") and offered(tab).is_empty()
 }
 
-test "it says so if the order is what stands in the way" {
+test "Arrange says so if the order is what stands in the way" {
   tab = open_with(Design {
     ..loaf,
     decorations: [rose(-60, 0, guest: "Al"), rose(60, 0, guest: "Bo")],

@@ -127,7 +127,7 @@ test "a new color doesn't move a rose that's by the edge" {
   expect place_of(tab, "Rose 1") == (133, 50)
 }
 
-test "nor does it move a message that only just fits" {
+test "a new color doesn't move a message that only just fits" {
   message = Message { text: "Happy Birthday dear Grandma", size: 15, bend: 90 }
   decoration = Decoration { item: :message(message), color: :brown }
   tab = open_with(Design { ..sheet, cake: :round(200), decorations: [decoration] })

@@ -11,7 +11,7 @@ fn bare(cake: Cake, small: Int) -> Design { Design { cake, order: Order { small,
 fn steps(tab: BrowserTab) -> List<Text> { texts(tab, ".steps li") }
 fn key(tab: BrowserTab) -> Text { texts(tab, ".key-to-marks").join("") }
 
-test "the box starts off, rounds the figures at once, and gives the card back as it was" {
+test "Round figures starts off, rounds the figures at once, and gives the card back as it was" {
   tab = open_card(bare(:rectangle(200, 100), 3))
   at_first = texts(tab, ".cutting-card")
   expect not tab.is_checked("Round figures") and not key(tab).contains("rounded")
@@ -26,7 +26,7 @@ test "the box starts off, rounds the figures at once, and gives the card back as
   expect texts(tab, ".cutting-card") == at_first
 }
 
-test "strips that are cut alike still share a step" {
+test "strips that are cut alike share a step with round figures too" {
   tab = open_card(bare(:rectangle(320, 220), 12))
   across = "Cut portions 1–12, strip by strip. From the left: 8.0 16.0 24.0"
   expect steps(tab) == ["Cut 3 strips from side to side. From the back: 7.3 14.7", across]
@@ -39,7 +39,7 @@ fn choose_unit(tab: BrowserTab, symbol: Str) {
   for target in ["Design", symbol, "Cutting card"] { tab.click(target) }
 }
 
-test "inches are rounded to quarters, but not the cake's size, and the box outlasts the unit" {
+test "inches are rounded to quarters, but not the cake's size, and Round figures outlasts the unit" {
   tab = open_card(bare(:rectangle(260, 170), 6))
   choose_unit(tab, "in")
   expect texts(tab, ".mark") == ["3 3/8", "3 7/16", "6 13/16"]
@@ -93,7 +93,7 @@ test "thirty wedges stay within the margin, and most of their figures are still 
   for i in 1..all.size { expect 22 <= all[i] - all[i - 1] <= 26 }
 }
 
-test "nor do round figures add a note for other bare cakes" {
+test "round figures add no note for a bare cake with small and large portions, or with tiny ones" {
   order = Order { small: 8, large: 22 }
   (design, unit) = each(
     (Design { cake: :round(280), order, style: :wedges }, "cm"),
@@ -164,7 +164,7 @@ fn all_else(tab: BrowserTab) -> List<Text> {
   seen
 }
 
-test "the box changes nothing but the card's figures, and is no step of Undo" {
+test "Round figures changes nothing but the card's figures, and is no step of Undo" {
   set_time_limit(120s)
   tab = open_card(Design {
     ..bare(:rectangle(200, 100), 3),
@@ -177,7 +177,7 @@ test "the box changes nothing but the card's figures, and is no step of Undo" {
   expect all_else(tab) == before
 }
 
-test "the box outlasts a reload and an undo, and holds for every cake and tab" {
+test "Round figures outlasts a reload and an undo, and holds for every cake and tab" {
   set_time_limit(120s)
   tab = open_card(bare(:rectangle(200, 100), 3))
   other = open_tab("/")
@@ -194,7 +194,7 @@ test "the box outlasts a reload and an undo, and holds for every cake and tab" {
   expect tab.is_checked("Round figures") and texts(tab, ".mark") == ["6.5", "13.5"]
 }
 
-test "the box works by keyboard on a phone's screen, and the card is printed without it" {
+test "Round figures is ticked by keyboard on a phone's screen, and its box isn't printed" {
   set_time_limit(120s)
   tab = open_card(bare(:rectangle(200, 100), 3))
   tab.resize(360, 740)

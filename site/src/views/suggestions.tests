@@ -70,7 +70,7 @@ test "a plaque that's larger than a portion is named, with the way out" {
   expect tab.has_text(css(".suggestions"), "have it lifted off")
 }
 
-test "where no move would help, it says what would" {
+test "where no move would help, the page says what would" {
   tab = open_with(Design {
     ..large_rose,
     decorations: [rose(-75, 0, size: 80, guest: "Al"), rose(75, 0, guest: "Bo")],

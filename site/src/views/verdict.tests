@@ -50,7 +50,7 @@ test "a message that's too long is warned of until it's shortened, and again aft
   expect_result(tab, "12 fair portions, but…", ["“Congratulations Alexandra”"])
 }
 
-test "the warning changes no cut, moves nothing and stops no printing" {
+test "the warning of an overhang changes no cut, moves nothing and stops no printing" {
   tab = open_with(Design { ..gateau, decorations: [] })
   cuts = drawn_cuts(tab)
   tab.store(:unsent, "design", json.encode(gateau))
@@ -73,7 +73,7 @@ test "a rose that a file put wholly off the cake is warned of" {
   expect_result(tab, "8 fair portions, but…", ["Rose 1"])
 }
 
-test "a rose that just touches the edge isn't, and a millimeter further out it is" {
+test "a rose that just touches the edge isn't warned of, and one a millimeter further out is" {
   expect_result(
     open_from_file(Design { ..loaf, decorations: [rose(85, 0)] }),
     "2 fair portions",
@@ -83,7 +83,7 @@ test "a rose that just touches the edge isn't, and a millimeter further out it i
   expect_result(tab, "2 fair portions, but…", ["Rose 1"])
 }
 
-test "each is named, however many there are, and whatever the result" {
+test "each decoration that overhangs is named, however many there are, and whatever the result" {
   (small, result) =
     each((0, "No portions yet"), (50, "Can’t cut 50 portions"), (2, "2 portions, 2 marked"))
   decorations = List.filled(8, rose(-95, 0, size: 12)) + [rose(0, 0, size: 80)]
@@ -106,7 +106,7 @@ test "suggested moves don't promise to mend an overhang that they leave" {
 }
 
 // Letter has 259 mm between its margins, which is 980 pixels.
-test "with the warning and all else that a sheet can say, it still fits on its page" {
+test "a sheet fits on its page with the warning of an overhang and all else that it can say" {
   set_time_limit(120s)
   decorations = [rose(0, 0, size: 80), rose(-95, 0)]
   tab = open_with(Design { ..loaf, title: "Alexandra and Maximilian’s Golden Dinner", decorations })
