@@ -1,6 +1,6 @@
 // What the card says under "Take note".
 import test_tabs { BrowserTab, css, open_tab }
-import ../helpers { enter, open_card, stored_design, texts }
+import ../helpers { enter, headline, open_card, stored_design, texts }
 import ../rules/design { Design }
 import ../rules/directions { Direction }
 import ../rules/drawn { any_cake, party_cake }
@@ -94,6 +94,16 @@ test "a marked portion's note has the size that the steps give, and other screen
   tab.click("Portions")
   expect texts(tab, "tbody tr")[21..23]
     == ["22 Large 13.7 cm² Marked −16%", "23 Large 13.7 cm² Marked −16%"]
+}
+
+test "the result lists six of twenty marked portions, and the card has a note on each" {
+  set_time_limit(120s)
+  tab = thirty_wedges_and_a_rose()
+  expect headline(tab) == "30 portions, 20 marked"
+  expect texts(tab, ".verdict .faults li").map(it => Text(it.cut_text(" is ").0)) == [
+    "Portion 1", "Portion 2", "Portion 3", "Portion 6", "Portion 7", "Portion 16", "And 14 more.",
+  ]
+  expect notes(tab).size == 20
 }
 
 // Letter is the shorter paper, and has 259 mm between its margins.

@@ -1,6 +1,6 @@
 import test_tabs { css, open_tab }
 import ../helpers {
-  distance_to_cuts, drawn_cuts, enter, headline, open_with, place_of, rose, sheet, texts,
+  distance_to_cuts, drawn_cuts, enter, headline, loaf, open_with, place_of, rose, sheet, texts,
 }
 import ../rules/decoration { Decoration, Message }
 import ../rules/design { Design }
@@ -32,6 +32,19 @@ test "the knife goes through cream, piping and a lifted plaque, but not a plaque
   expect drawn_cuts(tab) == grid
   tab.type("How it’s put on", "On a plaque that stays")
   expect distance_to_cuts(tab, "“Ta”") > 16.0
+}
+
+test "the cut makes way for a plaque that stays, and comes back once it's lifted off or piped" {
+  tab = open_with(loaf)
+  tab.click("Add a message")
+  tab.type("Words", "Hi")
+  halving = drawn_cuts(tab)
+  expect halving == [[0.0, -50.0, 0.0, 50.0]]
+  tab.type("How it’s put on", "On a plaque that stays")
+  expect drawn_cuts(tab) == [[-20.1, -50.0, -20.1, 50.0]]
+    and headline(tab) == "2 portions, 2 marked"
+  tab.type("How it’s put on", each("On a plaque that's lifted off", "Piped on the icing"))
+  expect drawn_cuts(tab) == halving and headline(tab) == "2 fair portions"
 }
 
 // "Ta" at this size is 24 mm long, and its plaque adds 8 mm at each end.

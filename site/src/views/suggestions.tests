@@ -1,9 +1,11 @@
 import test_tabs { css, wait }
 import ../helpers {
-  distance_to_cuts, drawn_cuts, enter, headline, open_with, place_of, rose, texts,
+  distance_to_cuts, drawn_cuts, enter, headline, open_from_file, open_with, place_of, rose, texts,
 }
 import ../rules/decoration { Decoration, Message }
 import ../rules/design { Design }
+import ../rules/geometry { Line, Point }
+import ../rules/layout { Layout }
 import ../rules/order { Order }
 
 with test_tabs
@@ -29,6 +31,22 @@ test "a suggested move does just what it says, and can be undone" {
   expect headline(tab) == "2 fair portions" and tab.count(css(".suggestions, .ghost-move")) == 0
   tab.click("Undo")
   expect place_of(tab, "Rose 1") == (20, 0) and headline(tab) == "2 portions, 2 marked"
+}
+
+test "a file opens with its own unfair cut, and better cuts are offered as one step of Undo" {
+  line = Line { normal: Point { x: 1.0, y: 0.0 }, offset: -50.0 }
+  layout = Layout { pattern: :columns, steps: [:split(line, true), :serve(:small), :serve(:small)] }
+  tab = open_from_file(Design { ..large_rose, decorations: [], layout })
+  saved = drawn_cuts(tab)
+  expect saved == [[-50.0, -50.0, -50.0, 50.0]]
+  expect texts(tab, ".faults li") == ["Portion 1 is 33% too small.", "Portion 2 is 33% too large."]
+  wait(1s)
+  expect texts(tab, ".suggestions h2") == ["Better cuts"]
+  expect tab.is_visible("That gives 2 fair portions, with nothing left to mend.")
+  tab.click("Use these cuts")
+  expect drawn_cuts(tab) == [[0.0, -50.0, 0.0, 50.0]]
+  tab.click("Undo")
+  expect drawn_cuts(tab) == saved
 }
 
 test "advice goes as soon as the design changes" {

@@ -109,6 +109,21 @@ test "a file that isn't a design changes nothing" {
   expect tab.value("Width") == "30" and tab.is_disabled("Undo")
 }
 
+test "a design with no name downloads as Your cake, and a file can have up to 1,000,000 bytes" {
+  set_time_limit(120s)
+  tab = open_with(sheet)
+  tab.click("Download this design")
+  [file] = tab.downloads() else panic("nothing was downloaded")
+  expect file.name == "Your cake.cake.json"
+  longest = file.text() + " ".repeat(1_000_000 - file.text().size)
+  start(tab, :blank)
+  open_file(tab, longest + " ", name: "too long.json")
+  expect tab.is_visible("That file isn’t a cake design.")
+  expect stored_design(tab) == Example.blank.design()
+  open_file(tab, longest)
+  expect stored_design(tab) == json.decode<Design>(file.text())
+}
+
 test "cuts from a file aren't shown if they'd go through a flower" {
   tab = open_with(sheet)
   tab.click("Download this design")

@@ -5,6 +5,7 @@ import ../helpers {
 }
 import ../rules/decoration { Decoration, Message }
 import ../rules/design { Design }
+import ../rules/drawn { party_cake }
 import ../rules/order { Order }
 
 with test_tabs
@@ -73,6 +74,17 @@ test "a rose that a file put wholly off the cake is warned of" {
   expect_result(tab, "8 fair portions, but…", ["Rose 1"])
 }
 
+test "a guest whose rose is off the cake is let down, and has no portion saved on the card" {
+  decorations = [rose(-50, 0, guest: "Al"), rose(150, 0, guest: "Bo")]
+  tab = open_from_file(Design { ..loaf, decorations })
+  expect_result(tab, "2 fair portions, but…", ["Bo’s rose"])
+  expect texts(tab, ".faults li") == ["Bo’s rose is off the cake."]
+  tab.click("Cutting card")
+  expect texts(tab, ".notes h3") == ["Saved for guests", "Take note"]
+  expect texts(tab, ".guests li") == ["1 Al’s rose"]
+  expect texts(tab, ".card-faults li") == ["Bo’s rose is off the cake."]
+}
+
 test "a rose that just touches the edge isn't warned of, and one a millimeter further out is" {
   expect_result(
     open_from_file(Design { ..loaf, decorations: [rose(85, 0)] }),
@@ -118,4 +130,13 @@ test "a sheet fits on its page with the warning of an overhang and all else that
   words = tab.bounding_box(css(".sheet:first-child header > :first-child"))
   expect tab.has_text(css(".sheet:first-child header"), "Something overhangs")
   expect paper.height < 980.0 and paper.y <= words.y and words.y + words.height <= tile.y
+}
+
+test "the result says so if the cuts aren't in the chosen style, which stays chosen" {
+  set_time_limit(120s)
+  tab = open_from_file(party_cake(10_581))
+  expect tab.attribute("Any angle", "aria-pressed") == "true"
+  expect tab.is_visible(
+    "No way to cut it in the chosen style was found, so these cuts go another way."
+  )
 }
