@@ -11,7 +11,7 @@ import ../rules/order { Helping, Order }
 import ../rules/plan { Plan, Portion }
 import ../rules/units { Unit }
 import ./round_marks { round_marks, round_step }
-import ./rounding { Form, marks_near, marks_on_sides }
+import ./nearby_marks { Form, marks_near, marks_on_sides }
 
 // How often a figure may be chosen again for the sake of later ones, on a card and for one cut.
 const most_retries = 120
@@ -312,6 +312,9 @@ fn Draft.form_of(self, planned: Line, is_main: Bool) -> Form {
   }
 }
 
+// How far from a cut's ends to look for its mark, in the order that they're tried.
+type Reach = nearest_ticks | next_ticks | along_sides
+
 fn Draft.choose(
   self,
   planned: Line,
@@ -323,16 +326,12 @@ fn Draft.choose(
 ) -> (Measure, NearLine, Halves)? {
   (first, second) = form.in_order(aim.from, aim.to)
   for (tried, is_tight) in form.tries(first, second) {
-    // The ticks on either side of each end come first, and then the next ones out.
-    for round in 0..3 {
-      marks = match round {
-        0 => marks_near(@ruler, tried, first, second, 2)
-        1 => marks_near(@ruler, tried, first, second, 4)
-        else => if tried == :between {
-          marks_on_sides(@ruler, piece, planned, first, second)
-        } else {
-          break
-        }
+    for reach in Reach.all {
+      marks = match reach {
+        :nearest_ticks => marks_near(@ruler, tried, first, second, 2)
+        :next_ticks => marks_near(@ruler, tried, first, second, 4)
+        :along_sides if tried == :between => marks_on_sides(@ruler, piece, planned, first, second)
+        :along_sides => break
       }
 
       for mark in marks {

@@ -1,26 +1,25 @@
 // The marks to try for a cut on a card with round figures.
 import ../rules/geometry { Halves, Point, pi }
 import ../rules/marks { Edge, Mark, Place, Ruler }
-import ./rounding { Form, far_side, minutes_at, nearest_to, ticks_to }
+import ./nearby_marks { Form, far_side, minutes_at, nearest_to, ticks_to }
 
 const round_minutes = 5
 
 // A figure, a place or a mark, and how far off it is: the sum of the squares, in ticks or minutes.
 data Near<T> { value: T, off: F64 }
 
-// These are of the same kind as `fine`, which is the cut's mark so far, and is among them. Those
-// with the fewest figures that aren't round come first, and then the nearest. None has more than
-// `fine`.
-pub fn round_marks(ruler: Ruler, fine: Mark, aim: Halves) -> List<Mark> {
-  most = fine_figures_in(ruler, fine)
-  if most == 0 { return [fine] }
+// These are of the same kind as the cut's `current` mark, which is among them. Those with the fewest
+// fine figures come first, and then the nearest. None has more than the current one.
+pub fn round_marks(ruler: Ruler, current: Mark, aim: Halves) -> List<Mark> {
+  most = fine_figures_in(ruler, current)
+  if most == 0 { return [current] }
   var near = List<Near<Mark>>()
-  match fine {
-    :across(edge, fine_start, fine_end) => {
+  match current {
+    :across(edge, current_start, current_end) => {
       (first, second) = Form.across(edge).in_order(aim.from, aim.to)
       for start in distances(ruler, first, edge) {
         for end in distances(ruler, second, edge) {
-          if fine_start == fine_end and start.value != end.value { continue }
+          if current_start == current_end and start.value != end.value { continue }
           near.push(Near { value: :across(edge, start.value, end.value), off: start.off + end.off })
         }
       }
@@ -38,9 +37,9 @@ pub fn round_marks(ruler: Ruler, fine: Mark, aim: Halves) -> List<Mark> {
     }
   }
 
-  near.retain(it => it.value != fine and fine_figures_in(ruler, it.value) <= most)
+  near.retain(it => it.value != current and fine_figures_in(ruler, it.value) <= most)
   others = near.sorted_by(it => it.off).map(it => it.value)
-  ([fine] + others).sorted_by(mark => fine_figures_in(ruler, mark))
+  ([current] + others).sorted_by(mark => fine_figures_in(ruler, mark))
 }
 
 // How far it is from one round figure to the next, in millimeters. It may be further on the clock.
