@@ -1,4 +1,5 @@
-import ../search/measuring { figures_for, round_off }
+import ../search/measuring { figures_for }
+import ../search/rounding_off { round_off }
 import ./cake { Cake }
 import ./geometry { Line, heading }
 import ./job { Job, Solid }

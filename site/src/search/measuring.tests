@@ -1,11 +1,15 @@
+// Cards with fine figures and with round ones, as a reader follows them.
 import ../helpers { planned }
 import ../rules/cake { Cake }
 import ../rules/design { Design }
 import ../rules/directions { Direction, directions_for }
 import ../rules/drawn { any_cake, party_cake }
-import ../rules/job { Style }
+import ../rules/geometry { Polygon }
+import ../rules/job { Style, point_of }
+import ../rules/order { Order }
 import ../rules/reader_model { areas_by_card, follow_card }
 import ../rules/sight_model { CutCake, least_room, percent_over, whole_area }
+import ./rounding_off { round_off }
 import ./search { Effort }
 
 fn fine_figures(plan: Plan, unit: Unit) -> Figures {

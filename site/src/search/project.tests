@@ -7,7 +7,8 @@ import ../rules/directions { directions_for }
 import ../rules/labels { soft_covers }
 import ../rules/units { Unit }
 import ./adviser { advise }
-import ./measuring { figures_for, round_off }
+import ./measuring { figures_for }
+import ./rounding_off { round_off }
 
 fn advice_for(project: Project) -> Advice? {
   if project.outcome.plan()?.fault_count() == 0 { return none }

@@ -8,8 +8,8 @@ const round_minutes = 5
 // A figure, a place or a mark, and how far off it is: the sum of the squares, in ticks or minutes.
 data Near<T> { value: T, off: F64 }
 
-// These are of the same kind as the cut's `current` mark, which is among them. Those with the fewest
-// fine figures come first, and then the nearest. None has more than the current one.
+// These are of the same kind as the cut's `current` mark, which is among them. Those with the
+// fewest fine figures come first, and then the nearest. None has more than the current one.
 pub fn round_marks(ruler: Ruler, current: Mark, aim: Halves) -> List<Mark> {
   most = fine_figures_in(ruler, current)
   if most == 0 { return [current] }

@@ -4,7 +4,8 @@ import ../rules/design { Design }
 import ../rules/directions { directions_for, key_to }
 import ../rules/figures { Figures }
 import ../rules/plan { Plan }
-import ../search/measuring { figures_for, round_off }
+import ../search/measuring { figures_for }
+import ../search/rounding_off { round_off }
 import ../studio
 import ../wording
 import ./cuts { Legend }
