@@ -3,6 +3,7 @@ import ./cake { Cake, border }
 import ./clearance { Footprint, Spot }
 import ./geometry { Point, middle }
 import ./order { Helping }
+import ./tenths { in_millimeters }
 
 pub table Color | label: Str | main: Literal | deep: Literal | pale: Literal {
   pink          | "Pink"     | "#f28fae"     | "#c94a76"     | "#fcd3e0"
@@ -183,7 +184,7 @@ pub fn Decoration.footprint(self) -> Footprint {
 
 // How far from the edge a topping's center stays, or the line along the middle of a message.
 pub fn inset_for(footprint: Footprint) -> F64 {
-  F64(footprint.radius + footprint.half_depth) / 10.0 + F64(border)
+  in_millimeters(footprint.radius + footprint.half_depth) + F64(border)
 }
 
 // Puts it as near to `target` as it can go on the cake. A message that's too long to fit ends up

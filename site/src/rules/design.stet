@@ -5,9 +5,10 @@ import ./advice { Advice, Move, has_moved, move_of }
 import ./cake { Cake }
 import ./decoration { Decoration, Diameter, Topping, Words }
 import ./geometry { Point, heading }
-import ./job { Job, Solid, Style, gap_between }
+import ./job { Job, Solid, Style }
 import ./layout { Layout }
 import ./order { Helping, Order }
+import ./patch { gap_between }
 
 part proofs/design
 

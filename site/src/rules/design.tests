@@ -1,5 +1,6 @@
 import ./decoration { Kind, Message, Mount, Topping }
 import ./order { Helping }
+import ./samples { gap_between_flowers }
 
 const bare = Design { cake: :rectangle(300, 200), order: Order { small: 6, large: 0 } }
 
@@ -65,9 +66,7 @@ test "a new decoration goes where there's room, until the cake is full" {
   var design = bare
   for _ in 0..8 { design.add(topping(:daisy)) }
   solids = design.job().solids
-  expect solids.all(
-    a => solids.all(b => a.id == b.id or gap_between(a.footprint, b.footprint) >= 18.0)
-  )
+  expect solids.all(a => solids.all(b => a.id == b.id or gap_between_flowers(a, b) >= 18.0))
   while not design.is_full() { design.add(topping(:daisy)) }
   expect places(design).all(((x, y)) => x.abs() <= 131 and y.abs() <= 81)
 }

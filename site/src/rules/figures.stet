@@ -2,11 +2,12 @@
 // the cuts that they do give have to keep the rules too. Only this file can make a set of them.
 import ./clearance { Cut, Room, Spot, knife_room, misses, tight_room }
 import ./geometry { Polygon }
-import ./job { Job, cut_between }
+import ./job { Job }
 import ./layout { Layout }
 import ./marks { Mark, Ruler }
 import ./order { Area, Helping, Order, strays }
 import ./plan { Plan }
+import ./tenths { cut_between }
 import ./units { Unit }
 
 part proofs/figures

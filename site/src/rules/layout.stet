@@ -1,8 +1,9 @@
 // A way to cut a cake that's only proposed, and what the knife would leave if it followed that.
 import ./clearance { Cut }
 import ./geometry { Line, Polygon }
-import ./job { Style, cut_between }
+import ./job { Style }
 import ./order { Helping }
+import ./tenths { cut_between }
 
 pub table Pattern | style: Style {
   rows            | :rows

@@ -2,9 +2,10 @@
 // one, so a search can propose whatever it likes.
 import ./clearance { Room, knife_room, misses }
 import ./geometry { Polygon }
-import ./job { Job, Solid, point_of }
+import ./job { Job, Solid }
 import ./layout { Carving, Layout, Piece, Stroke, leaves }
 import ./order { Area, Helping, strays }
+import ./tenths { point_of }
 
 pub data Portion {
   outline: Polygon,

@@ -59,7 +59,7 @@ fn advise_with(job: Job, faults: Int?, leeway: Leeway) -> Advice? {
   var moves = List<Move>()
   around = Surroundings { rim: job.cake.outline(), soft: leeway.soft }
   for piece in (try layout.carve(around.rim)).pieces {
-    carried = obstacles.filter(it => piece.outline.holds(it.center))
+    carried = obstacles.filter(it => piece.outline.holds(it.patch.center))
     moves += try moves_into(piece.outline, carried, around)
   }
 

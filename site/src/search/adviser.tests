@@ -1,7 +1,6 @@
 import random
-import ../rules/job { gap_between }
 import ../rules/order { Order }
-import ../rules/samples { flower }
+import ../rules/samples { flower, gap_between_flowers }
 import ./planner { plan_for }
 
 const long_cake = Job { cake: :rectangle(300, 100), order: Order { small: 2, large: 0 } }
@@ -53,8 +52,8 @@ test "moves keep scattered flowers on the cake, and off each other" {
     for i, solid in moved {
       expect max(solid.footprint.center.x.abs(), solid.footprint.center.y.abs()) <= 550
       for j in 0..i {
-        before = gap_between(solids[i].footprint, solids[j].footprint)
-        expect gap_between(solid.footprint, moved[j].footprint) >= min(before, 0.0) - 0.02
+        before = gap_between_flowers(solids[i], solids[j])
+        expect gap_between_flowers(solid, moved[j]) >= min(before, 0.0) - 0.02
       }
     }
   }

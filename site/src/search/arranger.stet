@@ -1,7 +1,7 @@
 // Places the guests' toppings to suit plain cuts. Nothing here is trusted: what it finds becomes an
 // arrangement only by passing `Arrangement.check`.
 import ../rules/arrangement { Arrangement }
-import ../rules/decoration { Diameter, min_diameter }
+import ../rules/decoration { Decoration, Diameter, min_diameter }
 import ../rules/design { Design, keeps_pins }
 import ../rules/job { Job }
 import ../rules/layout { Layout, Piece }
@@ -49,8 +49,7 @@ pub fn attempt(design: Design) -> Attempt {
 fn size_that_works(design: Design) -> Diameter? {
   if not has_portions_for_all(design) { return none }
   spares = spare_layouts(design)
-  too_large =
-    try design.decorations.filter(it => it.is_movable()).map(it => it.footprint().radius / 5).max()
+  too_large = try design.decorations.filter_map(it => size_if_movable(it)).max()
   var low: Int = min_diameter, high: Int = too_large
   if high == low or not works(design.shrunk_to(low), :first, spares) { return none }
   while high - low > 1 {
@@ -60,6 +59,10 @@ fn size_that_works(design: Design) -> Diameter? {
 
   while low + 1 < too_large and works(design.shrunk_to(low + 1), :first, spares) { low += 1 }
   low
+}
+
+fn size_if_movable(decoration: Decoration) -> Diameter? {
+  if decoration.is_movable() and decoration.item is :topping(topping) { topping.size } else { none }
 }
 
 fn works(design: Design, goal: Goal, spares: [Layout]) -> Bool {

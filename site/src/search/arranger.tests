@@ -5,9 +5,9 @@ import ../rules/cake { Cake }
 import ../rules/decoration { Decoration, Message, Topping }
 import ../rules/drawn { any_cake, heaped_party, party_cake }
 import ../rules/geometry { Point, heading, pi }
-import ../rules/job { point_of }
 import ../rules/order { Helping, Order }
 import ../rules/sight_model { CutCake, Slit, least_room, percent_over }
+import ../rules/tenths { point_of }
 import ../rules/units { Unit }
 import ./measuring { figures_for }
 

@@ -102,7 +102,7 @@ fn option_for(region: Region, targets: Targets, aim: Aim, family: Family, line: 
     rest,
     region.guests().without(guests),
   )
-  obstacles = region.obstacles.count(it => line.height_of(it.center) < 0.0)
+  obstacles = region.obstacles.count(it => line.height_of(it.patch.center) < 0.0)
   Option {
     line,
     tally: aim.tally,
@@ -126,8 +126,8 @@ fn slide(region: Region, line: Line, way: F64) -> Line {
   while has_moved {
     has_moved = false
     for obstacle in region.obstacles {
-      center = line.normal.dot(obstacle.center)
-      reach = max(obstacle.reach(line.normal) - obstacle.slack, 0.5)
+      center = line.normal.dot(obstacle.patch.center)
+      reach = max(obstacle.patch.reach(line.normal) - obstacle.slack, 0.5)
       if (offset - center).abs() < reach {
         offset = center + way * (reach + 1e-6)
         has_moved = true
@@ -142,7 +142,7 @@ fn slide(region: Region, line: Line, way: F64) -> Line {
 fn next_guest(region: Region, line: Line, way: F64) -> Line? {
   distances = region.obstacles
     .filter(it => it.promised is not none)
-    .map(it => way * line.height_of(it.center))
+    .map(it => way * line.height_of(it.patch.center))
     .filter(distance => distance > 0.0)
   Line { ..line, offset: line.offset + way * try distances.min() }
 }

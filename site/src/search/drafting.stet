@@ -1,13 +1,13 @@
 // Follows a plan's cuts by marks, as whoever has the card will, and tells whether a mark will do.
 // The two searches choose the marks: measuring.stet the fine ones, and rounding_off.stet the round.
-import ../rules/clearance { Footprint, Room }
 import ../rules/figures { Figures, Measure, is_alike, room_for }
 import ../rules/geometry { Halves, Line, Point, Polygon }
-import ../rules/job { cut_between, point_of }
 import ../rules/layout { Layout, NearLine, Pattern, Step }
 import ../rules/marks { Mark, Ruler }
 import ../rules/order { Helping }
+import ../rules/patch { Patch }
 import ../rules/plan { Plan }
+import ../rules/tenths { cut_between }
 import ../rules/units { Unit }
 import ./cut_tree { Branch, Fork }
 
@@ -107,24 +107,25 @@ pub fn NextCut.will_do(self, knife: Knife, halves: Halves, is_tight: Bool) -> Bo
   made = cut_between(halves.from, halves.to) else return false
   room = room_for(is_tight)
   is_alike(asked, made) and @card.plan.job.solids.all(solid => {
+    patch = Patch.of(solid.footprint, room: room)
     asked.is_clear_of(solid.footprint, room: room)
       and made.is_clear_of(solid.footprint, room: room)
-      and truly_misses(knife.from, knife.to, solid.footprint, room)
-      and truly_misses(halves.from, halves.to, solid.footprint, room)
+      and truly_misses(knife.from, knife.to, patch)
+      and truly_misses(halves.from, halves.to, patch)
   })
 }
 
 // `is_clear_of` is asked about ends that are rounded, so this measures from the true ones. Two
 // shapes that don't overlap are nearest at a corner of one of them.
-fn truly_misses(from: Point, to: Point, solid: Footprint, room: Room) -> Bool {
-  (right, front) = (F64(solid.half_width) / 10.0, F64(solid.half_depth) / 10.0)
-  reach = F64(solid.radius + room) / 10.0 + 0.001
+fn truly_misses(from: Point, to: Point, patch: Patch) -> Bool {
+  (right, front) = (patch.half_width, patch.half_depth)
+  reach = patch.radius + 0.001
 
   // Most solids are nowhere near the cut's line.
-  aside = (point_of(solid.center) - from).cross(to - from).abs() / from.distance_to(to)
+  aside = (patch.center - from).cross(to - from).abs() / from.distance_to(to)
   if aside > right + front + reach { return true }
   offsets = [(-right, -front), (right, -front), (right, front), (-right, front)]
-  core = Polygon { corners: offsets.map(((x, y)) => point_of(solid.center) + Point { x, y }) }
+  core = Polygon { corners: offsets.map(((x, y)) => patch.center + Point { x, y }) }
   cut = Polygon { corners: [from, to] }
   core.corners.all(corner => cut.nearest_to(corner).distance_to(corner) > reach)
     and cut.corners.all(end => core.nearest_to(end).distance_to(end) > reach)

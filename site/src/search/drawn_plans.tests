@@ -2,10 +2,10 @@
 import ../helpers { planned }
 import ../rules/design { Design }
 import ../rules/drawn { any_cake, party_cake }
-import ../rules/job { point_of }
 import ../rules/labels { discs_over, label_spot, soft_covers }
 import ../rules/plan { Plan }
 import ../rules/sight_model { CutCake, Slit, least_room, percent_over, whole_area }
+import ../rules/tenths { point_of }
 import ./adviser { advise }
 import ./planner { plan_for }
 

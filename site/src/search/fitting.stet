@@ -2,6 +2,7 @@
 import ../rules/advice { Move, Shift, longest_move }
 import ../rules/geometry { Line, Point, Polygon }
 import ../rules/labels { Cover }
+import ../rules/patch { Patch }
 import ./region { Obstacle }
 
 // The whole cake's outline, and the lettering and cream that are on it.
@@ -10,19 +11,23 @@ pub data Surroundings { rim: Polygon, soft: List<Cover> }
 // The moves that bring every obstacle clear of a portion's edges. It's none if one doesn't fit,
 // would have too far to go, or would be pushed into another decoration.
 pub fn moves_into(outline: Polygon, obstacles: [Obstacle], around: Surroundings) -> List<Move>? {
-  var moves = List<Move>(), moved = List<Obstacle>()
+  var moves = List<Move>(), moved = List<Patch>()
   for obstacle in obstacles {
     move = try move_into(outline, obstacle, around.rim)
-    center = obstacle.center + Point { x: F64(move.right), y: F64(move.forward) }
-    after = Obstacle { ..obstacle, center }
+    before = obstacle.patch
+    after = Patch {
+      ..before,
+      center: before.center + Point { x: F64(move.right), y: F64(move.forward) },
+    }
+
     for j, other in moved {
-      if gap(after, other) < min(0.0, gap(obstacle, obstacles[j])) - 0.01 { return none }
+      if goes_further_onto(after.gap_to(other), before.gap_to(obstacles[j].patch)) { return none }
     }
 
     moved.push(after)
-    if center == obstacle.center { continue }
+    if after.center == before.center { continue }
     for cover in around.soft {
-      if gap_to(after, cover) < min(0.0, gap_to(obstacle, cover)) - 0.01 { return none }
+      if goes_further_onto(gap_to(after, cover), gap_to(before, cover)) { return none }
     }
 
     moves.push(move)
@@ -31,15 +36,18 @@ pub fn moves_into(outline: Polygon, obstacles: [Obstacle], around: Surroundings)
   moves
 }
 
+// Whether a move makes two things overlap, or overlap more than they did.
+fn goes_further_onto(gap: F64, gap_before: F64) -> Bool { gap < min(0.0, gap_before) - 0.01 }
+
 fn move_into(outline: Polygon, obstacle: Obstacle, rim: Polygon) -> Move? {
-  center = obstacle.center
+  center = obstacle.patch.center
   if obstacle.slack == 0.0 or (try room_for(outline, obstacle, 0.0)).holds(center) {
     return Move { id: obstacle.id, right: 0, forward: 0 }
   }
 
   // A move is in whole millimeters, and rounding it mustn't bring the obstacle back to the edge.
   clear = try room_for(outline, obstacle, 0.75)
-  room = try inside(clear, rim, way => obstacle.half_width * way.x.abs() + obstacle.inset)
+  room = try inside(clear, rim, way => obstacle.patch.half_width * way.x.abs() + obstacle.inset)
   shift = room.nearest_to(center) - center
   right = try Shift.of(shift.x.round().to_int_clamped())
   forward = try Shift.of(shift.y.round().to_int_clamped())
@@ -49,7 +57,7 @@ fn move_into(outline: Polygon, obstacle: Obstacle, rim: Polygon) -> Move? {
 
 // Where an obstacle's center can be, if it's to stay inside the outline with some to spare.
 fn room_for(outline: Polygon, obstacle: Obstacle, spare: F64) -> Polygon? {
-  inside(outline, outline, way => obstacle.reach(way) + spare)
+  inside(outline, outline, way => obstacle.patch.reach(way) + spare)
 }
 
 // The part of `whole` that's at least `depth` inside each side of an outline.
@@ -65,19 +73,10 @@ pub fn inside(whole: Polygon, outline: Polygon, depth: fn(Point) -> F64) -> Poly
   room
 }
 
-// The distance between two obstacles, which is negative if they overlap.
-fn gap(a: Obstacle, b: Obstacle) -> F64 {
-  across = max(0.0, (a.center.x - b.center.x).abs() - a.half_width - b.half_width)
-  down = max(0.0, (a.center.y - b.center.y).abs() - a.half_depth - b.half_depth)
-  across.hypot(down) - a.radius - b.radius
-}
-
-fn gap_to(obstacle: Obstacle, cover: Cover) -> F64 {
+fn gap_to(patch: Patch, cover: Cover) -> F64 {
   var least = F64.infinity()
   for disc in cover.discs {
-    across = max(0.0, (obstacle.center.x - disc.center.x).abs() - obstacle.half_width)
-    down = max(0.0, (obstacle.center.y - disc.center.y).abs() - obstacle.half_depth)
-    least = min(least, across.hypot(down) - obstacle.radius - disc.radius)
+    least = min(least, patch.gap_to(Patch { center: disc.center, radius: disc.radius }))
   }
 
   least

@@ -3,7 +3,7 @@
 import ../rules/cake { Cake }
 import ../rules/clearance { Cut }
 import ../rules/geometry { Point }
-import ../rules/job { point_of }
+import ../rules/tenths { point_of }
 
 // The ends are stretched a little, so that rounding leaves no gap where two cuts meet.
 fn crosses(cut: Cut, here: Point, there: Point) -> Bool {

@@ -5,10 +5,11 @@ import ../rules/design { Design }
 import ../rules/directions { Direction, directions_for }
 import ../rules/drawn { any_cake, party_cake }
 import ../rules/geometry { Polygon }
-import ../rules/job { Style, point_of }
+import ../rules/job { Style }
 import ../rules/order { Order }
 import ../rules/reader_model { areas_by_card, follow_card }
 import ../rules/sight_model { CutCake, least_room, percent_over, whole_area }
+import ../rules/tenths { point_of }
 import ./rounding_off { round_off }
 import ./search { Effort }
 

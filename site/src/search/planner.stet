@@ -1,10 +1,11 @@
 // Chooses the plan for a job, or says why there's none.
 import ../rules/clearance { knife_room }
 import ../rules/geometry { middle }
-import ../rules/job { Job, Style, point_of }
+import ../rules/job { Job, Style }
 import ../rules/layout { Layout, Pattern, Stroke }
 import ../rules/order { Helping }
 import ../rules/plan { Plan }
+import ../rules/tenths { point_of }
 import ./search { Effort, find_layout }
 
 // Anything under 5 cm² falls apart on the knife.

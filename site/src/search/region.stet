@@ -2,9 +2,10 @@
 import ../rules/clearance { knife_room }
 import ../rules/decoration { inset_for }
 import ../rules/geometry { Line, Point, Polygon }
-import ../rules/job { Job, Solid, point_of }
+import ../rules/job { Job, Solid }
 import ../rules/labels { Cover }
 import ../rules/order { Helping }
+import ../rules/patch { Patch }
 
 // So many small and large portions.
 pub data Tally { small: Int = 0, large: Int = 0 }
@@ -15,14 +16,11 @@ pub fn Tally.without(self, part: Tally) -> Tally {
   Tally { small: @small - part.small, large: @large - part.large }
 }
 
-// A solid decoration, grown by the room that the knife needs. A cut may go `slack` deep into it, if
+// A solid decoration, whose patch includes the knife's room. A cut may go `slack` deep into it, if
 // it's to be moved afterward. `surplus` is the area by which its portion is bound to be too large.
 pub data Obstacle {
   id: Int,
-  center: Point,
-  half_width: F64,
-  half_depth: F64,
-  radius: F64,
+  patch: Patch,
   inset: F64,
   promised: Helping?,
   slack: F64 = 0.0,
@@ -44,19 +42,11 @@ pub fn Obstacle.all_of(job: Job, leeway: Leeway) -> List<Obstacle> {
 fn Obstacle.of(solid: Solid) -> Obstacle {
   Obstacle {
     id: solid.id,
-    center: point_of(solid.footprint.center),
-    half_width: F64(solid.footprint.half_width) / 10.0,
-    half_depth: F64(solid.footprint.half_depth) / 10.0,
     // The extra tenth allows for rounding the ends of a cut.
-    radius: F64(solid.footprint.radius + knife_room + 1) / 10.0,
+    patch: Patch.of(solid.footprint, room: knife_room + 1),
     inset: inset_for(solid.footprint),
     promised: solid.promised,
   }
-}
-
-// How far from the center a line with this normal has to pass.
-pub fn Obstacle.reach(self, normal: Point) -> F64 {
-  @half_width * normal.x.abs() + @half_depth * normal.y.abs() + @radius
 }
 
 pub data Region { outline: Polygon, area: F64, obstacles: List<Obstacle>, tally: Tally }
@@ -72,7 +62,7 @@ pub fn Region.guests_before(self, line: Line) -> Tally {
   var guests = Tally {}
   for obstacle in @obstacles {
     helping = obstacle.promised else continue
-    if line.height_of(obstacle.center) >= 0.0 { continue }
+    if line.height_of(obstacle.patch.center) >= 0.0 { continue }
     if helping == :small { guests.small += 1 } else { guests.large += 1 }
   }
 
@@ -86,14 +76,14 @@ pub fn Region.guests(self) -> Tally {
 pub fn Region.surplus(self) -> F64 { @obstacles.sum(it => it.surplus) }
 
 pub fn Region.surplus_before(self, line: Line) -> F64 {
-  @obstacles.sum(it => if line.height_of(it.center) < 0.0 { it.surplus } else { 0.0 })
+  @obstacles.sum(it => if line.height_of(it.patch.center) < 0.0 { it.surplus } else { 0.0 })
 }
 
 // Splits the region along a line that misses its obstacles. `before` is the first part's tally.
 pub fn Region.split(self, line: Line, before: Tally) -> (Region, Region)? {
   halves = try @outline.split(line)
-  behind = @obstacles.filter(it => line.height_of(it.center) < 0.0)
-  ahead = @obstacles.filter(it => line.height_of(it.center) >= 0.0)
+  behind = @obstacles.filter(it => line.height_of(it.patch.center) < 0.0)
+  ahead = @obstacles.filter(it => line.height_of(it.patch.center) >= 0.0)
   area = halves.before.area()
   (
     Region { outline: halves.before, area, obstacles: behind, tally: before },

@@ -2,9 +2,9 @@
 // card has to get through `Figures.check`, and `round_off` checks what's left.
 import ../rules/figures { Figures, Measure, has_no_worse_note }
 import ../rules/geometry { Halves, Point, Polygon }
-import ../rules/job { point_of }
 import ../rules/marks { Mark }
 import ../rules/plan { Portion }
+import ../rules/tenths { point_of }
 import ./cut_tree { Branch, Fork }
 import ./drafting { Card, Knife, Measured, NextCut, Workpiece }
 import ./round_marks { round_marks, round_step }

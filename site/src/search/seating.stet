@@ -5,10 +5,11 @@ import ../rules/decoration { Decoration }
 import ../rules/design { Design }
 import ../rules/geometry { Line, Point, Polygon, middle }
 import ../rules/order { Helping }
+import ../rules/tenths { in_millimeters }
 import ./fitting { inside }
 
 // The extra allows for rounding the ends of a cut.
-pub const cut_room = F64(guest_room) / 10.0 + 0.08
+pub const cut_room = in_millimeters(guest_room) + 0.08
 
 // A topping would rather be this far from any other decoration.
 const elbow_room = 4.0
@@ -38,7 +39,7 @@ pub fn Setting.of(design: Design) -> Setting {
     if not decoration.is_movable() { setting.fixtures += fixtures_of(decoration) }
     helping = decoration.promised() else continue
     look = design.decorations.find_where(it => looks_like(it, decoration)) else id
-    guest = Guest { id, radius: F64(decoration.footprint().radius) / 10.0, helping, look }
+    guest = Guest { id, radius: in_millimeters(decoration.footprint().radius), helping, look }
     if decoration.is_movable() {
       setting.guests.push(guest)
     } else {

@@ -1,9 +1,9 @@
 // A plan, as it's drawn over the cake.
 import ../rules/decoration { Decoration }
 import ../rules/geometry { Polygon }
-import ../rules/job { point_of }
 import ../rules/labels { discs_over, label_spot }
 import ../rules/plan { Plan }
+import ../rules/tenths { point_of }
 import ../wording { signed_percent }
 
 // The page draws this once, for every picture to use.

@@ -4,6 +4,7 @@ import page
 import ../rules/cake { Cake }
 import ../rules/decoration { Color, Decoration, Message }
 import ../rules/design { Icing }
+import ../rules/patch { Patch }
 import ./toppings { ToppingArt }
 
 // The cake's edge, moved outward by `grow`.
@@ -63,10 +64,10 @@ pub view DecorationArt(decoration: Decoration) {
 
 // The edge of a decoration's footprint around the origin, moved outward by `grow`.
 pub view Outline(decoration: Decoration, grow: F64 = 0.0, ...rect) {
-  live footprint = decoration.footprint()
-  live radius = F64(@footprint.radius) / 10.0 + grow
-  live right = F64(@footprint.half_width) / 10.0 + @radius
-  live front = F64(@footprint.half_depth) / 10.0 + @radius
+  live patch = Patch.of(decoration.footprint())
+  live radius = @patch.radius + grow
+  live right = @patch.half_width + @radius
+  live front = @patch.half_depth + @radius
 
   <rect x={-@right} y={-@front} width={2.0 * @right} height={2.0 * @front} rx={@radius} .../>
 }

@@ -1,6 +1,7 @@
 // The cake on the workbench, where decorations are dragged about and the cuts follow.
 import ../rules/decoration { Decoration }
 import ../rules/geometry { Point }
+import ../rules/tenths { in_millimeters }
 import ../studio
 import ./cuts { Cuts, Labels, Legend, Portions }
 import ./picture { DecorationArt, IcedCake, Outline, spine_path }
@@ -111,8 +112,8 @@ view Movable(id: Size, decoration: Decoration, on.press) {
 // It's stuck in at the back right, and is the same size on the screen for any cake.
 view Pin(decoration: Decoration) {
   live footprint = decoration.footprint()
-  live right = F64(@footprint.half_width + @footprint.radius / 2) / 10.0
-  live back = F64(@footprint.half_depth + @footprint.radius / 2) / 10.0
+  live right = in_millimeters(@footprint.half_width + @footprint.radius / 2)
+  live back = in_millimeters(@footprint.half_depth + @footprint.radius / 2)
   live scale = F64(max(studio.design.cake.width(), studio.design.cake.depth())) / 300.0
 
   <g class="pin" transform="translate({@right} {-@back}) scale({@scale})">
