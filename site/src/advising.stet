@@ -2,8 +2,8 @@
 import worker
 import ./rules/advice { Advice }
 import ./rules/job { Job }
-import ./rules/labels { Cover, soft_covers }
-import ./search/adviser { advise }
+import ./search/adviser { advise, soft_covers }
+import ./search/fitting { Cover }
 import ./studio
 
 // A review says what it's of, so that it's never shown for a design that has changed since.

@@ -29,16 +29,23 @@ pub fn Patch.reach(self, normal: Point) -> F64 {
 
 // The distance to another patch, which is negative if they overlap.
 pub fn Patch.gap_to(self, other: Patch) -> F64 {
-  way = @way_to(other)
-  way.x.hypot(way.y) - @radius - other.radius
+  across = apart(@center.x - other.center.x, @half_width, other.half_width)
+  down = apart(@center.y - other.center.y, @half_depth, other.half_depth)
+  across.hypot(down) - @radius - other.radius
 }
 
-// How far it is across and down from this one's core to the other's.
-fn Patch.way_to(self, other: Patch) -> Point {
-  Point {
-    x: max(0.0, (@center.x - other.center.x).abs() - @half_width - other.half_width),
-    y: max(0.0, (@center.y - other.center.y).abs() - @half_depth - other.half_depth),
-  }
+// The same for a point. It's asked far more often, so it takes a plain square root, which is
+// quicker than `hypot` but can differ in its last digit.
+pub fn Patch.distance_to(self, point: Point) -> F64 {
+  across = apart(@center.x - point.x, @half_width, 0.0)
+  down = apart(@center.y - point.y, @half_depth, 0.0)
+  (across * across + down * down).sqrt() - @radius
+}
+
+// The space between two cores in one direction, given how far apart their centers are that way.
+fn apart(offset: F64, half: F64, other_half: F64) -> F64 {
+  space = offset.abs() - half - other_half
+  if space < 0.0 { 0.0 } else { space }
 }
 
 // The gap between two footprints, in millimeters. It's measured at ten times the size, where every

@@ -22,6 +22,11 @@ test "a gap is measured from a patch's side or its corner, and is negative for a
   expect discs.map(it => it.gap_to(Patch.of(plaque))) == [6.0, 32.0, -3.0]
 }
 
+test "a point's distance is from the nearest part of a patch, and is negative inside it" {
+  points = [(0.0, 30.0), (-40.0, -46.0), (10.0, 0.0)].map(((x, y)) => Point { x, y })
+  expect points.map(it => Patch.of(plaque).distance_to(it)) == [16.0, 42.0, -8.0]
+}
+
 // In millimeters, 39 - 2.7 - 6.3 - 3.6 - 8.4 comes out a hair under 18.
 test "the gap between two footprints is exact, where it's a whole number of tenths" {
   back = Footprint { ..plaque, half_depth: 27, radius: 36 }

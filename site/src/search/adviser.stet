@@ -1,12 +1,18 @@
 // Looks for small moves that would mend a plan. It searches as if the cuts could clip the
 // decorations, and then moves each one out of their way.
 import ../rules/advice { Advice, Move }
+import ../rules/cover { rough_cover }
+import ../rules/decoration { Decoration }
 import ../rules/job { Job }
-import ../rules/labels { Cover }
 import ../rules/plan { Plan }
-import ./fitting { Surroundings, move_cost, moves_into }
+import ./fitting { Cover, Surroundings, move_cost, moves_into }
 import ./region { Leeway, Obstacle }
 import ./search { find_layout }
+
+// The knife may go through these, but nothing is to be moved on top of them.
+pub fn soft_covers(decorations: [Decoration]) -> List<Cover> {
+  decorations.filter(it => not it.is_solid()).map(it => Cover { patches: rough_cover(it) })
+}
 
 // `current` is the plan as it stands, or none if the cake can't be cut at all. `soft` has the
 // decorations that the job leaves out, and `pinned` has the ids of the solids that have to stay.

@@ -84,7 +84,7 @@ fn Shortlist.try_aim(edit self, region: Region, targets: Targets, aim: Aim, fami
 fn exact_line(region: Region, targets: Targets, aim: Aim) -> Line {
   share = share_of(region, targets, aim.tally) + aim.extra
   line = region.outline.line_for(heading(aim.angle), share, region.area)
-  surplus = region.surplus()
+  surplus = region.surplus
   if not (0.0 < surplus < region.area) { return line }
   allowed = share * (1.0 - surplus / region.area) + region.surplus_before(line)
   region.outline.line_for(line.normal, allowed, region.area)
@@ -98,9 +98,9 @@ fn option_for(region: Region, targets: Targets, aim: Aim, family: Family, line: 
   before = targets.estimate(area, surplus, aim.tally, guests)
   after = targets.estimate(
     region.area - area,
-    region.surplus() - surplus,
+    region.surplus - surplus,
     rest,
-    region.guests().without(guests),
+    region.guests.without(guests),
   )
   obstacles = region.obstacles.count(it => line.height_of(it.patch.center) < 0.0)
   Option {
@@ -116,7 +116,7 @@ fn option_for(region: Region, targets: Targets, aim: Aim, family: Family, line: 
 fn suits_guests(region: Region, line: Line, tally: Tally) -> Bool {
   guests = region.guests_before(line)
   spare = tally.without(guests)
-  spare_after = region.tally.without(region.guests()).without(spare)
+  spare_after = region.tally.without(region.guests).without(spare)
   min(spare.small, spare.large) >= 0 and min(spare_after.small, spare_after.large) >= 0
 }
 

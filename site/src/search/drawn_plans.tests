@@ -1,12 +1,13 @@
 // Plans for full-size cakes, set beside a model of the cake that their cuts leave.
 import ../helpers { planned }
+import ../rules/cover { rough_cover }
 import ../rules/design { Design }
 import ../rules/drawn { any_cake, party_cake }
-import ../rules/labels { discs_over, label_spot, soft_covers }
+import ../rules/labels { label_spot }
 import ../rules/plan { Plan }
 import ../rules/sight_model { CutCake, Slit, least_room, percent_over, whole_area }
 import ../rules/tenths { point_of }
-import ./adviser { advise }
+import ./adviser { advise, soft_covers }
 import ./planner { plan_for }
 
 fn expect_true_to_its_cuts(design: Design, plan: Plan) {
@@ -21,8 +22,9 @@ fn expect_true_to_its_cuts(design: Design, plan: Plan) {
   expect centers.all(a => centers.count(b => cut.are_together(a, b)) == 1)
   expect (areas.sum() / whole_area(design.cake)).is_near(1.0, 0.001)
 
+  covered = design.decorations.flat_map(it => rough_cover(it))
   for i, portion in plan.portions {
-    label = label_spot(portion.outline, discs_over(design.decorations), 8.0)
+    label = label_spot(portion.outline, covered, 8.0)
     expect cut.are_together(centers[i], label)
 
     // The ends of a cut are rounded to a tenth of a millimeter, which moves it by up to 0.07.

@@ -1,9 +1,11 @@
 // Moves decorations just far enough to fit inside a portion.
 import ../rules/advice { Move, Shift, longest_move }
 import ../rules/geometry { Line, Point, Polygon }
-import ../rules/labels { Cover }
 import ../rules/patch { Patch }
 import ./region { Obstacle }
+
+// The patches over one soft decoration.
+pub data Cover { patches: List<Patch> }
 
 // The whole cake's outline, and the lettering and cream that are on it.
 pub data Surroundings { rim: Polygon, soft: List<Cover> }
@@ -75,10 +77,7 @@ pub fn inside(whole: Polygon, outline: Polygon, depth: fn(Point) -> F64) -> Poly
 
 fn gap_to(patch: Patch, cover: Cover) -> F64 {
   var least = F64.infinity()
-  for disc in cover.discs {
-    least = min(least, patch.gap_to(Patch { center: disc.center, radius: disc.radius }))
-  }
-
+  for other in cover.patches { least = min(least, patch.gap_to(other)) }
   least
 }
 

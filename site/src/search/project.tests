@@ -4,9 +4,8 @@ import ../rules/drawn { any_cake, party_cake }
 import ../rules/geometry { Point }
 import ../rules/job { Solid }
 import ../rules/directions { directions_for }
-import ../rules/labels { soft_covers }
 import ../rules/units { Unit }
-import ./adviser { advise }
+import ./adviser { advise, soft_covers }
 import ./measuring { figures_for }
 import ./rounding_off { round_off }
 

@@ -1,16 +1,20 @@
 // A part of the cake that has still to be divided, and a guess at how badly that will go.
 import ../rules/clearance { knife_room }
 import ../rules/decoration { inset_for }
-import ../rules/geometry { Line, Point, Polygon }
+import ../rules/geometry { Line, Polygon }
 import ../rules/job { Job, Solid }
-import ../rules/labels { Cover }
 import ../rules/order { Helping }
 import ../rules/patch { Patch }
+import ./fitting { Cover }
 
 // So many small and large portions.
 pub data Tally { small: Int = 0, large: Int = 0 }
 
 pub fn Tally.total(self) -> Int { @small + @large }
+
+fn Tally.add(edit self, helping: Helping) {
+  if helping == :small { @small += 1 } else { @large += 1 }
+}
 
 pub fn Tally.without(self, part: Tally) -> Tally {
   Tally { small: @small - part.small, large: @large - part.large }
@@ -49,12 +53,32 @@ fn Obstacle.of(solid: Solid) -> Obstacle {
   }
 }
 
-pub data Region { outline: Polygon, area: F64, obstacles: List<Obstacle>, tally: Tally }
+// `guests` and `surplus` are the totals for its obstacles, which every line that's tried asks for.
+pub data Region {
+  outline: Polygon,
+  area: F64,
+  obstacles: List<Obstacle>,
+  tally: Tally,
+  guests: Tally,
+  surplus: F64,
+}
+
+fn Region.of(
+  take outline: Polygon,
+  area: F64,
+  take obstacles: List<Obstacle>,
+  tally: Tally,
+) -> Region {
+  var guests = Tally {}
+  for obstacle in obstacles { guests.add(obstacle.promised else continue) }
+  surplus = obstacles.sum(it => it.surplus)
+  Region { outline, area, obstacles, tally, guests, surplus }
+}
 
 pub fn Region.whole(job: Job, leeway: Leeway) -> Region {
   outline = job.cake.outline(sides: 64)
   tally = Tally { small: job.order.small, large: job.order.large }
-  Region { outline, area: outline.area(), obstacles: Obstacle.all_of(job, leeway), tally }
+  Region.of(outline, outline.area(), Obstacle.all_of(job, leeway), tally)
 }
 
 // The portions that are promised to the guests whose decorations lie before a line.
@@ -62,18 +86,11 @@ pub fn Region.guests_before(self, line: Line) -> Tally {
   var guests = Tally {}
   for obstacle in @obstacles {
     helping = obstacle.promised else continue
-    if line.height_of(obstacle.patch.center) >= 0.0 { continue }
-    if helping == :small { guests.small += 1 } else { guests.large += 1 }
+    if line.height_of(obstacle.patch.center) < 0.0 { guests.add(helping) }
   }
 
   guests
 }
-
-pub fn Region.guests(self) -> Tally {
-  @guests_before(Line { normal: Point { x: 1.0, y: 0.0 }, offset: F64.infinity() })
-}
-
-pub fn Region.surplus(self) -> F64 { @obstacles.sum(it => it.surplus) }
 
 pub fn Region.surplus_before(self, line: Line) -> F64 {
   @obstacles.sum(it => if line.height_of(it.patch.center) < 0.0 { it.surplus } else { 0.0 })
@@ -86,13 +103,8 @@ pub fn Region.split(self, line: Line, before: Tally) -> (Region, Region)? {
   ahead = @obstacles.filter(it => line.height_of(it.patch.center) >= 0.0)
   area = halves.before.area()
   (
-    Region { outline: halves.before, area, obstacles: behind, tally: before },
-    Region {
-      outline: halves.after,
-      area: @area - area,
-      obstacles: ahead,
-      tally: @tally.without(before),
-    },
+    Region.of(take halves.before, area, behind, before),
+    Region.of(take halves.after, @area - area, ahead, @tally.without(before)),
   )
 }
 
@@ -137,7 +149,7 @@ pub fn Targets.estimate(self, area: F64, surplus: F64, tally: Tally, guests: Tal
 }
 
 pub fn Targets.estimate_for(self, region: Region) -> F64 {
-  @estimate(region.area, region.surplus(), region.tally, region.guests())
+  @estimate(region.area, region.surplus, region.tally, region.guests)
 }
 
 fn disappointment(tally: Tally, guests: Tally) -> F64 {

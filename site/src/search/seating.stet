@@ -1,10 +1,12 @@
 // Finds the place for a guest's topping within a portion, and judges how the places look together.
 import ../rules/cake { Cake }
 import ../rules/clearance { guest_room }
+import ../rules/cover { full_cover }
 import ../rules/decoration { Decoration }
 import ../rules/design { Design }
 import ../rules/geometry { Line, Point, Polygon, middle }
 import ../rules/order { Helping }
+import ../rules/patch { Patch }
 import ../rules/tenths { in_millimeters }
 import ./fitting { inside }
 
@@ -18,25 +20,22 @@ const elbow_room = 4.0
 // where it has to stay, if it's pinned.
 pub data Guest { id: Int, radius: F64, helping: Helping, look: Int, pin: Point? = none }
 
-// Part of a decoration that stays put: all that lies within `radius` of a rectangle.
-data Fixture { center: Point, half_width: F64 = 0.0, half_depth: F64 = 0.0, radius: F64 }
-
 // A guest's topping, at its place.
 pub data Placed { guest: Guest, at: Point }
 
 // A design as the arranger sees it. It leaves out where the `guests` are now, so that arranging
-// again gives the same answer.
+// again gives the same answer. `covered` is the ground under all that stays put.
 pub type Setting {
   pub readonly cake: Cake,
   pub readonly guests: List<Guest>,
   pub readonly pinned: List<Placed>,
-  fixtures: List<Fixture>,
+  covered: List<Patch>,
 }
 
 pub fn Setting.of(design: Design) -> Setting {
-  var setting = Setting { cake: design.cake, guests: [], pinned: [], fixtures: [] }
+  var setting = Setting { cake: design.cake, guests: [], pinned: [], covered: [] }
   for id, decoration in design.decorations {
-    if not decoration.is_movable() { setting.fixtures += fixtures_of(decoration) }
+    if not decoration.is_movable() { setting.covered += full_cover(decoration) }
     helping = decoration.promised() else continue
     look = design.decorations.find_where(it => looks_like(it, decoration)) else id
     guest = Guest { id, radius: in_millimeters(decoration.footprint().radius), helping, look }
@@ -59,40 +58,6 @@ fn looks_like(a: Decoration, b: Decoration) -> Bool {
     and (one.kind, one.size, a.color) == (other.kind, other.size, b.color)
 }
 
-// Curved piping is a string of discs, which are large enough to leave no notch between them.
-fn fixtures_of(decoration: Decoration) -> List<Fixture> {
-  center = decoration.center()
-  if decoration.item is :message(message) and message.mount == :piped {
-    (length, radius) = (F64(message.length()), F64(message.size) / 2.0)
-    if message.length() == 0 { return [] }
-    if message.bend == 0 {
-      return [Fixture { center, half_width: length / 2.0, radius }]
-    }
-
-    gaps = 1 + 3 * message.length() / message.size
-    return List.filled_by(gaps + 1, i => Fixture {
-      center: center + message.point_at(F64(i) / F64(gaps) - 0.5),
-      radius: radius * 1.1,
-    })
-  }
-
-  outline = decoration.footprint()
-  [
-    Fixture {
-      center,
-      half_width: F64(outline.half_width) / 10.0,
-      half_depth: F64(outline.half_depth) / 10.0,
-      radius: F64(outline.radius) / 10.0,
-    },
-  ]
-}
-
-fn Fixture.distance_to(self, point: Point) -> F64 {
-  across = max(0.0, (point.x - @center.x).abs() - @half_width)
-  down = max(0.0, (point.y - @center.y).abs() - @half_depth)
-  (across * across + down * down).sqrt() - @radius
-}
-
 // How well a topping sits at a point, which is in whole millimeters. `shortfall` is the room that
 // it lacks, and `cost` grows as it leaves the middle of its portion or crowds a decoration.
 pub data Fit { at: Point, shortfall: F64, cost: F64 }
@@ -109,7 +74,7 @@ pub type Berth {
   sides: List<Line>,
   centroid: Point,
   width: F64,
-  fixtures: List<Fixture>,
+  covered: List<Patch>,
 }
 
 pub fn Setting.berth(self, outline: Polygon, radius: F64) -> Berth {
@@ -120,8 +85,8 @@ pub fn Setting.berth(self, outline: Polygon, radius: F64) -> Berth {
     sides.push(outline.side(i) else continue)
   }
 
-  fixtures = @fixtures.filter(it => it.distance_to(centroid) < reach)
-  Berth { cake: @cake, radius, outline, sides, centroid, width: outline.area().sqrt(), fixtures }
+  covered = @covered.filter(it => it.distance_to(centroid) < reach)
+  Berth { cake: @cake, radius, outline, sides, centroid, width: outline.area().sqrt(), covered }
 }
 
 pub fn Berth.fit_at(self, point: Point) -> Fit {
@@ -129,7 +94,7 @@ pub fn Berth.fit_at(self, point: Point) -> Fit {
   var depth = F64.infinity(), gap = elbow_room
   if @cake is :round(diameter) { depth = F64(diameter) / 2.0 - at.length() }
   for side in @sides { depth = min(depth, -side.height_of(at)) }
-  for fixture in @fixtures { gap = min(gap, fixture.distance_to(at) - @radius) }
+  for patch in @covered { gap = min(gap, patch.distance_to(at) - @radius) }
   Fit {
     at,
     shortfall: max(0.0, max(@radius + cut_room - depth, 0.001 - gap)),
@@ -144,7 +109,7 @@ pub fn Berth.best_fit(self) -> Fit {
   room = inside(@outline, @outline, _ => @radius + cut_room) else return central
   start = if room.holds(@centroid) { @centroid } else { room.nearest_to(@centroid) }
   var best = @improved(@fit_at(start), 1.0)
-  if best.shortfall == 0.0 and @fixtures.is_empty() { return best }
+  if best.shortfall == 0.0 and @covered.is_empty() { return best }
 
   // A decoration may be in the way, so it looks all over the portion.
   (left, right) = room.span(Point { x: 1.0, y: 0.0 })

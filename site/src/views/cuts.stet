@@ -1,7 +1,8 @@
 // A plan, as it's drawn over the cake.
+import ../rules/cover { rough_cover }
 import ../rules/decoration { Decoration }
 import ../rules/geometry { Polygon }
-import ../rules/labels { discs_over, label_spot }
+import ../rules/labels { label_spot }
 import ../rules/plan { Plan }
 import ../rules/tenths { point_of }
 import ../wording { signed_percent }
@@ -57,14 +58,15 @@ pub view Cuts(plan: Plan, tight: List<Int> = []) {
 // Each portion's number and size, and how far out it is if it's marked. A small picture needs
 // `zoom` for them to be read.
 pub view Labels(plan: Plan, decorations: List<Decoration>, zoom: F64 = 1.0) {
-  live discs = discs_over(decorations)
+  live covered = decorations.flat_map(it => rough_cover(it))
   live longest = F64(max(plan.job.cake.width(), plan.job.cake.depth()))
   live size =
     min(zoom * @longest / 46.0, (F64(plan.job.cake.area()) / F64(plan.portions.size)).sqrt() / 4.5)
 
   <g class="labels" font-size={@size} stroke-width={@size / 4.0}>
     for i, portion in plan.portions key i {
-      spot = label_spot(portion.outline, @discs, @size * if portion.is_marked { 1.7 } else { 1.3 })
+      spot =
+        label_spot(portion.outline, @covered, @size * if portion.is_marked { 1.7 } else { 1.3 })
       <text
         class="label"
         x={spot.x}
