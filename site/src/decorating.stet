@@ -1,8 +1,8 @@
 // Adding, changing and removing decorations.
 import widgets/toasts
+import ./bursts { Burst }
 import ./rules/decoration { Color, Decoration, Kind, Message, Topping }
 import ./rules/design { max_decorations }
-import ./search/search { Effort }
 import ./studio
 
 pub fn add_topping(kind: Kind) {
@@ -43,12 +43,7 @@ pub fn remove_selected() {
 }
 
 // If its size or shape changes it's placed again, since it may no longer fit where it was.
-pub fn revise(
-  id: Size,
-  make_change: fn(edit Decoration),
-  name: Text? = none,
-  effort: Effort = :full,
-) {
+pub fn revise(id: Size, make_change: fn(edit Decoration), burst: Burst? = none) {
   studio.change(design => {
     edit decoration = design.decorations[id]
     before = copy decoration.item
@@ -56,5 +51,5 @@ pub fn revise(
     if not decoration.item.takes_the_same_room_as(before) {
       decoration.place(decoration.center(), design.cake)
     }
-  }, name: name, effort: effort)
+  }, burst: burst)
 }

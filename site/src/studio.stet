@@ -2,6 +2,7 @@
 // lays out the cuts again, adds a step to the history and saves the result in the browser.
 import storage
 import extra/undo
+import ./bursts { Burst }
 import ./examples { Example }
 import ./rules/advice { Advice }
 import ./rules/design { Design }
@@ -10,7 +11,6 @@ import ./rules/overhang
 import ./rules/units { Unit }
 import ./search/planner { plan_for }
 import ./search/project { Answer, Project }
-import ./search/search { Effort }
 
 // Only `:unsent` outlasts a crash. Until it has a design, one from an older version of the page
 // stands in.
@@ -21,10 +21,9 @@ live saved_rounding = storage.slot("round_figures", false)
 
 var history = undo.History<Design>.new(max_steps: 200)
 
-// Changes in a row with the same name, such as the letters of a word, are one step to undo. It's
-// hurried if any of them had its cuts laid out with less effort.
-data Burst { name: Text, is_hurried: Bool = false }
-var burst: Burst? = none
+// The burst that the latest step of Undo is open to, and whether it has laid out cuts in a hurry.
+data OpenBurst { burst: Burst, is_hurried: Bool = false }
+var open_burst: OpenBurst? = none
 
 // A drag isn't saved until it ends. `grip` is from the pointer to the decoration's center.
 data Drag { id: Size, grip: Point, project: Project }
@@ -58,14 +57,20 @@ pub fn set_unit(chosen: Unit) { @saved_unit.set(chosen) }
 pub fn set_round_figures(is_wanted: Bool) { @saved_rounding.set(is_wanted) }
 
 pub fn select(id: Size?) {
-  if id != @selected { settle() }
+  if id != @selected { end_burst() }
   @selected = id
 }
 
-// A change that's one of many, as from a slider, can ask for less effort.
-pub fn change(make_change: fn(edit Design), name: Text? = none, effort: Effort = :full) {
+// Each change is a step of Undo, unless it carries on a burst. bursts.stet says when to give one.
+pub fn change(make_change: fn(edit Design), burst: Burst? = none) {
   var next = copy @design
   make_change(edit next)
+  save_with_cuts(next, burst)
+}
+
+// The cuts are searched for only if the saved ones were for something else.
+fn save_with_cuts(take next: Design, burst: Burst?) {
+  effort = burst?.effort else :full
   previous = @outcome.plan()?.layout else next.layout
   needs_cuts = not next.job().cuts_like(@saved_job)
   if needs_cuts {
@@ -73,8 +78,8 @@ pub fn change(make_change: fn(edit Design), name: Text? = none, effort: Effort =
       plan_for(next.job(), previous: previous, effort: effort).plan()?.layout else previous
   }
 
-  save(next, name)
-  if needs_cuts and effort == :quick and edit @burst is some(burst) { burst.is_hurried = true }
+  save(next, burst)
+  if needs_cuts and effort == :quick and edit @open_burst is some(open) { open.is_hurried = true }
 }
 
 // Takes a design as it is, with its own layout.
@@ -87,21 +92,30 @@ pub fn design_after(advice: Advice) -> Design? { @project.design_after(advice) }
 
 pub fn follow(advice: Advice) { replace(design_after(advice) else return) }
 
-fn save(next: Design, name: Text?) {
+fn save(next: Design, burst: Burst?) {
   @drag = none
   if next == @saved.value { return }
-  if name is none or name != @burst?.name {
+  if burst is none or burst != @open_burst?.burst {
     @history.record(@saved.value)
-    @burst = name.map(it => Burst { name: it })
+    @open_burst = burst.map(it => OpenBurst { burst: it })
   }
 
   @saved.set(next)
 }
 
-// Ends a burst of changes, and searches properly if they were hurried.
-pub fn settle() {
-  ended = @burst.take() else return
-  if not ended.is_hurried { return }
+// The hand has left a control that makes this kind of burst.
+pub fn let_go(burst: Burst) {
+  if burst.ends_on_letting_go { end_burst() }
+}
+
+// The next change will be a new step of Undo.
+pub fn end_burst() {
+  ended = @open_burst.take() else return
+  if ended.is_hurried { search_properly() }
+}
+
+// Makes up for hurried cuts. Any better ones belong to the same step of Undo.
+fn search_properly() {
   plan = plan_for(@saved_job, previous: @saved_layout).plan() else return
   @saved.set(Design { ..@saved.value, layout: plan.layout })
 }
@@ -112,7 +126,7 @@ pub fn redo() { travel(false) }
 fn travel(is_back: Bool) {
   var reached = copy @saved.value
   has_moved = if is_back { @history.undo(edit reached) } else { @history.redo(edit reached) }
-  (@drag, @burst) = (none, none)
+  (@drag, @open_burst) = (none, none)
   if not has_moved { return }
 
   // With one more or fewer, the index may now be another decoration's.
@@ -123,13 +137,13 @@ fn travel(is_back: Bool) {
 // Another tab has changed the design, so Undo here would erase its work.
 fn start_afresh() {
   @history.clear()
-  (@drag, @burst, @selected) = (none, none, none)
+  (@drag, @open_burst, @selected) = (none, none, none)
 }
 
-// A press comes before the field that had the focus hears of it. So the typing is settled here, or
-// the drag would start from cuts that are about to be replaced.
+// A press comes before the field that had the focus hears of it. So the typing's burst ends here,
+// or the drag would start from cuts that are about to be replaced.
 pub fn begin_drag(id: Size, pointer: Point) {
-  settle()
+  end_burst()
   grip = @design.decorations[id].center() - pointer
   @drag = Drag { id, grip, project: @project }
 }
@@ -148,12 +162,12 @@ pub fn end_drag() {
     select(none)
   }
 
-  change(_ => {})
+  save_with_cuts(held.project.design, none)
 }
 
 pub fn cancel_drag() { @drag = none }
 
 pub fn nudge(id: Size, step: Point) {
   target = @design.decorations[id].center() + step
-  change(it => it.decorations[id].place(target, it.cake), name: "nudge", effort: :quick)
+  change(it => it.decorations[id].place(target, it.cake), burst: :nudge)
 }

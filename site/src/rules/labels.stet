@@ -25,7 +25,6 @@ fn room_at(spot: Point, outline: Polygon, covered: [Patch]) -> F64 {
     if distance < room { room = distance }
   }
 
-
   room
 }
 

@@ -1,10 +1,11 @@
 // The settings of the selected decoration.
 import icons { Icon }
+import ../bursts { Burst }
 import ../decorating { revise }
-import ../rules/decoration { Color, Decoration, Item, Message, Mount, Topping, max_letters }
+import ../rules/decoration { Color, Decoration, Message, Mount, Topping }
 import ../rules/order { Helping }
 import ../studio
-import ./slider { Slider }
+import ./burst_fields { BurstSlider, BurstText }
 
 pub view Inspector() {
   if studio.selected is some(id) {
@@ -62,7 +63,9 @@ view Settings(id: Size, decoration: Decoration) {
 }
 
 view ToppingFields(id: Size, topping: Topping) {
-  fn set(changed: Topping, name: Text? = none) { set_item(id, :topping(changed), name) }
+  fn set(changed: Topping, burst: Burst? = none) {
+    revise(id, it => it.item = :topping(changed), burst: burst)
+  }
 
   if topping.kind.is_solid {
     <label>
@@ -75,41 +78,36 @@ view ToppingFields(id: Size, topping: Topping) {
       </select>
     </label>
     if topping.promised is not none {
-      <label>
-        "Guest’s name"
-        <input
-          maxlength={max_letters}
-          value={topping.guest}
-          on.input={set(Topping { ..topping, guest: value }, name: "guest")}
-        />
-      </label>
+      <BurstText
+        burst={:guest}
+        label="Guest’s name"
+        text={topping.guest}
+        on.write={set(Topping { ..topping, guest: value }, burst: :guest)}
+      />
     }
   }
-  <Slider
+  <BurstSlider
+    burst={:size}
     label="Size"
     shown={studio.unit.length(F64(topping.size))}
     min="10"
     max="120"
     position={topping.size}
-    on.slide={set(Topping { ..topping, size: value }, name: "size")}
-    on.change={studio.settle()}
-    on.pointerup={studio.settle()}
+    on.slide={set(Topping { ..topping, size: value }, burst: :size)}
   />
 }
 
 view MessageFields(id: Size, message: Message) {
-  fn set(changed: Message, name: Text? = none) { set_item(id, :message(changed), name) }
+  fn set(changed: Message, burst: Burst? = none) {
+    revise(id, it => it.item = :message(changed), burst: burst)
+  }
 
-  <label>
-    "Words"
-    <input
-      maxlength={max_letters}
-      value={message.text}
-      on.input={set(Message { ..message, text: value }, name: "words")}
-      on.keydown.enter={studio.settle()}
-      on.blur={studio.settle()}
-    />
-  </label>
+  <BurstText
+    burst={:words}
+    label="Words"
+    text={message.text}
+    on.write={set(Message { ..message, text: value }, burst: :words)}
+  />
   <select
     aria-label="How it’s put on"
     value={message.mount}
@@ -117,18 +115,18 @@ view MessageFields(id: Size, message: Message) {
   >
     for mount in Mount.all { <option value={mount.name}>{mount.label}</option> }
   </select>
-  <Slider
+  <BurstSlider
+    burst={:size}
     label="Size"
     shown="{studio.unit.length(F64(message.length()))} long"
     min="8"
     max="40"
     position={message.size}
-    on.slide={set(Message { ..message, size: value }, name: "size")}
-    on.change={studio.settle()}
-    on.pointerup={studio.settle()}
+    on.slide={set(Message { ..message, size: value }, burst: :size)}
   />
   if message.mount == :piped {
-    <Slider
+    <BurstSlider
+      burst={:curve}
       label="Curve"
       shown={
         if message.bend > 0 { "Arch" } else if message.bend < 0 { "Smile" } else { "Straight" }
@@ -137,14 +135,7 @@ view MessageFields(id: Size, message: Message) {
       max="180"
       step="10"
       position={message.bend}
-      on.slide={set(Message { ..message, bend: value }, name: "curve")}
-      on.change={studio.settle()}
+      on.slide={set(Message { ..message, bend: value }, burst: :curve)}
     />
   }
-}
-
-// A change that has a name is one of a burst, which is planned in a hurry until it settles. A
-// field that ends as it began has no change event, so Enter, leaving and letting go settle it.
-fn set_item(id: Size, item: Item, name: Text?) {
-  revise(id, it => it.item = item, name: name, effort: if name is none { :full } else { :quick })
 }

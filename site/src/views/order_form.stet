@@ -2,23 +2,21 @@
 import icons { Icon }
 import widgets/toasts
 import ../rules/cake { Cake, Side, max_side, min_side }
-import ../rules/decoration { Words, max_letters }
 import ../rules/design { Icing }
 import ../rules/job { Style }
 import ../rules/order { Count, Helping, Ratio, max_count, max_margin }
 import ../rules/units { Unit }
 import ../studio
+import ./burst_fields { BurstText }
 
 pub view OrderForm() {
-  <label>
-    "Order"
-    <input
-      placeholder="Who is it for?"
-      maxlength={max_letters}
-      value={studio.design.title}
-      on.input={studio.change(it => it.title = value, name: "title")}
-    />
-  </label>
+  <BurstText
+    burst={:title}
+    label="Order"
+    placeholder="Who is it for?"
+    text={studio.design.title}
+    on.write={studio.change(it => it.title = value, burst: :title)}
+  />
   <CakeFields/>
   <PortionFields/>
 }

@@ -97,7 +97,7 @@ view Movable(id: Size, decoration: Decoration, on.press) {
     on.keydown.enter={studio.select(id)}
     on.keydown.space.prevent={studio.select(id)}
     on.keydown={nudge(event)}
-    on.keyup={if arrow_step(event.key) is not none { studio.settle() }}
+    on.keyup={if arrow_step(event.key) is not none { studio.let_go(:nudge) }}
   >
     if decoration.item is :message(message) and message.radius() is not none {
       <path class="halo curved" d={spine_path(message)} stroke-width={1.4 * F64(message.size)}/>
