@@ -3,7 +3,7 @@ import worker
 import ./rules/decoration { Diameter }
 import ./rules/design { Design }
 import ./rules/guest_list { GuestList, Refusal }
-import ./search/arranger { attempt }
+import ./search/arranger { arrange_or_offer }
 import ./studio
 
 pub var list = GuestList {}
@@ -66,7 +66,8 @@ action work_on(request: Request) {
 
   @notice = none
   (shown, typed) = (studio.design, @list)
-  outcome = await worker.run(() => attempt(request.design)) else attempt(request.design)
+  outcome =
+    await worker.run(() => arrange_or_offer(request.design)) else arrange_or_offer(request.design)
   if studio.design != shown or (request.has_list and @list != typed) { return tell(:overtaken) }
   after = match outcome {
     :arranged(found) => found.after

@@ -81,7 +81,7 @@ pub fn Arrangement.check(
   if layout.pattern.style != plan.job.style { return none }
   for id in 0..decorations.size {
     if not has_own_portion(decorations, id, plan) { return none }
-    if decorations[id].is_movable() and not has_room(decorations, id, plan) { return none }
+    if decorations[id].is_movable() and not has_guest_room(decorations, id, plan) { return none }
   }
 
   if not before.has_fixed_solid() and not is_plain(plan) { return none }
@@ -107,7 +107,7 @@ fn has_own_portion(decorations: [Decoration], id: Size, plan: Plan) -> Bool {
   plan.portions[index].helping == helping
 }
 
-fn has_room(decorations: [Decoration], id: Size, plan: Plan) -> Bool {
+fn has_guest_room(decorations: [Decoration], id: Size, plan: Plan) -> Bool {
   require id < decorations.size
   claim if result { is_well_placed(decorations, id, plan) }
 

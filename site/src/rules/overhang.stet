@@ -39,12 +39,12 @@ pub spec fn fits(outline: Footprint, cake: Cake) -> Bool {
   every x: Int, y: Int {
     if (x - outline.center.x).abs() <= outline.half_width
         and (y - outline.center.y).abs() <= outline.half_depth {
-      has_room(cake, x, y, outline.radius)
+      disc_fits(cake, x, y, outline.radius)
     }
   }
 }
 
-spec fn has_room(cake: Cake, x: Int, y: Int, radius: Int) -> Bool {
+spec fn disc_fits(cake: Cake, x: Int, y: Int, radius: Int) -> Bool {
   match cake {
     :round(diameter) =>
       radius <= 5 * diameter and x * x + y * y <= (5 * diameter - radius) * (5 * diameter - radius)

@@ -5,7 +5,7 @@ import ../rules/geometry { pi }
 import ../rules/job { Job }
 import ../rules/layout { Layout, Pattern }
 import ./region { Leeway, Region, Targets }
-import ./scheme { Frame, Scheme }
+import ./scheme { Scheme, Skeleton }
 import ./seating { Guest, Placed, Setting, cut_room }
 import ./slicing { Slicing, slice }
 
@@ -56,7 +56,7 @@ pub fn propose(job: Job, setting: Setting, goal: Goal) -> Proposal? {
     if annealer.race(edit rng) is some(rival) and rival.rank() < best.rank() { best = rival }
   }
 
-  layout = Layout { pattern: pattern_of(job, best.scheme.frame), steps: best.slicing.steps }
+  layout = Layout { pattern: pattern_of(job, best.scheme.skeleton), steps: best.slicing.steps }
   Proposal { layout, placed: best.placed }
 }
 
@@ -66,11 +66,11 @@ fn is_too_large(guest: Guest, job: Job) -> Bool {
   pi * (guest.radius + cut_room).powi(2) > targets.area_of(guest.helping) * (1.0 + targets.margin)
 }
 
-// Each frame is entered twice.
+// Each skeleton is entered twice.
 fn Annealer.race(self, edit rng: Rng) -> Trial? {
   var trials = List<Trial>()
-  for frame in frames(@job) + frames(@job) {
-    trials.push(@first_try(frame, edit rng) else continue)
+  for skeleton in skeletons(@job) + skeletons(@job) {
+    trials.push(@first_try(skeleton, edit rng) else continue)
   }
 
   for length in heats {
@@ -90,24 +90,24 @@ fn Annealer.race(self, edit rng: Rng) -> Trial? {
 fn Annealer.will_do(self, trial: Trial) -> Bool { @goal != :best and trial.misfits.is_empty() }
 
 // Solids can block a scheme altogether, so it may take a few.
-fn Annealer.first_try(self, frame: Frame, edit rng: Rng) -> Trial? {
+fn Annealer.first_try(self, skeleton: Skeleton, edit rng: Rng) -> Trial? {
   guests = @setting.guests + @setting.pinned.map(it => it.guest)
   for _ in 0..10 {
-    return @judge(Scheme(frame, @job.cake, @job.order, guests, edit rng)) else continue
+    return @judge(Scheme(skeleton, @job.cake, @job.order, guests, edit rng)) else continue
   }
 
   none
 }
 
 // Plain cuts do for any angle too.
-fn frames(job: Job) -> List<Frame> {
-  var found = List<Frame>()
+fn skeletons(job: Job) -> List<Skeleton> {
+  var found = List<Skeleton>()
   total = job.order.total()
   for is_upright in [false, true] {
     if job.style != :rows and job.cake is :round(_) {
       // Half a wedge's turn puts a wedge on the middle line, for an odd number of guests.
       for turn in [0.0, pi / F64(total)] {
-        found.push(Frame { strip_count: min(2, total), is_upright, is_fanned: true, turn })
+        found.push(Skeleton { strip_count: min(2, total), is_upright, is_fanned: true, turn })
       }
     }
 
@@ -115,16 +115,16 @@ fn frames(job: Job) -> List<Frame> {
     length = F64(if is_upright { job.cake.width() } else { job.cake.depth() })
     square = (length / (F64(job.cake.area()) / F64(total)).sqrt()).floor().to_int_clamped(1, total)
     for strip_count in max(1, square - 1)..=min(total, square + 2) {
-      found.push(Frame { strip_count, is_upright })
+      found.push(Skeleton { strip_count, is_upright })
     }
   }
 
   found
 }
 
-fn pattern_of(job: Job, frame: Frame) -> Pattern {
+fn pattern_of(job: Job, skeleton: Skeleton) -> Pattern {
   match job.style {
-    :rows => if frame.is_upright { :columns } else { :rows }
+    :rows => if skeleton.is_upright { :columns } else { :rows }
     :wedges => :wedges
     :freehand => :freehand
   }
@@ -150,7 +150,7 @@ fn Annealer.judge(self, scheme: Scheme) -> Trial? {
   var trial = Trial {
     scheme,
     slicing,
-    cost: slicing.crookedness + if scheme.frame.is_upright { 1.0 } else { 0.0 },
+    cost: slicing.crookedness + if scheme.skeleton.is_upright { 1.0 } else { 0.0 },
   }
 
   var all = List<Placed>()
@@ -163,7 +163,7 @@ fn Annealer.judge(self, scheme: Scheme) -> Trial? {
       2.0 * margins.powi(2) + 4.0 * margins.powi(4)
     }
 
-    if not scheme.frame.is_fanned { trial.cost += 6.0 * max(0.0, outline.thinness() - 1.0) }
+    if not scheme.skeleton.is_fanned { trial.cost += 6.0 * max(0.0, outline.thinness() - 1.0) }
 
     guest = seat.guest else continue
     if guest.pin is some(pin) {

@@ -38,7 +38,7 @@ pub fn arrange(design: Design) -> Arrangement? {
 
 pub type Attempt = arranged(Arrangement) | failed(size_that_works: Diameter?)
 
-pub fn attempt(design: Design) -> Attempt {
+pub fn arrange_or_offer(design: Design) -> Attempt {
   claim if result is :arranged(found) { identical(arrange(design), some(found)) }
 
   :arranged(arrange(design) else return :failed(size_that_works(design)))

@@ -201,7 +201,7 @@ test "the size that's offered can be arranged, and the next one up can't" {
   set_time_limit(240s)
   party = heaped_party(:round(300), size: 60)
   design = each(party, Design { ..party, style: :wedges })
-  :failed(some(size)) = attempt(design) else panic("nothing was offered")
+  :failed(some(size)) = arrange_or_offer(design) else panic("nothing was offered")
   expect size >= if design.style == :rows { 31 } else { 12 }
   _ = arranged(design.shrunk_to(size))
   expect arrange(design.shrunk_to(size + 1)) is none

@@ -1,7 +1,7 @@
 // Turns tidy aims into lines that miss the decorations. A line can slide, which changes the areas
 // on its two sides, or it can lean, which keeps them and only looks less neat.
 import ../rules/geometry { Line, Point, heading }
-import ./guide { Aim, Guide, share_of }
+import ./aiming { Aim, Division, share_of }
 import ./region { Region, Tally, Targets }
 
 // How far one end of a cut moves past the other, in portions' widths.
@@ -17,8 +17,8 @@ pub data Family { aim: Int, lean: F64, obstacles: Int = 0 }
 
 // A long shortlist has room for every lean. A short one tells left from right, except across a
 // strip, where that seldom matters.
-fn lean_group(guide: Guide, lean: F64, size: Int) -> F64 {
-  if size > 5 { lean } else if guide is :strip(_) { 0.0 } else { lean.sign() }
+fn lean_group(division: Division, lean: F64, size: Int) -> F64 {
+  if size > 5 { lean } else if division is :strip(_) { 0.0 } else { lean.sign() }
 }
 
 pub fn Option.estimate(self) -> F64 { @cost + @before + @after }
@@ -41,7 +41,7 @@ fn Shortlist.offer(edit self, option: Option) {
 // Finds up to `size` ways to split a region, whose estimates are under `limit`.
 pub fn shortlist(
   region: Region,
-  guide: Guide,
+  division: Division,
   targets: Targets,
   size: Int,
   limit: F64,
@@ -49,14 +49,14 @@ pub fn shortlist(
   var list = Shortlist { size, limit }
   floor = targets.estimate_for(region)
   portion_width = (region.area / F64(region.tally.total())).sqrt()
-  aims = guide.aims(region, targets)
+  aims = division.aims(region, targets)
   for lean in leans {
-    lean_cost = (2.0 * lean.abs() + 4.0 * lean * lean) * if guide.is_main() { 2.0 } else { 1.0 }
+    lean_cost = (2.0 * lean.abs() + 4.0 * lean * lean) * if division.is_main() { 2.0 } else { 1.0 }
     for index, aim in aims {
       if floor + aim.cost + lean_cost >= list.limit { break }
       (low, high) = region.outline.span(heading(aim.angle))
       angle = aim.angle + (lean * portion_width * (high - low) / region.area).atan()
-      family = Family { aim: index, lean: lean_group(guide, lean, size) }
+      family = Family { aim: index, lean: lean_group(division, lean, size) }
       list.try_aim(region, targets, Aim { ..aim, angle, cost: aim.cost + lean_cost }, family)
     }
   }

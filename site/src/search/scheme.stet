@@ -12,43 +12,44 @@ pub data Seat { helping: Helping, guest: Guest? = none }
 // A seat, and the one that mirrors it.
 data Pairing { seat: Seat, twin: Seat? = none }
 
-// A cake in wedges is two strips, which are each cut into a fan, and may be turned a little.
-pub data Frame { strip_count: Int, is_upright: Bool, is_fanned: Bool = false, turn: F64 = 0.0 }
+// The strips that a scheme's portions are dealt into. A cake in wedges is two, which are each cut
+// into a fan, and may be turned a little.
+pub data Skeleton { strip_count: Int, is_upright: Bool, is_fanned: Bool = false, turn: F64 = 0.0 }
 
 // The angle of the normal of the cuts that make the strips.
-pub fn Frame.angle(self) -> F64 {
+pub fn Skeleton.angle(self) -> F64 {
   @turn + if @is_upright { 0.0 } else { pi / 2.0 }
 }
 
 // Upright strips mirror each other, so there a band is two of them, except in the middle.
-fn Frame.double_count(self) -> Int {
+fn Skeleton.double_count(self) -> Int {
   if @is_upright { @strip_count / 2 } else { 0 }
 }
 
 // `generosity` is how much of the margin is used to give the guests more room, from 0 to 1.
 pub type Scheme {
-  pub readonly frame: Frame,
+  pub readonly skeleton: Skeleton,
   pub readonly generosity: F64 = 0.0,
   bands: List<List<Pairing>>,
 }
 
 // A first try, with strips that are about equally wide and the guests dealt out among them.
 pub fn Scheme.new(
-  frame: Frame,
+  skeleton: Skeleton,
   cake: Cake,
   order: Order,
   guests: [Guest],
   edit rng: Rng,
 ) -> Scheme {
-  quotas = quotas_of(frame, cake).map(part => part * F64(order.total_shares()))
+  quotas = quotas_of(skeleton, cake).map(part => part * F64(order.total_shares()))
   var bands = List.filled(quotas.size, List<Pairing>()), filled = List.filled(quotas.size, 0.0)
   var seats = seats_for(order, guests)
   while seats.pop() is some(seat) {
     index = List.filled_by(quotas.size, i => i).min_by(i => (filled[i] + 2.0) / quotas[i])
-      else panic("a frame has no strips")
+      else panic("a skeleton has no strips")
     shares = F64(order.shares(seat.helping))
-    has_room = index < frame.double_count() or quotas[index] - filled[index] >= 1.5 * shares
-    twin = if has_room and seats.last() is some(next) and is_like(seat, next) {
+    takes_two = index < skeleton.double_count() or quotas[index] - filled[index] >= 1.5 * shares
+    twin = if takes_two and seats.last() is some(next) and is_like(seat, next) {
       seats.pop()
     } else {
       none
@@ -58,19 +59,22 @@ pub fn Scheme.new(
     bands[index].insert(rng.below(bands[index].size + 1), Pairing { seat, twin })
   }
 
-  Scheme { frame, bands }
+  Scheme { skeleton, bands }
 }
 
 // The part of the cake that each band would have, if the strips were equally wide.
-fn quotas_of(frame: Frame, cake: Cake) -> List<F64> {
-  (outline, normal) = (cake.outline(sides: 64), heading(frame.angle()))
+fn quotas_of(skeleton: Skeleton, cake: Cake) -> List<F64> {
+  (outline, normal) = (cake.outline(sides: 64), heading(skeleton.angle()))
   (low, high) = outline.span(normal)
-  ends = List.filled_by(frame.strip_count + 1, i => {
-    outline.measure(Line { normal, offset: low + (high - low) * F64(i) / F64(frame.strip_count) }).0
+  ends = List.filled_by(skeleton.strip_count + 1, i => {
+    outline.measure(Line {
+      normal,
+      offset: low + (high - low) * F64(i) / F64(skeleton.strip_count),
+    }).0
   })
 
-  List.filled_by(frame.strip_count - frame.double_count(), i => {
-    (ends[i + 1] - ends[i]) / outline.area() * if i < frame.double_count() { 2.0 } else { 1.0 }
+  List.filled_by(skeleton.strip_count - skeleton.double_count(), i => {
+    (ends[i + 1] - ends[i]) / outline.area() * if i < skeleton.double_count() { 2.0 } else { 1.0 }
   })
 }
 
@@ -101,7 +105,7 @@ pub fn Scheme.strips(self) -> List<List<Seat>> {
       if pairing.twin is some(twin) {
         left.push(pairing.seat)
         right.push(twin)
-      } else if i >= @frame.double_count() {
+      } else if i >= @skeleton.double_count() {
         center.push(pairing.seat)
       } else if left.size <= right.size {
         left.push(pairing.seat)
@@ -110,9 +114,9 @@ pub fn Scheme.strips(self) -> List<List<Seat>> {
       }
     }
 
-    if i < @frame.double_count() {
+    if i < @skeleton.double_count() {
       first.push(left)
-      last.insert(0, if @frame.is_fanned { right.reversed() } else { right })
+      last.insert(0, if @skeleton.is_fanned { right.reversed() } else { right })
     } else {
       first.push(left + center + right.reversed())
     }

@@ -3,9 +3,9 @@
 import ../rules/geometry { pi }
 import ../rules/job { Job, Style }
 import ../rules/layout { Layout, Pattern, Step }
+import ./aiming { Division, in_strips }
 import ./dodge { shortlist }
 import ./fitting { Surroundings, move_cost, moves_into }
-import ./guide { Guide, in_strips }
 import ./region { Leeway, Region, Targets }
 
 // How many lines the search may try. It counts work and not time, so that a cake gets the same
@@ -30,7 +30,7 @@ pub fn find_layout(job: Job, style: Style, effort: Effort, leeway: Leeway = Leew
     state.breadth = breadth
     for opening in openings(job, style) {
       if state.lines_left <= 0 and (best is not none or breadth > 1) { return best }
-      draft = state.divide(whole, opening.guide, limit - opening.cost) else continue
+      draft = state.divide(whole, opening.division, limit - opening.cost) else continue
       best = Layout { pattern: opening.pattern, steps: draft.steps }
       limit = worth_having(draft.cost + opening.cost, whole)
     }
@@ -43,21 +43,21 @@ pub fn find_layout(job: Job, style: Style, effort: Effort, leeway: Leeway = Leew
 fn worth_having(cost: F64, region: Region) -> F64 { cost * 0.98 - 0.05 * F64(region.tally.total()) }
 
 // The cheapest layout that it finds for a region, if that costs less than `limit`.
-fn Search.divide(edit self, region: Region, guide: Guide, limit: F64) -> Draft? {
-  if region.tally.total() == 1 { return @serve(region, guide, limit) }
+fn Search.divide(edit self, region: Region, division: Division, limit: F64) -> Draft? {
+  if region.tally.total() == 1 { return @serve(region, division, limit) }
 
   breadth = if region.obstacles.is_empty() { 1 } else { @breadth }
-  list = shortlist(region, guide, @targets, breadth, limit)
+  list = shortlist(region, division, @targets, breadth, limit)
   @lines_left -= list.work
   var best: Draft? = none, bound = limit
   for rank, option in list.options {
     if option.estimate() >= bound or (rank > 0 and @lines_left <= 0) { break }
     (first, second) = region.split(option.line, option.tally) else continue
     budget = bound - option.cost
-    before = @divide(first, guide.within(first, true), budget - option.after) else continue
-    after = @divide(second, guide.within(second, false), budget - before.cost) else continue
+    before = @divide(first, division.within(first, true), budget - option.after) else continue
+    after = @divide(second, division.within(second, false), budget - before.cost) else continue
     cost = option.cost + before.cost + after.cost
-    split: List<Step> = [:split(option.line, guide.is_main())]
+    split: List<Step> = [:split(option.line, division.is_main())]
     best = Draft { steps: split + before.steps + after.steps, cost }
     bound = worth_having(cost, region)
   }
@@ -66,9 +66,9 @@ fn Search.divide(edit self, region: Region, guide: Guide, limit: F64) -> Draft? 
 }
 
 // A region that's down to one portion. Unless it's a wedge, it costs more if it's long and thin.
-fn Search.serve(self, region: Region, guide: Guide, limit: F64) -> Draft? {
+fn Search.serve(self, region: Region, division: Division, limit: F64) -> Draft? {
   thinness = region.outline.thinness()
-  shape_cost = if guide is :fan(_) { 0.0 } else { max(0.0, thinness - 1.15) * 10.0 * thinness }
+  shape_cost = if division is :fan(_) { 0.0 } else { max(0.0, thinness - 1.15) * 10.0 * thinness }
   var cost = @targets.estimate_for(region) + shape_cost
   if cost < limit and region.obstacles.any(it => it.slack > 0.0) {
     cost += (try moves_into(region.outline, region.obstacles, @around)).sum(move => move_cost(move))
@@ -78,12 +78,12 @@ fn Search.serve(self, region: Region, guide: Guide, limit: F64) -> Draft? {
   Draft { steps: [:serve(if region.tally.small == 1 { :small } else { :large })], cost }
 }
 
-data Opening { pattern: Pattern, guide: Guide, cost: F64 = 0.0 }
+data Opening { pattern: Pattern, division: Division, cost: F64 = 0.0 }
 
 fn openings(job: Job, style: Style) -> List<Opening> {
   match style {
-    :wedges => [Opening { pattern: :wedges, guide: :wheel }]
-    :freehand => [Opening { pattern: :freehand, guide: :anyhow }]
+    :wedges => [Opening { pattern: :wedges, division: :wheel }]
+    :freehand => [Opening { pattern: :freehand, division: :anyhow }]
     :rows => (strip_openings(job, :rows) + strip_openings(job, :columns)).sorted_by(it => it.cost)
   }
 }
@@ -103,7 +103,7 @@ fn strip_openings(job: Job, pattern: Pattern) -> List<Opening> {
   for count in max(1, nearest - 1)..=min(total, nearest + 1) {
     stretch = (F64(count) / ideal).ln()
     cost = F64(total) * stretch * stretch + if pattern == :rows { 0.0 } else { 0.3 }
-    found.push(Opening { pattern, guide: in_strips(count, angle), cost })
+    found.push(Opening { pattern, division: in_strips(count, angle), cost })
   }
 
   found

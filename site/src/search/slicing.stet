@@ -1,10 +1,10 @@
 // Lays out the cuts for a scheme. Each divides the area exactly, unless a solid is in its way.
 import ../rules/geometry { Line, Point, Polygon, heading, middle, pi }
 import ../rules/layout { Step }
+import ./aiming { Aim, share_of, spoke_angle }
 import ./dodge { shortlist }
-import ./guide { Aim, share_of, spoke_angle }
 import ./region { Leeway, Region, Tally, Targets }
-import ./scheme { Frame, Scheme, Seat }
+import ./scheme { Scheme, Seat, Skeleton }
 
 // `crookedness` is the cost of the cuts that aren't square, or for wedges miss the middle.
 pub data Slicing {
@@ -15,17 +15,23 @@ pub data Slicing {
 
 // `gift` is the part of its size that a guest's portion gains, and `levy` what each other one
 // loses.
-data Slicer { frame: Frame, targets: Targets, gift: F64, levy: F64, done: Slicing = Slicing {} }
+data Slicer {
+  skeleton: Skeleton,
+  targets: Targets,
+  gift: F64,
+  levy: F64,
+  done: Slicing = Slicing {},
+}
 
 // `whole` is the cake, with the solids that stay put. Returns none if they block a cut.
 pub fn slice(scheme: Scheme, whole: Region, targets: Targets) -> Slicing? {
   strips = scheme.strips()
-  if scheme.frame.is_fanned and strips.size != scheme.frame.strip_count { return none }
+  if scheme.skeleton.is_fanned and strips.size != scheme.skeleton.strip_count { return none }
   guests = targets.area_for(tally_of(joined(strips).filter(it => it.guest is not none)))
   others = targets.area_for(whole.tally) - guests
   given = 0.9 * scheme.generosity * targets.margin * min(guests, others)
   var slicer = Slicer {
-    frame: scheme.frame,
+    skeleton: scheme.skeleton,
     targets,
     gift: given / max(guests, 1.0),
     levy: given / max(others, 1.0),
@@ -47,8 +53,9 @@ fn Slicer.cut_strips(edit self, region: Region, strips: [List<Seat>]) -> Int? {
   if strips.size == 1 { return @cut_across(region, strips[0], middle) }
   half = strips.size / 2
   share = @share(region, joined(strips), joined(strips[..half]).size)
-  (before, after) = try @cut(region, @frame.angle(), share, tally_of(joined(strips[..half])), true)
-  if @frame.is_fanned {
+  (before, after) =
+    try @cut(region, @skeleton.angle(), share, tally_of(joined(strips[..half])), true)
+  if @skeleton.is_fanned {
     @done.crookedness += 60.0 * (before.area / region.area - 0.5).abs()
       * F64(region.tally.total()).sqrt()
   }
@@ -65,8 +72,13 @@ fn Slicer.cut_across(edit self, region: Region, seats: [Seat], last_hub: Point) 
 
   half = seats.size / 2
   share = @share(region, seats, half)
-  hub = if @frame.is_fanned { region.outline.nearest_to(last_hub) } else { last_hub }
-  angle = if @frame.is_fanned { spoke_angle(region, hub, share) } else { pi / 2.0 - @frame.angle() }
+  hub = if @skeleton.is_fanned { region.outline.nearest_to(last_hub) } else { last_hub }
+  angle = if @skeleton.is_fanned {
+    spoke_angle(region, hub, share)
+  } else {
+    pi / 2.0 - @skeleton.angle()
+  }
+
   (before, after) = try @cut(region, angle, share, tally_of(seats[..half]), false)
   (try @cut_across(before, seats[..half], hub)) + try @cut_across(after, seats[half..], hub)
 }

@@ -5,12 +5,12 @@ part of overhang
 proof fn corner_decides(outline: Footprint, cake: Cake) {
   spec right = outline.center.x.abs() + outline.half_width
   spec front = outline.center.y.abs() + outline.half_depth
-  claim fits(outline, cake) == has_room(cake, right, front, outline.radius)
+  claim fits(outline, cake) == disc_fits(cake, right, front, outline.radius)
 
   if fits(outline, cake) {
     x = if outline.center.x < 0 { -right } else { right }
     y = if outline.center.y < 0 { -front } else { front }
-    prove has_room(cake, x, y, outline.radius)
+    prove disc_fits(cake, x, y, outline.radius)
   }
 
   prove every x: Int, y: Int {

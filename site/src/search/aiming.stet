@@ -3,7 +3,7 @@ import ../rules/geometry { Line, Point, heading, middle, pi }
 import ./region { Region, Tally, Targets }
 
 // How a region is to be divided. An angle is that of the cuts' normal.
-pub type Guide =
+pub type Division =
   | strips(count: Int, angle: F64)
   | strip(angle: F64)
   | wheel
@@ -15,10 +15,10 @@ pub type Guide =
 // beyond their share.
 pub data Aim { angle: F64, tally: Tally, cost: F64, extra: F64 = 0.0 }
 
-pub fn Guide.is_main(self) -> Bool { self is :strips(_, _) | :wheel | :given(_, true) }
+pub fn Division.is_main(self) -> Bool { self is :strips(_, _) | :wheel | :given(_, true) }
 
-// The guide for a part of the region, once the first cut has been made.
-pub fn Guide.within(self, part: Region, is_before: Bool) -> Guide {
+// How a part of the region is to be divided, once the first cut has been made.
+pub fn Division.within(self, part: Region, is_before: Bool) -> Division {
   match self {
     :strips(count, angle) => in_strips(if is_before { count / 2 } else { count - count / 2 }, angle)
     :wheel => :fan(part.outline.nearest_to(middle))
@@ -28,13 +28,13 @@ pub fn Guide.within(self, part: Region, is_before: Bool) -> Guide {
 }
 
 // Rows have the angle π/2 and columns 0, and each is cut across at the other.
-pub fn in_strips(count: Int, angle: F64) -> Guide {
+pub fn in_strips(count: Int, angle: F64) -> Division {
   if count == 1 { :strip(pi / 2.0 - angle) } else { :strips(count, angle) }
 }
 
 // The aims that are worth trying, cheapest first. Every one halves the region, or nearly, which
 // spreads any error over many portions.
-pub fn Guide.aims(self, region: Region, targets: Targets) -> List<Aim> {
+pub fn Division.aims(self, region: Region, targets: Targets) -> List<Aim> {
   halves = tallies_of(region, region.tally.total() / 2)
   aims = match self {
     :strips(count, angle) => strip_aims(region, targets, count, angle)
