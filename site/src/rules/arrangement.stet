@@ -3,7 +3,6 @@
 import ./clearance { Cut, Footprint, guest_room, misses }
 import ./decoration { Decoration }
 import ./design { Design }
-import ./job { Solid }
 import ./layout { Layout }
 import ./overhang { fits, sticks_out }
 import ./plan { Plan }
@@ -46,10 +45,10 @@ pub type Arrangement {
 
 spec fn is_served(decorations: [Decoration], id: Size, plan: Plan) -> Bool {
   helping = decorations[id].promised() else return true
-  portion_of(plan, decorations[id]) is some(index)
+  plan.portion_at(decorations[id].center()) is some(index)
     and plan.portions[index].helping == helping
     and every j, other in decorations {
-      j == id or other.promised() is none or portion_of(plan, other) != some(index)
+      j == id or other.promised() is none or plan.portion_at(other.center()) != some(index)
     }
 }
 
@@ -88,18 +87,14 @@ pub fn Arrangement.check(
   Arrangement { before, after, plan }
 }
 
-fn portion_of(plan: Plan, decoration: Decoration) -> Size? {
-  plan.portion_under(Solid { id: 0, footprint: decoration.footprint() })
-}
-
 fn has_own_portion(decorations: [Decoration], id: Size, plan: Plan) -> Bool {
   require id < decorations.size
   claim result == is_served(decorations, id, plan)
 
   helping = decorations[id].promised() else return true
-  index = portion_of(plan, decorations[id]) else return false
+  index = plan.portion_at(decorations[id].center()) else return false
   for j, other in decorations {
-    if j != id and other.promised() is not none and portion_of(plan, other) == some(index) {
+    if j != id and other.promised() is not none and plan.portion_at(other.center()) == some(index) {
       return false
     }
   }

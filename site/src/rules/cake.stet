@@ -91,6 +91,9 @@ pub fn Cake.outline(self, sides: Int = 360) -> Polygon {
   }
 }
 
+// The searches split outlines so often that they make do with fewer sides than a plan has.
+pub fn Cake.rough_outline(self) -> Polygon { @outline(sides: 64) }
+
 test "a cake's outline has the cake's area" {
   expect Cake.round(200).area() == 31_416 and Cake.rectangle(300, 200).area() == 60_000
   expect Cake.round(200).outline().area().is_near(31_415.93, 0.01)

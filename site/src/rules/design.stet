@@ -175,19 +175,30 @@ pub fn Design.has_fixed_solid(self) -> Bool {
 
 pub fn Design.is_full(self) -> Bool { @decorations.size == max_decorations }
 
+// A new decoration tries places in a spiral, like a sunflower's seeds. Each is the golden angle on
+// from the last, in radians, and step n is √n spacings out, so the places are evenly spread. The
+// last is 420 mm out, which is past the rim of the largest round cake.
+const golden_angle = 2.4
+const spiral_spacing = 14.0
+const spiral_steps = 900
+
+// A place has room if it leaves this many millimeters to every other decoration.
+const wanted_gap = 18.0
+
 // Adds a decoration at the first place with room for it, going out from its own in a spiral. If
 // there's none, it goes where it's least crowded.
 pub fn Design.add(edit self, decoration: Decoration) {
   require not @is_full()
 
   var best = decoration, most_room = -F64.infinity()
-  for step in 0..900 {
+  for step in 0..spiral_steps {
     var trial = decoration
-    trial.place(decoration.center() + heading(2.4 * F64(step)) * (14.0 * F64(step).sqrt()), @cake)
+    offset = heading(golden_angle * F64(step)) * (spiral_spacing * F64(step).sqrt())
+    trial.place(decoration.center() + offset, @cake)
     room = @decorations.map(other => gap_between(trial.footprint(), other.footprint())).min()
       else F64.infinity()
     if room > most_room { (best, most_room) = (trial, room) }
-    if room >= 18.0 { break }
+    if room >= wanted_gap { break }
   }
 
   @decorations.push(best)

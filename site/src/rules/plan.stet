@@ -1,7 +1,7 @@
 // A cutting plan that keeps the rules. The page shows no other kind, and only this file can make
 // one, so a search can propose whatever it likes.
 import ./clearance { Room, knife_room, misses }
-import ./geometry { Polygon }
+import ./geometry { Point, Polygon }
 import ./job { Job, Solid }
 import ./layout { Carving, Layout, Piece, Stroke, leaves }
 import ./order { Area, Helping, strays }
@@ -130,9 +130,14 @@ pub fn Portion.is_as_fair_as(self, other: Portion, job: Job) -> Bool {
   not @is_marked or (@area * shares - due).abs() <= (other.area * shares - due).abs()
 }
 
+// The index of the portion that a point is on.
+pub fn Plan.portion_at(self, point: Point) -> Size? {
+  @portions.find_where(portion => portion.outline.holds(point))
+}
+
 // The index of the portion that a decoration is on.
 pub fn Plan.portion_under(self, solid: Solid) -> Size? {
-  @portions.find_where(portion => portion.outline.holds(point_of(solid.footprint.center)))
+  @portion_at(point_of(solid.footprint.center))
 }
 
 // The same, by the decoration's id. It's none for one that isn't solid.

@@ -101,7 +101,7 @@ fn reseated(design: Design, layout: Layout) -> Arrangement? {
 }
 
 fn pieces_of(design: Design, layout: Layout) -> List<Piece>? {
-  layout.carve(design.cake.outline(sides: 64))?.pieces
+  layout.carve(design.cake.rough_outline())?.pieces
 }
 
 fn checked(design: Design, setting: Setting, proposal: Proposal) -> Arrangement? {

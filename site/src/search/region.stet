@@ -76,7 +76,7 @@ fn Region.of(
 }
 
 pub fn Region.whole(job: Job, leeway: Leeway) -> Region {
-  outline = job.cake.outline(sides: 64)
+  outline = job.cake.rough_outline()
   tally = Tally { small: job.order.small, large: job.order.large }
   Region.of(outline, outline.area(), Obstacle.all_of(job, leeway), tally)
 }

@@ -64,7 +64,7 @@ pub fn Scheme.new(
 
 // The part of the cake that each band would have, if the strips were equally wide.
 fn quotas_of(skeleton: Skeleton, cake: Cake) -> List<F64> {
-  (outline, normal) = (cake.outline(sides: 64), heading(skeleton.angle()))
+  (outline, normal) = (cake.rough_outline(), heading(skeleton.angle()))
   (low, high) = outline.span(normal)
   ends = List.filled_by(skeleton.strip_count + 1, i => {
     outline.measure(Line {
