@@ -11,14 +11,14 @@ import ../rules/tenths { cut_between }
 import ../rules/units { Unit }
 import ./cut_tree { Branch, Fork }
 
-// The card that's being worked out. `whole` is the cake's outline.
-pub data Card { plan: read Plan, pattern: Pattern, ruler: Ruler, whole: Polygon }
+// A plan's card, before it has any figures. `whole` is the cake's outline.
+pub data BlankCard { plan: read Plan, pattern: Pattern, ruler: Ruler, whole: Polygon }
 
-pub fn Card.of(plan: Plan, unit: Unit, pattern: Pattern) -> Card {
+pub fn BlankCard.of(plan: Plan, unit: Unit, pattern: Pattern) -> BlankCard {
   claim identical(result.plan, plan) and result.ruler.unit == unit
 
   cake = plan.job.cake
-  Card { plan, pattern, ruler: Ruler { cake, unit }, whole: cake.outline() }
+  BlankCard { plan, pattern, ruler: Ruler { cake, unit }, whole: cake.outline() }
 }
 
 // A piece of the cake, as the marks so far have left it. `strip` is the one that it's in, once the
@@ -30,20 +30,20 @@ pub data Workpiece {
   is_whole: Bool = false,
 }
 
-pub fn Card.uncut(self) -> Workpiece { Workpiece { outline: @whole, is_whole: true } }
+pub fn BlankCard.uncut(self) -> Workpiece { Workpiece { outline: @whole, is_whole: true } }
 
 // The measures for a piece's cuts, and the steps that they give.
 pub data Measured { measures: List<Measure>, steps: List<Step> }
 
 // Marks can leave a marked portion with under a third of its size, which doesn't count as one.
-pub fn Card.serve(self, helping: Helping, piece: Workpiece) -> Measured? {
+pub fn BlankCard.serve(self, helping: Helping, piece: Workpiece) -> Measured? {
   intended = @plan.job.order.intended_area(helping, @ruler.cake.area())
   if 3.0 * piece.outline.area().round() < intended { return none }
   Measured { measures: [], steps: [:serve(helping)] }
 }
 
 // Returns none if what was found for the whole cake breaks a rule.
-pub fn Card.figures(self, take found: Measured) -> Figures? {
+pub fn BlankCard.figures(self, take found: Measured) -> Figures? {
   claim if result is some(figures) {
     identical(figures.plan, @plan) and figures.unit == @ruler.unit
   }
@@ -55,7 +55,7 @@ pub fn Card.figures(self, take found: Measured) -> Figures? {
 // One of the plan's cuts, which is next to be made in a piece. `aim` is what its planned line would
 // leave, and `strip` is what its mark is read across.
 pub data NextCut {
-  card: read Card,
+  card: read BlankCard,
   fork: read Fork,
   piece: read Workpiece,
   aim: Halves,
@@ -64,7 +64,7 @@ pub data NextCut {
 }
 
 // Returns none if the planned line misses the piece, or would make strips within a strip.
-pub fn Card.next_cut(self, fork: Fork, piece: Workpiece) -> NextCut? {
+pub fn BlankCard.next_cut(self, fork: Fork, piece: Workpiece) -> NextCut? {
   makes_strips = fork.is_main and @pattern.style == :rows
   if makes_strips and piece.strip is not none { return none }
   NextCut {

@@ -7,7 +7,7 @@ import ../rules/layout { Pattern }
 import ../rules/plan { Plan }
 import ../rules/units { Unit }
 import ./cut_tree { Branch }
-import ./drafting { Card, Knife, Measured, NextCut, Workpiece }
+import ./drafting { BlankCard, Knife, Measured, NextCut, Workpiece }
 import ./nearby_marks { Form, marks_near, marks_on_sides }
 
 // How often a figure may be chosen again for the sake of later ones, on a card and for one cut.
@@ -25,14 +25,14 @@ pub fn figures_for(plan: Plan, unit: Unit) -> Figures? {
 fn figures_in(plan: Plan, unit: Unit, pattern: Pattern) -> Figures? {
   claim if result is some(figures) { identical(figures.plan, plan) and figures.unit == unit }
 
-  card = Card.of(plan, unit, pattern)
+  card = BlankCard.of(plan, unit, pattern)
   var measurer = Measurer { card }
   card.figures(try measurer.follow(Branch.of(plan), card.uncut()))
 }
 
 // `stuck` has the ends of the cuts that got no figure, and the corners of the pieces that came out
 // too small.
-data Measurer { card: read Card, stuck: List<Point> = [], retries: Int = 0 }
+data Measurer { card: read BlankCard, stuck: List<Point> = [], retries: Int = 0 }
 
 fn Measurer.follow(edit self, branch: Branch, piece: Workpiece) -> Measured? {
   match branch.fate {

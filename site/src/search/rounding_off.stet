@@ -6,7 +6,7 @@ import ../rules/marks { Mark }
 import ../rules/plan { Portion }
 import ../rules/tenths { point_of }
 import ./cut_tree { Branch, Fork }
-import ./drafting { Card, Knife, Measured, NextCut, Workpiece }
+import ./drafting { BlankCard, Knife, Measured, NextCut, Workpiece }
 import ./round_marks { round_marks, round_step }
 
 // How many of a cut's new marks may fail, while a cut before it is trying a new one too.
@@ -54,7 +54,7 @@ pub fn round_off(fine: Figures) -> Figures {
 fn roundest(fine: Figures) -> Figures {
   claim identical(result.plan, fine.plan) and result.unit == fine.unit
 
-  card = Card.of(fine.plan, fine.unit, fine.as_cut.layout.pattern)
+  card = BlankCard.of(fine.plan, fine.unit, fine.as_cut.layout.pattern)
   tree = Branch.of(fine.plan)
   landmarks = fine.plan.job.solids.map(solid => point_of(solid.footprint.center))
     + fine.plan.portions.map(portion => portion.outline.centroid())
@@ -77,7 +77,7 @@ fn roundest(fine: Figures) -> Figures {
 
 // One pass over the card.
 data Pass {
-  card: read Card,
+  card: read BlankCard,
   // The middles of the solids and of the picture's portions, which no cut may cross.
   landmarks: [Point],
   // What the fine figures give. No portion may end up less fair than it is there.
