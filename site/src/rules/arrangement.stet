@@ -6,7 +6,6 @@ import ./design { Design }
 import ./layout { Layout }
 import ./overhang { fits, sticks_out }
 import ./plan { Plan }
-import ./tenths { in_millimeters }
 
 pub type Arrangement {
   pub readonly before: Design,
@@ -130,7 +129,7 @@ fn is_off(topping: Decoration, other: Decoration) -> Bool {
 
   (circle, outline) = (topping.footprint(), other.footprint())
   if other.item is :message(message) and message.mount == :piped {
-    reach = in_millimeters(circle.radius) + F64(message.size) / 2.0
+    reach = F64(circle.radius) / 10.0 + F64(message.size) / 2.0
     return message.length() == 0 or message.distance_to(topping.center() - other.center()) >= reach
   }
 
