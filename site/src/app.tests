@@ -1,7 +1,7 @@
 import json
-import test_tabs { css, open_blank_tab, open_tab }
+import test_tabs { css, open_blank_tab, open_tab, wait }
 import ./helpers {
-  distance_to_cuts, drawn_cuts, enter, headline, open_with, place_of, pull, rose, sheet,
+  distance_to_cuts, drawn_cuts, enter, headline, open_with, place_of, pull, rose, sheet, texts,
 }
 import ./rules/design { Design }
 
@@ -26,6 +26,30 @@ test "the birthday cake is drawn in thirty portions, and no cut touches a flower
   ] {
     expect distance_to_cuts(tab, name) > 15.0
   }
+}
+
+test "the README's example gives the card that it quotes" {
+  tab = open_tab("/")
+  for target in ["New", "A bare cake", "Rectangular"] { tab.click(target) }
+  for (field, text) in [
+    ("Width", "30"),
+    ("Depth", "20"),
+    ("Small portions", "6"),
+    ("Large portions", "0"),
+  ] {
+    enter(tab, field, text)
+  }
+
+  tab.type("Guests’ names, one to a line", "Mia\nBo")
+  tab.click("Add and arrange")
+  wait(1s)
+  expect headline(tab) == "6 fair portions"
+  tab.click("Cutting card")
+  expect texts(tab, ".guests li") == ["1 Mia’s rose", "3 Bo’s rose"]
+  expect texts(tab, ".steps li") == [
+    "Cut 2 strips from side to side. From the back: 10.0",
+    "Cut portions 1–6, strip by strip. From the left: 10.0 20.0",
+  ]
 }
 
 test "every screen fits a phone" {
