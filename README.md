@@ -177,6 +177,8 @@ To put the page on a host, run `stet release`, which writes it to site/dist.
 
 ## What's proved, and what's only tested
 
+These commands run the proofs and the tests:
+
     stet prove --thorough
     stet test --thorough --scripts
 
@@ -186,32 +188,36 @@ that passes:
 
 - **Portions.** The cuts leave exactly the ordered portions, none under a third of its size, and
   they add up to the cake. Each is marked just when it's past the margin, with a percentage that's
-  right to one point. An order is turned down as empty or too fine just when it is. Here and on the
-  card, areas are rounded to 1 mm².
+  right to one point. An order is turned down as empty, or for portions under 5 cm², just when
+  that's so. Here and on the card, areas are rounded to 1 mm².
 - **Cuts.** No cut in a plan comes within 2 mm of a solid. A topping counts at its full size, and a
   plaque as longer than its words and 1.4 times as deep as its letter size. The plan that's kept
   with a design is for that design, even during a drag or after an undo, a file or another tab's
   change.
-- **"Can't cut".** The page gives up only if the previous cuts won't do and the search has failed.
-  The check accepts any cuts that give the right portions and that it finds clear, as it does a
-  square cut with room to spare.
+- **"Can't cut".** The page gives up on any other order only if the previous cuts won't do and the
+  search has failed. The check accepts any cuts that give the right portions and that it finds
+  clear, as it does a square cut with room to spare.
 - **Moves.** Only unpinned solids move, by just the listed amounts, and only on the cake that the
-  moves were found for. They give the very plan that was promised, which has fewer faults than any
-  one before. Each is checked to be at most 2.5 cm, and to end 3 mm or more inside the edge.
+  moves were found for. They give the very plan that was promised. If there was a plan before, this
+  one has fewer marked portions and let-down guests, counted together. Each is checked to be at most
+  2.5 cm, and to end 3 mm or more inside the edge.
 - **Lists.** A list is refused just when it's empty or breaks one of its three limits. Otherwise it
-  adds just the chosen topping for each name. An offer shrinks only what it should.
+  adds just the chosen topping for each name. An offer shrinks only the unpinned guests' toppings
+  that are larger.
 - **Arranging.** Only the cuts and the unpinned guests' toppings move, and the design gets the very
   plan that was checked. Each guest has their own portion, of the promised size. Each placed topping
   has its 4 mm, and overlaps no topping or cream. If no solid had to stay put, no portion is marked
-  and Rows has no slant.
+  and Rows has no slant. Keeping off piping and plaques is only tested.
 - **The card.** The figures' cuts give the ordered portions, each small or large and with its solids
   as in the picture, and none under a third of its size. Each cut keeps more than 2 mm from every
-  solid, or is tight and keeps more than 1. Just the right portions have notes, and any percentage
-  is right to one point for those cuts.
+  solid, or is tight and keeps more than 1. A portion has a note just when it's past the margin, in
+  the picture or by the figures. The note has a percentage just when the figures leave it so, and
+  that's right to one point.
 - **Round figures.** All of that holds for them too. Rounding off is checked on every call to keep
   the same cuts tight and each portion as fair, or else the fine figures stay. From that, it's
   proved to add no note on a size and raise no percentage.
 - **Overhangs.** A topping or a plaque is picked out just when its outline doesn't fit on the cake.
+  Piping is only tested.
 - **The guide.** Its sheets overlap and reach past the cake, and each caption's room is all on them.
 - **The list under New.** A cake goes only from a full list, and one at a time. No Order name is
   lost while another has two places.
@@ -228,15 +234,15 @@ Every other rule is **only tested**, and so are these jobs that the proofs rest 
 - The screens and printouts show the answers truly, saving keeps them as they are, and the page
   doesn't panic. Nothing has been tried on a real printer.
 
-The tests use four slow models, which are kept apart from the code that they check. One floods a 1
-mm grid to count the pieces, and one measures a piece by what can be seen from a point on it. A
-third cuts the cake as the card's words say, and shares only the code for polygons and the cake's
-outline. The last goes round a decoration's edge, to see how far it overhangs.
+The tests use four slow models, which are kept apart from the code that they check. One floods a
+millimeter grid to count the pieces, and one measures a piece by what can be seen from a point on
+it. A third cuts the cake as the card's words say, and shares only the code for polygons and the
+cake's outline. The last goes round a decoration's edge, to see how far it overhangs.
 
 Cakes with thirty portions and eight children's flowers are drawn at random. Each has to get a plan,
 during a drag too, and a card with figures. Of a fixed thirty, 27 must have no marked portion, and
-28 no fault once the suggested moves are made. Of the figures for a fixed 24, 17 in 20 must round
-off.
+28 no fault once the suggested moves are made. Of the figures for a fixed 24, 17 in 20 must come out
+round.
 
 In Chromium on a desktop, such a cake took about a second to arrange, and up to five to find a size
 to offer. With 200 portions and 60 flowers or so, either took under ten, and rounding off took up to
