@@ -11,14 +11,29 @@ import ../rules/tenths { cut_between }
 import ../rules/units { Unit }
 import ./cut_tree { Branch, Fork }
 
-// A plan's card, before it has any figures. `whole` is the cake's outline.
-pub data BlankCard { plan: read Plan, pattern: Pattern, ruler: Ruler, whole: Polygon }
+// A plan's card, before it has any figures. `whole` is the cake's outline. The patches are its
+// solids, with the room that a plain figure leaves them and with the room that a tight one does.
+pub data BlankCard {
+  plan: read Plan,
+  pattern: Pattern,
+  ruler: Ruler,
+  whole: Polygon,
+  plain_patches: List<Patch>,
+  tight_patches: List<Patch>,
+}
 
 pub fn BlankCard.of(plan: Plan, unit: Unit, pattern: Pattern) -> BlankCard {
   claim identical(result.plan, plan) and result.ruler.unit == unit
 
-  cake = plan.job.cake
-  BlankCard { plan, pattern, ruler: Ruler { cake, unit }, whole: cake.outline() }
+  (cake, solids) = (plan.job.cake, plan.job.solids)
+  BlankCard {
+    plan,
+    pattern,
+    ruler: Ruler { cake, unit },
+    whole: cake.outline(),
+    plain_patches: solids.map(it => Patch.of(it.footprint, room: room_for(false))),
+    tight_patches: solids.map(it => Patch.of(it.footprint, room: room_for(true))),
+  }
 }
 
 // A piece of the cake, as the marks so far have left it. `strip` is the one that it's in, once the
@@ -106,13 +121,15 @@ pub fn NextCut.will_do(self, knife: Knife, halves: Halves, is_tight: Bool) -> Bo
   asked = cut_between(knife.from, knife.to) else return false
   made = cut_between(halves.from, halves.to) else return false
   room = room_for(is_tight)
-  is_alike(asked, made) and @card.plan.job.solids.all(solid => {
-    patch = Patch.of(solid.footprint, room: room)
-    asked.is_clear_of(solid.footprint, room: room)
-      and made.is_clear_of(solid.footprint, room: room)
-      and truly_misses(knife.from, knife.to, patch)
-      and truly_misses(halves.from, halves.to, patch)
-  })
+  patches = if is_tight { @card.tight_patches } else { @card.plain_patches }
+  is_alike(asked, made)
+    and @card.plan.job.solids.all(
+      it => asked.is_clear_of(it.footprint, room: room)
+        and made.is_clear_of(it.footprint, room: room)
+    )
+    and patches.all(
+      it => truly_misses(knife.from, knife.to, it) and truly_misses(halves.from, halves.to, it)
+    )
 }
 
 // `is_clear_of` is asked about ends that are rounded, so this measures from the true ones. Two
